@@ -1,4 +1,4 @@
-// The pseudocode that students trace.
+// The pseudocode that students trace, and how it runs.
 
 // A cell on a narrow screen has room for a sign and four digits.
 pub type Value = Int where -9999 <= it <= 9999
@@ -47,3 +47,94 @@ pub data Line { text: Text, depth: Size, follows_else: Bool, action: Action }
 pub data Program { names: List<Text>, start_values: List<Value>, lines: List<Line> }
 
 pub fn Program.line(self, number: Size) -> read Line { @lines[number - 1] }
+
+// A row of a trace table: the line that ran, and the variables afterward. The last row is at `:end`
+// and has no values.
+pub data Row { place: Place, values: List<Value> }
+
+pub fn end_row() -> Row { Row { place: :end, values: [] } }
+
+pub fn Program.start_row(self) -> Row { Row { place: :start, values: @start_values } }
+
+// A student's wrong numbers can make a line divide by zero, or give more than a cell holds. The
+// functions below then return none.
+
+// Returns the place that comes after this row.
+pub fn Program.next_place(self, row: Row) -> Place? {
+  match row.place {
+    :start => :line(1)
+    :end => :end
+    :line(number) => match @line(number).action {
+      :assign(assignment) => assignment.next
+      :test(test) => if try test.condition.holds(row.values) { test.if_true } else { test.if_false }
+    }
+  }
+}
+
+// Returns a variable's value once the line at `place` has run on the values in `above`, whether or
+// not that's the line that comes next. Nothing runs after the end.
+pub fn Program.value_after(self, above: Row, place: Place, variable: Size) -> Value? {
+  if above.place is :end { return none }
+  :line(number) = place else return none
+  if @line(number).action is :assign(assignment) and assignment.variable == variable {
+    return Value.of(try assignment.value.evaluate(above.values))
+  }
+
+  above.values[variable]
+}
+
+// Returns the row that comes after this one.
+pub fn Program.step(self, above: Row) -> Row? {
+  place = try @next_place(above)
+  if place is :end { return end_row() }
+
+  var values = List<Value>()
+  for variable in 0..@names.size { values.push(try @value_after(above, place, variable)) }
+  Row { place, values }
+}
+
+pub fn Condition.holds(self, values: [Value]) -> Bool? {
+  left = try @left.evaluate(values)
+  right = try @right.evaluate(values)
+  match @comparison {
+    :less => left < right
+    :at_most => left <= right
+    :greater => left > right
+    :at_least => left >= right
+    :equal => left == right
+    :unequal => left != right
+  }
+}
+
+// `*`, `div` and `mod` come before `+` and `-`.
+pub fn Expression.evaluate(self, values: [Value]) -> Int? {
+  var total = 0, sign = Operator.plus, term: Int = @first.value(values)
+  for (operator, operand) in @rest {
+    if operator is :plus | :minus {
+      total = try sign.apply(total, term)
+      sign = operator
+      term = operand.value(values)
+    } else {
+      term = try operator.apply(term, operand.value(values))
+    }
+  }
+
+  sign.apply(total, term)
+}
+
+pub fn Operand.value(self, values: [Value]) -> Value {
+  match self {
+    :number(value) => value
+    :variable(variable) => values[variable]
+  }
+}
+
+pub fn Operator.apply(self, left: Int, right: Int) -> Int? {
+  match self {
+    :plus => left.checked_add(right)
+    :minus => left.checked_sub(right)
+    :times => left.checked_mul(right)
+    :div => if left.checked_div(right) is none { none } else { left.floor_div(right) }
+    :mod => if right == 0 { none } else { left.floor_mod(right) }
+  }
+}
