@@ -1,0 +1,10 @@
+Matatu fare
+start hour = 7, fare = 50, cash = 120
+if hour < 9
+  fare = fare + 30
+else
+  fare = fare - 10
+if cash == fare
+  cash = 0
+else
+  cash = cash - fare

@@ -1,0 +1,27 @@
+// The exercises, which are read from exercises/ when the program is built. Each file has a title
+// and then the code.
+import ./parse
+import ./program { Program }
+
+// `steps` is the number of lines that the real run takes.
+pub data Exercise { title: Text, program: Program, steps: Size }
+
+const files = embed "../exercises/"
+
+pub const all: List<Exercise> = files.map(((_, contents)) => read(contents))
+
+fn read(contents: [u8]) -> Exercise {
+  text = contents.utf8() else panic("an exercise isn't UTF-8")
+  (title, some(code)) = text.cut('\n') else panic("an exercise has no code")
+  program = parse.program(code) catch e { panic("{title}: can't read {e.text}") }
+  Exercise { title, program, steps: count_steps(program) }
+}
+
+fn count_steps(program: Program) -> Size {
+  var row = program.start_row(), steps = 0
+  loop {
+    row = program.step(row) else panic("an exercise divides by zero, or outgrows its cells")
+    if row.place is :end { return steps }
+    steps += 1
+  }
+}

@@ -1,0 +1,36 @@
+import ./helpers { real_trace }
+import ./program { Value }
+
+// These were worked out by hand.
+const outcomes: List<(Text, Size, List<Value>)> = [
+  ("Copy a value", 3, [13, 5]),
+  ("A broken swap", 3, [18, 9]),
+  ("A real swap", 3, [9, 4, 4]),
+  ("Buying mangoes", 4, [4, 90, 130]),
+  ("Boxes of eggs", 4, [5, 6, 5]),
+  ("Airtime bonus", 4, [115, 15]),
+  ("Matatu fare", 4, [7, 80, 40]),
+  ("Countdown", 8, [0, 1]),
+  ("Adding up", 11, [3, 60]),
+  ("The water tank", 3, [55, 0]),
+  ("Chama savings", 10, [800, 3]),
+  ("Sum of digits", 13, [0, 2, 11]),
+  ("Odd and even", 13, [0, -2]),
+  ("A loop in a loop", 18, [2, 2, 5]),
+]
+
+test "each exercise takes the right number of steps to the right values" {
+  expect all.map(
+    exercise => (
+      exercise.title,
+      exercise.steps,
+      real_trace(exercise.program)[exercise.steps - 1].values,
+    )
+  ) == outcomes
+}
+
+test "no two exercises have the same title" {
+  expect Set.of(all.map(exercise => exercise.title)).size == all.size
+}
+
+test "one digit names any line" { expect all.all(exercise => exercise.program.lines.size <= 9) }
