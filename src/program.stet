@@ -85,6 +85,12 @@ pub fn Program.value_after(self, above: Row, place: Place, variable: Size) -> Va
 
 // Returns the row that comes after this one.
 pub fn Program.step(self, above: Row) -> Row? {
+  claim if result is some(row) {
+    @next_place(above) == row.place
+      and row.values.size == (if row.place is :end { 0 } else { @names.size })
+      and every variable, value in row.values { @value_after(above, row.place, variable) == value }
+  }
+
   place = try @next_place(above)
   if place is :end { return end_row() }
 

@@ -1,0 +1,130 @@
+// Marks one row of a student's table, and tells a fresh mistake from one that's carried forward.
+import ./program { Place, Program, Row, Value }
+
+// Only a fresh mistake costs anything.
+pub type Mark = right | carried | fresh
+
+// The rows that a student may fairly go on from.
+pub data Basis {
+  // The student's last row.
+  own: Row,
+  // The same with its fresh mistakes put right, as they would be by a student who read the marks.
+  mended: Row,
+  // The real run after as many steps.
+  real: Row,
+  // Whether the student's lines have kept to the real run's. After a wrong turn the two tables no
+  // longer line up, and a cell that matches the real one may do so by chance.
+  is_in_step: Bool,
+}
+
+pub fn Basis.at_start(program: Program) -> Basis {
+  start = program.start_row()
+  Basis { own: start, mended: start, real: start, is_in_step: true }
+}
+
+pub data Marks { line: Mark, values: List<Mark> }
+
+pub fn Marks.count(self, kind: Mark) -> Int {
+  @values.count(each => each == kind) + if @line == kind { 1 } else { 0 }
+}
+
+pub fn Basis.mark(self, program: Program, typed: Row) -> Marks {
+  claim result.values.size == typed.values.size
+
+  // The real row is right in every cell, whatever came before it.
+  claim if program.step(@real) == typed {
+    result.line == :right and every mark in result.values { mark == :right }
+  }
+
+  // A cell that follows from the student's last row is never a fresh mistake.
+  claim if program.next_place(@own) == typed.place { result.line != :fresh }
+  claim every variable, value in typed.values {
+    if program.value_after(@own, typed.place, variable) == value {
+      result.values[variable] != :fresh
+    }
+  }
+
+  // Only a cell of the real row is right.
+  claim if result.line == :right { program.next_place(@real) == typed.place }
+  claim every variable, value in typed.values {
+    if result.values[variable] == :right {
+      program.step(@real) is some(real) and real.values.get(variable) == value
+    }
+  }
+
+  // A cell is only carried forward if it follows from the last row, as typed or as mended, or if
+  // nothing can follow from the row as typed.
+  claim if result.line == :carried {
+    program.next_place(@own) is none
+      or program.next_place(@own) == typed.place
+      or program.next_place(@mended) == typed.place
+  }
+
+  claim every variable, value in typed.values {
+    if result.values[variable] == :carried {
+      program.value_after(@own, typed.place, variable) is none
+        or program.value_after(@own, typed.place, variable) == value
+        or program.value_after(@mended, typed.place, variable) == value
+    }
+  }
+
+  real = @next_real(program)
+  lines_up = @lines_up(typed, real)
+  Marks {
+    line: mark_cell(typed.place == real.place, lines_up, @line_follows(program, typed.place)),
+    values: List.filled_by(typed.values.size, variable => {
+      is_real = real.values.get(variable) == typed.values[variable]
+      mark_cell(is_real, lines_up, @value_follows(program, typed, variable))
+    }),
+  }
+}
+
+table mark_cell(is_real: Bool, lines_up: Bool, follows: Bool) -> Mark {
+  true  | true | _    => :right
+  true  | _    | true => :right
+  false | _    | true => :carried
+  _     | _    | _    => :fresh
+}
+
+fn Basis.next_real(self, program: Program) -> Row {
+  program.step(@real) else panic("every step of an exercise's real run can be worked out")
+}
+
+// A whole row doesn't match by chance, so a student can always go back to the real run.
+fn Basis.lines_up(self, typed: Row, real: Row) -> Bool { @is_in_step or typed == real }
+
+// If an earlier mistake leaves no answer, as by dividing by zero, any answer follows from it.
+fn Basis.line_follows(self, program: Program, place: Place) -> Bool {
+  due = program.next_place(@own) else return true
+  place == due or program.next_place(@mended) == place
+}
+
+fn Basis.value_follows(self, program: Program, typed: Row, variable: Size) -> Bool {
+  due = program.value_after(@own, typed.place, variable) else return true
+  value = typed.values[variable]
+  value == due or program.value_after(@mended, typed.place, variable) == value
+}
+
+// Returns the basis for the row below `typed`.
+pub fn Basis.after(self, program: Program, typed: Row, marks: Marks) -> Basis {
+  real = @next_real(program)
+  Basis {
+    own: typed,
+    mended: @mend(program, typed, marks),
+    real,
+    is_in_step: @lines_up(typed, real) and typed.place == real.place,
+  }
+}
+
+fn Basis.mend(self, program: Program, typed: Row, marks: Marks) -> Row {
+  // The line that was due may have no result, and then there's only the typed row to go on from.
+  if marks.line == :fresh { return program.step(@own) else typed }
+
+  values = List.filled_by(typed.values.size, variable => {
+    if marks.values[variable] != :fresh { return typed.values[variable] }
+    program.value_after(@own, typed.place, variable)
+      else panic("a fresh mistake has a right answer")
+  })
+
+  Row { place: typed.place, values }
+}

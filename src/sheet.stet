@@ -1,0 +1,55 @@
+// A student's table for one exercise, which is marked a row at a time.
+import ./marking { Basis, Mark, Marks }
+import ./program { Program, Row }
+
+pub data MarkedRow { above: Row, typed: Row, marks: Marks }
+
+// Each fresh mistake costs one, and nothing else costs anything.
+spec fn cost(rows: [MarkedRow]) -> Int {
+  rows.sum(
+    row => row.marks.values.count(mark => mark == :fresh)
+      + if row.marks.line == :fresh { 1 } else { 0 }
+  )
+}
+
+pub type Sheet {
+  pub readonly program: Program,
+  pub readonly rows: List<MarkedRow>,
+  pub readonly basis: Basis,
+}
+  // Until the first mistake, there's nothing to go on from but the real run.
+  claim if cost(@rows) == 0 { @basis.own == @basis.real and @basis.mended == @basis.real }
+
+pub fn Sheet.new(program: Program) -> Sheet {
+  claim result.rows.is_empty() and result.basis.own == program.start_row()
+
+  Sheet { program, rows: [], basis: Basis.at_start(program) }
+}
+
+// Counts the cells that have this mark.
+pub fn Sheet.count(self, kind: Mark) -> Int {
+  claim if kind == :fresh { result == cost(@rows) }
+
+  @rows.sum(row => row.marks.count(kind))
+}
+
+pub fn Sheet.is_finished(self) -> Bool { @basis.own.place is :end }
+
+pub fn Sheet.add(edit self, typed: Row) {
+  require not @is_finished() and typed.place is not :start
+  require typed.values.size == if typed.place is :end { 0 } else { @program.names.size }
+
+  // The next row is marked against this one, and no earlier mark changes.
+  claim @basis.own == typed and @program == old @program
+  claim @rows.size == (old @rows).size + 1 and @rows[..@rows.size - 1] == old @rows
+
+  // A student who works correctly from their own last row never pays again.
+  claim if @program.step(old @basis.own) == typed { cost(@rows) == cost(old @rows) }
+
+  // A table has no mistakes for exactly as long as it's the real trace.
+  claim (cost(@rows) == 0) == (cost(old @rows) == 0 and @program.step(old @basis.own) == typed)
+
+  marks = @basis.mark(@program, typed)
+  @rows.push(MarkedRow { above: @basis.own, typed, marks })
+  @basis = @basis.after(@program, typed, marks)
+}

@@ -1,0 +1,104 @@
+import ./exercises
+import ./helpers { code, real_trace, rows }
+import ./program { Value }
+
+const sum = "start i = 0, sum = 0\nwhile i < 2\n  i = i + 1\n  sum = sum + i\nsum = sum * 10"
+const two_passes = "1: 0 0; 2: 1 0; 3: 1 1; 1: 1 1; 2: 2 1; 3: 2 3; 1: 2 3"
+
+// Returns the marks from row `first` on, with . for right, ~ for carried and X for fresh.
+fn marks_of(text: Str, typed: Str, first: Size = 1) -> Text {
+  var sheet = Sheet.new(code(text))
+  for row in rows(typed) { sheet.add(row) }
+  sheet.rows[first - 1..]
+    .map(row => {
+      symbol(row.marks.line) + row.marks.values.map(mark => symbol(mark)).join("")
+    })
+    .join(" ")
+}
+
+table symbol(mark: Mark) -> Str {
+  :right   => "."
+  :carried => "~"
+  :fresh   => "X"
+}
+
+test "the real trace of each exercise is right in every cell" {
+  exercise = exercises.all[each(0..exercises.all.size)]
+  var sheet = Sheet.new(exercise.program)
+  for row in real_trace(exercise.program) { sheet.add(row) }
+  expect sheet.is_finished() and sheet.count(:fresh) == 0 and sheet.count(:carried) == 0
+}
+
+test "a wrong value costs once, and is then carried" {
+  expect marks_of(sum, "1: 0 0; 2: 1 0; 3: 1 5; 1: 1 5; 2: 2 5; 3: 2 7; 1: 2 7; 4: 2 70; end")
+    == "... ... ..X ..~ ..~ ..~ ..~ ..~ ."
+}
+
+test "a second mistake in a carried value is fresh" {
+  expect marks_of(sum, "1: 0 0; 2: 1 0; 3: 1 5; 1: 1 5; 2: 2 5; 3: 2 8", first: 5) == "..~ ..X"
+}
+
+test "a student may go back to the real value, even rows later" {
+  expect marks_of(sum, "1: 0 0; 2: 1 0; 3: 1 5; 1: 1 5; 2: 2 1; 3: 2 3", first: 3)
+    == "..X ..~ ... ..."
+}
+
+test "a line that a wrong value leads to is carried" {
+  expect marks_of(sum, "1: 0 0; 2: 2 0; 3: 2 2; 1: 2 2; 4: 2 20; end") == "... .X. .~~ .~~ ~.~ ~"
+}
+
+test "an extra pass costs one cell" {
+  expect marks_of(sum, "{two_passes}; 2: 3 3; 3: 3 6; 1: 3 6; 4: 3 60; end", first: 8)
+    == "X~~ ~~~ ~~~ ~~~ ."
+}
+
+test "after a wrong turn, a student may go on from the row that was due" {
+  expect marks_of(sum, "1: 0 0; 2: 1 0; 3: 1 5; 2: 2 5; 2: 2 5", first: 3) == "..X X~~ ..~"
+  expect marks_of(sum, "{two_passes}; 2: 3 3; 3: 3 9; 1: 3 6", first: 8) == "X~~ ~~X ~~~"
+}
+
+test "a mistyped line number doesn't spoil the right values" {
+  expect marks_of(sum, "1: 0 0; 3: 1 0; 3: 1 1") == "... X.. ..."
+}
+
+test "after a wrong turn, a mistake isn't hidden by matching the real table by chance" {
+  // The real fifth row has sum = 1, but this student's fifth row is at line 3, and should add to
+  // it.
+  expect marks_of(sum, "1: 0 0; 2: 1 0; 3: 1 1; 2: 2 1; 3: 2 1", first: 4) == "X~. ~.X"
+}
+
+test "ending too soon is a fresh mistake" { expect marks_of(sum, "1: 0 0; end") == "... X" }
+
+test "a loop that a mistake made endless can be left once the real run is over" {
+  countdown = "start n = 1\nwhile n != 0\n  n = n - 1"
+  expect marks_of(countdown, "1: 1; 2: -1; 1: -1; 2: -2; end") == ".. .X .~ ~~ ."
+}
+
+test "if a mistake leaves a cell with no answer, it costs nothing more" {
+  expect marks_of("start a = 1, b = 8\na = a + 1\nb = b div a", "1: 0 8; 2: 0 77") == ".X. .~~"
+  expect marks_of("start a = 1\na = a + 1\na = a * 2", "1: 9999; 2: 5") == ".X .~"
+  expect marks_of("start a = 1\na = 2\nif 4 div a > 1\n  a = 3", "1: 0; 2: 0; end") == ".X .~ ~"
+}
+
+test "any one wrong value in any exercise costs exactly one" (
+  choice: u8,
+  row: u8,
+  cell: u8,
+  wrong: Value,
+) {
+  traced = exercises.all[choice % exercises.all.size].program
+  real = real_trace(traced)
+  at = row % (real.size - 1)
+  var sheet = Sheet.new(traced), spoiled = copy real[at]
+  spoiled.values[cell % traced.names.size] = wrong
+  for each in real[..at] { sheet.add(each) }
+  sheet.add(spoiled)
+
+  // A wrong value can make a loop go on for ever.
+  for _ in 0..60 {
+    if sheet.is_finished() { break }
+    sheet.add(traced.step(sheet.basis.own) else break)
+  }
+
+  expect sheet.count(:fresh) == if spoiled == real[at] { 0 } else { 1 }
+}
