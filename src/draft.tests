@@ -1,0 +1,52 @@
+import ./helpers { code, row }
+
+// Types the keys, in which a space confirms a cell, < erases and ^ goes back.
+fn typed(keys: Str) -> Row? {
+  traced = code("start a = 7, b = -2\na = 1\nb = 2")
+  var draft = Draft.new(traced)
+  for key in keys.chars {
+    match key {
+      ' ' => if draft.confirm(traced.start_row()) is some(whole) { return whole }
+      '<' => draft.erase()
+      '^' => draft.go_back()
+      else => draft.type_char(traced, key)
+    }
+  }
+
+  none
+}
+
+test "a row is complete once its last cell is confirmed" {
+  expect typed("1 12 -9999 ") == row("1: 12 -9999")
+  expect typed("1 12 5") is none
+}
+
+test "an empty cell keeps the value above it" { expect typed("2   ") == row("2: 7 -2") }
+
+test "the end needs no values" {
+  expect typed("e ") == end_row() and typed("1 5^e ") == end_row()
+}
+
+test "a second key replaces the line" { expect typed("e12   ") == row("2: 7 -2") }
+
+test "minus changes the sign wherever it's typed, and leading zeros are dropped" {
+  expect typed("1 5- -5- ") == row("1: -5 5")
+  expect typed("1 000007 -012 ") == row("1: 7 -12")
+  expect typed("1 -0 x3e ") == row("1: 0 3")
+}
+
+test "erasing goes back through the cells" {
+  expect typed("1 12 3<<<5  ") == row("1: 15 -2")
+  expect typed("1 <<<2   ") == row("2: 7 -2")
+}
+
+test "what can't be an answer is refused, and not marked" {
+  expect typed(" ") fails :no_line
+  expect typed(each("0", "3")) fails :no_such_line
+  expect typed("1 - ") fails :no_digits
+  expect typed("1 10000") fails :too_many_digits
+}
+
+test "any value can be typed" (a: Value, b: Value) {
+  expect typed("1 {a} {b} ") == Row { place: :line(1), values: [a, b] }
+}
