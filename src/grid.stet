@@ -1,17 +1,184 @@
-// The screen for one exercise.
+// The screen for one exercise: its code, the table, and what to do next.
 import extra/term_ui as ui
-import extra/tui { Style }
-import ./exercises { Exercise }
-import ./program { Program }
+import extra/tui { Run, Style }
+import ./attempt { Attempt }
+import ./draft { Draft }
+import ./marking { Mark }
+import ./program { Place, Program }
+import ./sheet { MarkedRow, Sheet }
 
-pub fn show(exercise: Exercise) {
-  ui.label(exercise.title, style: Style { bold: true })
-  listing(exercise.program)
+// The step's number and the line's cell share one width. Each cell is followed by its mark.
+const step_width = 3
+const step_and_line_width = 8
+const value_width = 6
+
+// The rows below the table: five for a message, one for the question and one for the keys.
+const message_height = 5
+const footer_height = message_height + 2
+
+const bold = Style { bold: true }
+const dim = Style { dim: true }
+
+const introduction = "Each step runs one line. A test is a step too.\n✓ right   ✗ new mistake\n~ carried forward from a mistake, and costs nothing"
+
+// Each mark has a sign as well as a color, for a terminal or a student that can't tell colors
+// apart.
+table look(mark: Mark) -> (Str, Style) {
+  :right   => ("✓", Style { color: :green })
+  :carried => ("~", Style { color: :yellow })
+  :fresh   => ("✗", Style { color: :red, bold: true })
 }
 
-fn listing(program: Program) {
-  for at, line in program.lines {
-    if line.follows_else { ui.label("  {"  ".repeat(line.depth - 1)}else") }
-    ui.label("{at + 1} {"  ".repeat(line.depth)}{line.text}")
+pub fn show(attempt: Attempt, screen_height: Size) {
+  program = attempt.sheet.program
+  code = listing(program, marked_line(attempt))
+
+  // The table needs its heading, the row that's being typed and the row above that.
+  var room = screen_height - code.size - footer_height - 1
+  if room > 2 {
+    ui.label(attempt.title, style: bold)
+    room -= 1
   }
+
+  for line in code { ui.styled_text([line], wraps: false) }
+  has_gaps = room >= 8
+  if has_gaps { ui.label("") }
+  ui.label(heading(program), style: Style { bold: true, underline: true })
+  for row in table_rows(attempt, if has_gaps { room - 2 } else { room }) {
+    ui.styled_text(row, wraps: false)
+  }
+
+  if has_gaps { ui.label("") }
+  ui.label(question(attempt), style: Style { color: :cyan, bold: true })
+  ui.column(height: :fill, () => ui.text(message(attempt)))
+  ui.label(keys(attempt), style: dim)
+}
+
+// Returns the line that the student chose. The one that's due is never pointed out.
+fn marked_line(attempt: Attempt) -> Place { attempt.draft.place else attempt.sheet.basis.own.place }
+
+fn listing(program: Program, marked: Place) -> List<Run> {
+  var runs = List<Run>()
+  for at, line in program.lines {
+    if line.follows_else {
+      runs.push(Run { text: "   {"  ".repeat(line.depth - 1)}else" })
+    }
+
+    is_marked = marked == :line(at + 1)
+    runs.push(Run {
+      text: "{at + 1}{if is_marked { ">" } else { " " }} {"  ".repeat(line.depth)}{line.text}",
+      style: if is_marked { Style { color: :cyan, bold: true } } else { Style {} },
+    })
+  }
+
+  runs
+}
+
+fn heading(program: Program) -> Text {
+  "line".pad_start(step_and_line_width)
+    + " "
+    + program.names.map(name => name.pad_start(value_width) + " ").join("")
+}
+
+// The empty rows only fill out the table. They don't tell how many steps are left.
+fn table_rows(attempt: Attempt, room: Int) -> List<List<Run>> {
+  sheet = attempt.sheet
+  last = sheet.rows.size + if sheet.is_finished() { 0 } else { 1 }
+  height = min(room, max(last + 1, 8))
+  first = max(last + 1 - height, 0)
+  List.filled_by(height, offset => {
+    step = first + offset
+    if step == 0 { return start_row(sheet.program) }
+    if step <= sheet.rows.size { return marked_row(step, sheet.rows[step - 1]) }
+    if sheet.is_finished() { return [] }
+    if step == last { draft_row(step, attempt.draft) } else { empty_row(step, sheet.program) }
+  })
+}
+
+// `sign` is one character, which goes to the right of the text.
+type Cell { text: Text, sign: Text = " ", style: Style = Style {} }
+
+fn lay_out(step: Text, line: Cell, values: [Cell]) -> List<Run> {
+  number = step.pad_start(step_width)
+  var runs: List<Run> = [Run { text: number, style: dim }]
+  runs += line.runs(step_and_line_width - number.size)
+  for cell in values { runs += cell.runs(value_width) }
+  runs
+}
+
+fn Cell.runs(self, width: Int) -> List<Run> {
+  padding = " ".repeat(max(width - @text.char_count(), 0))
+  [Run { text: padding }, Run { text: @text + @sign, style: @style }]
+}
+
+fn start_row(program: Program) -> List<Run> {
+  lay_out("", Cell { text: place_text(:start) }, program.start_values.map(value => Cell {
+    text: "{value}",
+  }))
+}
+
+fn marked_row(step: Int, row: MarkedRow) -> List<Run> {
+  values = List.filled_by(
+    row.typed.values.size,
+    at => marked_cell("{row.typed.values[at]}", row.marks.values[at]),
+  )
+  lay_out("{step}", marked_cell(place_text(row.typed.place), row.marks.line), values)
+}
+
+fn marked_cell(text: Str, mark: Mark) -> Cell {
+  (sign, style) = look(mark)
+  Cell { text, sign, style }
+}
+
+fn draft_row(step: Int, draft: Draft) -> List<Run> {
+  line = draft_cell(draft.place.map(place => place_text(place)) else "", draft.cursor is none)
+  lay_out(
+    "{step}",
+    line,
+    List.filled_by(draft.values.size, at => draft_cell(draft.values[at], draft.cursor == at)),
+  )
+}
+
+fn draft_cell(text: Str, has_cursor: Bool) -> Cell {
+  if has_cursor {
+    return Cell { text: text.pad_start(3), sign: "_", style: Style { reverse: true } }
+  }
+
+  if text.is_empty() { empty_cell() } else { Cell { text } }
+}
+
+fn empty_row(step: Int, program: Program) -> List<Run> {
+  lay_out("{step}", empty_cell(), program.names.map(_ => empty_cell()))
+}
+
+fn empty_cell() -> Cell { Cell { text: ".", style: dim } }
+
+fn place_text(place: Place) -> Text {
+  match place {
+    :start => "start"
+    :line(number) => "{number}"
+    :end => "end"
+  }
+}
+
+fn question(attempt: Attempt) -> Text {
+  if attempt.sheet.is_finished() { return result(attempt.sheet) }
+  variable = attempt.draft.cursor else return "Which line runs next?"
+  "What is {attempt.sheet.program.names[variable]} after it?"
+}
+
+fn result(sheet: Sheet) -> Text {
+  mistakes = sheet.count(:fresh)
+  if mistakes == 0 { return "Done, with no mistakes!" }
+  "Done: {mistakes.with_noun("mistake", "mistakes")}, {sheet.count(:carried)} carried"
+}
+
+fn message(attempt: Attempt) -> Text {
+  if attempt.notice is some(notice) { return notice }
+  if attempt.sheet.rows.is_empty() { introduction } else { "" }
+}
+
+fn keys(attempt: Attempt) -> Str {
+  if attempt.sheet.is_finished() { return "q menu" }
+  if attempt.draft.cursor is none { "e end  q menu" } else { "Enter same  q menu" }
 }

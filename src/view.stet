@@ -1,19 +1,56 @@
-// The menu, and the choice of which screen to show.
+// The menu, which screen to show, and what each key does.
 import extra/term_ui as ui
-import extra/tui { Style }
+import extra/tui { Key, Style }
 import ./app { App }
+import ./attempt { Input }
 import ./exercises
 import ./grid
 
 // The key that opens each exercise. There's no q, since that quits.
 const letters = "abcdefghijklmnoprstuvwxyz"
 
+// Every exercise fits in this, with any message.
+const min_columns = 30
+const min_rows = 18
+
 pub fn show(edit app: App) {
-  if app.is_open {
-    grid.show(exercises.all[app.selected])
-    if ui.is_pressed(:char('q')) or ui.is_pressed(:escape) { app.close() }
-  } else {
-    menu(edit app)
+  ui.with_size((columns, rows) => {
+    if columns < min_columns or rows < min_rows {
+      too_small()
+    } else if app.is_open {
+      exercise(edit app, rows)
+    } else {
+      menu(edit app)
+    }
+  })
+}
+
+// A student mustn't answer without seeing all of the code, so only q works here.
+fn too_small() {
+  ui.text(
+    "This needs {min_columns} columns and {min_rows} rows. Hold the phone upright, or make the text smaller. q quits."
+  )
+  if ui.is_pressed(:char('q')) { ui.quit() }
+}
+
+fn exercise(edit app: App, rows: Size) {
+  grid.show(app.current(), rows)
+  if ui.is_pressed(:char('q')) or ui.is_pressed(:escape) { app.close() }
+  ui.on_event(event => {
+    :key(key, :plain) = event else return false
+    app.handle(input_for(key) else return false)
+    true
+  })
+}
+
+// A phone's keyboard may have no arrows, so none is needed.
+fn input_for(key: Key) -> Input? {
+  match key {
+    :enter | :char(' ') => :confirm
+    :backspace => :erase
+    :left => :back
+    :char(char) => :char(char.lower_ascii())
+    else => none
   }
 }
 

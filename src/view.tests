@@ -1,13 +1,25 @@
 // A Session runs the view with no terminal.
+import extra/tui { Frame }
+import ./helpers { real_trace }
+import ./program { Row }
 
 const down = "\x1b[B"
 
+fn render(edit session: ui.Session, edit app: App) -> Frame {
+  session.render((edit provider) => with ui.View = edit provider { show(edit app) })
+}
+
 // Returns the text on a phone's screen after these keys are typed.
-fn screen_after(keys: Str) -> Text {
-  var app = App.new(), session = ui.Session.new((30, 18))
+fn screen_after(keys: Str, size: (Int, Int) = (30, 18)) -> Text {
+  var app = App.new(), session = ui.Session.new(size)
+  _ = render(edit session, edit app)
   session.send_keys(keys)
-  frame = session.render((edit provider) => with ui.View = edit provider { show(edit app) })
-  frame.text()
+  render(edit session, edit app).text()
+}
+
+fn keys_for(row: Row) -> Text {
+  :line(number) = row.place else return "e\r"
+  "{number}\r" + row.values.map(value => "{value}\r").join("")
 }
 
 test "the menu gives each exercise a letter" {
@@ -16,11 +28,68 @@ test "the menu gives each exercise a letter" {
 }
 
 test "a letter or Enter opens an exercise, and q goes back" {
-  expect screen_after("h").contains("1 while n > 0\n2   n = n - 1")
+  expect screen_after("h").contains("1  while n > 0\n2    n = n - 1")
   expect screen_after("{down}\r").starts_with("A broken swap")
   expect screen_after("hq").starts_with("Fill In the Trace")
 }
 
 test "an else is shown with no number" {
-  expect screen_after("m").contains("3     score = score + n\n    else\n4     score = score - n")
+  expect screen_after("m").contains("3      score = score + n\n     else\n4      score = score - n")
+}
+
+test "each cell shows its mark" {
+  expect screen_after("a1 7  2  5 3 1").contains("""
+        line      a      b
+       start      3      8
+      1    1✓     7✗     8✓
+      2    2✓     7~     5✓
+      3    3      1_     .
+      4    .      .      .
+    """)
+}
+
+test "the result counts only the fresh mistakes" {
+  expect screen_after("a1 7  2  5 3 12  e ").contains("Done: 1 mistake, 2 carried")
+}
+
+test "each exercise can be done on the smallest screen, with nothing cut off" {
+  at = each(0..exercises.all.size)
+  var app = App.new(), session = ui.Session.new((min_columns, min_rows))
+  _ = render(edit session, edit app)
+  session.send_keys("{Char(letters[at])}")
+  for row in real_trace(exercises.all[at].program) {
+    screen = render(edit session, edit app).text()
+    expect not screen.contains("…") and screen.contains("q menu")
+    for line in exercises.all[at].program.lines { expect screen.contains(line.text) }
+    session.send_keys(keys_for(row))
+  }
+
+  expect render(edit session, edit app).text().contains("Done, with no mistakes!")
+}
+
+test "the widest values fit" {
+  expect screen_after("c1 -9999 -9999 -9999 ").contains("  1    1✓ -9999✗ -9999✗ -9999✗")
+}
+
+test "a refusal is shown until the next key" {
+  expect screen_after("a9").contains("No line has that number.")
+  expect not screen_after("a91").contains("No line")
+}
+
+test "an unfinished attempt goes on, and a finished one starts again" {
+  expect screen_after("a1 7  qbqa").contains("7✗")
+  expect not screen_after("a1 7  e qa").contains("7✗")
+}
+
+test "a screen that's too small says so, and takes no answers" {
+  var app = App.new(), session = ui.Session.new(each((29, 18), (30, 17)))
+  session.send_keys("a1   ")
+  expect render(edit session, edit app).text().contains("This needs 30 columns")
+  expect app.attempts.is_empty()
+}
+
+test "a screen of any size can be drawn" (columns: u8, rows: u8) {
+  var app = App.new(), session = ui.Session.new((Int(columns), Int(rows)))
+  app.open(6)
+  _ = render(edit session, edit app)
 }
