@@ -112,20 +112,26 @@ pub fn Condition.holds(self, values: [Value]) -> Bool? {
   }
 }
 
-// `*`, `div` and `mod` come before `+` and `-`.
-pub fn Expression.evaluate(self, values: [Value]) -> Int? {
+pub fn Expression.evaluate(self, values: [Value]) -> Int? { @evaluate_by(values, Operator.apply) }
+
+// `*`, `div` and `mod` come before `+` and `-`, and `apply` does the arithmetic.
+pub fn Expression.evaluate_by(
+  self,
+  values: [Value],
+  apply: fn(Operator, Int, Int) -> Int?,
+) -> Int? {
   var total = 0, sign = Operator.plus, term: Int = @first.value(values)
   for (operator, operand) in @rest {
     if operator is :plus | :minus {
-      total = try sign.apply(total, term)
+      total = try apply(sign, total, term)
       sign = operator
       term = operand.value(values)
     } else {
-      term = try operator.apply(term, operand.value(values))
+      term = try apply(operator, term, operand.value(values))
     }
   }
 
-  sign.apply(total, term)
+  apply(sign, total, term)
 }
 
 pub fn Operand.value(self, values: [Value]) -> Value {

@@ -1,6 +1,7 @@
 // A student's table for one exercise, which is marked a row at a time.
 import ./marking { Basis, Mark, Marks }
 import ./program { Program, Row }
+import ./value_slips { ValueSlip }
 
 pub data MarkedRow { above: Row, typed: Row, marks: Marks }
 
@@ -52,4 +53,20 @@ pub fn Sheet.add(edit self, typed: Row) {
   marks = @basis.mark(@program, typed)
   @rows.push(MarkedRow { above: @basis.own, typed, marks })
   @basis = @basis.after(@program, typed, marks)
+}
+
+// Names the slip behind a row's fresh mistakes in its values, if there's one that explains them.
+pub fn Sheet.value_slip(self, at: Size) -> ValueSlip? {
+  require at < @rows.size
+
+  claim if result is some(slip) {
+    @rows[at].marks.values.has(:fresh)
+      and @rows[at].typed.place is :line(number)
+      and slip.apply(@program, @rows[max(at - 1, 0)].above, @rows[at].above, number)
+        == @rows[at].typed.values
+  }
+
+  row = @rows[at]
+  if not row.marks.values.has(:fresh) { return none }
+  value_slips.explain(@program, @rows[max(at - 1, 0)].above, row.above, row.typed)
 }

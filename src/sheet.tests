@@ -5,11 +5,15 @@ import ./program { Value }
 const sum = "start i = 0, sum = 0\nwhile i < 2\n  i = i + 1\n  sum = sum + i\nsum = sum * 10"
 const two_passes = "1: 0 0; 2: 1 0; 3: 1 1; 1: 1 1; 2: 2 1; 3: 2 3; 1: 2 3"
 
-// Returns the marks from row `first` on, with . for right, ~ for carried and X for fresh.
-fn marks_of(text: Str, typed: Str, first: Size = 1) -> Text {
+fn sheet_of(text: Str, typed: Str) -> Sheet {
   var sheet = Sheet.new(code(text))
   for row in rows(typed) { sheet.add(row) }
-  sheet.rows[first - 1..]
+  sheet
+}
+
+// Returns the marks from row `first` on, with . for right, ~ for carried and X for fresh.
+fn marks_of(text: Str, typed: Str, first: Size = 1) -> Text {
+  sheet_of(text, typed).rows[first - 1..]
     .map(row => {
       symbol(row.marks.line) + row.marks.values.map(mark => symbol(mark)).join("")
     })
@@ -101,4 +105,13 @@ test "any one wrong value in any exercise costs exactly one" (
   }
 
   expect sheet.count(:fresh) == if spoiled == real[at] { 0 } else { 1 }
+}
+
+test "a slip is applied to the student's own values, and only named for a fresh mistake" {
+  sheet = sheet_of("start a = 1, b = 2\nb = 5\na = b\nb = a", "1: 3 5; 2: 3 3; 3: 3 3")
+  expect [0, 1, 2].map(at => sheet.value_slip(at)) == [none, :reversed, none]
+}
+
+test "an old value is the one from two rows up" {
+  expect sheet_of("start x = 4, y = 9\nx = y\ny = x", "1: 9 9; 2: 9 4").value_slip(1) == :old_value
 }
