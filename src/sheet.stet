@@ -1,4 +1,5 @@
 // A student's table for one exercise, which is marked a row at a time.
+import ./line_slips { LineSlip }
 import ./marking { Basis, Mark, Marks }
 import ./program { Program, Row }
 import ./value_slips { ValueSlip }
@@ -53,6 +54,20 @@ pub fn Sheet.add(edit self, typed: Row) {
   marks = @basis.mark(@program, typed)
   @rows.push(MarkedRow { above: @basis.own, typed, marks })
   @basis = @basis.after(@program, typed, marks)
+}
+
+// Names the slip behind a fresh mistake in a row's line, if there's one that explains it.
+pub fn Sheet.line_slip(self, at: Size) -> LineSlip? {
+  require at < @rows.size
+
+  claim if result is some(slip) {
+    @rows[at].marks.line == :fresh
+      and slip.apply(@program, @rows[at].above) == @rows[at].typed.place
+  }
+
+  row = @rows[at]
+  if row.marks.line != :fresh { return none }
+  line_slips.explain(@program, row.above, row.typed.place)
 }
 
 // Names the slip behind a row's fresh mistakes in its values, if there's one that explains them.

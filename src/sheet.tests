@@ -115,3 +115,8 @@ test "a slip is applied to the student's own values, and only named for a fresh 
 test "an old value is the one from two rows up" {
   expect sheet_of("start x = 4, y = 9\nx = y\ny = x", "1: 9 9; 2: 9 4").value_slip(1) == :old_value
 }
+
+test "an extra pass is named where it starts, and not on the lines that follow from it" {
+  sheet = sheet_of(sum, "{two_passes}; 2: 3 3; 3: 3 6")
+  expect [6, 7, 8].map(at => sheet.line_slip(at)) == [none, :extra_pass, none]
+}
