@@ -4,7 +4,6 @@ if hour < 9
   fare = fare + 30
 else
   fare = fare - 10
-if cash == fare
-  cash = 0
-else
-  cash = cash - fare
+if hour == 22
+  fare = 100
+cash = cash - fare

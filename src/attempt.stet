@@ -3,7 +3,7 @@ import ./draft { Draft }
 import ./exercises { Exercise }
 import ./sheet { Sheet }
 
-pub type Input = char(Char) | confirm | erase | back
+pub type Input = char(Char) | confirm | erase | back | up | down
 
 pub type Attempt {
   pub readonly title: Text,
@@ -11,6 +11,8 @@ pub type Attempt {
   pub readonly draft: Draft,
   // The answer to the last key, if it had one.
   pub readonly notice: Text? = none,
+  // The position of the marked row that the student is looking back at.
+  pub readonly reviewed: Size? = none,
 }
 
 pub fn Attempt.new(exercise: Exercise) -> Attempt {
@@ -23,12 +25,19 @@ pub fn Attempt.new(exercise: Exercise) -> Attempt {
 
 pub fn Attempt.handle(edit self, input: Input) {
   @notice = none
-  if @sheet.is_finished() { return }
-  @fill_in(input) catch refusal { @notice = refusal.message }
+  @apply(input) catch refusal { @notice = refusal.message }
 }
 
-fn Attempt.fill_in(edit self, input: Input) {
+fn Attempt.apply(edit self, input: Input) {
   match input {
+    :up => if not @sheet.rows.is_empty() {
+      @reviewed = max((@reviewed else @sheet.rows.size) - 1, 0)
+    }
+    :down => if @reviewed is some(at) {
+      @reviewed = if at + 1 < @sheet.rows.size { at + 1 } else { none }
+    }
+    // The draft may be out of sight during a review, so this key doesn't change it.
+    _ if @reviewed is not none or @sheet.is_finished() => @reviewed = none
     :char(char) => @draft.type_char(@sheet.program, char)
     :erase => @draft.erase()
     :back => @draft.go_back()

@@ -3,6 +3,7 @@ import extra/term_ui as ui
 import extra/tui { Run, Style }
 import ./attempt { Attempt }
 import ./draft { Draft }
+import ./feedback
 import ./marking { Mark }
 import ./program { Place, Program }
 import ./sheet { MarkedRow, Sheet }
@@ -12,8 +13,8 @@ const step_width = 3
 const step_and_line_width = 8
 const value_width = 6
 
-// The rows below the table: five for a message, one for the question and one for the keys.
-const message_height = 5
+// The rows below the table: six for a message, one for the question and one for the keys.
+const message_height = 6
 const footer_height = message_height + 2
 
 const bold = Style { bold: true }
@@ -55,7 +56,10 @@ pub fn show(attempt: Attempt, screen_height: Size) {
 }
 
 // Returns the line that the student chose. The one that's due is never pointed out.
-fn marked_line(attempt: Attempt) -> Place { attempt.draft.place else attempt.sheet.basis.own.place }
+fn marked_line(attempt: Attempt) -> Place {
+  if attempt.reviewed is some(at) { return attempt.sheet.rows[at].typed.place }
+  attempt.draft.place else attempt.sheet.basis.own.place
+}
 
 fn listing(program: Program, marked: Place) -> List<Run> {
   var runs = List<Run>()
@@ -85,11 +89,16 @@ fn table_rows(attempt: Attempt, room: Int) -> List<List<Run>> {
   sheet = attempt.sheet
   last = sheet.rows.size + if sheet.is_finished() { 0 } else { 1 }
   height = min(room, max(last + 1, 8))
-  first = max(last + 1 - height, 0)
+
+  // Step 0 is the start, so a reviewed row's position is the step above it.
+  first = min(max(last + 1 - height, 0), attempt.reviewed else last)
   List.filled_by(height, offset => {
     step = first + offset
     if step == 0 { return start_row(sheet.program) }
-    if step <= sheet.rows.size { return marked_row(step, sheet.rows[step - 1]) }
+    if step <= sheet.rows.size {
+      return marked_row(step, sheet.rows[step - 1], attempt.reviewed == step - 1)
+    }
+
     if sheet.is_finished() { return [] }
     if step == last { draft_row(step, attempt.draft) } else { empty_row(step, sheet.program) }
   })
@@ -117,12 +126,16 @@ fn start_row(program: Program) -> List<Run> {
   }))
 }
 
-fn marked_row(step: Int, row: MarkedRow) -> List<Run> {
+fn marked_row(step: Int, row: MarkedRow, is_reviewed: Bool) -> List<Run> {
   values = List.filled_by(
     row.typed.values.size,
     at => marked_cell("{row.typed.values[at]}", row.marks.values[at]),
   )
-  lay_out("{step}", marked_cell(place_text(row.typed.place), row.marks.line), values)
+  lay_out(
+    if is_reviewed { ">{step}" } else { "{step}" },
+    marked_cell(place_text(row.typed.place), row.marks.line),
+    values,
+  )
 }
 
 fn marked_cell(text: Str, mark: Mark) -> Cell {
@@ -162,6 +175,7 @@ fn place_text(place: Place) -> Text {
 }
 
 fn question(attempt: Attempt) -> Text {
+  if attempt.reviewed is some(at) { return "Looking back at step {at + 1}" }
   if attempt.sheet.is_finished() { return result(attempt.sheet) }
   variable = attempt.draft.cursor else return "Which line runs next?"
   "What is {attempt.sheet.program.names[variable]} after it?"
@@ -175,10 +189,12 @@ fn result(sheet: Sheet) -> Text {
 
 fn message(attempt: Attempt) -> Text {
   if attempt.notice is some(notice) { return notice }
-  if attempt.sheet.rows.is_empty() { introduction } else { "" }
+  if attempt.sheet.rows.is_empty() { return introduction }
+  feedback.on_row(attempt.sheet, attempt.reviewed else (attempt.sheet.rows.size - 1)).join("\n")
 }
 
 fn keys(attempt: Attempt) -> Str {
-  if attempt.sheet.is_finished() { return "q menu" }
-  if attempt.draft.cursor is none { "e end  q menu" } else { "Enter same  q menu" }
+  if attempt.reviewed is not none { return "k up  j down  Enter back" }
+  if attempt.sheet.is_finished() { return "k look back  q menu" }
+  if attempt.draft.cursor is none { "e end  k back  q menu" } else { "Enter same  q menu" }
 }

@@ -1,6 +1,7 @@
 // Shorthand for the other tests.
 import ./parse
 import ./program { Program, Row, Value, end_row }
+import ./sheet { Sheet }
 
 pub fn code(text: Str) -> Program {
   parse.program(text) catch e { panic("can't read {e.text}") }
@@ -27,4 +28,10 @@ pub fn real_trace(traced: Program) -> List<Row> {
   }
 
   all
+}
+
+pub fn sheet_of(text: Str, typed: Str) -> Sheet {
+  var sheet = Sheet.new(code(text))
+  for each in rows(typed) { sheet.add(each) }
+  sheet
 }

@@ -1,15 +1,9 @@
 import ./exercises
-import ./helpers { code, real_trace, rows }
+import ./helpers { real_trace, sheet_of }
 import ./program { Value }
 
 const sum = "start i = 0, sum = 0\nwhile i < 2\n  i = i + 1\n  sum = sum + i\nsum = sum * 10"
 const two_passes = "1: 0 0; 2: 1 0; 3: 1 1; 1: 1 1; 2: 2 1; 3: 2 3; 1: 2 3"
-
-fn sheet_of(text: Str, typed: Str) -> Sheet {
-  var sheet = Sheet.new(code(text))
-  for row in rows(typed) { sheet.add(row) }
-  sheet
-}
 
 // Returns the marks from row `first` on, with . for right, ~ for carried and X for fresh.
 fn marks_of(text: Str, typed: Str, first: Size = 1) -> Text {

@@ -49,6 +49,8 @@ fn input_for(key: Key) -> Input? {
     :enter | :char(' ') => :confirm
     :backspace => :erase
     :left => :back
+    :up | :char('k') => :up
+    :down | :char('j') => :down
     :char(char) => :char(char.lower_ascii())
     else => none
   }

@@ -1,0 +1,90 @@
+// What a student is told about a row that has been marked. It never says how a test on that row
+// came out, since that's the next row's answer.
+import ./program { Program }
+import ./sheet { MarkedRow, Sheet }
+
+// Returns a few short paragraphs, which take at most six rows of the narrowest screen.
+pub fn on_row(sheet: Sheet, at: Size) -> List<Text> {
+  require at < sheet.rows.size
+
+  row = sheet.rows[at]
+  is_latest = at + 1 == sheet.rows.size and not sheet.is_finished()
+  if row.marks.count(:fresh) > 0 {
+    var told = if row.marks.line == :fresh { on_line(sheet, at) } else { on_values(sheet, at) }
+    if is_latest { told.push("Carry on from your own row.") }
+    return told
+  }
+
+  var told: List<Text> = [on_sound_row(sheet.program, row)]
+  if is_latest and sheet.basis.real.place is :end {
+    told.push("The real run is over by now, so you may also type e.")
+  }
+
+  told
+}
+
+fn on_sound_row(program: Program, row: MarkedRow) -> Text {
+  if row.marks.count(:carried) == 0 { return "✓ Right." }
+
+  has_no_answer = program.next_place(row.above) is none
+    or any variable in 0..row.typed.values.size {
+      program.value_after(row.above, row.typed.place, variable) is none
+    }
+
+  if has_no_answer {
+    "~ After your earlier mistake, this divides by 0 or is too big. Any answer is free."
+  } else {
+    "~ Carried forward. This follows from your earlier mistake, so it costs nothing."
+  }
+}
+
+// The right values aren't given for a wrong line, since that line may come up in a later row.
+fn on_line(sheet: Sheet, at: Size) -> List<Text> {
+  require at < sheet.rows.size
+
+  row = sheet.rows[at]
+  var told = if sheet.line_slip(at) is some(slip) {
+    named(slip.title, slip.lesson)
+  } else {
+    ["✗ That isn't what comes next."]
+  }
+
+  told.push(match sheet.program.next_place(row.above) {
+    some(:line(number)) => "Line {number} was next."
+    some(:end) => "The program had ended."
+    else => panic("a fresh mistake has a right answer")
+  })
+
+  if sheet.value_slip(at) is some(slip) {
+    told.push("✗ {slip.title}?")
+  } else if row.marks.values.has(:fresh) {
+    told.push("✗ The values don't follow.")
+  }
+
+  told
+}
+
+fn on_values(sheet: Sheet, at: Size) -> List<Text> {
+  require at < sheet.rows.size
+
+  row = sheet.rows[at]
+  var corrections = List<Text>()
+  for variable, mark in row.marks.values {
+    if mark != :fresh { continue }
+    due = sheet.program.value_after(row.above, row.typed.place, variable)
+      else panic("a fresh mistake has a right answer")
+    corrections.push("{sheet.program.names[variable]}={due}")
+  }
+
+  var told = if sheet.value_slip(at) is some(slip) {
+    named(slip.title, slip.lesson)
+  } else {
+    ["✗ That isn't what it gives."]
+  }
+
+  told.push("The row above gives {corrections.join(", ")}.")
+  told
+}
+
+// It's put as a question, since a student can reach the same answer some other way.
+fn named(title: Str, lesson: Str) -> List<Text> { ["✗ {title}?", lesson] }
