@@ -17,6 +17,13 @@ pub type Draft {
 
 pub fn Draft.new(program: Program) -> Draft { Draft { values: program.names.map(_ => Text()) } }
 
+// Returns the line and the variable that the cursor is at, or none if it's in the line's cell.
+pub fn Draft.value_cell(self) -> (Size, Size)? {
+  variable = try @cursor
+  some(:line(line)) = @place else panic("the cursor only leaves a cell that has a line")
+  (line, variable)
+}
+
 // Keys that mean nothing in the cursor's cell are ignored.
 pub fn Draft.type_char(edit self, program: Program, char: Char) {
   variable = @cursor else return @choose_line(program, char)

@@ -196,5 +196,9 @@ fn message(attempt: Attempt) -> Text {
 fn keys(attempt: Attempt) -> Str {
   if attempt.reviewed is not none { return "k up  j down  Enter back" }
   if attempt.sheet.is_finished() { return "k look back  q menu" }
-  if attempt.draft.cursor is none { "e end  k back  q menu" } else { "Enter same  q menu" }
+  if attempt.draft.cursor is none {
+    "e end  h hint  k up  q menu"
+  } else {
+    "Enter same  h hint  q menu"
+  }
 }

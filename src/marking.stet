@@ -79,6 +79,18 @@ pub fn Basis.mark(self, program: Program, typed: Row) -> Marks {
   }
 }
 
+// Whether this line could be the next row's without a fresh mistake, whatever its values are.
+pub fn Basis.accepts_line(self, program: Program, place: Place) -> Bool {
+  claim result
+    == (program.next_place(@own) is none
+      or program.next_place(@own) == place
+      or program.next_place(@mended) == place
+      or (@is_in_step and program.next_place(@real) == place))
+
+  mark_cell(place == @next_real(program).place, @is_in_step, @line_follows(program, place))
+    != :fresh
+}
+
 table mark_cell(is_real: Bool, lines_up: Bool, follows: Bool) -> Mark {
   true  | true | _    => :right
   true  | _    | true => :right

@@ -49,6 +49,7 @@ fn input_for(key: Key) -> Input? {
     :enter | :char(' ') => :confirm
     :backspace => :erase
     :left => :back
+    :char('h') | :char('?') => :hint
     :up | :char('k') => :up
     :down | :char('j') => :down
     :char(char) => :char(char.lower_ascii())

@@ -106,3 +106,38 @@ test "k and j look back through the rows, and another key returns to the draft u
   expect screen_after("{keys}5kj") == screen_after("{keys}5")
   expect screen_after("{keys}5kk ") == screen_after("{keys}5")
 }
+
+test "h gives a nudge and then the cell's answer, and starts again in the next cell" {
+  expect screen_after("a1 h").contains("Hint: Work out b")
+  expect screen_after("a1 h?").contains("Hint: It becomes 8.")
+  expect screen_after("a1 hh8  h").contains("Hint: Go down a line.")
+}
+
+test "asking for the same hint again isn't counted" {
+  var app = App.new(), session = ui.Session.new((30, 18))
+  _ = render(edit session, edit app)
+  session.send_keys("ahhh1 hhhh")
+  _ = render(edit session, edit app)
+  expect app.current().hint_count == 3
+}
+
+// Chooses keys that mostly make whole rows, with the odd key of any kind among them.
+const key_groups = [
+  "1 ", "2 ", "3 ", "4 ", "5 ", "6 ", " ", " ", "  ", "   ", "0 ", "-9999 ", "9999 ", "7", "-", "h",
+  "hh", "hh", "k", "j", "\x7f", "\x1b[D", "é", "e",
+]
+
+test "whatever is typed, all of the code and all of the message are on the smallest screen" (
+  choice: u8,
+  groups: List<u8>,
+) {
+  var app = App.new(), session = ui.Session.new((min_columns, min_rows))
+  app.open(Size(choice % exercises.all.size))
+  _ = render(edit session, edit app)
+  for group in groups.first_items(60) {
+    session.send_keys(key_groups[group % key_groups.size])
+    screen = render(edit session, edit app).text()
+    expect not screen.contains("…")
+    expect app.current().sheet.program.lines.all(line => screen.contains(line.text))
+  }
+}

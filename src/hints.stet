@@ -1,0 +1,124 @@
+// Hints for the cell that has the cursor. `for_cell` picks out the few facts that a hint may use,
+// and the words are made from those alone, so they can't reach a later row.
+import ./marking { Basis }
+import ./program { Condition, Expression, Operand, Place, Program, Value }
+
+// The first hint for a cell says where to look, and the second works the cell out.
+pub type Level = nudge | answer
+
+pub type Hint =
+  | first_line
+  | after_assignment(next: Place)
+  | after_test(Condition, next: Place?)
+  | wrong_line
+  // This holds nothing, since the way that the test comes out is the next row's answer.
+  | only_a_test
+  | left_alone
+  | assigned(Expression, value: Value?)
+
+// `cursor` is the line that was typed and the variable that has the cursor, or none in the line's
+// cell.
+pub fn for_cell(program: Program, basis: Basis, cursor: (Size, Size)?) -> Hint {
+  // A hint on the line only tells what follows the student's last row.
+  claim (cursor is none) == (result is :first_line | :after_assignment(_) | :after_test(_, _))
+  claim if result is :first_line { basis.own.place is not :line(_) }
+  claim if result is :after_assignment(next) { program.next_place(basis.own) == next }
+  claim if result is :after_test(condition, next) {
+    program.next_place(basis.own) == next
+      and basis.own.place is :line(above)
+      and program.line(above).action is :test(test)
+      and test.condition == condition
+  }
+
+  // Typing a line that can't run now gets nothing about it, and a test gets nothing about its
+  // outcome.
+  claim if cursor is some((line, _)) {
+    (result is :wrong_line) == not basis.accepts_line(program, :line(line))
+      and if program.line(line).action is :test(_) { result is :wrong_line | :only_a_test }
+  }
+
+  // A hint on a value only tells that one cell.
+  claim if result is :assigned(expression, value) {
+    cursor is some((line, variable))
+      and program.value_after(basis.own, :line(line), variable) == value
+      and program.line(line).action is :assign(assignment)
+      and assignment.variable == variable
+      and assignment.value == expression
+  }
+
+  (line, variable) = cursor else return for_line(program, basis)
+  if not basis.accepts_line(program, :line(line)) { return :wrong_line }
+  :assign(assignment) = program.line(line).action else return :only_a_test
+  if assignment.variable != variable { return :left_alone }
+  :assigned(assignment.value, program.value_after(basis.own, :line(line), variable))
+}
+
+fn for_line(program: Program, basis: Basis) -> Hint {
+  :line(above) = basis.own.place else return :first_line
+  match program.line(above).action {
+    :assign(assignment) => :after_assignment(assignment.next)
+    :test(test) => :after_test(test.condition, program.next_place(basis.own))
+  }
+}
+
+// `above` has the values in the student's last row.
+pub fn Hint.words(self, level: Level, names: [Text], above: [Value]) -> Text {
+  match (self, level) {
+    (:first_line, _) => "A program starts at line 1."
+    (:after_assignment(_), :nudge) => "Go down a line. But a while's block ends by going back to its test, and an if's block by skipping its else."
+    (:after_assignment(next), :answer) => going_to(next)
+    (:after_test(_, _), :nudge) =>
+      "Try the test on the row above. If it's true, go into its block. If not, skip that block."
+    (:after_test(condition, next), :answer) => {
+      question = "{filled_in(condition.left, above)} {condition.comparison.symbol} {filled_in(condition.right, above)}"
+      (some(is_true), some(place)) = (condition.holds(above), next) else return no_answer(question)
+      "{question} is {is_true}. {going_to(place)}"
+    }
+    (:wrong_line, _) => "Check the line first. Backspace goes back to it."
+    (:only_a_test, _) => "A test only looks at values. It changes none of them."
+    (:left_alone, _) => "Only the name left of = changes, and it isn't this one."
+    (:assigned(expression, _), :nudge) => "Work out {written(expression, operand => named(operand, names))} from the row above.{reminder(expression)}"
+    (:assigned(expression, value), :answer) => {
+      sum = filled_in(expression, above)
+      number = value else return no_answer(sum)
+      if expression.rest.is_empty() { "It becomes {number}." } else { "{sum} is {number}." }
+    }
+  }
+}
+
+fn going_to(place: Place) -> Text {
+  if place is :line(number) {
+    "Line {number} is next."
+  } else {
+    "No line is left to run, so type e."
+  }
+}
+
+fn no_answer(sum: Str) -> Text { "{sum} has no answer that fits, so any will do." }
+
+fn reminder(expression: Expression) -> Str {
+  operators = expression.rest.map(((operator, _)) => operator)
+  if operators.has(:div) { return " div divides, and drops the remainder." }
+  if operators.has(:mod) { return " mod is the remainder after dividing." }
+  if operators.has(:times) and operators.size > 1 { " Multiply first." } else { "" }
+}
+
+fn filled_in(expression: Expression, values: [Value]) -> Text {
+  written(expression, operand => {
+    value = operand.value(values)
+    if value < 0 { "({value})" } else { "{value}" }
+  })
+}
+
+fn named(operand: Operand, names: [Text]) -> Text {
+  match operand {
+    :number(value) => "{value}"
+    :variable(variable) => names[variable]
+  }
+}
+
+fn written(expression: Expression, word: fn(Operand) -> Text) -> Text {
+  var text = word(expression.first)
+  for (operator, operand) in expression.rest { text.add(" {operator.symbol} {word(operand)}") }
+  text
+}

@@ -1,0 +1,76 @@
+import ./exercises
+import ./helpers { real_trace, sheet_of }
+import ./program { Assignment, Line }
+import ./sheet { Sheet }
+
+const halving = "start n = 5, b = 0\nwhile n > 2\n  n = n div 2 - b"
+
+fn words_for(sheet: Sheet, cursor: (Size, Size)?, level: Level = :answer) -> Text {
+  for_cell(sheet.program, sheet.basis, cursor)
+    .words(level, sheet.program.names, sheet.basis.own.values)
+}
+
+test "hints on the line" {
+  expect words_for(sheet_of(halving, ""), none) == "A program starts at line 1."
+  expect words_for(sheet_of(halving, "1: 5 0"), none) == "5 > 2 is true. Line 2 is next."
+  expect words_for(sheet_of(halving, "1: 5 0; 2: 2 0"), none) == "Line 1 is next."
+  expect words_for(sheet_of(halving, "1: 5 0; 2: 2 0; 1: 2 0"), none)
+    == "2 > 2 is false. No line is left to run, so type e."
+}
+
+test "hints on a value work from the student's own row" {
+  sheet = sheet_of(halving, "1: 9 -1")
+  expect words_for(sheet, (2, 0), :nudge)
+    == "Work out n div 2 - b from the row above. div divides, and drops the remainder."
+  expect words_for(sheet, (2, 0)) == "9 div 2 - (-1) is 5."
+  expect words_for(sheet, (2, 1)).starts_with("Only the name left of = changes")
+  expect words_for(sheet_of(halving, "1: 9 -9999"), (2, 0)).contains("has no answer")
+}
+
+test "typing a later line doesn't get its values" {
+  expect words_for(sheet_of(halving, ""), (2, 0), each(Level.all))
+    .starts_with("Check the line first.")
+}
+
+test "a hint on a test's row doesn't depend on how the test comes out" {
+  level = each(Level.all)
+  expect words_for(sheet_of(halving, "1: 5 0; 2: 9 0"), (1, 0), level)
+    == words_for(sheet_of(halving, "1: 5 0; 2: 2 0"), (1, 0), level)
+}
+
+// Lists every hint that can be had at one step, for any line that might be typed.
+fn every_hint(sheet: Sheet) -> List<Text> {
+  var all = List<Text>()
+  for level in Level.all {
+    all.push(words_for(sheet, none, level))
+    for line in 1..=sheet.program.lines.size {
+      for variable in 0..sheet.program.names.size {
+        all.push(words_for(sheet, (line, variable), level))
+      }
+    }
+  }
+
+  all
+}
+
+test "no hint changes when the rest of the run is changed" {
+  traced = exercises.all[each(0..exercises.all.size)].program
+  real = real_trace(traced)
+  at = each(0..real.size)
+
+  // Only the lines that have run, and the one that's running, are kept.
+  var changed = copy traced
+  for index, edit line in changed.lines {
+    if real[..=at].any(row => row.place == :line(index + 1)) { continue }
+    action = Assignment { variable: 0, value: Expression { first: :number(777) }, next: :end }
+    line = Line { text: "changed", depth: 0, follows_else: false, action: :assign(action) }
+  }
+
+  var sheet = Sheet.new(traced), other = Sheet.new(changed)
+  for row in real[..at] {
+    sheet.add(row)
+    other.add(row)
+  }
+
+  expect every_hint(sheet) == every_hint(other)
+}
