@@ -1,8 +1,13 @@
 // The state of the interface. This module knows nothing about the screen.
 import ./attempt { Attempt, Input }
 import ./exercises
+import ./progress { Progress }
 
 pub data App {
+  // Tells this run's attempts from those of every other run.
+  run_id: Text,
+  progress: Progress,
+  attempt_count: Int = 0,
   // A position in `exercises.all`.
   selected: Size = 0,
   is_open: Bool = false,
@@ -10,14 +15,18 @@ pub data App {
   attempts: Map<Size, Attempt> = Map(),
 }
 
-pub fn App.new() -> App { App {} }
+pub fn App.new(run_id: Str, progress: Progress) -> App { App { run_id, progress } }
 
 // Goes on with an unfinished attempt, so that leaving by accident loses nothing.
-pub fn App.open(edit self, exercise: Size) {
+pub fn App.open(edit self, exercise: Size, now: Moment) {
   require exercise < exercises.all.size
 
   is_resumed = @attempts.get(exercise) is some(latest) and not latest.sheet.is_finished()
-  if not is_resumed { @attempts[exercise] = Attempt.new(exercises.all[exercise]) }
+  if not is_resumed {
+    @attempt_count += 1
+    @attempts[exercise] = Attempt.new("{@run_id}-{@attempt_count}", exercises.all[exercise], now)
+  }
+
   @selected = exercise
   @is_open = true
 }
@@ -28,4 +37,9 @@ pub fn App.current(self) -> edit Attempt {
   @attempts.get(@selected) else panic("an open exercise has an attempt")
 }
 
-pub fn App.handle(edit self, input: Input) { @current().handle(input) }
+// An attempt isn't reported until a row has been marked or a hint has been shown.
+pub fn App.handle(edit self, input: Input) {
+  before = @current().report_version()
+  @current().handle(input)
+  if @current().report_version() != before { @progress.put(@current().report()) }
+}

@@ -2,28 +2,33 @@
 import ./draft { Draft }
 import ./exercises { Exercise }
 import ./hints { Level }
+import ./progress { Mistake, NamedSlip, Report }
 import ./sheet { Sheet }
 
 pub type Input = char(Char) | confirm | erase | back | hint | up | down
 
 pub type Attempt {
-  pub readonly title: Text,
+  id: Text,
+  pub readonly exercise: Exercise,
+  started: Moment,
   pub readonly sheet: Sheet,
   pub readonly draft: Draft,
   // The answer to the last key, if it had one.
   pub readonly notice: Text? = none,
   // The position of the marked row that the student is looking back at.
   pub readonly reviewed: Size? = none,
-  pub readonly hint_count: Int = 0,
+  pub readonly hint_count: Size = 0,
   // The different hints that have been shown for this row. Seeing one again isn't counted.
   seen_hints: Set<Text> = Set(),
   // The cells in this row that have had their first hint.
   nudged: Set<(Size, Size)?> = Set(),
 }
 
-pub fn Attempt.new(exercise: Exercise) -> Attempt {
+pub fn Attempt.new(id: Str, exercise: Exercise, started: Moment) -> Attempt {
   Attempt {
-    title: exercise.title,
+    id,
+    exercise,
+    started,
     sheet: Sheet.new(exercise.program),
     draft: Draft.new(exercise.program),
   }
@@ -64,4 +69,58 @@ fn Attempt.show_hint(edit self) {
   words = hint.words(level, @sheet.program.names, @sheet.basis.own.values)
   if @seen_hints.add(words) { @hint_count += 1 }
   @notice = "Hint: {words}"
+}
+
+// This changes whenever the report does.
+pub fn Attempt.report_version(self) -> Int { @sheet.rows.size + @hint_count }
+
+pub fn Attempt.report(self) -> Report {
+  Report {
+    id: @id,
+    exercise: @exercise.title,
+    started: @started,
+    is_finished: @sheet.is_finished(),
+    steps: @sheet.rows.count(row => row.typed.place is :line(_)),
+    real_steps: @exercise.steps,
+    right: @sheet.count(:right),
+    carried: @sheet.count(:carried),
+    hints: @hint_count,
+    mistakes: mistakes(@sheet),
+    slips: slips(@sheet),
+  }
+}
+
+fn mistakes(sheet: Sheet) -> List<Mistake> {
+  var found = List<Mistake>()
+  for at, row in sheet.rows {
+    step = at + 1
+    if row.marks.line == :fresh {
+      due = row.due_place(sheet.program).label()
+      found.push(Mistake { step, cell: "line", typed: row.typed.place.label(), due })
+    }
+
+    for variable, mark in row.marks.values {
+      if mark != :fresh { continue }
+      cell = sheet.program.names[variable]
+      due = "{row.due_value(sheet.program, variable)}"
+      found.push(Mistake { step, cell, typed: "{row.typed.values[variable]}", due })
+    }
+  }
+
+  found
+}
+
+fn slips(sheet: Sheet) -> List<NamedSlip> {
+  var found = List<NamedSlip>()
+  for at in 0..sheet.rows.size {
+    if sheet.line_slip(at) is some(slip) {
+      found.push(NamedSlip { step: at + 1, title: slip.title })
+    }
+
+    if sheet.value_slip(at) is some(slip) {
+      found.push(NamedSlip { step: at + 1, title: slip.title })
+    }
+  }
+
+  found
 }

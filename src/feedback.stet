@@ -49,11 +49,8 @@ fn on_line(sheet: Sheet, at: Size) -> List<Text> {
     ["✗ That isn't what comes next."]
   }
 
-  told.push(match sheet.program.next_place(row.above) {
-    some(:line(number)) => "Line {number} was next."
-    some(:end) => "The program had ended."
-    else => panic("a fresh mistake has a right answer")
-  })
+  due = row.due_place(sheet.program)
+  told.push(if due is :line(number) { "Line {number} was next." } else { "The program had ended." })
 
   if sheet.value_slip(at) is some(slip) {
     told.push("✗ {slip.title}?")
@@ -71,8 +68,7 @@ fn on_values(sheet: Sheet, at: Size) -> List<Text> {
   var corrections = List<Text>()
   for variable, mark in row.marks.values {
     if mark != :fresh { continue }
-    due = sheet.program.value_after(row.above, row.typed.place, variable)
-      else panic("a fresh mistake has a right answer")
+    due = row.due_value(sheet.program, variable)
     corrections.push("{sheet.program.names[variable]}={due}")
   }
 

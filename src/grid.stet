@@ -37,7 +37,7 @@ pub fn show(attempt: Attempt, screen_height: Size) {
   // The table needs its heading, the row that's being typed and the row above that.
   var room = screen_height - code.size - footer_height - 1
   if room > 2 {
-    ui.label(attempt.title, style: bold)
+    ui.label(attempt.exercise.title, style: bold)
     room -= 1
   }
 
@@ -121,7 +121,7 @@ fn Cell.runs(self, width: Int) -> List<Run> {
 }
 
 fn start_row(program: Program) -> List<Run> {
-  lay_out("", Cell { text: place_text(:start) }, program.start_values.map(value => Cell {
+  lay_out("", Cell { text: Place.start.label() }, program.start_values.map(value => Cell {
     text: "{value}",
   }))
 }
@@ -133,7 +133,7 @@ fn marked_row(step: Int, row: MarkedRow, is_reviewed: Bool) -> List<Run> {
   )
   lay_out(
     if is_reviewed { ">{step}" } else { "{step}" },
-    marked_cell(place_text(row.typed.place), row.marks.line),
+    marked_cell(row.typed.place.label(), row.marks.line),
     values,
   )
 }
@@ -144,7 +144,7 @@ fn marked_cell(text: Str, mark: Mark) -> Cell {
 }
 
 fn draft_row(step: Int, draft: Draft) -> List<Run> {
-  line = draft_cell(draft.place.map(place => place_text(place)) else "", draft.cursor is none)
+  line = draft_cell(draft.place.map(place => place.label()) else "", draft.cursor is none)
   lay_out(
     "{step}",
     line,
@@ -165,14 +165,6 @@ fn empty_row(step: Int, program: Program) -> List<Run> {
 }
 
 fn empty_cell() -> Cell { Cell { text: ".", style: dim } }
-
-fn place_text(place: Place) -> Text {
-  match place {
-    :start => "start"
-    :line(number) => "{number}"
-    :end => "end"
-  }
-}
 
 fn question(attempt: Attempt) -> Text {
   if attempt.reviewed is some(at) { return "Looking back at step {at + 1}" }

@@ -1,6 +1,8 @@
 // Shorthand for the other tests.
+import ./app { App }
 import ./parse
 import ./program { Program, Row, Value, end_row }
+import ./progress { Progress }
 import ./sheet { Sheet }
 
 pub fn code(text: Str) -> Program {
@@ -35,3 +37,17 @@ pub fn sheet_of(text: Str, typed: Str) -> Sheet {
   for each in rows(typed) { sheet.add(each) }
   sheet
 }
+
+// Opens an exercise and types the keys, in which a space confirms a cell and h asks for a hint.
+pub fn play(edit state: App, exercise: Size, keys: Str) {
+  state.open(exercise, Moment.from_seconds(1_799_357_400))  // 2027-01-07, at 21:30 UTC
+  for key in keys.chars {
+    state.handle(match key {
+      ' ' => :confirm
+      'h' => :hint
+      else => :char(key)
+    })
+  }
+}
+
+pub fn new_app(run_id: Str = "run") -> App { App.new(run_id, Progress {}) }

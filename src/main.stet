@@ -5,8 +5,10 @@ import cli
 import io
 import screen_io { ScreenIo }
 import terminal
+import uuid
 import extra/term_ui as ui
 import ./app { App }
+import ./progress { Progress }
 import ./view
 
 // Practice tracing code, one step at a time.
@@ -22,7 +24,7 @@ const ui_options = ui.Options { uses_mouse: false, uses_alt: false }
 fn run_on_screen(edit app: App) -> ui.Ending {
   (ending, received) = terminal.full_screen(time_to_stop, screen => with ScreenIo = screen.io() {
     ui.run(edit app, ui_options, (edit draft, edit provider) => with ui.View = edit provider {
-      view.show(edit draft)
+      view.show(edit draft, Clock.now())
     })
   })
 
@@ -33,7 +35,7 @@ fn run_on_screen(edit app: App) -> ui.Ending {
 
 fn main() -> u8 {
   _ = cli.read<Options>("filltrace") catch e { return cli.report(e) }
-  var app = App.new()
+  var app = App.new("{uuid.v4(Random.bytes(16))}", Progress {})
   ending = run_on_screen(edit app) catch e {
     return io.report(1, "filltrace: can't use the terminal: {e}")
   }

@@ -6,6 +6,14 @@ pub type Value = Int where -9999 <= it <= 9999
 // Where a step is. Lines count from 1, as they do on the screen.
 pub type Place = start | line(Size) | end
 
+pub fn Place.label(self) -> Text {
+  match self {
+    :start => "start"
+    :line(number) => "{number}"
+    :end => "end"
+  }
+}
+
 pub table Operator | symbol: Str {
   plus             | "+"
   minus            | "-"

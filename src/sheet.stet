@@ -1,10 +1,24 @@
 // A student's table for one exercise, which is marked a row at a time.
 import ./line_slips { LineSlip }
 import ./marking { Basis, Mark, Marks }
-import ./program { Program, Row }
+import ./program { Place, Program, Row, Value }
 import ./value_slips { ValueSlip }
 
 pub data MarkedRow { above: Row, typed: Row, marks: Marks }
+
+// These two return what should have been in a cell that's a fresh mistake.
+pub fn MarkedRow.due_place(self, program: Program) -> Place {
+  require @marks.line == :fresh
+
+  program.next_place(@above) else panic("a fresh mistake has a right answer")
+}
+
+pub fn MarkedRow.due_value(self, program: Program, variable: Size) -> Value {
+  require @marks.values.get(variable) == :fresh
+
+  program.value_after(@above, @typed.place, variable)
+    else panic("a fresh mistake has a right answer")
+}
 
 // Each fresh mistake costs one, and nothing else costs anything.
 spec fn cost(rows: [MarkedRow]) -> Int {

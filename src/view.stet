@@ -5,6 +5,7 @@ import ./app { App }
 import ./attempt { Input }
 import ./exercises
 import ./grid
+import ./progress { Progress }
 
 // The key that opens each exercise. There's no q, since that quits.
 const letters = "abcdefghijklmnoprstuvwxyz"
@@ -13,14 +14,14 @@ const letters = "abcdefghijklmnoprstuvwxyz"
 const min_columns = 30
 const min_rows = 18
 
-pub fn show(edit app: App) {
+pub fn show(edit app: App, now: Moment) {
   ui.with_size((columns, rows) => {
     if columns < min_columns or rows < min_rows {
       too_small()
     } else if app.is_open {
       exercise(edit app, rows)
     } else {
-      menu(edit app)
+      menu(edit app, now)
     }
   })
 }
@@ -57,18 +58,27 @@ fn input_for(key: Key) -> Input? {
   }
 }
 
-fn menu(edit app: App) {
+fn menu(edit app: App, now: Moment) {
   ui.label("Fill In the Trace", style: Style { bold: true })
   app.selected = ui.list("exercises", exercises.all.size, app.selected, at => {
-    ui.label("{Char(letters[at])} {exercises.all[at].title}")
+    title = exercises.all[at].title
+    ui.label("{Char(letters[at])} {title.pad_end(17)} {standing(app.progress, title)}")
   })
 
   ui.label("Press a letter. q quits", style: Style { dim: true })
 
   for at in 0..exercises.all.size {
-    if ui.is_pressed(:char(Char(letters[at]))) { app.open(at) }
+    if ui.is_pressed(:char(Char(letters[at]))) { app.open(at, now) }
   }
 
-  if ui.is_pressed(:enter) { app.open(app.selected) }
+  if ui.is_pressed(:enter) { app.open(app.selected, now) }
   if ui.is_pressed(:char('q')) { ui.quit() }
+}
+
+fn standing(progress: Progress, exercise: Str) -> Text {
+  match progress.best(exercise) {
+    some(0) => "✓"
+    some(mistakes) => "{mistakes} wrong"
+    none => if progress.reports.any(report => report.exercise == exercise) { "started" } else { "" }
+  }
 }

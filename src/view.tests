@@ -1,17 +1,18 @@
 // A Session runs the view with no terminal.
 import extra/tui { Frame }
-import ./helpers { real_trace }
+import ./helpers { new_app, real_trace }
 import ./program { Row }
 
 const down = "\x1b[B"
+const now = Moment.epoch()
 
 fn render(edit session: ui.Session, edit app: App) -> Frame {
-  session.render((edit provider) => with ui.View = edit provider { show(edit app) })
+  session.render((edit provider) => with ui.View = edit provider { show(edit app, now) })
 }
 
 // Returns the text on a phone's screen after these keys are typed.
 fn screen_after(keys: Str, size: (Int, Int) = (30, 18)) -> Text {
-  var app = App.new(), session = ui.Session.new(size)
+  var app = new_app(), session = ui.Session.new(size)
   _ = render(edit session, edit app)
   session.send_keys(keys)
   render(edit session, edit app).text()
@@ -54,7 +55,7 @@ test "the result counts only the fresh mistakes" {
 
 test "each exercise can be done on the smallest screen, with nothing cut off" {
   at = each(0..exercises.all.size)
-  var app = App.new(), session = ui.Session.new((min_columns, min_rows))
+  var app = new_app(), session = ui.Session.new((min_columns, min_rows))
   _ = render(edit session, edit app)
   session.send_keys("{Char(letters[at])}")
   for row in real_trace(exercises.all[at].program) {
@@ -82,15 +83,15 @@ test "an unfinished attempt goes on, and a finished one starts again" {
 }
 
 test "a screen that's too small says so, and takes no answers" {
-  var app = App.new(), session = ui.Session.new(each((29, 18), (30, 17)))
+  var app = new_app(), session = ui.Session.new(each((29, 18), (30, 17)))
   session.send_keys("a1   ")
   expect render(edit session, edit app).text().contains("This needs 30 columns")
   expect app.attempts.is_empty()
 }
 
 test "a screen of any size can be drawn" (columns: u8, rows: u8) {
-  var app = App.new(), session = ui.Session.new((Int(columns), Int(rows)))
-  app.open(6)
+  var app = new_app(), session = ui.Session.new((Int(columns), Int(rows)))
+  app.open(6, now)
   _ = render(edit session, edit app)
 }
 
@@ -114,7 +115,7 @@ test "h gives a nudge and then the cell's answer, and starts again in the next c
 }
 
 test "asking for the same hint again isn't counted" {
-  var app = App.new(), session = ui.Session.new((30, 18))
+  var app = new_app(), session = ui.Session.new((30, 18))
   _ = render(edit session, edit app)
   session.send_keys("ahhh1 hhhh")
   _ = render(edit session, edit app)
@@ -131,8 +132,8 @@ test "whatever is typed, all of the code and all of the message are on the small
   choice: u8,
   groups: List<u8>,
 ) {
-  var app = App.new(), session = ui.Session.new((min_columns, min_rows))
-  app.open(Size(choice % exercises.all.size))
+  var app = new_app(), session = ui.Session.new((min_columns, min_rows))
+  app.open(Size(choice % exercises.all.size), now)
   _ = render(edit session, edit app)
   for group in groups.first_items(60) {
     session.send_keys(key_groups[group % key_groups.size])
@@ -140,4 +141,12 @@ test "whatever is typed, all of the code and all of the message are on the small
     expect not screen.contains("…")
     expect app.current().sheet.program.lines.all(line => screen.contains(line.text))
   }
+}
+
+test "the menu shows the best finished attempt at each exercise" {
+  screen = screen_after("a1 8  2  5 3 13  e q" + "ae q" + "b1 0 0 e q" + "chq" + "dq")
+  expect screen.contains("a Copy a value      ✓")
+  expect screen.contains("b A broken swap     3 wrong")
+  expect screen.contains("c A real swap       started")
+  expect screen.contains("d Buying mangoes\n")
 }

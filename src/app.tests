@@ -1,0 +1,42 @@
+import ./helpers { new_app, play }
+import ./progress { Mistake, NamedSlip }
+
+test "a report has each fresh mistake and slip, and counts the other cells" {
+  var app = new_app()
+  play(edit app, 0, "1 3 3 hh2  5 e ")
+  [report] = app.progress.reports else panic("there's one attempt")
+  expect report.exercise == "Copy a value" and report.is_finished
+  expect (report.steps, report.real_steps, report.right, report.carried, report.hints)
+    == (2, 3, 3, 1, 2)
+  expect report.mistakes == [
+    Mistake { step: 1, cell: "a", typed: "3", due: "8" },
+    Mistake { step: 1, cell: "b", typed: "3", due: "8" },
+    Mistake { step: 3, cell: "line", typed: "end", due: "3" },
+  ]
+  expect report.slips == [NamedSlip { step: 1, title: "Reversed assignment" }]
+}
+
+test "each attempt has one report, and only looking at an exercise has none" {
+  var app = new_app()
+  play(edit app, 0, "1 8  ")
+  play(edit app, 1, "1 9")
+  play(edit app, 0, "e ")
+  play(edit app, 0, "h")
+  expect app.progress.reports.map(report => report.is_finished) == [true, false]
+}
+
+test "a report accounts for every cell, whatever is typed" (choice: u8, keys: List<u8>) {
+  typed = "123456-h        "
+  var app = new_app()
+  play(
+    edit app,
+    Size(choice % exercises.all.size),
+    keys.map(key => "{Char(typed[key % typed.size])}").join("") + "h",
+  )
+  sheet = app.current().sheet
+  report = app.progress.reports[0]
+  expect report.mistakes.size == sheet.count(:fresh)
+  expect report.right + report.carried + report.mistakes.size
+    == report.steps * (1 + sheet.program.names.size)
+  expect report.mistakes.all(mistake => mistake.typed != mistake.due)
+}

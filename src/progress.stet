@@ -1,0 +1,54 @@
+// What's kept about a student's attempts. It holds words and not positions, so that it still reads
+// correctly once the exercises have changed.
+import json { Json }
+
+// `cell` is "line", or a variable's name. `due` is what follows from the student's row above.
+pub data Mistake { step: Size, cell: Text, typed: Text, due: Text }
+
+pub data NamedSlip { step: Size, title: Text }
+
+pub data Report {
+  id: Text,
+  exercise: Text,
+  started: Moment,
+  is_finished: Bool,
+  // The number of lines that the student ran, and that the real run takes.
+  steps: Size,
+  real_steps: Size,
+  right: Size,
+  carried: Size,
+  hints: Size,
+  mistakes: List<Mistake>,
+  slips: List<NamedSlip>,
+}
+
+pub data Progress { reports: List<Report> = [] }
+
+pub Progress is Json { is_saved = true }
+
+// Adds an attempt's report, or brings it up to date.
+pub fn Progress.put(edit self, take report: Report) {
+  claim @reports.has(old report)
+
+  // Every other attempt stays as it was, and where it was.
+  claim every at, earlier in old @reports {
+    at < @reports.size and (earlier.id == old report.id or @reports[at] == earlier)
+  }
+
+  // An attempt that's saved again isn't listed again.
+  claim @reports.size
+    == (old @reports).size
+      + if (old @reports).any(each => each.id == old report.id) { 0 } else { 1 }
+
+  if @reports.find_where(each => each.id == report.id) is some(at) {
+    @reports[at] = report
+  } else {
+    @reports.push(report)
+  }
+}
+
+// Returns the fewest mistakes in any finished attempt at an exercise.
+pub fn Progress.best(self, exercise: Str) -> Size? {
+  finished = @reports.filter(report => report.exercise == exercise and report.is_finished)
+  finished.map(report => report.mistakes.size).min()
+}
