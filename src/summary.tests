@@ -1,0 +1,64 @@
+import ./helpers { new_app, play }
+
+test "a summary has totals, slips and then each attempt, newest first" {
+  var app = new_app()
+  play(edit app, 0, "1 3 3 2  5 3 8  e ")
+  play(edit app, 7, "1   2 2  hh2 1  1   2 0  2 -1  ")
+  expect text("Amina", app.progress) == """
+    Fill In the Trace
+    Student: Amina
+
+    Exercises finished: 1 of 14
+    With no mistake or hint: 0
+    Attempts: 2
+
+    Slips that fit the answers
+      1 x Reversed assignment
+      1 x Test left out
+      1 x Extra loop pass
+
+    Countdown: not finished
+      2027-01-08 00:30 EAT
+      Steps: 6 (real run: 8)
+      Right cells: 11
+      Carried forward: 5
+      Hints: 2
+      Fresh mistakes: 2
+        Step 3: line 2, not 1
+          Test left out?
+        Step 6: line 2, not 1
+          Extra loop pass?
+
+    Copy a value: finished
+      2027-01-08 00:30 EAT
+      Steps: 3 (real run: 3)
+      Right cells: 6
+      Carried forward: 2
+      Hints: 0
+      Fresh mistakes: 2
+        Step 1: a 3, not 8
+        Step 1: b 3, not 8
+          Reversed assignment?
+
+    """
+}
+
+test "an exercise counts once, and only as flawless if no hint was used" {
+  var app = new_app()
+  for _ in 0..2 { play(edit app, 0, "1 8  2  5 3 13  e ") }
+  play(edit app, 1, "h1 9  2   3 18  e ")
+  expect text("Amina", app.progress)
+    .contains("finished: 2 of 14\nWith no mistake or hint: 1\nAttempts: 3")
+}
+
+test "the commonest slip is listed first" {
+  var app = new_app()
+  play(edit app, 0, "1 3 3 2   3   ")
+  expect text("Amina", app.progress)
+    .contains("  2 x Result not stored\n  1 x Reversed assignment\n")
+}
+
+test "a student who has done nothing has a summary too" {
+  expect text("Amina", Progress {})
+    .ends_with("finished: 0 of 14\nWith no mistake or hint: 0\nAttempts: 0\n")
+}
