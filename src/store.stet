@@ -1,0 +1,44 @@
+// A student's two files: the saved progress, and the tutor's summary that's made from it.
+import io
+import json
+import unicode
+import ./progress { Progress, Report }
+import ./summary
+
+// How long to wait for another copy of the program to finish saving.
+const lock_wait = 2s
+
+// `key` names the files. It's the same however the student's name is capitalized.
+pub type Store { folder: Path, pub readonly student: Text, key: Text }
+
+// Returns none if the words aren't a name.
+pub fn Store.new(folder: Path, name: Str) -> Store? {
+  student = name.words().list().join(" ")
+  if not unicode.is_letter(try student.char_list().first()) { return none }
+  if student.chars.any(char => char.is_unsafe_to_print() or `/\_:*?"<>|`.char_list().has(char)) {
+    return none
+  }
+
+  Store { folder, student, key: unicode.name_key(student).replace(" ", "_") }
+}
+
+pub fn Store.progress_path(self) -> Path { "{@folder}/{@key}.json" }
+
+pub fn Store.summary_path(self) -> Path { "{@folder}/{@key}.txt" }
+
+// A file that can't be read is a failure, since starting afresh would overwrite it.
+pub fn Store.load(self) -> Progress {
+  saved = io.read(@progress_path()) catch io.Error { reason: :missing, .. } { return Progress {} }
+  json.decode_saved<Progress>(saved)
+}
+
+// Adds the reports to whatever is saved by now, which another copy of the program may have added
+// to. If this stops between the two files, the next save brings the summary up to date.
+pub fn Store.save(self, reports: [Report]) {
+  io.make_folders(@folder)
+  _lock = io.lock("{@folder}/", lock_wait)
+  var all = @load()
+  for report in reports { all.put(report) }
+  io.save(@progress_path(), json.encode(all))
+  io.save(@summary_path(), summary.text(@student, all))
+}

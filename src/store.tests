@@ -1,0 +1,84 @@
+import sim
+import system { FakeDisk }
+import tasks
+import ./helpers { new_app, play }
+
+with Fs, Disk, FileInfo, FileControl = FakeDisk.new()
+
+fn store_for(name: Str) -> Store { Store.new("results", name) else panic("that's a name") }
+
+fn reports(run_id: Str, keys: Str) -> List<Report> {
+  var app = new_app(run_id)
+  play(edit app, 0, keys)
+  app.progress.reports
+}
+
+test "what's saved is loaded, and summarized for the tutor" {
+  store = store_for("Amina")
+  expect store.load() == Progress {}
+  store.save(reports("one", "1 3 3 "))
+  expect store.load().reports == reports("one", "1 3 3 ")
+  expect io.read_text("results/amina.txt") == summary.text("Amina", store.load())
+}
+
+test "saving an attempt again updates it, and keeps the others" {
+  store = store_for("Amina")
+  store.save(reports("one", "1 3 3 "))
+  store.save(reports("two", "e "))
+  store.save(reports("one", "1 3 3 e "))
+  expect store.load().reports == reports("one", "1 3 3 e ") + reports("two", "e ")
+}
+
+test "a name finds its files however it's capitalized or spaced, and nobody else's" {
+  store_for("Wanjikũ Ng'ang'a").save(reports("one", "e "))
+  expect store_for("  WANJIKU\u{303}  ng'ang'a").load().reports.size == 1
+  expect store_for("Wanjikũ").load().reports.is_empty()
+}
+
+test "what isn't a name is refused" {
+  expect Store.new("results", each("", " ", "..", "../a", "a/b", "a_b", "a\x1b[2J", "-a")) is none
+}
+
+test "a damaged file, or a newer version's, is left as it is" {
+  contents = each("", `{"reports":[`, `{"reports":[],"grade":1}`)
+  io.make_folders("results")
+  io.save("results/amina.json", contents)
+  expect store_for("Amina").save(reports("one", "e ")) fails json.Error { .. }
+  expect io.read_text("results/amina.json") == contents
+}
+
+test "copies that save at the same time keep each other's attempts" {
+  saved = simulate(() => tasks.map(["one", "two", "three"], run_id => {
+    store_for("Amina").save(reports(run_id, "e ")) catch _ { return none }
+    some(reports(run_id, "e ")[0])
+  }))
+
+  kept = store_for("Amina").load().reports
+  for outcome in saved {
+    if outcome is some(report) { expect kept.has(report) }
+  }
+}
+
+test "a crash, a failing disk or a power cut loses no earlier attempt" {
+  store = store_for("Amina")
+  earlier = reports("one", "e ")
+  store.save(earlier)
+  is_saved = simulate(() => sim.with_crashes(() => {
+    store.save(reports("two", "1 3 3 ")) catch _ { return false }
+    true
+  }))
+
+  Disk.restart(Sim.below(9))
+
+  kept = store.load()
+  if kept.reports == earlier {
+    expect not is_saved
+  } else {
+    expect kept.reports == earlier + reports("two", "1 3 3 ")
+  }
+
+  on_disk = io.read_text("results/amina.txt")
+  if on_disk != summary.text("Amina", kept) {
+    expect not is_saved and on_disk == summary.text("Amina", Progress { reports: earlier })
+  }
+}
