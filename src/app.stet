@@ -7,6 +7,10 @@ pub data App {
   // Tells this run's attempts from those of every other run.
   run_id: Text,
   progress: Progress,
+  // The reports that have changed since the last save, or none if no save is due. One is due at the
+  // start, to mend a summary that's out of date and to warn early if saving doesn't work.
+  unsaved: Progress? = Progress {},
+  save_problem: Text? = none,
   attempt_count: Int = 0,
   // A position in `exercises.all`.
   selected: Size = 0,
@@ -41,5 +45,16 @@ pub fn App.current(self) -> edit Attempt {
 pub fn App.handle(edit self, input: Input) {
   before = @current().report_version()
   @current().handle(input)
-  if @current().report_version() != before { @progress.put(@current().report()) }
+  if @current().report_version() == before { return }
+
+  report = @current().report()
+  var unsaved = @unsaved.take() else Progress {}
+  unsaved.put(report)
+  @unsaved = unsaved
+  @progress.put(report)
+}
+
+pub fn App.mark_saved(edit self) {
+  @unsaved = none
+  @save_problem = none
 }

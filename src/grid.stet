@@ -30,7 +30,7 @@ table look(mark: Mark) -> (Str, Style) {
   :fresh   => ("✗", Style { color: :red, bold: true })
 }
 
-pub fn show(attempt: Attempt, screen_height: Size) {
+pub fn show(attempt: Attempt, screen_height: Size, has_save_failed: Bool) {
   program = attempt.sheet.program
   code = listing(program, marked_line(attempt))
 
@@ -52,7 +52,11 @@ pub fn show(attempt: Attempt, screen_height: Size) {
   if has_gaps { ui.label("") }
   ui.label(question(attempt), style: Style { color: :cyan, bold: true })
   ui.column(height: :fill, () => ui.text(message(attempt)))
-  ui.label(keys(attempt), style: dim)
+  if has_save_failed {
+    ui.label("NOT SAVED. q shows why", style: Style { color: :red, bold: true })
+  } else {
+    ui.label(keys(attempt), style: dim)
+  }
 }
 
 // Returns the line that the student chose. The one that's due is never pointed out.

@@ -1,30 +1,63 @@
-// filltrace
+// filltrace NAME [--folder FOLDER]
 //
 // A practice grid in which students predict each variable after each step of a short program.
 import cli
 import io
+import json
 import screen_io { ScreenIo }
 import terminal
 import uuid
 import extra/term_ui as ui
 import ./app { App }
-import ./progress { Progress }
+import ./store { Store }
+import ./summary
 import ./view
 
+// Only the store writes files, so nothing else can overwrite a student's work.
+claim never uses files except [files.read, Store.save]
+
 // Practice tracing code, one step at a time.
-data Options is cli.Cli {}
+data Options {
+  name: Words,        // your name, for the tutor's summary
+  folder: cli.File?,  // where to save, in place of trace-results
+}
+
+type Words = List<Text> where it.size > 0
+
+Options is cli.Cli { name as "NAME", folder as "--folder FOLDER" }
 
 // How long the program has to finish after a signal such as SIGTERM.
 const time_to_stop = 5s
 
+// A phone may end the program at any time, so a row is saved as soon as its marks have been drawn.
+const save_delay = 20ms
+const retry_delay = 10s
+
 // While a program listens to the mouse, a tap on a phone's terminal doesn't bring up the keyboard.
 const ui_options = ui.Options { uses_mouse: false, uses_alt: false }
 
+type Failure { message: LogLine }
+
+fn save_changes(store: Store, edit app: App) {
+  unsaved = app.unsaved else return
+  store.save(unsaved.reports)
+  app.mark_saved()
+}
+
+// Practice goes on while the phone is full, and the save is tried again.
+fn autosave(store: Store, edit app: App) {
+  if app.unsaved is none { return }
+  if ui.every("save", if app.save_problem is none { save_delay } else { retry_delay }) {
+    save_changes(store, edit app) catch e { app.save_problem = "{e}" }
+  }
+}
+
 // Takes over the terminal, runs the view until it ends, and then puts the terminal back.
-fn run_on_screen(edit app: App) -> ui.Ending {
+fn run_on_screen(store: Store, edit app: App) -> ui.Ending {
   (ending, received) = terminal.full_screen(time_to_stop, screen => with ScreenIo = screen.io() {
     ui.run(edit app, ui_options, (edit draft, edit provider) => with ui.View = edit provider {
       view.show(edit draft, Clock.now())
+      autosave(store, edit draft)
     })
   })
 
@@ -33,14 +66,37 @@ fn run_on_screen(edit app: App) -> ui.Ending {
   ending
 }
 
-fn main() -> u8 {
-  _ = cli.read<Options>("filltrace") catch e { return cli.report(e) }
-  var app = App.new("{uuid.v4(Random.bytes(16))}", Progress {})
-  ending = run_on_screen(edit app) catch e {
-    return io.report(1, "filltrace: can't use the terminal: {e}")
+fn run(store: Store) -> ui.Ending {
+  saved = store.load() catch e {
+    reason: LogLine = match e {
+      io.Error(problem) => "{problem}"
+      json.Error(problem) => "{store.progress_path()}: {problem}"
+    }
+
+    fail Failure { message: "can't read your saved work, so it was left as it is: {reason}" }
   }
 
-  // Save the user's work however it ended, but act on what they chose only after a quit.
+  var app = App.new("{uuid.v4(Random.bytes(16))}", saved)
+  ending = run_on_screen(store, edit app) catch e {
+    fail Failure { message: "can't use the terminal: {e}" }
+  }
+
+  save_changes(store, edit app) catch e {
+    Console.print(summary.text(store.student, app.progress))
+    fail Failure { message: "can't save your summary, so it's printed above: {e}" }
+  }
+
+  Console.print("Your tutor's summary is in {store.summary_path().display()}")
+  ending
+}
+
+fn main() -> u8 {
+  options = cli.read<Options>("filltrace") catch e { return cli.report(e) }
+  folder: Path = if options.folder is some(given) { given.path() } else { "trace-results" }
+  store = Store.new(folder, options.name.join(" ")) else return cli.report(
+    cli.invalid("filltrace", "NAME should be your name, such as Amina Otieno")
+  )
+  ending = run(store) catch failure { return io.report(1, "filltrace: {failure.message}") }
   match ending {
     :quit => 0
     :interrupted => 130  // as a shell reports Ctrl-C

@@ -1,37 +1,136 @@
-// These tests run the real main on a fake terminal. Time is simulated, so waiting takes no time.
-import sockets { FakeSignals }
-import system { FakeEnv, FakeLog, FakeStdin, FakeStdout }
-import unix { FakeTerminal }
-
-with Env = FakeEnv.new(),
-  Log = FakeLog.new(),
-  Signals = FakeSignals.new(),
-  Stdin = FakeStdin { input: [], stays_open: true },
-  Stdout, Console = FakeStdout.new(),
-  Terminal = FakeTerminal.new()
-
-test "q quits, and the terminal is put back" {
-  // If the q were lost, the program would rightly keep running.
-  run_as_written()
-  Stdin.after(2s, "q")
-  expect main() == 0 and Terminal.mode is :normal
-  expect Stdout.out.contains("Countdown")
+// These tests run the real main on a simulated phone. Time is simulated, so waiting takes no time.
+import extra/tui
+import server/scenarios {
+  HostProcess, becomes_true, read_file, run_command, start_command, write_file,
 }
 
-test "Ctrl-C isn't a success" {
-  run_as_written()
-  Stdin.after(1s, "\x03")
-  expect main() == 130
+const summary_file = "trace-results/amina.txt"
+
+fn on_phone(scene: fn()) { scenarios.run(main, autostart: false, scene) }
+
+fn screen(process: HostProcess) -> Text {
+  var pane = tui.Pane.new(80, 24, 0)
+  _ = pane.push(process.terminal_output().bytes)
+  pane.frame(0).text()
 }
 
-test "the terminal is put back after SIGTERM" {
-  run_as_written()  // If the signal were lost, the program would rightly keep running.
-  Signals.after(1s, :term)
-  _ = main()
-  expect Terminal.mode is :normal and Signals.exit_signal == :term
+// Types the keys, and waits for the screen to show the text.
+fn press(process: HostProcess, keys: Str, expected: Str) {
+  process.type_text(keys)
+  expect becomes_true(15s, () => screen(process).contains(expected))
 }
 
-test "it says so if there's no terminal" {
-  Terminal.attached = false
-  expect main() == 1 and Log.lines.any(line => line.contains("can't use the terminal"))
+fn start(arguments: Str = "Amina") -> HostProcess {
+  process = start_command(arguments, has_terminal: true)
+  expect becomes_true(5s, () => screen(process).contains("Countdown"))
+  process
+}
+
+fn summary_has(text: Str) -> Bool {
+  read_file(summary_file) is some(saved) and saved.contains(text)
+}
+
+test "an attempt is saved for the tutor, and is there the next time" with scenarios {
+  on_phone(() => {
+    first = start()
+    press(first, "a1 3 3 2  5 3 8  e ", "Done: 2 mistakes, 2 carried")
+    first.type_text("qq")
+    expect first.wait_for_exit(5s) == 0
+    expect first.stdout().contains("summary is in {summary_file}")
+    expect summary_has("Student: Amina\n") and summary_has("1 x Reversed assignment")
+    expect screen(start("amina")).contains("2 wrong")
+  })
+}
+
+test "a marked row survives a kill" with scenarios {
+  on_phone(() => {
+    process = start()
+    press(process, "a1 7  ", "7✗")
+    scenarios.wait(100ms)
+    process.signal(:kill)
+    expect summary_has("Copy a value: not finished") and summary_has("Step 1: a 7, not 8")
+  })
+}
+
+test "a row that's typed just before Ctrl-C is saved" with scenarios {
+  on_phone(() => {
+    process = start()
+    process.type_text("a1 7  \x03")
+    expect process.wait_for_exit(5s) == 130 and summary_has("Step 1: a 7, not 8")
+  })
+}
+
+test "two copies at once keep each other's attempts" with scenarios {
+  on_phone(() => {
+    copies = [start(), start()]
+    for keys in ["a1 7  ", "e ", "qq"] {
+      for process in copies { process.type_text(keys) }
+      scenarios.wait(20ms)
+    }
+
+    for process in copies { expect process.wait_for_exit(5s) == 0 }
+    expect summary_has("Attempts: 2") and not summary_has("not finished")
+  })
+}
+
+test "practice goes on while the disk is full, and is saved once there's room" with scenarios {
+  on_phone(() => {
+    process = start()
+    scenarios.set_disk_fault(:full)
+    press(process, "a1 7  ", "NOT SAVED")
+    press(process, "e q", "Not saved: ")
+    scenarios.set_disk_fault(:ok)
+    expect becomes_true(15s, () => not screen(process).contains("Not saved"))
+    expect summary_has("Copy a value: finished")
+  })
+}
+
+test "a summary that can't be saved in the end is printed" with scenarios {
+  on_phone(() => {
+    process = start()
+    scenarios.set_disk_fault(:full)
+    process.type_text("a1 7  qq")
+    expect process.wait_for_exit(5s) == 1
+    expect process.stdout().contains("Step 1: a 7, not 8")
+      and process.stderr().contains("can't save")
+  })
+}
+
+test "a summary that's missing is made again, in the chosen folder" with scenarios {
+  on_phone(() => {
+    first = start("Amina Otieno --folder class")
+    first.type_text("ae qq")
+    expect first.wait_for_exit(5s) == 0
+    before = read_file("class/amina_otieno.txt") else panic("it wasn't saved")
+    scenarios.remove_file("class/amina_otieno.txt")
+    _ = start("Amina Otieno --folder class")
+    expect becomes_true(1s, () => read_file("class/amina_otieno.txt") == before)
+  })
+}
+
+test "damaged progress stops the program, and isn't overwritten" with scenarios {
+  on_phone(() => {
+    write_file("trace-results/amina.json", "oops")
+    outcome = run_command("Amina", has_terminal: true)
+    expect outcome.exit_code == 1 and outcome.stderr.contains("amina.json")
+    expect read_file("trace-results/amina.json") == "oops"
+  })
+}
+
+test "it needs a name and a terminal" with scenarios {
+  on_phone(() => {
+    expect run_command("").exit_code == 2 and run_command("../x").exit_code == 2
+    outcome = run_command("Amina")
+    expect outcome.exit_code == 1 and outcome.stderr.contains("can't use the terminal")
+  })
+}
+
+test "SIGTERM puts the terminal back, and loses nothing" with scenarios {
+  on_phone(() => {
+    process = start()
+    press(process, "a1 7  ", "7✗")
+    process.signal(:term)
+    expect process.wait_for_exit(10s) == 143
+    expect not screen(process).contains("7✗") and summary_has("Step 1: a 7, not 8")
+  })
 }

@@ -35,7 +35,7 @@ fn too_small() {
 }
 
 fn exercise(edit app: App, rows: Size) {
-  grid.show(app.current(), rows)
+  grid.show(app.current(), rows, app.save_problem is not none)
   if ui.is_pressed(:char('q')) or ui.is_pressed(:escape) { app.close() }
   ui.on_event(event => {
     :key(key, :plain) = event else return false
@@ -64,6 +64,10 @@ fn menu(edit app: App, now: Moment) {
     title = exercises.all[at].title
     ui.label("{Char(letters[at])} {title.pad_end(17)} {standing(app.progress, title)}")
   })
+
+  if app.save_problem is some(problem) {
+    ui.text("Not saved: {problem}", style: Style { color: :red })
+  }
 
   ui.label("Press a letter. q quits", style: Style { dim: true })
 

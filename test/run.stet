@@ -1,7 +1,7 @@
-// Types into the built program, PROGRAM, on a terminal of its own, and checks what it draws.
-//
-// Keep this to starting, a key or two and quitting. Test whole screens with a ui.Session.
+// Types into the built program, PROGRAM, on a phone-sized terminal, and checks what it draws and
+// saves.
 import exec
+import io
 import net
 import settings
 import tasks
@@ -20,19 +20,25 @@ fn main() {
   options = exec.Start {
     input: :terminal,
     output: :terminal,
-    rows: 24,
-    columns: 80,
+    rows: 18,
+    columns: 30,
     input_permit: exec.any_input(),
   }
 
-  // To pass arguments, write "{program} ARG" in place of `program`.
-  :started(child) = exec.start(program, options) else panic("it didn't start")
+  :started(child) = exec.start("{program} Amina", options) else panic("it didn't start")
   terminal = Exec.stream(child, :input) else panic("it has no terminal")
-  var screen = tui.Pane.new(80, 24, 0)
+  var screen = tui.Pane.new(30, 18, 0)
   wait_for(terminal, edit screen, "Countdown")
-  terminal.add("q".bytes)
+  terminal.add("a1\r3\r3\r".bytes)
+  wait_for(terminal, edit screen, "Reversed assignment?")
+  terminal.add("2\r\r5\r3\r8\r\re\r".bytes)
+  wait_for(terminal, edit screen, "Done: 2 mistakes, 2 carried")
+  terminal.add("qq".bytes)
 
   // Read to the end, since it can't end while the terminal's buffer is full.
   while tasks.limit_waits(10s, () => terminal.next()) is not none {}
   if not exec.wait_for_end(child) is :exited(0) { panic("it didn't end cleanly") }
+
+  summary = io.read_text("trace-results/amina.txt")
+  if not summary.contains("1 x Reversed assignment") { panic("the summary is {summary}") }
 }
