@@ -8,8 +8,8 @@ pub type Mark = right | carried | fresh
 pub data Basis {
   // The student's last row.
   own: Row,
-  // The same with its fresh mistakes put right, as they would be by a student who read the marks.
-  mended: Row,
+  // Where a student who read that row's marks might go on from instead.
+  mended: List<Row>,
   // The real run after as many steps.
   real: Row,
   // Whether the student's lines have kept to the real run's. After a wrong turn the two tables no
@@ -19,7 +19,7 @@ pub data Basis {
 
 pub fn Basis.at_start(program: Program) -> Basis {
   start = program.start_row()
-  Basis { own: start, mended: start, real: start, is_in_step: true }
+  Basis { own: start, mended: [], real: start, is_in_step: true }
 }
 
 pub data Marks { line: Mark, values: List<Mark> }
@@ -57,14 +57,14 @@ pub fn Basis.mark(self, program: Program, typed: Row) -> Marks {
   claim if result.line == :carried {
     program.next_place(@own) is none
       or program.next_place(@own) == typed.place
-      or program.next_place(@mended) == typed.place
+      or @mended.any(row => program.next_place(row) == typed.place)
   }
 
   claim every variable, value in typed.values {
     if result.values[variable] == :carried {
       program.value_after(@own, typed.place, variable) is none
         or program.value_after(@own, typed.place, variable) == value
-        or program.value_after(@mended, typed.place, variable) == value
+        or @mended.any(row => program.value_after(row, typed.place, variable) == value)
     }
   }
 
@@ -84,7 +84,7 @@ pub fn Basis.accepts_line(self, program: Program, place: Place) -> Bool {
   claim result
     == (program.next_place(@own) is none
       or program.next_place(@own) == place
-      or program.next_place(@mended) == place
+      or @mended.any(row => program.next_place(row) == place)
       or (@is_in_step and program.next_place(@real) == place))
 
   mark_cell(place == @next_real(program).place, @is_in_step, @line_follows(program, place))
@@ -108,13 +108,13 @@ fn Basis.lines_up(self, typed: Row, real: Row) -> Bool { @is_in_step or typed ==
 // If an earlier mistake leaves no answer, as by dividing by zero, any answer follows from it.
 fn Basis.line_follows(self, program: Program, place: Place) -> Bool {
   due = program.next_place(@own) else return true
-  place == due or program.next_place(@mended) == place
+  place == due or @mended.any(row => program.next_place(row) == place)
 }
 
 fn Basis.value_follows(self, program: Program, typed: Row, variable: Size) -> Bool {
   due = program.value_after(@own, typed.place, variable) else return true
   value = typed.values[variable]
-  value == due or program.value_after(@mended, typed.place, variable) == value
+  value == due or @mended.any(row => program.value_after(row, typed.place, variable) == value)
 }
 
 // Returns the basis for the row below `typed`.
@@ -128,9 +128,16 @@ pub fn Basis.after(self, program: Program, typed: Row, marks: Marks) -> Basis {
   }
 }
 
-fn Basis.mend(self, program: Program, typed: Row, marks: Marks) -> Row {
-  // The line that was due may have no result, and then there's only the typed row to go on from.
-  if marks.line == :fresh { return program.step(@own) else typed }
+fn Basis.mend(self, program: Program, typed: Row, marks: Marks) -> List<Row> {
+  // After a wrong line, they might take the step again, or go on as if they had taken the right
+  // one.
+  if marks.line == :fresh {
+    var rows: List<Row> = [copy @own]
+    if program.step(@own) is some(due) { rows.push(due) }
+    return rows
+  }
+
+  if not marks.values.has(:fresh) { return [] }
 
   values = List.filled_by(typed.values.size, variable => {
     if marks.values[variable] != :fresh { return typed.values[variable] }
@@ -138,5 +145,5 @@ fn Basis.mend(self, program: Program, typed: Row, marks: Marks) -> Row {
       else panic("a fresh mistake has a right answer")
   })
 
-  Row { place: typed.place, values }
+  [Row { place: typed.place, values }]
 }

@@ -34,7 +34,7 @@ pub type Sheet {
   pub readonly basis: Basis,
 }
   // Until the first mistake, there's nothing to go on from but the real run.
-  claim if cost(@rows) == 0 { @basis.own == @basis.real and @basis.mended == @basis.real }
+  claim if cost(@rows) == 0 { @basis.own == @basis.real and @basis.mended.is_empty() }
 
 pub fn Sheet.new(program: Program) -> Sheet {
   claim result.rows.is_empty() and result.basis.own == program.start_row()

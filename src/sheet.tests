@@ -55,6 +55,11 @@ test "after a wrong turn, a student may go on from the row that was due" {
   expect marks_of(sum, "{two_passes}; 2: 3 3; 3: 3 9; 1: 3 6", first: 8) == "X~~ ~~X ~~~"
 }
 
+test "after a wrong line, a student may take the step again, but only straight away" {
+  expect marks_of(sum, "{two_passes}; 2: 3 3; 4: 2 30; end", first: 8) == "X~~ ~~~ ."
+  expect marks_of(sum, "{two_passes}; 2: 3 3; 3: 3 6; 4: 3 60", first: 8) == "X~~ ~~~ X~~"
+}
+
 test "a mistyped line number doesn't spoil the right values" {
   expect marks_of(sum, "1: 0 0; 3: 1 0; 3: 1 1") == "... X.. ..."
 }
