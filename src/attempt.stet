@@ -1,7 +1,7 @@
 // One go at an exercise: the rows that have been marked, and the one that's being typed.
 import ./draft { Draft }
 import ./exercises { Exercise }
-import ./hints { Level }
+import ./hints
 import ./progress { Mistake, NamedSlip, Report }
 import ./sheet { Sheet }
 
@@ -64,11 +64,16 @@ fn Attempt.apply(edit self, input: Input) {
 
 fn Attempt.show_hint(edit self) {
   cell = @draft.value_cell()
-  level: Level = if @nudged.add(cell) { :nudge } else { :answer }
   hint = hints.for_cell(@sheet.program, @sheet.basis, cell)
-  words = hint.words(level, @sheet.program.names, @sheet.basis.own.values)
+  nudge = hint.words(:nudge, @sheet.program.names, @sheet.basis.own.values)
+  answer = hint.words(:answer, @sheet.program.names, @sheet.basis.own.values)
+  words = if @nudged.add(cell) { nudge } else { answer }
   if @seen_hints.add(words) { @hint_count += 1 }
-  @notice = "Hint: {words}"
+  @notice = if words == answer {
+    "Hint: {words}"
+  } else {
+    "Hint: {words}\nh again gives the answer."
+  }
 }
 
 // This changes whenever the report does.

@@ -20,7 +20,12 @@ const footer_height = message_height + 2
 const bold = Style { bold: true }
 const dim = Style { dim: true }
 
-const introduction = "Each step runs one line. A test is a step too.\n✓ right   ✗ new mistake\n~ carried forward from a mistake, and costs nothing"
+const introduction = """
+  Type each cell, then Enter.
+  Each line that runs is a step, even an if or a while.
+  ✓ right   ✗ new mistake
+  ~ carried forward from a mistake, and costs nothing
+  """
 
 // Each mark has a sign as well as a color, for a terminal or a student that can't tell colors
 // apart.
@@ -189,12 +194,14 @@ fn message(attempt: Attempt) -> Text {
   feedback.on_row(attempt.sheet, attempt.reviewed else (attempt.sheet.rows.size - 1)).join("\n")
 }
 
-fn keys(attempt: Attempt) -> Str {
+fn keys(attempt: Attempt) -> Text {
   if attempt.reviewed is not none { return "k up  j down  Enter back" }
   if attempt.sheet.is_finished() { return "k look back  q menu" }
-  if attempt.draft.cursor is none {
-    "e end  h hint  k up  q menu"
-  } else {
-    "Enter same  h hint  q menu"
+  variable = attempt.draft.cursor else return "e end  h hint  k up  q menu"
+  if attempt.draft.values[variable].is_empty() {
+    return "Enter keeps {attempt.sheet.basis.own.values[variable]}  h hint"
   }
+
+  is_last = variable + 1 == attempt.draft.values.size
+  if is_last { "Enter checks the row  h hint" } else { "Enter goes on  h hint" }
 }

@@ -1,6 +1,6 @@
 // The menu, which screen to show, and what each key does.
 import extra/term_ui as ui
-import extra/tui { Key, Style }
+import extra/tui { Event, Style }
 import ./app { App }
 import ./attempt { Input }
 import ./exercises
@@ -38,14 +38,18 @@ fn exercise(edit app: App, rows: Size) {
   grid.show(app.current(), rows, app.save_problem is not none)
   if ui.is_pressed(:char('q')) or ui.is_pressed(:escape) { app.close() }
   ui.on_event(event => {
-    :key(key, :plain) = event else return false
-    app.handle(input_for(key) else return false)
+    app.handle(input_for(event) else return false)
     true
   })
 }
 
 // A phone's keyboard may have no arrows, so none is needed.
-fn input_for(key: Key) -> Input? {
+fn input_for(event: Event) -> Input? {
+  // Some keyboards send these for Backspace and Enter.
+  if event is :key(:char('h'), :ctrl) { return :erase }
+  if event is :key(:char('j'), :ctrl) { return :confirm }
+
+  :key(key, :plain) = event else return none
   match key {
     :enter | :char(' ') => :confirm
     :backspace => :erase
@@ -53,7 +57,7 @@ fn input_for(key: Key) -> Input? {
     :char('h') | :char('?') => :hint
     :up | :char('k') => :up
     :down | :char('j') => :down
-    :char(char) => :char(char.lower_ascii())
+    :char(char) => :char(char)
     else => none
   }
 }

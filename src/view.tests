@@ -150,3 +150,19 @@ test "the menu shows the best finished attempt at each exercise" {
   expect screen.contains("c A real swap       started")
   expect screen.contains("d Buying mangoes\n")
 }
+
+test "a nudge offers the answer, unless there's no more to tell" {
+  expect screen_after("a1 h").contains("h again gives the answer.")
+  expect not screen_after(each("a1 hh", "ah", "a2 h")).contains("h again")
+}
+
+test "the last row says what Enter will do" {
+  expect screen_after("a1 ").contains("Enter keeps 3")
+  expect screen_after("a1 8").contains("Enter goes on")
+  expect screen_after("a1 8 8").contains("Enter checks the row")
+}
+
+test "either code that a keyboard may send for Enter or Backspace works" {
+  (enter, backspace) = (each("\r", "\n"), each("\x7f", "\x08"))
+  expect screen_after("a1{enter}87{backspace}{enter}{enter}").contains("1✓     8✓     8✓")
+}
