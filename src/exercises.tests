@@ -1,5 +1,7 @@
 import ./helpers { real_trace }
-import ./program { Value }
+import ./line_slips { LineSlip }
+import ./program { Row, Value }
+import ./value_slips { ValueSlip }
 
 // These were worked out by hand.
 const outcomes: List<(Text, Size, List<Value>)> = [
@@ -34,3 +36,34 @@ test "no two exercises have the same title" {
 }
 
 test "one digit names any line" { expect all.all(exercise => exercise.program.lines.size <= 9) }
+
+test "every slip can be made somewhere, and is named there" {
+  var line_slips_met = Set<LineSlip>(), value_slips_met = Set<ValueSlip>()
+  for exercise in all {
+    traced = exercise.program
+    real = [traced.start_row()] + real_trace(traced)
+    for at in 1..real.size {
+      (earlier, above, due) = (real[max(at - 2, 0)], real[at - 1], real[at])
+      for slip in LineSlip.all {
+        place = slip.apply(traced, above) else continue
+        if place != due.place and line_slips.explain(traced, above, place) == slip {
+          line_slips_met.add(slip)
+        }
+      }
+
+      :line(line) = due.place else continue
+      for slip in ValueSlip.all {
+        typed = Row {
+          place: due.place,
+          values: slip.apply(traced, earlier, above, line) else continue,
+        }
+
+        if typed != due and value_slips.explain(traced, earlier, above, typed) == slip {
+          value_slips_met.add(slip)
+        }
+      }
+    }
+  }
+
+  expect line_slips_met == Set.of(LineSlip.all) and value_slips_met == Set.of(ValueSlip.all)
+}
