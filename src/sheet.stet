@@ -58,6 +58,10 @@ pub fn Sheet.add(edit self, typed: Row) {
   // The next row is marked against this one, and no earlier mark changes.
   claim @basis.own == typed and @program == old @program
   claim @rows.size == (old @rows).size + 1 and @rows[..@rows.size - 1] == old @rows
+  claim @rows.last() is some(added)
+    and added.above == old @basis.own
+    and added.typed == typed
+    and added.marks == (old @basis).mark(@program, typed)
 
   // A student who works correctly from their own last row never pays again.
   claim if @program.step(old @basis.own) == typed { cost(@rows) == cost(old @rows) }
