@@ -13,3 +13,23 @@
 5. A hint never tells me about a later row.
 6. My tutor's summary says what I really did, and saving never loses an earlier attempt.
 7. I can read and do everything on a narrow phone screen, with the phone's own keyboard.
+
+## Other rules
+- Each test of an `if` or a `while` is a step. An `else` isn't, and has no number.
+- `div` rounds down, and `mod` has the divisor's sign.
+- A cell holds -9999 to 9999, which is what fits three variables in 30 columns. What can't be an answer, such as a line that doesn't exist, is refused and costs nothing.
+- A row is marked as a whole, and can't be changed afterward. Its explanation gives what was due in that row, but never the values of a wrong line, or how the row's test comes out.
+- After a mistake, the next row may go on from the row as typed or as corrected. After a wrong line, it may also take that step again.
+- The real run's values are accepted cell by cell while the student's lines have kept to it. After a wrong turn they're only accepted as a whole row, since one cell may match by chance.
+- If a mistake makes a later cell divide by zero or outgrow its range, any answer there is carried forward.
+- Typing `e` always finishes the attempt. It's right once the real run is over, which is the way out of a loop that a mistake made endless. Too soon, it's one mistake, and the summary shows how few steps were taken.
+- The table never shows how many steps are left.
+- If several slips give the typed answer, only the first in their list is named. A slip is applied to the student's own row above.
+- Hints cost nothing, but the tutor sees how many there were. The same hint in the same row counts once.
+- An attempt is recorded from its first row or hint. An unfinished one can be picked up again until the program is closed, and then stays in the summary as not finished.
+- The menu shows the fewest mistakes in any finished attempt. Exercises are known by their titles.
+- Names that differ only in capitals or spacing are the same student. A name starts with a letter, and has none of `/ \ _ : * ? " < > |`.
+- The summary's times are East Africa Time, whatever the phone's zone.
+- If saving fails, practice goes on under a warning, and it's tried again every 10 seconds. If it still fails at the end, the summary is printed and the exit code is 1.
+- Saved progress that can't be read stops the program, and is never overwritten.
+- On a screen that's too small, only `q` works, and it quits.
