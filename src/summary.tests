@@ -62,3 +62,17 @@ test "a student who has done nothing has a summary too" {
   expect text("Amina", Progress {})
     .ends_with("finished: 0 of 14\nWith no mistake or hint: 0\nAttempts: 0\n")
 }
+
+test "a wrong row stays in the summary when its step is taken again, beside any later mistake" {
+  var app = new_app()
+  play(edit app, 7, "2 2 0 " + "1 3 0 " + "2 2 0 " + "2 1 0 ")
+  summary = text("Amina", app.progress)
+  expect summary.contains("2 x Test left out")
+  expect summary.contains("""
+      Fresh mistakes: 2
+        Step 1: line 2, not 1
+          Test left out?
+        Step 4: line 2, not 1
+          Test left out?
+    """)
+}

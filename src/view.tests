@@ -166,3 +166,34 @@ test "either code that a keyboard may send for Enter or Backspace works" {
   (enter, backspace) = (each("\r", "\n"), each("\x7f", "\x08"))
   expect screen_after("a1{enter}87{backspace}{enter}{enter}").contains("1✓     8✓     8✓")
 }
+
+// Returns the marked rows that a tall screen shows after these keys, without their steps' numbers.
+fn table_after(keys: Str) -> Text {
+  rows = screen_after(keys, (30, 40)).lines().map(line => line.words().map(word => Text(word)))
+  rows
+    .filter(cells => cells.size > 1 and ["✓", "~", "✗"].any(sign => cells[1].ends_with(sign)))
+    .map(cells => cells[1..].join(" "))
+    .join(", ")
+}
+
+test "a step that's taken again is right, and leaving out a later one is a fresh mistake" {
+  keys = "h" + "2 2 0 " + "1 3 0 " + "2 2 0 " + "2 1 0 "
+  expect table_after(keys) == "2✗ 2~ 0✓, 1✓ 3✓ 0✓, 2✓ 2✓ 0✓, 2✗ 1~ 0✓"
+  expect screen_after(keys).contains("✗ Test left out?")
+}
+
+test "a step that's taken again doesn't bring the end any nearer" {
+  keys = "a" + "2 3 5 " + "1 8 8 " + "2 8 5 "
+  expect table_after("{keys}3 13 5 e ") == "2✗ 3~ 5~, 1✓ 8✓ 8✓, 2✓ 8✓ 5✓, 3✓ 13✓ 5✓, end✓"
+  expect screen_after("{keys}3 13 5 e ").contains("Done: 1 mistake, 2 carried")
+
+  expect table_after("{keys}e ") == "2✗ 3~ 5~, 1✓ 8✓ 8✓, 2✓ 8✓ 5✓, end✗"
+  screen = screen_after("{keys}e ")
+  expect screen.contains("Line 3 was next.") and screen.contains("Done: 2 mistakes, 2 carried")
+}
+
+test "a student may rejoin the real run without taking the step again" {
+  keys = "a" + "1 8 8 " + "3 16 8 " + "3 13 5 " + "e "
+  expect table_after(keys) == "1✓ 8✓ 8✓, 3✗ 16~ 8~, 3✓ 13✓ 5✓, end✓"
+  expect screen_after(keys).contains("Done: 1 mistake,")
+}
