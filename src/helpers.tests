@@ -1,5 +1,6 @@
 // Shorthand for the other tests.
 import ./app { App }
+import ./exercises
 import ./parse
 import ./program { Program, Row, Value, end_row }
 import ./progress { Progress }
@@ -36,6 +37,48 @@ pub fn sheet_of(text: Str, typed: Str) -> Sheet {
   var sheet = Sheet.new(code(text))
   for each in rows(typed) { sheet.add(each) }
   sheet
+}
+
+// What a student might type next, other than `e`.
+pub type Move =
+  | go_on
+  | take_step_again
+  | repeat_row
+  | run_line(u8)
+  | miscalculate(variable: u8, value: i8)
+
+// Returns an unfinished table, in which the moves that give no row have been passed over.
+pub fn sheet_after(exercise: Size, moves: [Move]) -> Sheet {
+  var sheet = Sheet.new(exercises.all[exercise].program)
+  for move in moves {
+    if row_for(sheet, move) is some(typed) and typed.place is :line(_) { sheet.add(typed) }
+  }
+
+  sheet
+}
+
+pub fn row_for(sheet: Sheet, move: Move) -> Row? {
+  traced = sheet.program
+  above = sheet.basis.own
+  match move {
+    :go_on => traced.step(above)
+    :take_step_again => traced.step((try sheet.rows.last()).above)
+    :repeat_row => above
+    :run_line(choice) => {
+      var typed = Row { place: :line(choice % traced.lines.size + 1), values: [] }
+      for variable in 0..traced.names.size {
+        typed.values.push(try traced.value_after(above, typed.place, variable))
+      }
+
+      typed
+    }
+    :miscalculate(variable, value) => {
+      var typed = try traced.step(above)
+      if typed.place is :end { return none }
+      typed.values[variable % typed.values.size] = value
+      typed
+    }
+  }
 }
 
 // Opens an exercise and types the keys, in which a space confirms a cell and h asks for a hint.

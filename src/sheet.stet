@@ -74,6 +74,22 @@ pub fn Sheet.add(edit self, typed: Row) {
   @basis = @basis.after(@program, typed, marks)
 }
 
+// Nothing calls this. It claims that a student who takes a step again, exactly, gets the same marks
+// as one who got it right the first time, and has the rows below marked against the same things.
+pub fn retaking_is_like_first_time(sheet: Sheet, wrong: Row, due: Row) -> Bool {
+  require sheet.program.step(sheet.basis.own) == due
+
+  claim result
+
+  var first_time = copy sheet, again = copy sheet
+  again.add(wrong)
+  if again.rows.last()?.marks.line != :fresh { return true }
+
+  again.add(due)
+  first_time.add(due)
+  again.rows.last() == first_time.rows.last() and again.basis == first_time.basis
+}
+
 // Names the slip behind a fresh mistake in a row's line, if there's one that explains it.
 pub fn Sheet.line_slip(self, at: Size) -> LineSlip? {
   require at < @rows.size

@@ -1,5 +1,6 @@
 import ./exercises
-import ./helpers { real_trace, sheet_of }
+import ./feedback
+import ./helpers { Move, real_trace, row_for, sheet_after, sheet_of }
 import ./program { Value }
 
 const sum = "start i = 0, sum = 0\nwhile i < 2\n  i = i + 1\n  sum = sum + i\nsum = sum * 10"
@@ -118,4 +119,39 @@ test "an old value is the one from two rows up" {
 test "an extra pass is named where it starts, and not on the lines that follow from it" {
   sheet = sheet_of(sum, "{two_passes}; 2: 3 3; 3: 3 6")
   expect [6, 7, 8].map(at => sheet.line_slip(at)) == [none, :extra_pass, none]
+}
+
+fn last_feedback(sheet: Sheet) -> List<Text> { feedback.on_row(sheet, sheet.rows.size - 1) }
+
+test "after any step is taken again, rows are marked and explained as if it had been right" (
+  before: List<Move>,
+  after: List<Move>,
+) {
+  for exercise in 0..exercises.all.size {
+    sheet = sheet_after(exercise, before)
+    due = sheet.program.step(sheet.basis.own) else continue
+    turns = List.filled_by(sheet.program.lines.size, at => Move.run_line(u8(at)))
+    for turn in turns + [Move.repeat_row] {
+      var first_time = copy sheet, again = copy sheet
+      again.add(row_for(sheet, turn) else continue)
+      if again.rows[sheet.rows.size].marks.line != :fresh { continue }
+
+      expect_same_marking(edit first_time, edit again, due)
+      for move in after {
+        if first_time.is_finished() { break }
+        expect_same_marking(edit first_time, edit again, row_for(first_time, move) else continue)
+      }
+
+      if not first_time.is_finished() {
+        expect_same_marking(edit first_time, edit again, program.end_row())
+      }
+    }
+  }
+}
+
+fn expect_same_marking(edit one: Sheet, edit other: Sheet, typed: Row) {
+  one.add(typed)
+  other.add(typed)
+  expect one.rows.last() == other.rows.last()
+  expect last_feedback(one) == last_feedback(other)
 }
