@@ -13,13 +13,16 @@
 5. A hint never tells me about a later row.
 6. My tutor's summary says what I really did, and saving never loses an earlier attempt.
 7. I can read and do everything on a narrow phone screen, with the phone's own keyboard.
+8. If I take a step again, exactly, I'm marked from there on just as if I'd got it right the first time.
 
 ## Other rules
 - Each test of an `if` or a `while` is a step. An `else` isn't, and has no number.
 - `div` rounds down, and `mod` has the divisor's sign.
 - A cell holds -9999 to 9999, which is what fits three variables in 30 columns. What can't be an answer, such as a line that doesn't exist, is refused and costs nothing.
 - A row is marked as a whole, and can't be changed afterward. Its explanation gives what was due in that row, but never the values of a wrong line, or how the row's test comes out.
-- After a mistake, the next row may go on from the row as typed or as corrected. After a wrong line, it may also take that step again.
+- After a mistake, the next row may go on from the row as typed or as corrected. After a wrong line, it may also go on from the row before.
+- If the row just after a wrong line is exactly the row that was due, in its line and every value, it takes that step again. It and the rows below are compared with the real run as if the wrong row had never been typed, each time that happens. The wrong row stays in the table and the summary, with its number, its marks and its cost.
+- The row that was due is the one that follows from the student's row before the wrong one, as typed. If it was due for several wrong lines running, it takes them all back.
 - The real run's values are accepted cell by cell while the student's lines have kept to it. After a wrong turn they're only accepted as a whole row, since one cell may match by chance.
 - If a mistake makes a later cell divide by zero or outgrow its range, any answer there is carried forward.
 - Typing `e` always finishes the attempt. It's right once the real run is over, which is the way out of a loop that a mistake made endless. Too soon, it's one mistake, and the summary shows how few steps were taken.

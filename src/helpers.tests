@@ -63,7 +63,7 @@ pub fn row_for(sheet: Sheet, move: Move) -> Row? {
   match move {
     :go_on => traced.step(above)
     :take_step_again => traced.step((try sheet.rows.last()).above)
-    :repeat_row => above
+    :repeat_row => sheet.rows.last()?.typed
     :run_line(choice) => {
       var typed = Row { place: :line(choice % traced.lines.size + 1), values: [] }
       for variable in 0..traced.names.size {

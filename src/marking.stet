@@ -10,7 +10,7 @@ pub data Basis {
   own: Row,
   // Where a student who read that row's marks might go on from instead.
   mended: List<Row>,
-  // The real run after as many steps.
+  // The real run after as many steps. One that was taken again counts once.
   real: Row,
   // Whether the student's lines have kept to the real run's. After a wrong turn the two tables no
   // longer line up, and a cell that matches the real one may do so by chance.

@@ -4,6 +4,8 @@ import ./marking { Basis, Mark, Marks }
 import ./program { Place, Program, Row, Value }
 import ./value_slips { ValueSlip }
 
+// `above` is the student's row that this one was marked against. For a step that's taken again,
+// that's the row before the wrong one.
 pub data MarkedRow { above: Row, typed: Row, marks: Marks }
 
 // These two return what should have been in a cell that's a fresh mistake.
@@ -32,9 +34,18 @@ pub type Sheet {
   pub readonly program: Program,
   pub readonly rows: List<MarkedRow>,
   pub readonly basis: Basis,
+  // If the last row had a wrong line, the basis to go back to should that step be taken again.
+  before_wrong_line: Basis? = none,
 }
   // Until the first mistake, there's nothing to go on from but the real run.
-  claim if cost(@rows) == 0 { @basis.own == @basis.real and @basis.mended.is_empty() }
+  claim if cost(@rows) == 0 {
+    @basis.own == @basis.real and @basis.mended.is_empty() and @before_wrong_line is none
+  }
+  claim if @before_wrong_line is some(before) {
+    @rows.last() is some(wrong)
+      and wrong.marks.line == :fresh
+      and @program.step(wrong.above) == @program.step(before.own)
+  }
 
 pub fn Sheet.new(program: Program) -> Sheet {
   claim result.rows.is_empty() and result.basis.own == program.start_row()
@@ -59,9 +70,9 @@ pub fn Sheet.add(edit self, typed: Row) {
   claim @basis.own == typed and @program == old @program
   claim @rows.size == (old @rows).size + 1 and @rows[..@rows.size - 1] == old @rows
   claim @rows.last() is some(added)
-    and added.above == old @basis.own
+    and added.above == (old self).basis_for(typed).own
     and added.typed == typed
-    and added.marks == (old @basis).mark(@program, typed)
+    and added.marks == (old self).basis_for(typed).mark(@program, typed)
 
   // A student who works correctly from their own last row never pays again.
   claim if @program.step(old @basis.own) == typed { cost(@rows) == cost(old @rows) }
@@ -69,9 +80,33 @@ pub fn Sheet.add(edit self, typed: Row) {
   // A table has no mistakes for exactly as long as it's the real trace.
   claim (cost(@rows) == 0) == (cost(old @rows) == 0 and @program.step(old @basis.own) == typed)
 
-  marks = @basis.mark(@program, typed)
-  @rows.push(MarkedRow { above: @basis.own, typed, marks })
-  @basis = @basis.after(@program, typed, marks)
+  basis = @basis_for(typed)
+  marks = basis.mark(@program, typed)
+
+  // If the same row was due for several wrong lines running, typing it takes them all back.
+  before_wrong_line: Basis? = if marks.line == :fresh and @program.step(basis.own) is some(due) {
+    @basis_for(due)
+  } else {
+    none
+  }
+
+  @rows.push(MarkedRow { above: basis.own, typed, marks })
+  @basis = basis.after(@program, typed, marks)
+  @before_wrong_line = before_wrong_line
+}
+
+// Returns what the next row is marked against. After a wrong line, exactly the row that was due
+// takes that step again, as if the wrong row had never been typed.
+fn Sheet.basis_for(self, typed: Row) -> Basis {
+  // No other row takes a step again.
+  claim if result != @basis {
+    @rows.last() is some(wrong)
+      and wrong.marks.line == :fresh
+      and @program.step(wrong.above) == typed
+  }
+
+  if @before_wrong_line is some(before) and @program.step(before.own) == typed { return before }
+  @basis
 }
 
 // Nothing calls this. It claims that a student who takes a step again, exactly, gets the same marks
@@ -87,7 +122,9 @@ pub fn retaking_is_like_first_time(sheet: Sheet, wrong: Row, due: Row) -> Bool {
 
   again.add(due)
   first_time.add(due)
-  again.rows.last() == first_time.rows.last() and again.basis == first_time.basis
+  again.rows.last() == first_time.rows.last()
+    and again.basis == first_time.basis
+    and again.before_wrong_line == first_time.before_wrong_line
 }
 
 // Names the slip behind a fresh mistake in a row's line, if there's one that explains it.

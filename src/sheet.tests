@@ -57,8 +57,27 @@ test "after a wrong turn, a student may go on from the row that was due" {
 }
 
 test "after a wrong line, a student may take the step again, but only straight away" {
-  expect marks_of(sum, "{two_passes}; 2: 3 3; 4: 2 30; end", first: 8) == "X~~ ~~~ ."
+  expect marks_of(sum, "{two_passes}; 2: 3 3; 4: 2 30; end", first: 8) == "X~~ ... ."
   expect marks_of(sum, "{two_passes}; 2: 3 3; 3: 3 6; 4: 3 60", first: 8) == "X~~ ~~~ X~~"
+}
+
+test "a step may be taken again each time, and keeps any value that was being carried" {
+  expect marks_of(sum, "2: 1 0; 1: 0 0; 4: 0 0; 2: 1 0; 3: 1 1") == "X~. ... X~. ... ..."
+  expect marks_of(sum, "1: 0 5; 4: 0 50; 2: 1 5; 3: 1 6") == "..X X~~ ..~ ..~"
+}
+
+test "the line that was due, with other values, doesn't take the step again" {
+  expect marks_of(sum, "2: 1 0; 1: 1 0; 2: 2 0") == "X~. ~.. ~~~"
+}
+
+test "the row that was due for two wrong lines running takes both back" {
+  expect marks_of(sum, "1: 0 0; 2: 1 0; 2: 1 0; 4: 1 0; 3: 1 1; 1: 1 1", first: 3)
+    == "X.~ X.~ ... ..."
+}
+
+test "a row that takes a step again isn't mistaken for a later row of the real run" {
+  expect marks_of(sum, "2: 1 0; 3: 1 1") == "X~. ~.~"
+  expect marks_of(sum, "2: 1 0; 4: 1 0; 3: 1 1") == "X~. X.. ~.~"
 }
 
 test "a mistyped line number doesn't spoil the right values" {
@@ -114,6 +133,11 @@ test "a slip is applied to the student's own values, and only named for a fresh 
 
 test "an old value is the one from two rows up" {
   expect sheet_of("start x = 4, y = 9\nx = y\ny = x", "1: 9 9; 2: 9 4").value_slip(1) == :old_value
+}
+
+test "an old value isn't taken from a wrong row whose step was taken again" {
+  sheet = sheet_of("start x = 4, y = 9\nx = y\ny = x\nx = 0", "3: 0 9; 1: 9 9; 2: 9 4")
+  expect sheet.value_slip(2) == :old_value
 }
 
 test "an extra pass is named where it starts, and not on the lines that follow from it" {
