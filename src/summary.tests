@@ -76,3 +76,9 @@ test "a wrong row stays in the summary when its step is taken again, beside any 
           Test left out?
     """)
 }
+
+test "the tutor hears of an early end after a wrong line" {
+  var app = new_app()
+  play(edit app, 6, "1 7 50 120 " + "2 7 80 120 " + "3 7 70 120 " + "4 7 70 120 " + "e ")
+  expect text("Amina", app.progress).contains("Step 5: line end, not 6")
+}
