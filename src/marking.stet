@@ -52,6 +52,12 @@ pub fn Basis.mark(self, program: Program, typed: Row) -> Marks {
     }
   }
 
+  // After a wrong turn, the end is only right if the student's own table has reached it.
+  claim if not @is_in_step and typed.place is :end and result.line == :right {
+    program.next_place(@own) is none | some(:end)
+      or @mended.any(row => program.next_place(row) == typed.place)
+  }
+
   // A cell is only carried forward if it follows from the last row, as typed or as mended, or if
   // nothing can follow from the row as typed.
   claim if result.line == :carried {

@@ -1,7 +1,7 @@
 import ./exercises
 import ./feedback
 import ./helpers { Move, real_trace, row_for, sheet_after, sheet_of }
-import ./program { Value }
+import ./program { Value, end_row }
 
 const sum = "start i = 0, sum = 0\nwhile i < 2\n  i = i + 1\n  sum = sum + i\nsum = sum * 10"
 const two_passes = "1: 0 0; 2: 1 0; 3: 1 1; 1: 1 1; 2: 2 1; 3: 2 3; 1: 2 3"
@@ -167,7 +167,7 @@ test "after any step is taken again, rows are marked and explained as if it had 
       }
 
       if not first_time.is_finished() {
-        expect_same_marking(edit first_time, edit again, program.end_row())
+        expect_same_marking(edit first_time, edit again, end_row())
       }
     }
   }
@@ -178,4 +178,45 @@ fn expect_same_marking(edit one: Sheet, edit other: Sheet, typed: Row) {
   other.add(typed)
   expect one.rows.last() == other.rows.last()
   expect last_feedback(one) == last_feedback(other)
+}
+
+// Counts the steps from this row to the end. Returns none if it isn't reached in 30.
+fn steps_left(traced: Program, from: Row) -> Int? {
+  var run: List<Row> = [from]
+  for at in 0..=30 { run.push(try traced.step(run[at])) }
+  (try run.find(end_row())) - 1
+}
+
+test "however far a student goes on after any mistakes, e is only free at the end or as a way out" (
+  moves: List<Move>,
+) {
+  for exercise in 0..exercises.all.size {
+    var sheet = sheet_after(exercise, moves)
+    for _ in 0..25 {
+      expect_fair_end(sheet)
+      next = row_for(sheet, :go_on) else break
+      if next.place is :end { break }
+      sheet.add(next)
+    }
+  }
+}
+
+fn expect_fair_end(sheet: Sheet) {
+  (traced, basis) = (sheet.program, sheet.basis)
+  is_real_run_over = traced.step(basis.real) == end_row()
+  is_at_end = (basis.is_in_step and is_real_run_over)
+    or ([basis.own] + basis.mended).any(row => traced.step(row) == end_row())
+  is_near_end = steps_left(traced, basis.own) is some(steps) and steps <= 20
+  is_way_out = not is_at_end and is_real_run_over and not is_near_end
+
+  var ended = copy sheet
+  ended.add(end_row())
+  mark = ended.rows[sheet.rows.size].marks.line
+  expect (mark != :fresh) == (is_at_end or is_way_out)
+  if is_way_out { expect mark == :carried }
+
+  // A row with a fresh mistake has its explanation in place of the invitation.
+  last = sheet.rows.last() else return
+  is_invited = last_feedback(sheet).any(words => words.contains("type e"))
+  expect is_invited == (is_way_out and last.marks.count(:fresh) == 0)
 }
