@@ -14,6 +14,7 @@
 6. My tutor's summary says what I really did, and saving never loses an earlier attempt.
 7. I can read and do everything on a narrow phone screen, with the phone's own keyboard.
 8. If I take a step again, exactly, I'm marked from there on just as if I'd got it right the first time.
+9. If I'm invited to type `e`, I'm never charged for it.
 
 ## Other rules
 - Each test of an `if` or a `while` is a step. An `else` isn't, and has no number.
@@ -25,7 +26,9 @@
 - The row that was due is the one that follows from the student's row before the wrong one, as typed. If it was due for several wrong lines running, it takes them all back.
 - The real run's values are accepted cell by cell while the student's lines have kept to it. After a wrong turn they're only accepted as a whole row, since one cell may match by chance.
 - If a mistake makes a later cell divide by zero or outgrow its range, any answer there is carried forward.
-- Typing `e` always finishes the attempt. It's right once the real run is over, which is the way out of a loop that a mistake made endless. Too soon, it's one mistake, and the summary shows how few steps were taken.
+- Typing `e` always finishes the attempt. While the student's lines keep to the real run, or have rejoined it, it's right where the real run ends. Otherwise it's marked like any other line, however many rows have been typed: free if it follows from the row above, as typed or as corrected, and else one mistake. The summary shows how many steps were taken.
+- There's a way out of a loop that a mistake made endless or very long. An `e` that would be a fresh mistake is carried forward if the real run has no step left, and going on correctly from the student's last row, as typed, would take more than 20 steps, not counting the end, or come to a cell with no answer.
+- The invitation to type `e` is only shown where that way out is open. It isn't shown where `e` is right anyway because the lines have kept to the real run, or under a row with a fresh mistake.
 - The table never shows how many steps are left.
 - If several slips give the typed answer, only the first in their list is named. A slip is applied to the student's own row above.
 - Hints cost nothing, but the tutor sees how many there were. The same hint in the same row counts once.

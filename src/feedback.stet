@@ -16,7 +16,7 @@ pub fn on_row(sheet: Sheet, at: Size) -> List<Text> {
   }
 
   var told: List<Text> = [on_sound_row(sheet.program, row)]
-  if is_latest and sheet.basis.real.place is :end {
+  if is_latest and sheet.basis.has_way_out(sheet.program) {
     told.push("The real run is over by now, so you may also type e.")
   }
 

@@ -4,6 +4,9 @@ import ./program { Place, Program, Row, Value }
 // Only a fresh mistake costs anything.
 pub type Mark = right | carried | fresh
 
+// Once the real run is over, a student with more steps left than this needn't trace them.
+const max_steps_left = 20
+
 // The rows that a student may fairly go on from.
 pub data Basis {
   // The student's last row.
@@ -28,11 +31,20 @@ pub fn Marks.count(self, kind: Mark) -> Int {
   @values.count(each => each == kind) + if @line == kind { 1 } else { 0 }
 }
 
+// Whether a place comes after the last row, as typed or as mended, or nothing can come after it.
+spec fn Basis.leads_to(self, program: Program, place: Place) -> Bool {
+  program.next_place(@own) is none
+    or program.next_place(@own) == place
+    or @mended.any(row => program.next_place(row) == place)
+}
+
 pub fn Basis.mark(self, program: Program, typed: Row) -> Marks {
   claim result.values.size == typed.values.size
 
-  // The real row is right in every cell, whatever came before it.
-  claim if program.step(@real) == typed {
+  // The real row is right in every cell, whatever came before it, unless it ends a table that has
+  // taken a wrong turn and still has a line to run.
+  claim if program.step(@real) == typed
+      and (typed.place is not :end or @is_in_step or @leads_to(program, :end)) {
     result.line == :right and every mark in result.values { mark == :right }
   }
 
@@ -54,16 +66,13 @@ pub fn Basis.mark(self, program: Program, typed: Row) -> Marks {
 
   // After a wrong turn, the end is only right if the student's own table has reached it.
   claim if not @is_in_step and typed.place is :end and result.line == :right {
-    program.next_place(@own) is none | some(:end)
-      or @mended.any(row => program.next_place(row) == typed.place)
+    @leads_to(program, :end)
   }
 
   // A cell is only carried forward if it follows from the last row, as typed or as mended, or if
-  // nothing can follow from the row as typed.
+  // nothing can follow from the row as typed, or if it takes the way out.
   claim if result.line == :carried {
-    program.next_place(@own) is none
-      or program.next_place(@own) == typed.place
-      or @mended.any(row => program.next_place(row) == typed.place)
+    @leads_to(program, typed.place) or (typed.place is :end and @has_way_out(program))
   }
 
   claim every variable, value in typed.values {
@@ -77,7 +86,7 @@ pub fn Basis.mark(self, program: Program, typed: Row) -> Marks {
   real = @next_real(program)
   lines_up = @lines_up(typed, real)
   Marks {
-    line: mark_cell(typed.place == real.place, lines_up, @line_follows(program, typed.place)),
+    line: @mark_line(program, typed.place, lines_up),
     values: List.filled_by(typed.values.size, variable => {
       is_real = real.values.get(variable) == typed.values[variable]
       mark_cell(is_real, lines_up, @value_follows(program, typed, variable))
@@ -88,13 +97,30 @@ pub fn Basis.mark(self, program: Program, typed: Row) -> Marks {
 // Whether this line could be the next row's without a fresh mistake, whatever its values are.
 pub fn Basis.accepts_line(self, program: Program, place: Place) -> Bool {
   claim result
-    == (program.next_place(@own) is none
-      or program.next_place(@own) == place
-      or @mended.any(row => program.next_place(row) == place)
-      or (@is_in_step and program.next_place(@real) == place))
+    == (@leads_to(program, place)
+      or (@is_in_step and program.next_place(@real) == place)
+      or (place is :end and @has_way_out(program)))
 
-  mark_cell(place == @next_real(program).place, @is_in_step, @line_follows(program, place))
-    != :fresh
+  @mark_line(program, place, @is_in_step) != :fresh
+}
+
+// Whether `e` is the way out of a loop that a mistake made endless or very long. A student who is
+// in step needs none, since their `e` is right when the real run ends.
+pub fn Basis.has_way_out(self, program: Program) -> Bool {
+  claim if result { not @is_in_step and program.next_place(@real) is some(:end) }
+
+  not @is_in_step and @next_real(program).place is :end and not is_near_end(program, @own)
+}
+
+// A run that comes to a cell with no answer never reaches the end.
+fn is_near_end(program: Program, take row: Row) -> Bool {
+  for _ in 0..max_steps_left { row = program.step(row) else return false }
+  program.next_place(row) is some(:end)
+}
+
+fn Basis.mark_line(self, program: Program, place: Place, lines_up: Bool) -> Mark {
+  mark = mark_cell(place == @next_real(program).place, lines_up, @line_follows(program, place))
+  if mark == :fresh and place is :end and @has_way_out(program) { :carried } else { mark }
 }
 
 table mark_cell(is_real: Bool, lines_up: Bool, follows: Bool) -> Mark {
@@ -108,8 +134,11 @@ fn Basis.next_real(self, program: Program) -> Row {
   program.step(@real) else panic("every step of an exercise's real run can be worked out")
 }
 
-// A whole row doesn't match by chance, so a student can always go back to the real run.
-fn Basis.lines_up(self, typed: Row, real: Row) -> Bool { @is_in_step or typed == real }
+// A whole row doesn't match by chance, so a student can always go back to the real run. But the
+// end has no values, and would match for anyone who had typed enough rows.
+fn Basis.lines_up(self, typed: Row, real: Row) -> Bool {
+  @is_in_step or (typed == real and typed.place is not :end)
+}
 
 // If an earlier mistake leaves no answer, as by dividing by zero, any answer follows from it.
 fn Basis.line_follows(self, program: Program, place: Place) -> Bool {

@@ -77,6 +77,11 @@ pub fn Sheet.add(edit self, typed: Row) {
   // A student who works correctly from their own last row never pays again.
   claim if @program.step(old @basis.own) == typed { cost(@rows) == cost(old @rows) }
 
+  // Nor does one who takes the way out.
+  claim if typed.place is :end and (old @basis).has_way_out(@program) {
+    cost(@rows) == cost(old @rows)
+  }
+
   // A table has no mistakes for exactly as long as it's the real trace.
   claim (cost(@rows) == 0) == (cost(old @rows) == 0 and @program.step(old @basis.own) == typed)
 

@@ -94,7 +94,30 @@ test "ending too soon is a fresh mistake" { expect marks_of(sum, "1: 0 0; end") 
 
 test "a loop that a mistake made endless can be left once the real run is over" {
   countdown = "start n = 1\nwhile n != 0\n  n = n - 1"
-  expect marks_of(countdown, "1: 1; 2: -1; 1: -1; 2: -2; end") == ".. .X .~ ~~ ."
+  expect marks_of(countdown, "1: 1; 2: -1; 1: -1; 2: -2; end") == ".. .X .~ ~~ ~"
+}
+
+test "there's no way out while the real run has a step left" {
+  countdown = "start n = 2\nwhile n != 0\n  n = n - 1"
+  expect marks_of(countdown, "2: -1; 1: -1; 2: -2; 1: -2; end", first: 5) == "X"
+  expect marks_of(countdown, "2: -1; 1: -1; 2: -2; 1: -2; 2: -3; end", first: 6) == "~"
+
+  // The third row here is wrong, and its step is taken again.
+  expect marks_of(countdown, "2: -1; 1: -1; 1: -1; 2: -2; 1: -2; end", first: 3) == "X~ ~~ ~~ X"
+}
+
+test "there's a way out of a run that would come to a cell with no answer" {
+  doubling = "start a = 1\na = a + 1\na = a * 2"
+  expect marks_of(doubling, "2: 2; 1: 5000; end", first: 3) == "~"
+  expect marks_of(doubling, "2: 2; 1: 4999; end", first: 3) == "X"
+}
+
+test "while the lines keep to the real run, e is right where it ends, whatever the values" {
+  expect marks_of("start n = 1\nwhile n > 0\n  n = n - 1", "1: 1; 2: 1; 1: 1; end") == ".. .X .~ ."
+}
+
+test "after a wrong line, e is free if it follows from the row that was due" {
+  expect marks_of(sum, "{two_passes}; 2: 3 3; end", first: 8) == "X~~ ."
 }
 
 test "if a mistake leaves a cell with no answer, it costs nothing more" {
