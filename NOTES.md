@@ -1,9 +1,7 @@
 # Notes
 
 ## Open questions
-- **Who writes the exercises?** SPEC.md doesn't say. They're built in, so adding one takes a new build.
-- **How does the summary reach the tutor?** SPEC.md only says that it's saved. It's a short text file that the student sends or shows. It's on the student's own phone, so nothing stops them from editing it.
-- **Does one slip that spoils two cells cost one or two?** Each cell is marked by itself, so it costs two. The slip is counted once.
+None.
 
 ## Rules that must always hold
 1. If I fill in what the program really does, I'm never marked wrong.
@@ -17,6 +15,7 @@
 9. If I'm invited to type `e`, I'm never charged for it.
 
 ## Other rules
+- Exercises are built in for now, so adding one takes a new build.
 - Each test of an `if` or a `while` is a step. An `else` isn't, and has no number.
 - `div` rounds down, and `mod` has the divisor's sign.
 - A cell holds -9999 to 9999, which is what fits three variables in 30 columns. What can't be an answer, such as a line that doesn't exist, is refused and costs nothing.
@@ -30,11 +29,13 @@
 - There's a way out of a loop that a mistake made endless or very long. An `e` that would be a fresh mistake is carried forward if the real run has no step left, and going on correctly from the student's last row, as typed, would take more than 20 steps, not counting the end, or come to a cell with no answer.
 - The invitation to type `e` is only shown where that way out is open. It isn't shown where `e` is right anyway because the lines have kept to the real run, or under a row with a fresh mistake.
 - The table never shows how many steps are left.
+- Each cell is marked by itself, so a slip that spoils two cells costs two. The slip is counted once.
 - If several slips give the typed answer, only the first in their list is named. A slip is applied to the student's own row above.
 - Hints cost nothing, but the tutor sees how many there were. The same hint in the same row counts once.
 - An attempt is recorded from its first row or hint. An unfinished one can be picked up again until the program is closed, and then stays in the summary as not finished.
 - The menu shows the fewest mistakes in any finished attempt. Exercises are known by their titles.
 - Names that differ only in capitals or spacing are the same student. A name starts with a letter, and has none of `/ \ _ : * ? " < > |`.
+- The student sends the summary to the tutor. It's a text file on their own phone, so nothing stops them from editing it.
 - The summary's times are East Africa Time, whatever the phone's zone.
 - If saving fails, practice goes on under a warning, and it's tried again every 10 seconds. If it still fails at the end, the summary is printed and the exit code is 1.
 - Saved progress that can't be read stops the program, and is never overwritten.
