@@ -21,6 +21,10 @@ slips, has 14 exercises, and saves a summary for the tutor.
     Line 4 was next.
     Carry on from your own row.
 
+After a wrong line, a student may carry on from it, or take the step again by typing exactly the row
+that was due. If a mistake makes a loop endless or very long, `e` leaves it at no cost once the real
+run is over. NOTES.md has the exact rules.
+
 ## Running it
 Build it with `stet build`, and give it your name. It needs 30 columns and 18 rows.
 
@@ -59,11 +63,20 @@ variables of up to five letters.
 ## What's proved
 These are proved in terms of the program's own way of running pseudocode. That is only tested, by
 hand-worked examples and by comparing every exercise with Python.
-- The real row is always marked right, and a cell is only marked right if it's the real one.
+- The real run's next row is marked right, and a cell is only marked right if it's in that row. But
+  once the student's lines have left the real run's, `e` is only right if their own table can end
+  there too. Keeping track of the real run's place, and of whether they've left it, is only tested.
+- A step that's taken again, exactly, gets the marks that it would have had the first time, and
+  leaves the rows below to be marked in the same way. No other row takes a step again, and the wrong
+  row keeps its marks.
 - A cell that follows from the student's last row is never a fresh mistake, so a row that follows
   from it costs nothing.
-- A cell is only carried forward if it follows from that row or a corrected form of it, or if that
-  row leaves it with no answer. Making the corrected forms is only tested.
+- A cell is only carried forward if it follows from that row or a corrected form of it, if that
+  row leaves it with no answer, or if it's an `e` that takes the way out of a long loop. For a step
+  that's taken again, that row is the one before the wrong line. Making the corrected forms is only
+  tested.
+- The way out costs nothing, and is never open while the real run has a step left. Counting the
+  student's 20 steps, and showing the invitation only where it's open, are only tested.
 - A table has no mistakes for exactly as long as it's the real trace.
 - A slip is only named for a fresh mistake, and only if applying it gives exactly the typed line,
   or all of the row's typed values. That holds because each slip is tried before it's named. That a
