@@ -1,7 +1,7 @@
 # Notes
 
 ## Open questions
-None.
+- **May a step be taken again with a corrected value?** Only the row that follows from what the student typed counts as due. So in Copy a value, after `1 7 8` and the wrong line `3 16 8`, `2 7 5` takes the step again, but `2 8 5` doesn't, and its 8 is a fresh mistake.
 
 ## Rules that must always hold
 1. If I fill in what the program really does, I'm never marked wrong.
