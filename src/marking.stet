@@ -152,8 +152,44 @@ fn Basis.value_follows(self, program: Program, typed: Row, variable: Size) -> Bo
   value == due or @mended.any(row => program.value_after(row, typed.place, variable) == value)
 }
 
+// Whether `row` is the typed row, with what was due in place of each fresh mistake.
+spec fn Basis.is_correction(self, program: Program, typed: Row, marks: Marks, row: Row) -> Bool {
+  row.place == typed.place
+    and row.values.size == typed.values.size
+    and every variable, value in row.values {
+      if marks.values.get(variable) == :fresh {
+        program.value_after(@own, typed.place, variable) == value
+      } else {
+        typed.values[variable] == value
+      }
+    }
+}
+
 // Returns the basis for the row below `typed`.
 pub fn Basis.after(self, program: Program, typed: Row, marks: Marks) -> Basis {
+  // Both tables move on by one row.
+  claim result.own == typed and program.step(@real) == result.real
+
+  // Keeping in step takes the real row's line. Getting back in step takes the whole row, and not
+  // the end's.
+  claim if @is_in_step { result.is_in_step == (typed.place == result.real.place) }
+  claim if not @is_in_step {
+    result.is_in_step == (typed == result.real and typed.place != :end)
+  }
+
+  // After a wrong line, a student may go on from the row before it, or from the row that was due.
+  claim if marks.line == :fresh {
+    result.mended.has(@own)
+      and (if program.step(@own) is some(due) { result.mended.has(due) })
+      and every row in result.mended { row == @own or program.step(@own) == row }
+  }
+
+  // After wrong values, they may go on from the same row with just those values corrected.
+  claim if marks.line != :fresh {
+    result.mended.size == (if marks.values.has(:fresh) { 1 } else { 0 })
+      and every row in result.mended { @is_correction(program, typed, marks, row) }
+  }
+
   real = @next_real(program)
   Basis {
     own: typed,

@@ -48,7 +48,8 @@ pub type Sheet {
   }
 
 pub fn Sheet.new(program: Program) -> Sheet {
-  claim result.rows.is_empty() and result.basis.own == program.start_row()
+  claim result.program == program and result.rows.is_empty()
+  claim result.basis.own == program.start_row() and result.basis.is_in_step
 
   Sheet { program, rows: [], basis: Basis.at_start(program) }
 }
@@ -73,6 +74,7 @@ pub fn Sheet.add(edit self, typed: Row) {
     and added.above == (old self).basis_for(typed).own
     and added.typed == typed
     and added.marks == (old self).basis_for(typed).mark(@program, typed)
+    and @basis == (old self).basis_for(typed).after(@program, typed, added.marks)
 
   // A student who works correctly from their own last row never pays again.
   claim if @program.step(old @basis.own) == typed { cost(@rows) == cost(old @rows) }

@@ -80,6 +80,11 @@ test "a row that takes a step again isn't mistaken for a later row of the real r
   expect marks_of(sum, "2: 1 0; 4: 1 0; 3: 1 1") == "X~. X.. ~.~"
 }
 
+test "a student who rejoins the real run is in step again, and may use its values cell by cell" {
+  rejoined = "1: 0 0; 3: 0 0; 3: 1 1"
+  expect marks_of(sum, "{rejoined}; 1: 1 5; 2: 2 5; 3: 7 3", first: 2) == "X~. ... ..X ..~ .X."
+}
+
 test "a mistyped line number doesn't spoil the right values" {
   expect marks_of(sum, "1: 0 0; 3: 1 0; 3: 1 1") == "... X.. ..."
 }
