@@ -38,6 +38,19 @@ spec fn Basis.leads_to(self, program: Program, place: Place) -> Bool {
     or @mended.any(row => program.next_place(row) == place)
 }
 
+// Whether a cell is what its line gives from the last row, as typed or as mended, or the row as
+// typed leaves it with no answer.
+spec fn Basis.gives(self, program: Program, place: Place, variable: Size, value: Value) -> Bool {
+  program.value_after(@own, place, variable) is none
+    or program.value_after(@own, place, variable) == value
+    or @mended.any(row => program.value_after(row, place, variable) == value)
+}
+
+// Whether the real run's cells count one by one: in step, or in a whole real row that has values.
+spec fn Basis.is_beside_real_run(self, program: Program, typed: Row) -> Bool {
+  @is_in_step or (program.step(@real) == typed and typed.place is not :end)
+}
+
 pub fn Basis.mark(self, program: Program, typed: Row) -> Marks {
   claim result.values.size == typed.values.size
 
@@ -48,20 +61,23 @@ pub fn Basis.mark(self, program: Program, typed: Row) -> Marks {
     result.line == :right and every mark in result.values { mark == :right }
   }
 
-  // A cell that follows from the student's last row is never a fresh mistake.
-  claim if program.next_place(@own) == typed.place { result.line != :fresh }
+  // A cell that follows from the student's last row, as typed or as mended, is never a fresh
+  // mistake.
+  claim if @leads_to(program, typed.place) { result.line != :fresh }
   claim every variable, value in typed.values {
-    if program.value_after(@own, typed.place, variable) == value {
-      result.values[variable] != :fresh
-    }
+    if @gives(program, typed.place, variable, value) { result.values[variable] != :fresh }
   }
 
-  // Only a cell of the real row is right.
-  claim if result.line == :right { program.next_place(@real) == typed.place }
+  // Only a cell of the real row is right. After a wrong turn it may match by chance, so it has to
+  // follow from the student's row too.
+  claim (result.line == :right)
+    == (program.next_place(@real) == typed.place
+      and (@is_beside_real_run(program, typed) or @leads_to(program, typed.place)))
   claim every variable, value in typed.values {
-    if result.values[variable] == :right {
-      program.step(@real) is some(real) and real.values.get(variable) == value
-    }
+    (result.values[variable] == :right)
+      == (program.step(@real) is some(real)
+        and real.values.get(variable) == value
+        and (@is_beside_real_run(program, typed) or @gives(program, typed.place, variable, value)))
   }
 
   // After a wrong turn, the end is only right if the student's own table has reached it.
@@ -76,11 +92,7 @@ pub fn Basis.mark(self, program: Program, typed: Row) -> Marks {
   }
 
   claim every variable, value in typed.values {
-    if result.values[variable] == :carried {
-      program.value_after(@own, typed.place, variable) is none
-        or program.value_after(@own, typed.place, variable) == value
-        or @mended.any(row => program.value_after(row, typed.place, variable) == value)
-    }
+    if result.values[variable] == :carried { @gives(program, typed.place, variable, value) }
   }
 
   real = @next_real(program)
