@@ -1,11 +1,21 @@
 // What a student is told about a row that has been marked. It never says how a test on that row
 // came out, since that's the next row's answer.
-import ./program { Program }
+import ./program { Program, end_row }
 import ./sheet { MarkedRow, Sheet }
+
+const invitation = "The real run is over by now, so you may also type e."
 
 // Returns a few short paragraphs, which take at most six rows of the narrowest screen.
 pub fn on_row(sheet: Sheet, at: Size) -> List<Text> {
   require at < sheet.rows.size
+
+  // The invitation is under the last row just where the way out is open, unless that row has a
+  // fresh mistake to explain.
+  claim result.has(invitation)
+    == (at + 1 == sheet.rows.size
+      and not sheet.is_finished()
+      and sheet.rows[at].marks.count(:fresh) == 0
+      and sheet.basis.has_way_out(sheet.program))
 
   row = sheet.rows[at]
   is_latest = at + 1 == sheet.rows.size and not sheet.is_finished()
@@ -16,9 +26,7 @@ pub fn on_row(sheet: Sheet, at: Size) -> List<Text> {
   }
 
   var told: List<Text> = [on_sound_row(sheet.program, row)]
-  if is_latest and sheet.basis.has_way_out(sheet.program) {
-    told.push("The real run is over by now, so you may also type e.")
-  }
+  if is_latest and sheet.basis.has_way_out(sheet.program) { told.push(invitation) }
 
   told
 }
@@ -84,3 +92,15 @@ fn on_values(sheet: Sheet, at: Size) -> List<Text> {
 
 // It's put as a question, since a student can reach the same answer some other way.
 fn named(title: Str, lesson: Str) -> List<Text> { ["✗ {title}?", lesson] }
+
+// Nothing calls this. It claims that a student who is invited to type `e`, under whichever row,
+// pays nothing for typing it.
+pub fn invitation_is_free(sheet: Sheet, at: Size) -> Bool {
+  claim result
+
+  if not on_row(sheet, at).has(invitation) { return true }
+
+  var ended = copy sheet
+  ended.add(end_row())
+  ended.count(:fresh) == sheet.count(:fresh)
+}

@@ -119,14 +119,32 @@ pub fn Basis.accepts_line(self, program: Program, place: Place) -> Bool {
 // Whether `e` is the way out of a loop that a mistake made endless or very long. A student who is
 // in step needs none, since their `e` is right when the real run ends.
 pub fn Basis.has_way_out(self, program: Program) -> Bool {
-  claim if result { not @is_in_step and program.next_place(@real) is some(:end) }
+  // The 20 is NOTES.md's, so that a slip in the constant is caught too.
+  claim result
+    == (not @is_in_step
+      and program.next_place(@real) is some(:end)
+      and not ends_within(program, @own, 20))
 
   not @is_in_step and @next_real(program).place is :end and not is_near_end(program, @own)
 }
 
+// Whether going on correctly from a row takes no more than this many steps, not counting the end.
+spec fn ends_within(program: Program, row: Row, steps: Int) -> Bool {
+  if program.next_place(row) is some(:end) { return true }
+  steps > 0 and program.step(row) is some(next) and ends_within(program, next, steps - 1)
+}
+
 // A run that comes to a cell with no answer never reaches the end.
 fn is_near_end(program: Program, take row: Row) -> Bool {
-  for _ in 0..max_steps_left { row = program.step(row) else return false }
+  claim result == ends_within(program, old row, max_steps_left)
+
+  for taken in 0..max_steps_left {
+    invariant ends_within(program, old row, max_steps_left)
+      == ends_within(program, row, max_steps_left - taken)
+
+    row = program.step(row) else return false
+  }
+
   program.next_place(row) is some(:end)
 }
 
