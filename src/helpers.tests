@@ -42,10 +42,13 @@ pub fn sheet_of(text: Str, typed: Str) -> Sheet {
 // What a student might type next, other than `e`.
 pub type Move =
   | go_on
+  | go_on_as_corrected
+  | rejoin
   | take_step_again
   | repeat_row
   | run_line(u8)
   | miscalculate(variable: u8, value: i8)
+  | use_real_value(variable: u8)
 
 // Returns an unfinished table, in which the moves that give no row have been passed over.
 pub fn sheet_after(exercise: Size, moves: [Move]) -> Sheet {
@@ -62,6 +65,8 @@ pub fn row_for(sheet: Sheet, move: Move) -> Row? {
   above = sheet.basis.own
   match move {
     :go_on => traced.step(above)
+    :go_on_as_corrected => traced.step(try sheet.basis.mended.last())
+    :rejoin => traced.step(sheet.basis.real)
     :take_step_again => traced.step((try sheet.rows.last()).above)
     :repeat_row => sheet.rows.last()?.typed
     :run_line(choice) => {
@@ -72,13 +77,19 @@ pub fn row_for(sheet: Sheet, move: Move) -> Row? {
 
       typed
     }
-    :miscalculate(variable, value) => {
-      var typed = try traced.step(above)
-      if typed.place is :end { return none }
-      typed.values[variable % typed.values.size] = value
-      typed
+    :miscalculate(variable, value) => with_value(try traced.step(above), variable, value)
+    :use_real_value(variable) => {
+      real = try traced.step(sheet.basis.real)
+      value = try real.values.get(variable % traced.names.size)
+      with_value(try traced.step(above), variable, value)
     }
   }
+}
+
+fn with_value(take typed: Row, variable: u8, value: Value) -> Row? {
+  if typed.place is :end { return none }
+  typed.values[variable % typed.values.size] = value
+  typed
 }
 
 // Opens an exercise and types the keys, in which a space confirms a cell and h asks for a hint.

@@ -1,0 +1,107 @@
+// A slow, plain marker that's written from NOTES.md. It works everything out afresh from the rows
+// that were typed, and never looks at a Basis.
+import ./exercises
+import ./helpers { Move, real_trace, row_for }
+import ./marking { Mark, Marks }
+import ./program { Program, Row, end_row }
+import ./sheet { Sheet }
+
+// `rows` begins with the start, and leaves out any wrong row whose step was taken again. So it
+// lines up with `real`, as far as that goes.
+type Table { traced: Program, real: List<Row>, rows: List<Row>, marks: List<Marks> }
+
+fn Table.new(traced: Program) -> Table {
+  start = traced.start_row()
+  Table {
+    traced,
+    real: [start] + real_trace(traced),
+    rows: [start],
+    marks: [Marks { line: :right, values: [] }],
+  }
+}
+
+fn Table.real_row(self, at: Size) -> Row { @real.get(at) else end_row() }
+
+// Whether every line has been the real one since some row that was real as a whole.
+fn Table.keeps_to_real_run(self) -> Bool {
+  any since in 0..@rows.size {
+    @rows[since] == @real_row(since)
+      and every at in since..@rows.size { @rows[at].place == @real_row(at).place }
+  }
+}
+
+// Lists the last row, and then the others that a student may go on from.
+fn Table.starting_points(self) -> List<Row> {
+  last = @rows.size - 1
+  var points: List<Row> = [@rows[last]]
+  if @marks[last].line == :fresh {
+    points.push(@rows[last - 1])
+    if @traced.step(@rows[last - 1]) is some(due) { points.push(due) }
+    return points
+  }
+
+  var corrected = copy @rows[last]
+  for variable, mark in @marks[last].values {
+    if mark != :fresh { continue }
+    corrected.values[variable] = @traced.value_after(@rows[last - 1], corrected.place, variable)
+      else panic("a cell with no answer is never a mistake")
+  }
+
+  points + [corrected]
+}
+
+fn Table.is_far_from_the_end(self) -> Bool {
+  var run: List<Row> = [@rows[@rows.size - 1]]
+  for at in 0..=20 { run.push(@traced.step(run[at]) else return true) }
+  not run.has(end_row())
+}
+
+fn Table.add(edit self, typed: Row) -> Marks {
+  while @marks.last()?.line == :fresh and @traced.step(@rows[@rows.size - 2]) == typed {
+    _ = @rows.pop()
+    _ = @marks.pop()
+  }
+
+  real = @real_row(@rows.size)
+  lines_up = @keeps_to_real_run() or (typed == real and typed != end_row())
+  points = @starting_points()
+  var line = judge(typed.place, real.place, lines_up, points.map(row => @traced.next_place(row)))
+  if line == :fresh and typed == end_row() and real == end_row() and @is_far_from_the_end() {
+    line = :carried
+  }
+
+  values = List.filled_by(typed.values.size, variable => {
+    answers = points.map(row => @traced.value_after(row, typed.place, variable))
+    judge(typed.values[variable], real.values.get(variable), lines_up, answers)
+  })
+
+  @rows.push(typed)
+  @marks.push(Marks { line, values })
+  Marks { line, values }
+}
+
+// `answers` has what the cell would be from each starting point.
+fn judge<T: Equal + Copy>(typed: T, real: T?, lines_up: Bool, answers: [T?]) -> Mark {
+  follows = answers[0] is none or answers.has(typed)
+  if real == typed and (lines_up or follows) { return :right }
+  if follows { :carried } else { :fresh }
+}
+
+test "each row, and an e after it, gets the marks that a plain marker gives" (moves: List<Move>) {
+  for exercise in exercises.all {
+    var sheet = Sheet.new(exercise.program), plain = Table.new(exercise.program)
+    for move in moves {
+      typed = row_for(sheet, move) else continue
+      if typed.place is not :line(_) { continue }
+      expect_same_marks(edit sheet, edit plain, typed)
+
+      var ended = copy sheet, plain_ended = copy plain
+      expect_same_marks(edit ended, edit plain_ended, end_row())
+    }
+  }
+}
+
+fn expect_same_marks(edit sheet: Sheet, edit plain: Table, typed: Row) {
+  sheet.add(typed)
+  expect sheet.rows.last()?.marks == plain.add(typed)
+}
