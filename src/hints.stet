@@ -7,9 +7,11 @@ import ./program { Condition, Expression, Operand, Place, Program, Value }
 pub type Level = nudge | answer
 
 pub type Hint =
+  // This holds nothing, since any of those lines may turn out to be a later row's.
+  | choice_of_lines
   | first_line
   | after_assignment(next: Place)
-  | after_test(Condition, next: Place?)
+  | after_test(Condition, next: Place)
   | wrong_line
   // This holds nothing, since the way that the test comes out is the next row's answer.
   | only_a_test
@@ -19,8 +21,16 @@ pub type Hint =
 // `cursor` is the line that was typed and the variable that has the cursor, or none in the line's
 // cell.
 pub fn for_cell(program: Program, basis: Basis, cursor: (Size, Size)?) -> Hint {
+  // Nothing is told just when a line is free that doesn't follow the student's last row.
+  claim (result is :choice_of_lines) == any line in 1..=program.lines.size {
+    basis.accepts_line(program, :line(line)) and program.next_place(basis.own) != :line(line)
+  }
+
   // A hint on the line only tells what follows the student's last row.
-  claim (cursor is none) == (result is :first_line | :after_assignment(_) | :after_test(_, _))
+  claim if result is not :choice_of_lines {
+    (cursor is none) == (result is :first_line | :after_assignment(_) | :after_test(_, _))
+  }
+
   claim if result is :first_line { basis.own.place is not :line(_) }
   claim if result is :after_assignment(next) { program.next_place(basis.own) == next }
   claim if result is :after_test(condition, next) {
@@ -32,8 +42,8 @@ pub fn for_cell(program: Program, basis: Basis, cursor: (Size, Size)?) -> Hint {
 
   // Typing a line that can't run now gets nothing about it, and a test gets nothing about its
   // outcome.
-  claim if cursor is some((line, _)) {
-    (result is :wrong_line) == not basis.accepts_line(program, :line(line))
+  claim if cursor is some((line, _)) and result is not :choice_of_lines {
+    (result is :wrong_line) == (program.next_place(basis.own) != :line(line))
       and if program.line(line).action is :test(_) { result is :wrong_line | :only_a_test }
   }
 
@@ -46,24 +56,37 @@ pub fn for_cell(program: Program, basis: Basis, cursor: (Size, Size)?) -> Hint {
       and assignment.value == expression
   }
 
-  (line, variable) = cursor else return for_line(program, basis)
-  if not basis.accepts_line(program, :line(line)) { return :wrong_line }
+  next = only_next_place(program, basis) else return :choice_of_lines
+  (line, variable) = cursor else return for_line(program, basis.own.place, next)
+  if next != :line(line) { return :wrong_line }
   :assign(assignment) = program.line(line).action else return :only_a_test
   if assignment.variable != variable { return :left_alone }
   :assigned(assignment.value, program.value_after(basis.own, :line(line), variable))
 }
 
-fn for_line(program: Program, basis: Basis) -> Hint {
-  :line(above) = basis.own.place else return :first_line
-  match program.line(above).action {
-    :assign(assignment) => :after_assignment(assignment.next)
-    :test(test) => :after_test(test.condition, program.next_place(basis.own))
+// Returns the place that follows the student's last row, unless some other line is free too. An `e`
+// that's free doesn't matter, since no row comes after it.
+fn only_next_place(program: Program, basis: Basis) -> Place? {
+  next = try program.next_place(basis.own)
+  for line in 1..=program.lines.size {
+    if next != :line(line) and basis.accepts_line(program, :line(line)) { return none }
+  }
+
+  next
+}
+
+fn for_line(program: Program, above: Place, next: Place) -> Hint {
+  :line(number) = above else return :first_line
+  match program.line(number).action {
+    :assign(_) => :after_assignment(next)
+    :test(test) => :after_test(test.condition, next)
   }
 }
 
 // `above` has the values in the student's last row.
 pub fn Hint.words(self, level: Level, names: [Text], above: [Value]) -> Text {
   match (self, level) {
+    (:choice_of_lines, _) => "After your mistake, more than one line may come next, so an answer could give away a later row. Carry on from your own row."
     (:first_line, _) => "A program starts at line 1."
     (:after_assignment(_), :nudge) => "Go down a line. But a while's block ends by going back to its test, and an if's block by skipping its else."
     (:after_assignment(next), :answer) => going_to(next)
@@ -71,8 +94,8 @@ pub fn Hint.words(self, level: Level, names: [Text], above: [Value]) -> Text {
       "Try the test on the row above. If it's true, go into its block. If not, skip that block."
     (:after_test(condition, next), :answer) => {
       question = "{filled_in(condition.left, above)} {condition.comparison.symbol} {filled_in(condition.right, above)}"
-      (some(is_true), some(place)) = (condition.holds(above), next) else return no_answer(question)
-      "{question} is {is_true}. {going_to(place)}"
+      is_true = condition.holds(above) else panic("a test that leads somewhere has an answer")
+      "{question} is {is_true}. {going_to(next)}"
     }
     (:wrong_line, _) => "Check the line first. Backspace goes back to it."
     (:only_a_test, _) => "A test only looks at values. It changes none of them."

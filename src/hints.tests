@@ -1,13 +1,16 @@
 import ./exercises
-import ./helpers { real_trace, sheet_of }
+import ./helpers { Move, real_trace, row_for, sheet_after, sheet_of }
 import ./program { Assignment, Line }
 import ./sheet { Sheet }
 
 const halving = "start n = 5, b = 0\nwhile n > 2\n  n = n div 2 - b"
 
 fn words_for(sheet: Sheet, cursor: (Size, Size)?, level: Level = :answer) -> Text {
-  for_cell(sheet.program, sheet.basis, cursor)
-    .words(level, sheet.program.names, sheet.basis.own.values)
+  words_on(sheet.program, sheet.basis, cursor, level)
+}
+
+fn words_on(traced: Program, basis: Basis, cursor: (Size, Size)?, level: Level) -> Text {
+  for_cell(traced, basis, cursor).words(level, traced.names, basis.own.values)
 }
 
 test "hints on the line" {
@@ -39,13 +42,13 @@ test "a hint on a test's row doesn't depend on how the test comes out" {
 }
 
 // Lists every hint that can be had at one step, for any line that might be typed.
-fn every_hint(sheet: Sheet) -> List<Text> {
+fn every_hint(traced: Program, basis: Basis) -> List<Text> {
   var all = List<Text>()
   for level in Level.all {
-    all.push(words_for(sheet, none, level))
-    for line in 1..=sheet.program.lines.size {
-      for variable in 0..sheet.program.names.size {
-        all.push(words_for(sheet, (line, variable), level))
+    all.push(words_on(traced, basis, none, level))
+    for line in 1..=traced.lines.size {
+      for variable in 0..traced.names.size {
+        all.push(words_on(traced, basis, (line, variable), level))
       }
     }
   }
@@ -72,5 +75,42 @@ test "no hint changes when the rest of the run is changed" {
     other.add(row)
   }
 
-  expect every_hint(sheet) == every_hint(other)
+  expect every_hint(traced, sheet.basis) == every_hint(changed, other.basis)
+}
+
+// Returns the program with other sums on all of its lines but one. Each still leads where it did.
+fn with_other_sums(traced: Program, kept: Place) -> Program {
+  var changed = copy traced
+  for index, edit line in changed.lines {
+    if kept != :line(index + 1) and line.action is :assign(assignment) {
+      line.action = :assign(Assignment { ..assignment, value: Expression { first: :number(777) } })
+    }
+  }
+
+  changed
+}
+
+test "whichever line a student goes on to at no cost, no hint came from another line's sum" (
+  moves: List<Move>,
+) {
+  for exercise in 0..exercises.all.size {
+    sheet = sheet_after(exercise, moves)
+    hints = every_hint(sheet.program, sheet.basis)
+    for move in [Move.go_on, :go_on_as_corrected, :take_step_again, :rejoin] {
+      next = row_for(sheet, move) else continue
+
+      // After a wrong turn, hints follow the student's own table. See NOTES.md.
+      if next.place is :end or (move == :rejoin and not sheet.basis.is_in_step) { continue }
+
+      var later = copy sheet
+      later.add(next)
+      if later.count(:fresh) > sheet.count(:fresh) { continue }
+      expect every_hint(with_other_sums(sheet.program, next.place), sheet.basis) == hints
+    }
+  }
+}
+
+test "nothing is told after a test that has no answer, since any line is free" {
+  sheet = sheet_of("start a = 1\na = 2\nif 4 div a > 1\n  a = 3", "1: 0; 2: 0")
+  expect for_cell(sheet.program, sheet.basis, each(none, (1, 0), (3, 0))) == :choice_of_lines
 }

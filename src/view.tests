@@ -231,3 +231,29 @@ test "with 21 steps left, the student is invited to end, and that's carried forw
   expect table_after("{keys}e ").ends_with("end~")
   expect screen_after("{keys}e ").contains("Done: 1 mistake, 12 carried")
 }
+
+fn is_hint_withheld(keys: Str) -> Bool {
+  screen_after(keys, (200, 24)).contains("Hint: After your mistake, more than one line may come")
+}
+
+test "after a wrong line, no hint gives a row that would come after taking the step again" {
+  ask = each("h", "hh")
+  expect is_hint_withheld("e" + "4 29 0 0 " + "2 29 0 " + ask)
+
+  // Here it's the line that follows the wrong one.
+  expect is_hint_withheld("d" + "2 3 50 150 " + each("", "3 ") + ask)
+}
+
+test "no hint gives the step that was due, which a loop may come back to" {
+  expect is_hint_withheld("i" + "1 0 0 " + "3 0 0 " + "2 hh")
+}
+
+test "no hint gives either side of a test that a wrong value has turned" {
+  expect is_hint_withheld("h" + "1 0 0 " + each("", "2 ", "3  ") + "hh")
+}
+
+test "hints go on once just one line can come next" {
+  expect screen_after("e" + "4 29 0 0 " + "1 29 4 0 " + "2   hh").contains("29 mod 6 is 5.")
+  expect screen_after("d" + "2 3 50 150 " + "3 4 50 150 " + "4  hh").contains("10 + 4 * 20 is 90.")
+  expect screen_after("h" + "1 7 0 " + "2 hh").contains("7 - 1 is 6.")
+}
