@@ -1,7 +1,8 @@
 // Hints for the cell that has the cursor. `for_cell` picks out the few facts that a hint may use,
 // and the words are made from those alone, so they can't reach a later row.
 import ./marking { Basis }
-import ./program { Condition, Expression, Operand, Place, Program, Value }
+import ./program { Condition, Expression, Operand, Place, Program, Row, Value, end_row }
+import ./sheet { Sheet }
 
 // The first hint for a cell says where to look, and the second works the cell out.
 pub type Level = nudge | answer
@@ -81,6 +82,50 @@ fn for_line(program: Program, above: Place, next: Place) -> Hint {
     :assign(_) => :after_assignment(next)
     :test(test) => :after_test(test.condition, next)
   }
+}
+
+// Nothing calls this. It claims that whichever line a student goes on to at no cost, even by taking
+// a step again, a hint that told them anything was about that row. It leaves out a student who
+// rejoins the real run after a wrong turn (see NOTES.md).
+pub fn hint_is_about_the_next_row(
+  sheet: Sheet,
+  cursor: (Size, Size)?,
+  number: Size,
+  values: List<Value>,
+) -> Bool {
+  require 1 <= number <= sheet.program.lines.size
+
+  claim result
+
+  typed = Row { place: :line(number), values }
+  var later = copy sheet
+  later.add(typed)
+  if later.rows.last()?.marks.line == :fresh { return true }
+  if not sheet.basis.is_in_step and sheet.program.step(sheet.basis.real) == typed { return true }
+  prove sheet.basis.accepts_line(sheet.program, :line(number))
+
+  hint = for_cell(sheet.program, sheet.basis, cursor)
+  prove if hint is not :choice_of_lines { sheet.program.next_place(sheet.basis.own) == typed.place }
+  match hint {
+    :choice_of_lines | :wrong_line => true
+    :first_line => typed.place == :line(1)
+    :after_assignment(next) | :after_test(_, next) => typed.place == next
+    :only_a_test | :left_alone | :assigned(_, _) =>
+      cursor is some((line, _)) and typed.place == :line(line)
+  }
+}
+
+// Nothing calls this. It claims that a student who is told by a hint to type `e` pays nothing for
+// it.
+pub fn hinted_end_is_free(sheet: Sheet) -> Bool {
+  claim result
+
+  hint = for_cell(sheet.program, sheet.basis, none)
+  if hint is not :after_assignment(:end) | :after_test(_, :end) { return true }
+
+  var ended = copy sheet
+  ended.add(end_row())
+  ended.count(:fresh) == sheet.count(:fresh)
 }
 
 // `above` has the values in the student's last row.

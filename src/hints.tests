@@ -1,7 +1,6 @@
 import ./exercises
 import ./helpers { Move, real_trace, row_for, sheet_after, sheet_of }
 import ./program { Assignment, Line }
-import ./sheet { Sheet }
 
 const halving = "start n = 5, b = 0\nwhile n > 2\n  n = n div 2 - b"
 

@@ -45,6 +45,7 @@ pub type Sheet {
     @rows.last() is some(wrong)
       and wrong.marks.line == :fresh
       and @program.step(wrong.above) == @program.step(before.own)
+      and @basis.mended.has(wrong.above)
   }
 
 pub fn Sheet.new(program: Program) -> Sheet {
@@ -110,6 +111,7 @@ fn Sheet.basis_for(self, typed: Row) -> Basis {
     @rows.last() is some(wrong)
       and wrong.marks.line == :fresh
       and @program.step(wrong.above) == typed
+      and @basis.accepts_line(@program, typed.place)
   }
 
   if @before_wrong_line is some(before) and @program.step(before.own) == typed { return before }
