@@ -40,3 +40,9 @@ test "a report accounts for every cell, whatever is typed" (choice: u8, keys: Li
     == report.steps * (1 + sheet.program.names.size)
   expect report.mistakes.all(mistake => mistake.typed != mistake.due)
 }
+
+test "a hint that's used again in a later row is counted again" {
+  var app = new_app()
+  play(edit app, 7, "1 h  " + "2 2  " + "1 hh")
+  expect app.progress.reports[0].hints == 2
+}

@@ -1,11 +1,14 @@
 // One go at an exercise: the rows that have been marked, and the one that's being typed.
-import ./draft { Draft }
+import ./draft { Draft, Refusal }
 import ./exercises { Exercise }
-import ./hints
+import ./hints { Level }
 import ./progress { Mistake, NamedSlip, Report }
 import ./sheet { Sheet }
 
 pub type Input = char(Char) | confirm | erase | back | hint | up | down
+
+// `has_more` is whether asking again would give the cell's answer.
+pub type Notice = refusal(Refusal) | hint(words: Text, has_more: Bool)
 
 pub type Attempt {
   id: Text,
@@ -14,17 +17,19 @@ pub type Attempt {
   pub readonly sheet: Sheet,
   pub readonly draft: Draft,
   // The answer to the last key, if it had one.
-  pub readonly notice: Text? = none,
+  pub readonly notice: Notice? = none,
   // The position of the marked row that the student is looking back at.
   pub readonly reviewed: Size? = none,
-  pub readonly hint_count: Size = 0,
-  // The different hints that have been shown for this row. Seeing one again isn't counted.
-  seen_hints: Set<Text> = Set(),
+  // Each hint that has been shown, with the position of its row. Seeing it there again adds
+  // nothing.
+  seen_hints: Set<(Size, Text)> = Set(),
   // The cells in this row that have had their first hint.
   nudged: Set<(Size, Size)?> = Set(),
 }
 
 pub fn Attempt.new(id: Str, exercise: Exercise, started: Moment) -> Attempt {
+  claim result.sheet == Sheet.new(exercise.program) and result.seen_hints.is_empty()
+
   Attempt {
     id,
     exercise,
@@ -35,8 +40,22 @@ pub fn Attempt.new(id: Str, exercise: Exercise, started: Moment) -> Attempt {
 }
 
 pub fn Attempt.handle(edit self, input: Input) {
+  // The hints that are on record are just those that were shown, each under its own row.
+  claim every row: Size {
+    every words: Text {
+      @seen_hints.has((row, words))
+        == ((old @seen_hints).has((row, words))
+          or (row == @sheet.rows.size and @notice is some(:hint(shown, _)) and shown == words))
+    }
+  }
+
+  // A hint is only shown when it's asked for, and is the one for the cursor's cell.
+  claim if @notice is some(:hint(shown, _)) {
+    input is :hint and (shown == @hint_words(:nudge) or shown == @hint_words(:answer))
+  }
+
   @notice = none
-  @apply(input) catch refusal { @notice = refusal.message }
+  @apply(input) catch refusal { @notice = :refusal(refusal) }
 }
 
 fn Attempt.apply(edit self, input: Input) {
@@ -56,28 +75,25 @@ fn Attempt.apply(edit self, input: Input) {
     :confirm => if @draft.confirm(@sheet.basis.own) is some(row) {
       @sheet.add(row)
       @draft = Draft.new(@sheet.program)
-      @seen_hints.clear()
       @nudged.clear()
     }
   }
 }
 
 fn Attempt.show_hint(edit self) {
-  cell = @draft.value_cell()
-  hint = hints.for_cell(@sheet.program, @sheet.basis, cell)
-  nudge = hint.words(:nudge, @sheet.program.names, @sheet.basis.own.values)
-  answer = hint.words(:answer, @sheet.program.names, @sheet.basis.own.values)
-  words = if @nudged.add(cell) { nudge } else { answer }
-  if @seen_hints.add(words) { @hint_count += 1 }
-  @notice = if words == answer {
-    "Hint: {words}"
-  } else {
-    "Hint: {words}\nh again gives the answer."
-  }
+  level: Level = if @nudged.add(@draft.value_cell()) { :nudge } else { :answer }
+  words = @hint_words(level)
+  @seen_hints.add((@sheet.rows.size, words))
+  @notice = :hint(words, words != @hint_words(:answer))
+}
+
+fn Attempt.hint_words(self, level: Level) -> Text {
+  hints.for_cell(@sheet.program, @sheet.basis, @draft.value_cell())
+    .words(level, @sheet.program.names, @sheet.basis.own.values)
 }
 
 // This changes whenever the report does.
-pub fn Attempt.report_version(self) -> Int { @sheet.rows.size + @hint_count }
+pub fn Attempt.report_version(self) -> Int { @sheet.rows.size + @seen_hints.size }
 
 pub fn Attempt.report(self) -> Report {
   Report {
@@ -89,7 +105,7 @@ pub fn Attempt.report(self) -> Report {
     real_steps: @exercise.steps,
     right: @sheet.count(:right),
     carried: @sheet.count(:carried),
-    hints: @hint_count,
+    hints: @seen_hints.size,
     mistakes: mistakes(@sheet),
     slips: slips(@sheet),
   }

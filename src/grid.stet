@@ -1,7 +1,7 @@
 // The screen for one exercise: its code, the table, and what to do next.
 import extra/term_ui as ui
 import extra/tui { Run, Style }
-import ./attempt { Attempt }
+import ./attempt { Attempt, Notice }
 import ./draft { Draft }
 import ./feedback
 import ./marking { Mark }
@@ -189,9 +189,17 @@ fn result(sheet: Sheet) -> Text {
 }
 
 fn message(attempt: Attempt) -> Text {
-  if attempt.notice is some(notice) { return notice }
+  if attempt.notice is some(notice) { return notice_text(notice) }
   if attempt.sheet.rows.is_empty() { return introduction }
   feedback.on_row(attempt.sheet, attempt.reviewed else (attempt.sheet.rows.size - 1)).join("\n")
+}
+
+fn notice_text(notice: Notice) -> Text {
+  match notice {
+    :refusal(refusal) => refusal.message
+    :hint(words, false) => "Hint: {words}"
+    :hint(words, true) => "Hint: {words}\nh again gives the answer."
+  }
 }
 
 fn keys(attempt: Attempt) -> Text {

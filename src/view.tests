@@ -119,7 +119,11 @@ test "asking for the same hint again isn't counted" {
   _ = render(edit session, edit app)
   session.send_keys("ahhh1 hhhh")
   _ = render(edit session, edit app)
-  expect app.current().hint_count == 3
+  expect app.current().report().hints == 3
+}
+
+test "a hint starts from its nudge again in a later row" {
+  expect screen_after("h" + "1   " + "2 hh2  " + "1   " + "2 h").contains("Hint: Work out n - 1")
 }
 
 // Chooses keys that mostly make whole rows, with the odd key of any kind among them.
