@@ -2,8 +2,9 @@
 import ./draft { Draft, Refusal }
 import ./exercises { Exercise }
 import ./hints { Level }
+import ./program { Program }
 import ./progress { Mistake, NamedSlip, Report }
-import ./sheet { Sheet }
+import ./sheet { MarkedRow, Sheet, cells_marked }
 
 pub type Input = char(Char) | confirm | erase | back | hint | up | down
 
@@ -96,6 +97,15 @@ fn Attempt.hint_words(self, level: Level) -> Text {
 pub fn Attempt.report_version(self) -> Int { @sheet.rows.size + @seen_hints.size }
 
 pub fn Attempt.report(self) -> Report {
+  claim result.id == @id and result.exercise == @exercise.title and result.started == @started
+  claim result.is_finished == (@sheet.basis.own.place is :end)
+  claim result.steps == @sheet.rows.count(row => row.typed.place is :line(_))
+  claim result.real_steps == @exercise.steps
+  claim result.right == cells_marked(@sheet.rows, :right)
+  claim result.carried == cells_marked(@sheet.rows, :carried)
+  claim result.hints == @seen_hints.size
+  claim lists_the_mistakes(@sheet, result.mistakes) and lists_the_slips(@sheet, result.slips)
+
   Report {
     id: @id,
     exercise: @exercise.title,
@@ -111,7 +121,48 @@ pub fn Attempt.report(self) -> Report {
   }
 }
 
+// Whether the list has each fresh mistake, with what was typed and what was due, and is no longer
+// than that takes.
+spec fn lists_the_mistakes(sheet: Sheet, listed: [Mistake]) -> Bool {
+  listed.size == cells_marked(sheet.rows, :fresh) and every at, row in sheet.rows {
+    (if row.marks.line == :fresh { lists_the_line(sheet.program, at + 1, row, listed) })
+      and every variable, mark in row.marks.values {
+        if mark == :fresh {
+          lists_the_value(sheet.program, at + 1, row, variable, listed)
+        }
+      }
+  }
+}
+
+spec fn lists_the_line(program: Program, step: Int, row: MarkedRow, listed: [Mistake]) -> Bool {
+  program.next_place(row.above) is some(due) and any mistake in listed {
+    mistake.step == step
+      and mistake.cell == "line"
+      and mistake.typed == row.typed.place.label()
+      and mistake.due == due.label()
+  }
+}
+
+spec fn lists_the_value(
+  program: Program,
+  step: Int,
+  row: MarkedRow,
+  variable: Size,
+  listed: [Mistake],
+) -> Bool {
+  row.typed.values.get(variable) is some(typed)
+    and program.value_after(row.above, row.typed.place, variable) is some(due)
+    and any mistake in listed {
+      mistake.step == step
+        and program.names.get(variable) == mistake.cell
+        and mistake.typed == "{typed}"
+        and mistake.due == "{due}"
+    }
+}
+
 fn mistakes(sheet: Sheet) -> List<Mistake> {
+  claim lists_the_mistakes(sheet, result)
+
   var found = List<Mistake>()
   for at, row in sheet.rows {
     step = at + 1
@@ -131,7 +182,29 @@ fn mistakes(sheet: Sheet) -> List<Mistake> {
   found
 }
 
+// Whether the sheet names this slip at its step.
+spec fn is_named(sheet: Sheet, named: NamedSlip) -> Bool {
+  1 <= named.step <= sheet.rows.size
+    and (sheet.line_slip(named.step - 1)?.title == named.title
+      or sheet.value_slip(named.step - 1)?.title == named.title)
+}
+
+spec fn has_slip(listed: [NamedSlip], step: Int, title: Str) -> Bool {
+  any named in listed { named.step == step and named.title == title }
+}
+
+// Whether the list has just the slips that the sheet names, each once.
+spec fn lists_the_slips(sheet: Sheet, listed: [NamedSlip]) -> Bool {
+  (every at, named in listed { is_named(sheet, named) and not listed[..at].has(named) })
+    and every at in 0..sheet.rows.size {
+      (if sheet.line_slip(at) is some(slip) { has_slip(listed, at + 1, slip.title) })
+        and if sheet.value_slip(at) is some(slip) { has_slip(listed, at + 1, slip.title) }
+    }
+}
+
 fn slips(sheet: Sheet) -> List<NamedSlip> {
+  claim lists_the_slips(sheet, result)
+
   var found = List<NamedSlip>()
   for at in 0..sheet.rows.size {
     if sheet.line_slip(at) is some(slip) {

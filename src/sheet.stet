@@ -22,13 +22,14 @@ pub fn MarkedRow.due_value(self, program: Program, variable: Size) -> Value {
     else panic("a fresh mistake has a right answer")
 }
 
-// Each fresh mistake costs one, and nothing else costs anything.
-spec fn cost(rows: [MarkedRow]) -> Int {
+pub spec fn cells_marked(rows: [MarkedRow], kind: Mark) -> Int {
   rows.sum(
-    row => row.marks.values.count(mark => mark == :fresh)
-      + if row.marks.line == :fresh { 1 } else { 0 }
+    row => row.marks.values.count(mark => mark == kind) + if row.marks.line == kind { 1 } else { 0 }
   )
 }
+
+// Each fresh mistake costs one, and nothing else costs anything.
+spec fn cost(rows: [MarkedRow]) -> Int { cells_marked(rows, :fresh) }
 
 pub type Sheet {
   pub readonly program: Program,
@@ -57,7 +58,7 @@ pub fn Sheet.new(program: Program) -> Sheet {
 
 // Counts the cells that have this mark.
 pub fn Sheet.count(self, kind: Mark) -> Int {
-  claim if kind == :fresh { result == cost(@rows) }
+  claim result == cells_marked(@rows, kind)
 
   @rows.sum(row => row.marks.count(kind))
 }
