@@ -43,6 +43,20 @@ pub fn App.current(self) -> edit Attempt {
 
 // An attempt isn't reported until a row has been marked or a hint has been shown.
 pub fn App.handle(edit self, input: Input) {
+  // A report that has changed is on record, and is due to be saved.
+  claim if @current().report() != (old self).current().report() {
+    @progress.reports.has(@current().report())
+      and @unsaved is some(due)
+      and due.reports.has(@current().report())
+  }
+
+  // No other attempt's report is dropped before it's saved.
+  claim if old @unsaved is some(earlier) {
+    @unsaved is some(due) and every report in earlier.reports {
+      report.id == @current().report().id or due.reports.has(report)
+    }
+  }
+
   before = @current().report_version()
   @current().handle(input)
   if @current().report_version() == before { return }

@@ -50,6 +50,14 @@ pub fn Attempt.handle(edit self, input: Input) {
     }
   }
 
+  // No key changes a row that has been marked.
+  claim @sheet == old @sheet
+    or (@sheet.rows.size == (old @sheet).rows.size + 1
+      and @sheet.rows[..@sheet.rows.size - 1] == (old @sheet).rows)
+
+  // So it's enough to save the report when its version changes.
+  claim if @report_version() == (old self).report_version() { @report() == (old self).report() }
+
   // A hint is only shown when it's asked for, and is the one for the cursor's cell.
   claim if @notice is some(:hint(shown, _)) {
     input is :hint and (shown == @hint_words(:nudge) or shown == @hint_words(:answer))
