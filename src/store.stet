@@ -35,10 +35,46 @@ pub fn Store.load(self) -> Progress {
 // Adds the reports to whatever is saved by now, which another copy of the program may have added
 // to. If this stops between the two files, the next save brings the summary up to date.
 pub fn Store.save(self, reports: [Report]) {
+  // What's written has every attempt that was there once the lock had been taken.
+  claim before Store.load(_) { io.lock returned _ }
+  claim before Store.write(_, all) {
+    last Store.load returned saved and keeps_attempts(saved, reports, all)
+  }
+
+  claim if succeeds { Store.write returned _ }
+  claim never uses files except [files.read, io.make_folders, io.lock, Store.write]
+
   io.make_folders(@folder)
   _lock = io.lock("{@folder}/", lock_wait)
   var all = @load()
   for report in reports { all.put(report) }
+  @write(all)
+}
+
+// Whether each saved attempt is as it was, unless it has a new report, and the latest report of
+// each attempt is there too.
+spec fn keeps_attempts(saved: Progress, reports: [Report], all: Progress) -> Bool {
+  (every earlier in saved.reports {
+    all.reports.has(earlier) or reports.any(report => report.id == earlier.id)
+  })
+    and every at, report in reports {
+      all.reports.has(report) or reports[at + 1..].any(later => later.id == report.id)
+    }
+}
+
+fn Store.write(self, all: Progress) {
+  // The summary is made from the progress that's beside it.
+  claim if succeeds {
+    (any io.save(path, contents, _) returned _ {
+      path == @progress_path() and contents == json.encode(all).bytes
+    })
+      and any io.save(path, contents, _) returned _ {
+        path == @summary_path() and contents == summary.text(@student, all).bytes
+      }
+  }
+
+  claim io.save.calls.size <= 2
+
   io.save(@progress_path(), json.encode(all))
   io.save(@summary_path(), summary.text(@student, all))
 }

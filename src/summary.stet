@@ -7,6 +7,13 @@ import ./progress { Progress, Report }
 const east_africa_offset = 3h
 
 pub fn text(student: Str, progress: Progress) -> Text {
+  all_lines(student, progress).join("\n") + "\n"
+}
+
+fn all_lines(student: Str, progress: Progress) -> List<Text> {
+  // Every attempt is there, with its lines together.
+  claim every report in progress.reports { has_run(result, attempt(report)) }
+
   var lines: List<Text> = ["Fill In the Trace", "Student: {student}", ""]
   lines += totals(progress)
   if progress.reports.any(report => not report.slips.is_empty()) {
@@ -14,12 +21,40 @@ pub fn text(student: Str, progress: Progress) -> Text {
     for (title, count) in slip_counts(progress) { lines.push("  {count} x {title}") }
   }
 
-  for report in reverse progress.reports.sorted_by(each => each.started) {
-    lines.push("")
-    lines += attempt(report)
+  in_order = progress.reports.sorted_by(each => each.started)
+  for at, report in reverse in_order {
+    invariant every listed in in_order[at..] { has_run(lines, attempt(listed)) }
+
+    spec before = lines
+    added = [""] + attempt(report)
+    lines += added
+    proof ends_with_run(before, attempt(report))
+    prove every listed in in_order[at + 1..] { has_run(lines, attempt(listed)) } by {
+      keeps_run(before, added, attempt(listed))
+    }
   }
 
-  lines.join("\n") + "\n"
+  lines
+}
+
+spec fn has_run(lines: [Text], run: [Text]) -> Bool {
+  any at in 0..=lines.size - run.size { lines[at..at + run.size] == run }
+}
+
+proof fn ends_with_run(lines: [Text], run: [Text]) {
+  claim has_run(lines + ([""] + run), run)
+
+  prove (lines + ([""] + run))[lines.size + 1..lines.size + 1 + run.size] == run
+}
+
+proof fn keeps_run(lines: [Text], more: [Text], run: [Text]) {
+  require has_run(lines, run)
+
+  claim has_run(lines + more, run)
+
+  prove every at in 0..=lines.size - run.size {
+    (lines + more)[at..at + run.size] == lines[at..at + run.size]
+  }
 }
 
 fn totals(progress: Progress) -> List<Text> {
@@ -50,6 +85,27 @@ fn slip_counts(progress: Progress) -> List<(Text, Int)> {
 }
 
 fn attempt(report: Report) -> List<Text> {
+  // Each number is under its own name.
+  claim result.has(
+    "{report.exercise}: {if report.is_finished { "finished" } else { "not finished" }}"
+  )
+    and result.has("  Steps: {report.steps} (real run: {report.real_steps})")
+    and result.has("  Right cells: {report.right}")
+    and result.has("  Carried forward: {report.carried}")
+    and result.has("  Hints: {report.hints}")
+    and result.has("  Fresh mistakes: {report.mistakes.size}")
+
+  // No mistake is left out, and nor is a slip that explains one.
+  claim every mistake in report.mistakes {
+    result.has("    Step {mistake.step}: {mistake.cell} {mistake.typed}, not {mistake.due}")
+  }
+
+  claim every slip in report.slips {
+    if report.mistakes.any(mistake => mistake.step == slip.step) {
+      result.has("      {slip.title}?")
+    }
+  }
+
   var lines: List<Text> = [
     "{report.exercise}: {if report.is_finished { "finished" } else { "not finished" }}",
     "  {local_time(report.started)}",
@@ -60,14 +116,19 @@ fn attempt(report: Report) -> List<Text> {
     "  Fresh mistakes: {report.mistakes.size}",
   ]
 
-  for row in report.mistakes.chunks_by(mistake => mistake.step) {
-    step = row[0].step
-    for mistake in row {
-      lines.push("    Step {step}: {mistake.cell} {mistake.typed}, not {mistake.due}")
+  for at, mistake in report.mistakes {
+    invariant every slip in report.slips {
+      if report.mistakes[..at].any(listed => listed.step == slip.step) {
+        lines.has("      {slip.title}?") or report.mistakes.get(at)?.step == slip.step
+      }
     }
 
+    lines.push("    Step {mistake.step}: {mistake.cell} {mistake.typed}, not {mistake.due}")
+
+    // A row's slips come after the last of its mistakes.
+    if report.mistakes.get(at + 1)?.step == mistake.step { continue }
     for slip in report.slips {
-      if slip.step == step { lines.push("      {slip.title}?") }
+      if slip.step == mistake.step { lines.push("      {slip.title}?") }
     }
   }
 
