@@ -2,8 +2,7 @@
 
 ## Open questions
 - **May a step be taken again with a corrected value?** Only the row that follows from what the student typed counts as due. So in Copy a value, after `1 7 8` and the wrong line `3 16 8`, `2 7 5` takes the step again, but `2 8 5` doesn't, and its 8 is a fresh mistake.
-- **Is it right to give no answers where more than one line is free?** That's usually so just after a wrong line, and after a test that a wrong value has turned. A hint for one of those lines is about a later row if the student takes another, so rule 5 wins, and they do that row unaided.
-- **Should hints stop altogether after a wrong turn?** They don't, and follow the student's own table. So in Buying mangoes, after `2 3 50 150` and `3 4 50 150`, a hint works out line 4. A student who then rejoins the real run, with the whole row `3 4 70 130`, has seen the row below. Stopping that would leave most students who skip a line with no hints.
+- **Is it worth losing hints after a wrong turn, to keep rule 5?** Where more than one line is free, a hint for one is about a later row if the student takes another, so no answer is given. That's usually one row, after a wrong line or a test that a wrong value has turned. But a student who leaves out a line and carries on may rejoin the real run at any row, so they can go without answers until it's over. In Matatu fare, after `2 7 80 120` and `4 7 80 120`, a hint on line 6 would give the row below, since `4 7 80 120` may be typed again.
 
 ## Rules that must always hold
 1. If I fill in what the program really does, I'm never marked wrong.
@@ -33,7 +32,7 @@
 - The table never shows how many steps are left.
 - Each cell is marked by itself, so a slip that spoils two cells costs two. The slip is counted once.
 - If several slips give the typed answer, only the first in their list is named. A slip is applied to the student's own row above.
-- A hint only works from the student's last row, as typed. If another line could come next at no cost, by taking a step again or going on from a corrected or real row, it says so and gives no answer. That counts as a hint.
+- A hint only works from the student's last row, as typed. If another line could come next at no cost, by taking a step again, going on from a corrected row or rejoining the real run, it says so and gives no answer. That counts as a hint.
 - Hints cost nothing, but the tutor sees how many there were. The same hint in the same row counts once.
 - An attempt is recorded from its first row or hint. An unfinished one can be picked up again until the program is closed, and then stays in the summary as not finished.
 - The menu shows the fewest mistakes in any finished attempt. Exercises are known by their titles.

@@ -85,8 +85,7 @@ fn for_line(program: Program, above: Place, next: Place) -> Hint {
 }
 
 // Nothing calls this. It claims that whichever line a student goes on to at no cost, even by taking
-// a step again, a hint that told them anything was about that row. It leaves out a student who
-// rejoins the real run after a wrong turn (see NOTES.md).
+// a step again or rejoining the real run, a hint that told them anything was about that row.
 pub fn hint_is_about_the_next_row(
   sheet: Sheet,
   cursor: (Size, Size)?,
@@ -101,7 +100,6 @@ pub fn hint_is_about_the_next_row(
   var later = copy sheet
   later.add(typed)
   if later.rows.last()?.marks.line == :fresh { return true }
-  if not sheet.basis.is_in_step and sheet.program.step(sheet.basis.real) == typed { return true }
   prove sheet.basis.accepts_line(sheet.program, :line(number))
 
   hint = for_cell(sheet.program, sheet.basis, cursor)

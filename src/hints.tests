@@ -97,9 +97,7 @@ test "whichever line a student goes on to at no cost, no hint came from another 
     hints = every_hint(sheet.program, sheet.basis)
     for move in [Move.go_on, :go_on_as_corrected, :take_step_again, :rejoin] {
       next = row_for(sheet, move) else continue
-
-      // After a wrong turn, hints follow the student's own table. See NOTES.md.
-      if next.place is :end or (move == :rejoin and not sheet.basis.is_in_step) { continue }
+      if next.place is :end { continue }
 
       var later = copy sheet
       later.add(next)

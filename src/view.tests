@@ -256,8 +256,15 @@ test "no hint gives either side of a test that a wrong value has turned" {
   expect is_hint_withheld("h" + "1 0 0 " + each("", "2 ", "3  ") + "hh")
 }
 
+test "no hint gives a row that would come after rejoining the real run" {
+  // The real run is a step behind, so line 4 may be typed again, and line 6 comes below it.
+  keys = "g" + "2 7 80 120 " + "4 7 80 120 "
+  expect table_after("{keys}4 7 80 120 6 7 80 40 ").ends_with("4✓ 7✓ 80✓ 120✓, 6✓ 7✓ 80✓ 40✓")
+  expect is_hint_withheld(keys + each("", "6   ") + "hh")
+}
+
 test "hints go on once just one line can come next" {
   expect screen_after("e" + "4 29 0 0 " + "1 29 4 0 " + "2   hh").contains("29 mod 6 is 5.")
-  expect screen_after("d" + "2 3 50 150 " + "3 4 50 150 " + "4  hh").contains("10 + 4 * 20 is 90.")
+  expect screen_after("j" + "1   2   3 80  4  1 2   " + "5 hh").contains("80 - 5 is 75.")
   expect screen_after("h" + "1 7 0 " + "2 hh").contains("7 - 1 is 6.")
 }
