@@ -39,6 +39,12 @@ const ui_options = ui.Options { uses_mouse: false, uses_alt: false }
 type Failure { message: LogLine }
 
 fn save_changes(store: Store, edit app: App) {
+  // Reports stay due until they've been saved.
+  claim if fails { app.unsaved == old app.unsaved }
+  claim if succeeds and old app.unsaved is some(due) {
+    any Store.save(_, saved) returned _ { saved == due.reports }
+  }
+
   unsaved = app.unsaved else return
   store.save(unsaved.reports)
   app.mark_saved()

@@ -85,6 +85,18 @@ test "practice goes on while the disk is full, and is saved once there's room" w
   })
 }
 
+test "attempts that couldn't be saved are all kept, however many tries fail" with scenarios {
+  on_phone(() => {
+    process = start()
+    scenarios.set_disk_fault(:full)
+    press(process, "a1 7  qb1 1  ", "NOT SAVED")
+    scenarios.wait(35s)
+    scenarios.set_disk_fault(:ok)
+    expect becomes_true(15s, () => summary_has("Step 1: a 7, not 8"))
+    expect summary_has("Step 1: x 1, not 9")
+  })
+}
+
 test "a summary that can't be saved in the end is printed" with scenarios {
   on_phone(() => {
     process = start()

@@ -49,6 +49,18 @@ pub fn Progress.put(edit self, take report: Report) {
 
 // Returns the fewest mistakes in any finished attempt at an exercise.
 pub fn Progress.best(self, exercise: Str) -> Size? {
+  claim if result is some(fewest) {
+    any report in @reports {
+      report.exercise == exercise and report.is_finished and report.mistakes.size == fewest
+    }
+  }
+
+  claim every report in @reports {
+    if report.exercise == exercise and report.is_finished {
+      result is some(fewest) and fewest <= report.mistakes.size
+    }
+  }
+
   finished = @reports.filter(report => report.exercise == exercise and report.is_finished)
   finished.map(report => report.mistakes.size).min()
 }

@@ -51,6 +51,20 @@ test "an exercise counts once, and only as flawless if no hint was used" {
     .contains("finished: 2 of 14\nWith no mistake or hint: 1\nAttempts: 3")
 }
 
+test "an attempt with no mistakes so far isn't finished, or flawless" {
+  var app = new_app()
+  play(edit app, 0, "1 8  ")
+  expect text("Amina", app.progress).contains("finished: 0 of 14\nWith no mistake or hint: 0\n")
+}
+
+test "attempts are listed by when they started, and not by when they were saved" {
+  var app = new_app()
+  for exercise in 0..3 { play(edit app, exercise, "e ") }
+  for at, minutes in [5, 9, 1] { app.progress.reports[at].started += 1m * minutes }
+  expect text("Amina", app.progress).lines().filter(line => line.ends_with(": finished"))
+    == ["A broken swap: finished", "Copy a value: finished", "A real swap: finished"]
+}
+
 test "the commonest slip is listed first" {
   var app = new_app()
   play(edit app, 0, "1 3 3 2   3   ")

@@ -153,6 +153,7 @@ test "the menu shows the best finished attempt at each exercise" {
   expect screen.contains("b A broken swap     3 wrong")
   expect screen.contains("c A real swap       started")
   expect screen.contains("d Buying mangoes\n")
+  expect screen_after("ae q" + "a1 8  2  5 3 13  e q").contains("a Copy a value      ✓")
 }
 
 test "a nudge offers the answer, unless there's no more to tell" {
