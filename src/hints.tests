@@ -111,3 +111,29 @@ test "nothing is told after a test that has no answer, since any line is free" {
   sheet = sheet_of("start a = 1\na = 2\nif 4 div a > 1\n  a = 3", "1: 0; 2: 0")
   expect for_cell(sheet.program, sheet.basis, each(none, (1, 0), (3, 0))) == :choice_of_lines
 }
+
+test "an answer's words give the line or the value that follows from the student's row" (
+  moves: List<Move>,
+) {
+  for exercise in 0..exercises.all.size {
+    sheet = sheet_after(exercise, moves)
+    (traced, above) = (sheet.program, sheet.basis.own)
+    if for_cell(traced, sheet.basis, none) is :choice_of_lines { continue }
+    due = traced.step(above) else continue
+    on_line = words_for(sheet, none)
+    if above.place is :line(number) and traced.line(number).action is :test(test) {
+      expect on_line.contains(" is {due.place == test.if_true}. ")
+    }
+
+    :line(line) = due.place else {
+      expect on_line.ends_with("type e.")
+      continue
+    }
+
+    expect on_line.ends_with(if above.place is :start { "line 1." } else { "Line {line} is next." })
+    if traced.line(line).action is :assign(assignment) {
+      value = due.values[assignment.variable]
+      expect words_for(sheet, (line, assignment.variable)).ends_with(" {value}.")
+    }
+  }
+}

@@ -1,7 +1,12 @@
 // A Session runs the view with no terminal.
 import extra/tui { Frame }
-import ./helpers { new_app, real_trace }
+import ./feedback
+import ./helpers { Move, new_app, play, real_trace, row_for }
+import ./line_slips { LineSlip }
 import ./program { Row }
+import ./sheet { Sheet }
+import ./summary
+import ./value_slips { ValueSlip }
 
 const down = "\x1b[B"
 const now = Moment.epoch()
@@ -268,4 +273,116 @@ test "hints go on once just one line can come next" {
   expect screen_after("e" + "4 29 0 0 " + "1 29 4 0 " + "2   hh").contains("29 mod 6 is 5.")
   expect screen_after("j" + "1   2   3 80  4  1 2   " + "5 hh").contains("80 - 5 is 75.")
   expect screen_after("h" + "1 7 0 " + "2 hh").contains("7 - 1 is 6.")
+}
+
+test "the arrows and Escape work too, for a keyboard that has them" {
+  expect screen_after("a1 7 5\x1b[D").contains("7_     5")
+  expect screen_after("a1 7  \x1b[A").contains("Looking back at step 1")
+  expect screen_after("a1 7  \x1b[A{down}") == screen_after("a1 7  ")
+
+  var app = new_app(), session = ui.Session.new((30, 18))
+  app.open(0, now)
+  _ = render(edit session, edit app)
+  session.send_event(:key(:escape, :plain))
+  expect render(edit session, edit app).text().starts_with("Fill In the Trace")
+}
+
+test "q quits from a screen that's too small" {
+  var app = new_app(), session = ui.Session.new((20, 10))
+  session.send_keys("q")
+  _ = render(edit session, edit app)
+  expect session.has_quit()
+}
+
+test "the empty rows don't tell how many steps are left" {
+  screen = screen_after("{Char(letters[each(0..exercises.all.size)])}", (30, 60))
+  expect screen.lines().count(line => line.contains("  .  ")) == 7
+}
+
+fn draw(edit app: App, size: (Int, Int)) -> Text {
+  var session = ui.Session.new(size)
+  render(edit session, edit app).text()
+}
+
+fn unwrapped(text: Str) -> Text { text.words().list().join(" ") }
+
+// Lists the next row at each line: with its right values, with each slip's, and with the widest.
+fn rows_to_try(sheet: Sheet) -> List<Row> {
+  (traced, above) = (sheet.program, sheet.basis.own)
+  earlier = sheet.rows.last()?.above else above
+  var all = List<Row>()
+  for line in 1..=traced.lines.size {
+    all.push(row_for(sheet, :run_line(u8(line - 1))) else panic("these values are small"))
+    all.push(Row { place: :line(line), values: List.filled(traced.names.size, -9999) })
+    for slip in ValueSlip.all {
+      values = slip.apply(traced, earlier, above, line) else continue
+      all.push_unique(Row { place: :line(line), values })
+    }
+  }
+
+  all
+}
+
+test "the smallest screen has the row, its whole explanation, just its slips and the next row" {
+  exercise = each(0..exercises.all.size)
+  titles = LineSlip.all.map(slip => slip.title) + ValueSlip.all.map(slip => slip.title)
+  var app = new_app()
+  app.open(exercise, now)
+  for at, real in real_trace(exercises.all[exercise].program) {
+    for typed in rows_to_try(app.current().sheet) {
+      var tried = copy app
+      play(edit tried, exercise, keys_for(typed).replace("\r", " "))
+      screen = unwrapped(draw(edit tried, (min_columns, min_rows)))
+      sheet = tried.current().sheet
+      expect screen.contains(" {at + 1} {typed.place.label()}") and screen.contains(" {at + 2} _ .")
+      expect screen.contains(feedback.on_row(sheet, at).join(" "))
+
+      named = [sheet.line_slip(at)?.title, sheet.value_slip(at)?.title]
+      expect titles.all(title => screen.contains(title) == named.has(title))
+    }
+
+    play(edit app, exercise, keys_for(real).replace("\r", " "))
+  }
+}
+
+// What a student might press next.
+type Press = hint | confirm | row(Move)
+
+test "the summary counts the marks and the hints that were on the screen" (
+  choice: u8,
+  presses: List<Press>,
+) {
+  var app = new_app(), session = ui.Session.new((200, 80)), hints = Set<(Int, Text)>()
+  app.open(Size(choice % exercises.all.size), now)
+  var screen = render(edit session, edit app).text()
+  for press in [Press.hint] + presses.first_items(30) {
+    session.send_keys(match press {
+      :hint => "h"
+      :confirm => "\r"
+
+      // This leaves the row unmarked, with the cursor in its last cell, so that hints may follow.
+      :row(move) =>
+        "\x7f".repeat(20) + keys_for(row_for(app.current().sheet, move) else continue).trim_end()
+    })
+
+    screen = render(edit session, edit app).text()
+    if screen.lines().first_where(line => line.starts_with("Hint: ")) is some(hint) {
+      hints.add((marked_lines(screen).size, hint))
+    }
+  }
+
+  marks = marked_lines(screen).join("")
+  expect summary.text("Amina", app.progress).contains("""
+      Right cells: {marks.count("✓")}
+      Carried forward: {marks.count("~")}
+      Hints: {hints.size}
+      Fresh mistakes: {marks.count("✗")}
+
+    """)
+}
+
+fn marked_lines(screen: Str) -> List<Text> {
+  screen.lines()
+    .filter(line => line.starts_with(" ") and ["✓", "~", "✗"].any(sign => line.contains(sign)))
+    .map(line => Text(line))
 }
