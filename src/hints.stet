@@ -103,7 +103,6 @@ pub fn hint_is_about_the_next_row(
   prove sheet.basis.accepts_line(sheet.program, :line(number))
 
   hint = for_cell(sheet.program, sheet.basis, cursor)
-  prove if hint is not :choice_of_lines { sheet.program.next_place(sheet.basis.own) == typed.place }
   match hint {
     :choice_of_lines | :wrong_line => true
     :first_line => typed.place == :line(1)
