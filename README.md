@@ -42,7 +42,7 @@ it. Both are saved after every row.
 | Enter or Space | Goes to the next cell, and marks the row after the last. An empty cell keeps the value above it |
 | `e` | In the line's cell, says that the program has ended |
 | Backspace | Erases, and then goes back a cell. Left goes back without erasing |
-| `h` or `?` | Gives a nudge, and then this cell's answer |
+| `h` or `?` | Gives a nudge, and then this cell's answer, unless a mistake has left more than one line free |
 | `k` and `j`, or Up and Down | Look back at the marked rows |
 | `q` | Goes to the menu, and from there quits |
 
@@ -62,28 +62,58 @@ variables of up to five letters.
 
 ## What's proved
 These are proved in terms of the program's own way of running pseudocode. That is only tested, by
-hand-worked examples and by comparing every exercise with Python.
+hand-worked examples and by comparing every exercise with Python. The proofs cover calls that
+return, and don't rule out a panic.
+
+**Marking**
 - The real run's next row is marked right, and a cell is only marked right if it's in that row. But
-  once the student's lines have left the real run's, `e` is only right if their own table can end
-  there too. Keeping track of the real run's place, and of whether they've left it, is only tested.
+  once the student's lines have left the real run's, a cell also has to follow from their own table,
+  or be in a whole real row other than the end.
+- The real run moves on one row for each of the student's. They stay in step for as long as their
+  lines are its lines, and are back in step just when they type a whole real row other than the end.
 - A step that's taken again, exactly, gets the marks that it would have had the first time, and
   leaves the rows below to be marked in the same way. No other row takes a step again, and the wrong
   row keeps its marks.
-- A cell that follows from the student's last row is never a fresh mistake, so a row that follows
-  from it costs nothing.
-- A cell is only carried forward if it follows from that row or a corrected form of it, if that
-  row leaves it with no answer, or if it's an `e` that takes the way out of a long loop. For a step
-  that's taken again, that row is the one before the wrong line. Making the corrected forms is only
-  tested.
-- The way out costs nothing, and is never open while the real run has a step left. Counting the
-  student's 20 steps, and showing the invitation only where it's open, are only tested.
+- A cell that follows from the student's last row, or a corrected form of it, is never a fresh
+  mistake. After wrong values, that form has just those values put right. After a wrong line, the
+  forms are the row before it and the row that was due.
+- A cell is only carried forward if it follows from one of those, if the last row leaves it with no
+  answer, or if it's an `e` that takes the way out of a long loop. For a step that's taken again,
+  the last row is the one before the wrong line.
 - A table has no mistakes for exactly as long as it's the real trace.
 - A slip is only named for a fresh mistake, and only if applying it gives exactly the typed line,
   or all of the row's typed values. That holds because each slip is tried before it's named. That a
-  slip does what its name says, and that it's found, are only tested.
-- A hint is made from one cell's working, starting from the student's last row. It has nothing on a
-  line that can't run now, or on how the current row's test comes out. Its words are only tested.
-- Adding a report to the saved progress keeps every other attempt, and lists none twice.
+  slip does what its name says, that it's found, and that the screen gives that name are only tested.
 
-The keys, the screen, the explanations and the summary's contents are only tested. So is saving,
-which is tried with crashes, power cuts, a full disk and several copies running at once.
+**The way out**
+- It's open exactly when the student is out of step, the real run is over, and their own run
+  wouldn't end within 20 steps.
+- The invitation is under the last row exactly when the way out is open and that row has no fresh
+  mistake. Typing `e` then costs nothing, and nor does it when a hint gives the end as what's next.
+
+**Hints**
+- A hint is made from one cell's working, starting from the student's last row. It has nothing on a
+  line that doesn't follow that row, or on how the current row's test comes out.
+- Whichever line the student then types without a fresh mistake, a hint that told anything was about
+  that line. That includes taking a step again and rejoining the real run. An answer is withheld
+  only if some other line is free. A hint's words are only tested.
+
+**The tutor's summary**
+- An attempt's report has each fresh mistake, with its step, what was typed and what was due, and no
+  others. It has each named slip once, and the table's counts of steps, right cells and carried cells.
+- It counts each hint that a key brought up, once for each row that it was given in.
+- When a key changes a report, that report is due to be saved. A save that fails leaves it due.
+- A save writes the new reports, keeps every other attempt that it loaded, and makes the summary
+  from the same data. Adding a report never lists an attempt twice.
+- The summary has every attempt, with those counts, each mistake, and each slip at a mistake's step.
+  Its totals, its order and that it says nothing more are only tested.
+- An exercise's best score is the fewest mistakes in any finished attempt at it.
+
+## What's only tested
+- The keys, turning them into a row, the explanations, and what's drawn. After each row of each real
+  run, every line and slip is tried on the smallest screen. Drawn attempts compare the marks and
+  hints on the screen with the summary.
+- That each attempt has its own id, that saves are started, and that the files read back. Saving is
+  tried with crashes, power cuts, a full disk and several copies running at once.
+
+Drawn attempts at every exercise are also compared with a plain marker that's written from NOTES.md.
