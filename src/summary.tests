@@ -96,3 +96,15 @@ test "the tutor hears of an early end after a wrong line" {
   play(edit app, 6, "1 7 50 120 " + "2 7 80 120 " + "3 7 70 120 " + "4 7 70 120 " + "e ")
   expect text("Amina", app.progress).contains("Step 5: line end, not 6")
 }
+
+test "the tutor hears of a test that's left out twice running" {
+  var app = new_app()
+  play(edit app, 7, "2 2 0 " + "2 1 0 ")
+  expect text("Amina", app.progress).contains("Step 2: line 2, not 1\n      Test left out?")
+}
+
+test "the tutor hears of an old value that's used just after a wrong line" {
+  var app = new_app()
+  play(edit app, 8, "1 0 0 2 1 0 3 1 1 " + "2 2 1 " + "3 2 2 ")
+  expect text("Amina", app.progress).contains("Step 5: total 2, not 3\n      Old value used?")
+}
