@@ -1,10 +1,12 @@
 // Shorthand for the other tests.
 import ./app { App }
 import ./exercises
+import ./line_slips { LineSlip }
 import ./parse
 import ./program { Program, Row, Value, end_row }
 import ./progress { Progress }
 import ./sheet { Sheet }
+import ./value_slips { ValueSlip }
 
 pub fn code(text: Str) -> Program {
   parse.program(text) catch e { panic("can't read {e.text}") }
@@ -49,6 +51,8 @@ pub type Move =
   | run_line(u8)
   | miscalculate(variable: u8, value: i8)
   | use_real_value(variable: u8)
+  | slip_in_line(LineSlip)
+  | slip_in_values(ValueSlip)
 
 // Returns an unfinished table, in which the moves that give no row have been passed over.
 pub fn sheet_after(exercise: Size, moves: [Move]) -> Sheet {
@@ -82,6 +86,15 @@ pub fn row_for(sheet: Sheet, move: Move) -> Row? {
       real = try traced.step(sheet.basis.real)
       value = try real.values.get(variable % traced.names.size)
       with_value(try traced.step(above), variable, value)
+    }
+    :slip_in_line(slip) => {
+      some(:line(number)) = slip.apply(traced, above) else return none
+      row_for(sheet, :run_line(u8(number - 1)))
+    }
+    :slip_in_values(slip) => {
+      some(:line(number)) = traced.next_place(above) else return none
+      earlier = sheet.rows.last()?.above else above
+      Row { place: :line(number), values: try slip.apply(traced, earlier, above, number) }
     }
   }
 }

@@ -248,3 +248,42 @@ fn expect_fair_end(sheet: Sheet) {
   is_invited = last_feedback(sheet).any(words => words.contains("type e"))
   expect is_invited == (is_way_out and last.marks.count(:fresh) == 0)
 }
+
+// Lists the next rows that have just one slip, in the line or in the values.
+fn slipped_rows(sheet: Sheet) -> List<Row> {
+  moves = LineSlip.all.map(slip => Move.slip_in_line(slip))
+    + ValueSlip.all.map(slip => Move.slip_in_values(slip))
+  moves.filter_map(move => row_for(sheet, move))
+}
+
+fn is_free(sheet: Sheet, typed: Row) -> Bool {
+  var later = copy sheet
+  later.add(typed)
+  later.count(:fresh) == sheet.count(:fresh)
+}
+
+test "after any wrong line, each way of going on is free, and a new slip isn't" (
+  moves: List<Move>,
+) {
+  for exercise in 0..exercises.all.size {
+    before = sheet_after(exercise, moves)
+    traced = before.program
+    for line in 0..traced.lines.size {
+      var sheet = copy before
+      sheet.add(row_for(before, :run_line(u8(line))) else continue)
+      wrong = sheet.rows[before.rows.size]
+      if wrong.marks.line != :fresh { continue }
+
+      ways_on = [Move.go_on, :go_on_as_corrected, :take_step_again, :rejoin].filter_map(
+        move => row_for(sheet, move)
+      )
+      for typed in ways_on { expect is_free(sheet, typed) }
+
+      // The student has just been told which line was due, so going to it isn't a slip.
+      for typed in slipped_rows(sheet) {
+        if ways_on.has(typed) or traced.next_place(wrong.above) == typed.place { continue }
+        expect not is_free(sheet, typed)
+      }
+    }
+  }
+}
