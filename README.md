@@ -74,9 +74,11 @@ return, and don't rule out a panic.
 - A step that's taken again, exactly, gets the marks that it would have had the first time, and
   leaves the rows below to be marked in the same way. No other row takes a step again, and the wrong
   row keeps its marks.
-- A cell that follows from the student's last row, or a corrected form of it, is never a fresh
-  mistake. After wrong values, that form has just those values put right. After a wrong line, the
-  forms are the row before it and the row that was due.
+- A cell that follows from the student's last row is never a fresh mistake, and a whole row that
+  follows from a corrected form of it costs nothing. After wrong values, that form has just those
+  values put right. After a wrong line, the forms are the row before it and the row that was due.
+- A single cell that follows from a corrected form is free too, unless its row is taken for a new
+  slip just after a wrong line. Which rows those are, and that they're charged, is only tested.
 - A cell is only carried forward if it follows from one of those, if the last row leaves it with no
   answer, or if it's an `e` that takes the way out of a long loop. For a step that's taken again,
   the last row is the one before the wrong line.

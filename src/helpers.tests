@@ -3,7 +3,7 @@ import ./app { App }
 import ./exercises
 import ./line_slips { LineSlip }
 import ./parse
-import ./program { Program, Row, Value, end_row }
+import ./program { Place, Program, Row, Value, end_row }
 import ./progress { Progress }
 import ./sheet { Sheet }
 import ./value_slips { ValueSlip }
@@ -73,30 +73,31 @@ pub fn row_for(sheet: Sheet, move: Move) -> Row? {
     :rejoin => traced.step(sheet.basis.real)
     :take_step_again => traced.step((try sheet.rows.last()).above)
     :repeat_row => sheet.rows.last()?.typed
-    :run_line(choice) => {
-      var typed = Row { place: :line(choice % traced.lines.size + 1), values: [] }
-      for variable in 0..traced.names.size {
-        typed.values.push(try traced.value_after(above, typed.place, variable))
-      }
-
-      typed
-    }
+    :run_line(choice) => row_at(traced, above, :line(choice % traced.lines.size + 1))
     :miscalculate(variable, value) => with_value(try traced.step(above), variable, value)
     :use_real_value(variable) => {
       real = try traced.step(sheet.basis.real)
       value = try real.values.get(variable % traced.names.size)
       with_value(try traced.step(above), variable, value)
     }
-    :slip_in_line(slip) => {
-      some(:line(number)) = slip.apply(traced, above) else return none
-      row_for(sheet, :run_line(u8(number - 1)))
-    }
+    :slip_in_line(slip) => row_at(traced, above, try slip.apply(traced, above))
     :slip_in_values(slip) => {
       some(:line(number)) = traced.next_place(above) else return none
       earlier = sheet.rows.last()?.above else above
       Row { place: :line(number), values: try slip.apply(traced, earlier, above, number) }
     }
   }
+}
+
+// Goes to a place, whether or not it comes next, and gets its values right.
+pub fn row_at(traced: Program, above: Row, place: Place) -> Row? {
+  if place is :end { return end_row() }
+  var typed = Row { place, values: [] }
+  for variable in 0..traced.names.size {
+    typed.values.push(try traced.value_after(above, place, variable))
+  }
+
+  typed
 }
 
 fn with_value(take typed: Row, variable: u8, value: Value) -> Row? {

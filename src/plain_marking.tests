@@ -1,10 +1,12 @@
 // A slow, plain marker that's written from NOTES.md. It works everything out afresh from the rows
 // that were typed, and never looks at a Basis.
 import ./exercises
-import ./helpers { Move, real_trace, row_for }
+import ./helpers { Move, real_trace, row_at, row_for }
+import ./line_slips { LineSlip }
 import ./marking { Mark, Marks }
 import ./program { Program, Row, end_row }
 import ./sheet { Sheet }
+import ./value_slips { ValueSlip }
 
 // `rows` begins with the start, and leaves out any wrong row whose step was taken again. So it
 // lines up with `real`, as far as that goes.
@@ -50,6 +52,26 @@ fn Table.starting_points(self) -> List<Row> {
   points + [corrected]
 }
 
+// Lists what each slip makes of the last row.
+fn Table.slipped_rows(self) -> List<Row> {
+  (earlier, last) = (@rows[@rows.size - 2], @rows[@rows.size - 1])
+  var rows = LineSlip.all.filter_map(slip => row_at(@traced, last, try slip.apply(@traced, last)))
+  if @traced.next_place(last) is some(:line(number)) {
+    rows += ValueSlip.all.filter_map(slip => {
+      Row { place: :line(number), values: try slip.apply(@traced, earlier, last, number) }
+    })
+  }
+
+  rows
+}
+
+fn Table.is_slip_after_wrong_line(self, typed: Row) -> Bool {
+  @marks.last()?.line == :fresh
+    and @slipped_rows().has(typed)
+    and @traced.next_place(@rows[@rows.size - 2]) != typed.place
+    and @starting_points().all(row => @traced.step(row) != typed)
+}
+
 fn Table.is_far_from_the_end(self) -> Bool {
   var run: List<Row> = [@rows[@rows.size - 1]]
   for at in 0..=20 { run.push(@traced.step(run[at]) else return true) }
@@ -64,7 +86,8 @@ fn Table.add(edit self, typed: Row) -> Marks {
 
   real = @real_row(@rows.size)
   lines_up = @keeps_to_real_run() or (typed == real and typed != end_row())
-  points = @starting_points()
+  var points = @starting_points()
+  if @is_slip_after_wrong_line(typed) { points.truncate(1) }
   var line = judge(typed.place, real.place, lines_up, points.map(row => @traced.next_place(row)))
   if line == :fresh and typed == end_row() and real == end_row() and @is_far_from_the_end() {
     line = :carried

@@ -81,6 +81,11 @@ pub fn Sheet.add(edit self, typed: Row) {
   // A student who works correctly from their own last row never pays again.
   claim if @program.step(old @basis.own) == typed { cost(@rows) == cost(old @rows) }
 
+  // Nor does one who works correctly from a corrected form of it.
+  claim if (old @basis).mended.any(row => @program.step(row) == typed) {
+    cost(@rows) == cost(old @rows)
+  }
+
   // Nor does one who takes the way out.
   claim if typed.place is :end and (old @basis).has_way_out(@program) {
     cost(@rows) == cost(old @rows)
@@ -107,16 +112,38 @@ pub fn Sheet.add(edit self, typed: Row) {
 // Returns what the next row is marked against. After a wrong line, exactly the row that was due
 // takes that step again, as if the wrong row had never been typed.
 fn Sheet.basis_for(self, typed: Row) -> Basis {
-  // No other row takes a step again.
+  // No other row takes a step again, and only a new slip goes without the corrected rows.
   claim if result != @basis {
     @rows.last() is some(wrong)
       and wrong.marks.line == :fresh
-      and @program.step(wrong.above) == typed
-      and @basis.accepts_line(@program, typed.place)
+      and if @program.step(wrong.above) == typed {
+        @basis.accepts_line(@program, typed.place)
+      } else {
+        @is_new_slip(typed) and result == Basis { ..@basis, mended: [] }
+      }
   }
 
   if @before_wrong_line is some(before) and @program.step(before.own) == typed { return before }
-  @basis
+  if @is_new_slip(typed) { Basis { ..@basis, mended: [] } } else { @basis }
+}
+
+// Whether the row after a wrong line is just what one slip makes of it, and no fair way of going
+// on. Such a row has gone on from the student's own, so a cell only fits a corrected row by chance.
+fn Sheet.is_new_slip(self, typed: Row) -> Bool {
+  wrong = @rows.last() else return false
+  if wrong.marks.line != :fresh or @program.next_place(wrong.above) == typed.place { return false }
+  if @basis.mended.any(row => @program.step(row) == typed) { return false }
+
+  own = @basis.own
+  if @program.next_place(own) == typed.place {
+    return @program.step(own) != typed
+      and value_slips.explain(@program, wrong.above, own, typed) is not none
+  }
+
+  line_slips.explain(@program, own, typed.place) is not none
+    and every variable, value in typed.values {
+      @program.value_after(own, typed.place, variable) == value
+    }
 }
 
 // Nothing calls this. It claims that a student who takes a step again, exactly, gets the same marks

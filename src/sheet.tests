@@ -1,6 +1,6 @@
 import ./exercises
 import ./feedback
-import ./helpers { Move, real_trace, row_for, sheet_after, sheet_of }
+import ./helpers { Move, real_trace, row_at, row_for, sheet_after, sheet_of }
 import ./program { Value, end_row }
 
 const sum = "start i = 0, sum = 0\nwhile i < 2\n  i = i + 1\n  sum = sum + i\nsum = sum * 10"
@@ -274,16 +274,26 @@ test "after any wrong line, each way of going on is free, and a new slip isn't" 
       wrong = sheet.rows[before.rows.size]
       if wrong.marks.line != :fresh { continue }
 
-      ways_on = [Move.go_on, :go_on_as_corrected, :take_step_again, :rejoin].filter_map(
-        move => row_for(sheet, move)
-      )
+      var ways_on =
+        [Move.go_on, :go_on_as_corrected, :take_step_again].filter_map(move => row_for(sheet, move))
+
+      // The end of the real run can't be rejoined.
+      if row_for(sheet, :rejoin) is some(real) and real.place is not :end { ways_on.push(real) }
       for typed in ways_on { expect is_free(sheet, typed) }
 
-      // The student has just been told which line was due, so going to it isn't a slip.
       for typed in slipped_rows(sheet) {
+        // The student has just been told which line was due, so going to it isn't a slip.
         if ways_on.has(typed) or traced.next_place(wrong.above) == typed.place { continue }
-        expect not is_free(sheet, typed)
+        is_way_out = typed.place is :end and sheet.basis.has_way_out(traced)
+        has_no_answer = row_at(traced, wrong.typed, typed.place) is none
+        expect is_free(sheet, typed) == (is_way_out or has_no_answer)
       }
     }
   }
+}
+
+test "after a wrong line, a student may still put some of its values right, or just its line" {
+  swap = "start x = 4, y = 9, spare = 0\nspare = x\nx = y\ny = spare"
+  expect marks_of(swap, "2: 9 9 0; 3: 9 4 4") == "X~.~ ~.~."
+  expect marks_of(sum, "{two_passes}; 2: 3 3; 4: 3 30", first: 8) == "X~~ ~~~"
 }
