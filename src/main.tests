@@ -129,6 +129,23 @@ test "damaged progress stops the program, and isn't overwritten" with scenarios 
   })
 }
 
+test "a summary whose progress is missing stops the program, and isn't overwritten" with scenarios {
+  on_phone(() => {
+    first = start()
+    first.type_text("ae qq")
+    expect first.wait_for_exit(5s) == 0
+    scenarios.remove_file("trace-results/amina.json")
+
+    second = start_command("Amina", has_terminal: true)
+    scenarios.wait(1s)
+    expect summary_has("Copy a value: finished")
+    expect second.wait_for_exit(5s) == 1 and second.stderr().contains(summary_file)
+
+    scenarios.remove_file(summary_file)
+    _ = start()
+  })
+}
+
 test "it needs a name and a terminal" with scenarios {
   on_phone(() => {
     expect run_command("").exit_code == 2 and run_command("../x").exit_code == 2
