@@ -28,6 +28,13 @@ pub fn Store.summary_path(self) -> Path { "{@folder}/{@key}.txt" }
 
 // A file that can't be read is a failure, since starting afresh would overwrite it.
 pub fn Store.load(self) -> Progress {
+  // Either the progress was read, or there's nothing that a save could overwrite.
+  claim if succeeds {
+    (any io.read(path, _) returned _ { path == @progress_path() })
+      or (io.read failed io.Error { reason: :missing, .. }
+        and any io.exists(path) returned false { path == @summary_path() })
+  }
+
   saved = io.read(@progress_path()) catch io.Error { reason: :missing, .. } { return Progress {} }
   json.decode_saved<Progress>(saved)
 }
