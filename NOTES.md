@@ -41,5 +41,5 @@
 - The student sends the summary to the tutor. It's a text file on their own phone, so nothing stops them from editing it.
 - The summary's times are East Africa Time, whatever the phone's zone.
 - If saving fails, practice goes on under a warning, and it's tried again every 10 seconds. If it still fails at the end, the summary is printed and the exit code is 1.
-- Saved progress that can't be read stops the program, and is never overwritten.
+- Saved progress that can't be read stops the program, and is never overwritten. The same goes for a file with the summary's name that has no progress beside it.
 - On a screen that's too small, only `q` works, and it quits.

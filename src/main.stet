@@ -9,7 +9,7 @@ import terminal
 import uuid
 import extra/term_ui as ui
 import ./app { App }
-import ./store { Store }
+import ./store { LoneSummary, Store }
 import ./summary
 import ./view
 
@@ -77,6 +77,7 @@ fn run(store: Store) -> ui.Ending {
     reason: LogLine = match e {
       io.Error(problem) => "{problem}"
       json.Error(problem) => "{store.progress_path()}: {problem}"
+      LoneSummary(problem) => "{store.summary_path()}: {problem}"
     }
 
     fail Failure { message: "can't read your saved work, so it was left as it is: {reason}" }

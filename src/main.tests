@@ -146,6 +146,21 @@ test "a summary whose progress is missing stops the program, and isn't overwritt
   })
 }
 
+test "if the progress goes missing during practice, saving waits until it's back" with scenarios {
+  on_phone(() => {
+    process = start()
+    process.type_text("ae q")
+    expect becomes_true(1s, () => summary_has("Copy a value: finished"))
+    saved = read_file("trace-results/amina.json") else panic("it wasn't saved")
+    scenarios.remove_file("trace-results/amina.json")
+    press(process, "be q", "Not saved: the .txt has no .json beside it.")
+    expect summary_has("Copy a value: finished")
+
+    write_file("trace-results/amina.json", saved)
+    expect becomes_true(15s, () => summary_has("Attempts: 2"))
+  })
+}
+
 test "it needs a name and a terminal" with scenarios {
   on_phone(() => {
     expect run_command("").exit_code == 2 and run_command("../x").exit_code == 2

@@ -11,6 +11,15 @@ const lock_wait = 2s
 // `key` names the files. It's the same however the student's name is capitalized.
 pub type Store { folder: Path, pub readonly student: Text, key: Text }
 
+// There's a file with the summary's name, but no progress to make it again from.
+pub data LoneSummary {}
+
+pub LoneSummary is Shown {
+  fn text(self) -> LogLine {
+    "the .txt has no .json beside it. Put that back, or rename the .txt"
+  }
+}
+
 // Returns none if the words aren't a name.
 pub fn Store.new(folder: Path, name: Str) -> Store? {
   student = name.words().list().join(" ")
@@ -35,7 +44,13 @@ pub fn Store.load(self) -> Progress {
         and any io.exists(path) returned false { path == @summary_path() })
   }
 
-  saved = io.read(@progress_path()) catch io.Error { reason: :missing, .. } { return Progress {} }
+  // The summary is saved last, so looking for it first is safe while another copy is saving.
+  has_summary = io.exists(@summary_path())
+  saved = io.read(@progress_path()) catch io.Error { reason: :missing, .. } {
+    if has_summary { fail LoneSummary {} }
+    return Progress {}
+  }
+
   json.decode_saved<Progress>(saved)
 }
 
