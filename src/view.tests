@@ -386,3 +386,10 @@ fn marked_lines(screen: Str) -> List<Text> {
     .filter(line => line.starts_with(" ") and ["✓", "~", "✗"].any(sign => line.contains(sign)))
     .map(line => Text(line))
 }
+
+test "a decimal is refused, and isn't read as a whole number that fits some slip" {
+  keys = "l" + "1    " + "2  4  " + "3   4 " + "4 25.4   "
+  expect not screen_after(keys).contains("Result not stored")
+  expect screen_after(keys).contains("25._") and screen_after(keys).contains("whole number")
+  expect table_after("{keys}\x7f   ").ends_with("4✓ 25✓ 4✓ 4✓")
+}
