@@ -50,3 +50,20 @@ test "what can't be an answer is refused, and not marked" {
 test "any value can be typed" (a: Value, b: Value) {
   expect typed("1 {a} {b} ") == Row { place: :line(1), values: [a, b] }
 }
+
+test "two numbers with a sign between them are never run together" (left: Value, right: u8) {
+  keys = "1 {left}{each(".", ",", "/", "+", "*", "%", "=")}{right}"
+  traced = code("start a = 7\na = 1")
+  var draft = Draft.new(traced)
+  for key in keys.chars {
+    if key == ' ' {
+      _ = draft.confirm(traced.start_row())
+    } else {
+      draft.type_char(traced, key) catch _ {}
+    }
+  }
+
+  expect draft.confirm(traced.start_row()) fails _
+  draft.erase()
+  expect draft.confirm(traced.start_row()) == Row { place: :line(1), values: [left] }
+}
