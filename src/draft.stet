@@ -6,7 +6,12 @@ pub table Refusal | message: Str {
   no_such_line    | "No line has that number."
   no_digits       | "Type the digits after the minus sign."
   too_many_digits | "A cell holds up to 4 digits."
+  not_whole       | "A cell holds one whole number. Press Backspace to go on."
 }
+
+// These come in a decimal, a fraction or a sum. One stays in its cell until it's erased, since
+// dropping it would turn 25.4 into 254.
+const stray_signs = ['.', ',', '/', '+', '*', '%', '=']
 
 pub type Draft {
   pub readonly place: Place? = none,
@@ -28,6 +33,9 @@ pub fn Draft.value_cell(self) -> (Size, Size)? {
 pub fn Draft.type_char(edit self, program: Program, char: Char) {
   variable = @cursor else return @choose_line(program, char)
   edit text = @values[variable]
+  if stray_signs.has(char) and not has_stray_sign(text) { text.push_char(char) }
+  if has_stray_sign(text) { fail Refusal.not_whole }
+
   if char == '-' {
     text = if text.strip_prefix("-") is some(digits) { Text(digits) } else { "-{text}" }
   } else if char.is_digit() {
@@ -42,6 +50,8 @@ fn Draft.choose_line(edit self, program: Program, char: Char) {
   if not 1 <= number <= program.lines.size { fail Refusal.no_such_line }
   @place = :line(Size(number))
 }
+
+fn has_stray_sign(text: Str) -> Bool { text.chars.any(char => stray_signs.has(char)) }
 
 fn read_value(text: Str) -> Value? { Value.of(try text.to_int()) }
 
@@ -71,6 +81,7 @@ pub fn Draft.confirm(edit self, above: Row) -> Row? {
   }
 
   if @values[variable].is_empty() { @values[variable] = "{above.values[variable]}" }
+  if has_stray_sign(@values[variable]) { fail Refusal.not_whole }
   if read_value(@values[variable]) is none { fail Refusal.no_digits }
   if variable + 1 < @values.size {
     @cursor = variable + 1

@@ -63,7 +63,7 @@ test "two numbers with a sign between them are never run together" (left: Value,
     }
   }
 
-  expect draft.confirm(traced.start_row()) fails _
+  expect draft.confirm(traced.start_row()) fails :not_whole
   draft.erase()
   expect draft.confirm(traced.start_row()) == Row { place: :line(1), values: [left] }
 }

@@ -134,7 +134,7 @@ test "a hint starts from its nudge again in a later row" {
 // Chooses keys that mostly make whole rows, with the odd key of any kind among them.
 const key_groups = [
   "1 ", "2 ", "3 ", "4 ", "5 ", "6 ", " ", " ", "  ", "   ", "0 ", "-9999 ", "9999 ", "7", "-", "h",
-  "hh", "hh", "k", "j", "\x7f", "\x1b[D", "é", "e",
+  "hh", "hh", "k", "j", "\x7f", "\x1b[D", "é", "e", ".",
 ]
 
 test "whatever is typed, all of the code and all of the message are on the smallest screen" (
