@@ -137,3 +137,14 @@ test "an answer's words give the line or the value that follows from the student
     }
   }
 }
+
+test "what a student is told of div and mod holds below 0 too" {
+  digits = "start n = 254, digit = 0\nn = n + 0\ndigit = n mod 10\nn = n div 10"
+  expect words_for(sheet_of(digits, "1: -5 0"), (2, 1), :nudge)
+    .ends_with("mod is what's left after div, which rounds down.")
+  expect words_for(sheet_of(digits, "1: -5 0; 2: -5 5"), (3, 0), :nudge)
+    .ends_with("div divides, and rounds down, even below 0.")
+  expect sheet_of(digits, "1: -5 0; 2: -5 5; 3: 0 5").value_slip(2)?.lesson
+    == "div rounds down, even below 0."
+  expect sheet_of(digits, "1: -5 0; 2: -5 5; 3: -1 5").count(:fresh) == 1
+}
