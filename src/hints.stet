@@ -163,8 +163,8 @@ fn no_answer(sum: Str) -> Text { "{sum} has no answer that fits, so any will do.
 
 fn reminder(expression: Expression) -> Str {
   operators = expression.rest.map(((operator, _)) => operator)
-  if operators.has(:div) { return " div divides, and drops the remainder." }
-  if operators.has(:mod) { return " mod is the remainder after dividing." }
+  if operators.has(:div) { return " div divides, and rounds down, even below 0." }
+  if operators.has(:mod) { return " mod is what's left after div, which rounds down." }
   if operators.has(:times) and operators.size > 1 { " Multiply first." } else { "" }
 }
 

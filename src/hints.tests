@@ -23,7 +23,7 @@ test "hints on the line" {
 test "hints on a value work from the student's own row" {
   sheet = sheet_of(halving, "1: 9 -1")
   expect words_for(sheet, (2, 0), :nudge)
-    == "Work out n div 2 - b from the row above. div divides, and drops the remainder."
+    == "Work out n div 2 - b from the row above. div divides, and rounds down, even below 0."
   expect words_for(sheet, (2, 0)) == "9 div 2 - (-1) is 5."
   expect words_for(sheet, (2, 1)).starts_with("Only the name left of = changes")
   expect words_for(sheet_of(halving, "1: 9 -9999"), (2, 0)).contains("has no answer")

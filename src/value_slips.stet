@@ -9,7 +9,7 @@ pub table ValueSlip | title: Str                | lesson: Str {
   old_value         | "Old value used"          | "Use the newest values, in the row above."
   left_to_right     | "Left to right"           | "*, div and mod come before + and -."
   div_for_mod       | "Div and mod mixed up"    | "div is how many fit, mod is what's left."
-  rounded_up        | "Division rounded up"     | "div drops the remainder."
+  rounded_up        | "Division rounded up"     | "div rounds down, even below 0."
   added_on          | "Added to the old value"  | "= replaces the old value."
   not_stored        | "Result not stored"       | "= gives the name a new value."
   test_assigns      | "Test used as assignment" | "A test only compares."
