@@ -35,6 +35,13 @@ test "a name finds its files however it's capitalized or spaced, and nobody else
   expect store_for("Wanjikũ").load().reports.is_empty()
 }
 
+test "any kind of space in a name is a plain one" {
+  space = each("\t", "\u{a0}", "\u{202f}", "\u{3000}")
+  store_for("Amina Otieno").save(reports("one", "e "))
+  expect store_for("Amina{space}Otieno").load().reports.size == 1
+  expect store_for("{space}Amina {space}Otieno").student == "Amina Otieno"
+}
+
 test "what isn't a name is refused" {
   expect Store.new("results", each("", " ", "..", "../a", "a/b", "a_b", "a\x1b[2J", "-a")) is none
 }
