@@ -22,7 +22,7 @@ pub LoneSummary is Shown {
 
 // Returns none if the words aren't a name.
 pub fn Store.new(folder: Path, name: Str) -> Store? {
-  student = name.words().list().join(" ")
+  student = unicode.words(name).join(" ")
   if not unicode.is_letter(try student.char_list().first()) { return none }
   if student.chars.any(char => char.is_unsafe_to_print() or `/\_:*?"<>|`.char_list().has(char)) {
     return none
