@@ -6,6 +6,9 @@ import server/scenarios {
 
 const summary_file = "trace-results/amina.txt"
 
+// The built program wrote this.
+const saved_sample: [u8] = embed "saved_sample.json"
+
 fn on_phone(scene: fn()) { scenarios.run(main, autostart: false, scene) }
 
 fn screen(process: HostProcess) -> Text {
@@ -117,6 +120,26 @@ test "a summary that's missing is made again, in the chosen folder" with scenari
     scenarios.remove_file("class/amina_otieno.txt")
     _ = start("Amina Otieno --folder class")
     expect becomes_true(1s, () => read_file("class/amina_otieno.txt") == before)
+  })
+}
+
+test "progress that an earlier build saved is read, and summarized" with scenarios {
+  on_phone(() => {
+    write_file("trace-results/amina.json", saved_sample)
+    process = start()
+    process.type_text("q")
+    expect process.wait_for_exit(5s) == 0
+    expect summary_has("""
+        Steps: 1 (real run: 3)
+        Right cells: 1
+        Carried forward: 0
+        Hints: 1
+        Fresh mistakes: 3
+          Step 1: a 3, not 8
+          Step 1: b 3, not 8
+            Reversed assignment?
+          Step 2: line end, not 2
+      """)
   })
 }
 
