@@ -1,8 +1,13 @@
 # Notes
 
 ## Open questions
-- **May a step be taken again with a corrected value?** Only the row that follows from what the student typed counts as due. So in Copy a value, after `1 7 8` and the wrong line `3 16 8`, `2 7 5` takes the step again, but `2 8 5` doesn't, and its 8 is a fresh mistake.
+- **May a step be taken again with a corrected value?** Only the row that follows from what the student typed counts as due. So in Copy a value, after `1 7 8` and the wrong line `3 16 8`, `2 7 5` takes the step again, but `2 8 5` doesn't, and its 8 is a fresh mistake. That's what the program really does, so it sits badly with rule 1. The row that was due from the corrected row could count too.
+- **May a student correct the values of a wrong line, and carry on from it?** Not today. In Countdown, `2 3 0` gets "Result not stored?", and the 2 in `1 2 0` is then a fresh mistake. It could be one more free way of going on.
+- **After a wrong line, must a row go on from just one row?** Today its cells may come from different ones, unless that makes a named slip. So in Copy a value, typing the wrong `2 3 5` a second time is free. Asking for one row would catch that, but would charge a student who puts only some cells right.
+- **What should Enter keep when a step is taken again?** Today it's the wrong row's value. In Countdown, after `2 2 0`, line 1 and Enters give `1 2 0`, which is free but doesn't take the step again. It could keep the values from before the wrong row, which would tell the student more.
 - **Is it worth losing hints after a wrong turn, to keep rule 5?** Where more than one line is free, a hint for one is about a later row if the student takes another, so no answer is given. That's usually one row, after a wrong line or a test that a wrong value has turned. But a student who leaves out a line and carries on may rejoin the real run at any row, so they can go without answers until it's over. In Matatu fare, after `2 7 80 120` and `4 7 80 120`, a hint on line 6 would give the row below, since `4 7 80 120` may be typed again.
+- **May a hint on a wrong value match a later pass?** In Countdown, after `1 3 0`, `2 1 0` and `1 1 0`, it says "1 - 1 is 0." If the student then goes back to the real values, that's the answer two rows down. To stop it, answers would have to be withheld in a loop while a value is carried.
+- **Should an early `e` count as finishing an exercise?** Typing it at once costs one mistake, so the menu shows "1 wrong", which beats a whole table with two, and "Exercises finished" goes up. Those two could leave out an attempt whose `e` was a fresh mistake.
 
 ## Rules that must always hold
 1. If I fill in what the program really does, I'm never marked wrong.
@@ -41,5 +46,6 @@
 - The student sends the summary to the tutor. It's a text file on their own phone, so nothing stops them from editing it.
 - The summary's times are East Africa Time, whatever the phone's zone.
 - If saving fails, practice goes on under a warning, and it's tried again every 10 seconds. If it still fails at the end, the summary is printed and the exit code is 1.
+- If both files are removed during practice, later saves only have the attempts that change from then on.
 - Saved progress that can't be read stops the program, and is never overwritten. The same goes for a file with the summary's name that has no progress beside it.
 - On a screen that's too small, only `q` works, and it quits.

@@ -68,7 +68,8 @@ return, and don't rule out a panic.
 **Marking**
 - The real run's next row is marked right, and a cell is only marked right if it's in that row. But
   once the student's lines have left the real run's, a cell also has to follow from their own table,
-  or be in a whole real row other than the end.
+  or be in a whole real row other than the end. A step that's taken again is compared with the real
+  run as it stood before the wrong line.
 - The real run moves on one row for each of the student's. They stay in step for as long as their
   lines are its lines, and are back in step just when they type a whole real row other than the end.
 - A step that's taken again, exactly, gets the marks that it would have had the first time, and
@@ -97,8 +98,9 @@ return, and don't rule out a panic.
 - A hint is made from one cell's working, starting from the student's last row. It has nothing on a
   line that doesn't follow that row, or on how the current row's test comes out.
 - Whichever line the student then types without a fresh mistake, a hint that told anything was about
-  that line. That includes taking a step again and rejoining the real run. An answer is withheld
-  only if some other line is free. A hint's words are only tested.
+  that line. That includes taking a step again and rejoining the real run. But a sum on the student's
+  own wrong values may match a later pass through that line.
+- An answer is withheld only if some other line is free. A hint's words are only tested.
 
 **The tutor's summary**
 - An attempt's report has each fresh mistake, with its step, what was typed and what was due, and no
@@ -113,9 +115,9 @@ return, and don't rule out a panic.
 - An exercise's best score is the fewest mistakes in any finished attempt at it.
 
 ## What's only tested
-- The keys, turning them into a row, the explanations, and what's drawn. After each row of each real
-  run, every line and slip is tried on the smallest screen. Drawn attempts compare the marks and
-  hints on the screen with the summary.
+- The keys, turning them into a row and handing it to the marking, the explanations, and what's
+  drawn. After each row of each real run, every line and slip is tried on the smallest screen. Drawn
+  attempts compare the marks and hints on the screen with the summary.
 - That each attempt has its own id, that saves are started, and that the files read back. Saving is
   tried with crashes, power cuts, a full disk and several copies running at once.
 
