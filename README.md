@@ -109,7 +109,7 @@ return, and don't rule out a panic.
 - When a key changes a report, that report is due to be saved. A save that fails leaves it due.
 - A save writes the new reports, keeps every other attempt that it loaded, and makes the summary
   from the same data. Adding a report never lists an attempt twice.
-- Nothing is written unless the progress file was read, or both files were found to be missing.
+- Neither file is written unless the progress file was read, or both were found to be missing.
 - The summary has every attempt, with those counts, each mistake, and each slip at a mistake's step.
   Its totals, its order and that it says nothing more are only tested.
 - An exercise's best score is the fewest mistakes in any finished attempt at it.
