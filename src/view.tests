@@ -208,6 +208,16 @@ test "a student may rejoin the real run without taking the step again" {
   expect screen_after(keys).contains("Done: 1 mistake,")
 }
 
+test "a student may put a wrong line's values right, and carry on from it" {
+  keys = "h" + "2 4 0 " + "1 2 0 " + "2 1 0 "
+  expect table_after(keys) == "2✗ 4✗ 0✓, 1~ 2✓ 0✓, 2~ 1~ 0✓"
+}
+
+test "on a wrong line, only a value that was marked wrong may change, and only to what was due" {
+  expect table_after("h" + "2 4 0 " + "1 1 0 ") == "2✗ 4✗ 0✓, 1~ 1✗ 0✓"
+  expect table_after("h" + "2 3 0 " + "1 2 0 ") == "2✗ 3✓ 0✓, 1~ 2✗ 0✓"
+}
+
 test "ending after both branches, with a line still to run, is a fresh mistake" {
   keys = "g" + "1 7 50 120 " + "2 7 80 120 " + "3 7 70 120 " + "4 7 70 120 " + "e "
   expect table_after(keys) == "1✓ 7✓ 50✓ 120✓, 2✓ 7✓ 80✓ 120✓, 3✗ 7✓ 70~ 120✓, 4~ 7✓ 70~ 120~, end✗"
