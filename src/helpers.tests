@@ -5,7 +5,7 @@ import ./line_slips { LineSlip }
 import ./parse
 import ./program { Place, Program, Row, Value, end_row }
 import ./progress { Progress }
-import ./sheet { Sheet }
+import ./sheet { MarkedRow, Sheet }
 import ./value_slips { ValueSlip }
 
 pub fn code(text: Str) -> Program {
@@ -45,14 +45,19 @@ pub fn sheet_of(text: Str, typed: Str) -> Sheet {
 pub type Move =
   | go_on
   | go_on_as_corrected
+  | go_on_from_due_row
   | rejoin
   | take_step_again
   | repeat_row
   | run_line(u8)
   | miscalculate(variable: u8, value: i8)
+  | miscalculate_line(line: u8, variable: u8, value: i8)
   | use_real_value(variable: u8)
   | slip_in_line(LineSlip)
   | slip_in_values(ValueSlip)
+
+// The free ways of putting a wrong line right.
+pub const ways_to_mend: List<Move> = [:go_on_as_corrected, :go_on_from_due_row, :take_step_again]
 
 // Returns an unfinished table, in which the moves that give no row have been passed over.
 pub fn sheet_after(exercise: Size, moves: [Move]) -> Sheet {
@@ -69,12 +74,15 @@ pub fn row_for(sheet: Sheet, move: Move) -> Row? {
   above = sheet.basis.own
   match move {
     :go_on => traced.step(above)
-    :go_on_as_corrected => traced.step(try sheet.basis.mended.last())
+    :go_on_as_corrected => traced.step(put_right(traced, try sheet.rows.last()))
+    :go_on_from_due_row => traced.step(try row_for(sheet, :take_step_again))
     :rejoin => traced.step(sheet.basis.real)
     :take_step_again => traced.step((try sheet.rows.last()).above)
     :repeat_row => sheet.rows.last()?.typed
     :run_line(choice) => row_at(traced, above, :line(choice % traced.lines.size + 1))
     :miscalculate(variable, value) => with_value(try traced.step(above), variable, value)
+    :miscalculate_line(line, variable, value) =>
+      with_value(try row_for(sheet, :run_line(line)), variable, value)
     :use_real_value(variable) => {
       real = try traced.step(sheet.basis.real)
       value = try real.values.get(variable % traced.names.size)
@@ -87,6 +95,18 @@ pub fn row_for(sheet: Sheet, move: Move) -> Row? {
       Row { place: :line(number), values: try slip.apply(traced, earlier, above, number) }
     }
   }
+}
+
+// Returns the typed row, with what the summary says was due in place of each wrong value.
+fn put_right(traced: Program, marked: MarkedRow) -> Row {
+  var corrected = copy marked.typed
+  for variable, mark in marked.marks.values {
+    if mark == :fresh {
+      corrected.values[variable] = marked.due_value(traced, variable)
+    }
+  }
+
+  corrected
 }
 
 // Goes to a place, whether or not it comes next, and gets its values right.

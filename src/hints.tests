@@ -1,5 +1,5 @@
 import ./exercises
-import ./helpers { Move, real_trace, row_for, sheet_after, sheet_of }
+import ./helpers { Move, real_trace, row_for, sheet_after, sheet_of, ways_to_mend }
 import ./program { Assignment, Line }
 
 const halving = "start n = 5, b = 0\nwhile n > 2\n  n = n div 2 - b"
@@ -95,7 +95,7 @@ test "whichever line a student goes on to at no cost, no hint came from another 
   for exercise in 0..exercises.all.size {
     sheet = sheet_after(exercise, moves)
     hints = every_hint(sheet.program, sheet.basis)
-    for move in [Move.go_on, :go_on_as_corrected, :take_step_again, :rejoin] {
+    for move in [Move.go_on, :rejoin] + ways_to_mend {
       next = row_for(sheet, move) else continue
       if next.place is :end { continue }
 

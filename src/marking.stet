@@ -210,15 +210,18 @@ pub fn Basis.after(self, program: Program, typed: Row, marks: Marks) -> Basis {
 
   // After a wrong line, a student may go on from the row before it, or from the row that was due.
   claim if marks.line == :fresh {
-    result.mended.has(@own)
-      and (if program.step(@own) is some(due) { result.mended.has(due) })
-      and every row in result.mended { row == @own or program.step(@own) == row }
+    result.mended.has(@own) and if program.step(@own) is some(due) { result.mended.has(due) }
   }
 
-  // After wrong values, they may go on from the same row with just those values corrected.
-  claim if marks.line != :fresh {
-    result.mended.size == (if marks.values.has(:fresh) { 1 } else { 0 })
-      and every row in result.mended { @is_correction(program, typed, marks, row) }
+  // After wrong values, on any line, they may go on from the same row with just those corrected.
+  claim if marks.values.has(:fresh) {
+    any row in result.mended { @is_correction(program, typed, marks, row) }
+  }
+
+  // There's nothing else to go on from.
+  claim every row in result.mended {
+    (marks.line == :fresh and (row == @own or program.step(@own) == row))
+      or (marks.values.has(:fresh) and @is_correction(program, typed, marks, row))
   }
 
   real = @next_real(program)

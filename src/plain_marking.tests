@@ -39,7 +39,6 @@ fn Table.starting_points(self) -> List<Row> {
   if @marks[last].line == :fresh {
     points.push(@rows[last - 1])
     if @traced.step(@rows[last - 1]) is some(due) { points.push(due) }
-    return points
   }
 
   var corrected = copy @rows[last]

@@ -1,6 +1,6 @@
 import ./exercises
 import ./feedback
-import ./helpers { Move, real_trace, row_at, row_for, sheet_after, sheet_of }
+import ./helpers { Move, real_trace, row_at, row_for, sheet_after, sheet_of, ways_to_mend }
 import ./program { Value, end_row }
 
 const sum = "start i = 0, sum = 0\nwhile i < 2\n  i = i + 1\n  sum = sum + i\nsum = sum * 10"
@@ -274,8 +274,7 @@ test "after any wrong line, each way of going on is free, and a new slip isn't" 
       wrong = sheet.rows[before.rows.size]
       if wrong.marks.line != :fresh { continue }
 
-      var ways_on =
-        [Move.go_on, :go_on_as_corrected, :take_step_again].filter_map(move => row_for(sheet, move))
+      var ways_on = ([Move.go_on] + ways_to_mend).filter_map(move => row_for(sheet, move))
 
       // The end of the real run can't be rejoined.
       if row_for(sheet, :rejoin) is some(real) and real.place is not :end { ways_on.push(real) }
@@ -296,4 +295,24 @@ test "after a wrong line, a student may still put some of its values right, or j
   swap = "start x = 4, y = 9, spare = 0\nspare = x\nx = y\ny = spare"
   expect marks_of(swap, "2: 9 9 0; 3: 9 4 4") == "X~.~ ~.~."
   expect marks_of(sum, "{two_passes}; 2: 3 3; 4: 3 30", first: 8) == "X~~ ~~~"
+}
+
+test "on any line, putting right what was marked wrong and going on from there costs nothing" (
+  moves: List<Move>,
+  variable: u8,
+  value: i8,
+) {
+  for exercise in 0..exercises.all.size {
+    before = sheet_after(exercise, moves)
+    for line in 0..before.program.lines.size {
+      var sheet = copy before
+      sheet.add(row_for(before, :miscalculate_line(u8(line), variable, value)) else continue)
+      paid = sheet.count(:fresh)
+      for move in [Move.go_on_as_corrected, :go_on, :go_on] {
+        if not sheet.is_finished() { sheet.add(row_for(sheet, move) else break) }
+      }
+
+      expect sheet.count(:fresh) == paid
+    }
+  }
 }
