@@ -234,21 +234,25 @@ pub fn Basis.after(self, program: Program, typed: Row, marks: Marks) -> Basis {
 }
 
 fn Basis.mend(self, program: Program, typed: Row, marks: Marks) -> List<Row> {
+  var rows = List<Row>()
+
   // After a wrong line, they might take the step again, or go on as if they had taken the right
   // one.
   if marks.line == :fresh {
-    var rows: List<Row> = [copy @own]
+    rows.push(@own)
     if program.step(@own) is some(due) { rows.push(due) }
-    return rows
   }
 
-  if not marks.values.has(:fresh) { return [] }
+  if marks.values.has(:fresh) { rows.push(@correct(program, typed, marks)) }
+  rows
+}
 
+fn Basis.correct(self, program: Program, typed: Row, marks: Marks) -> Row {
   values = List.filled_by(typed.values.size, variable => {
     if marks.values[variable] != :fresh { return typed.values[variable] }
     program.value_after(@own, typed.place, variable)
       else panic("a fresh mistake has a right answer")
   })
 
-  [Row { place: typed.place, values }]
+  Row { place: typed.place, values }
 }
