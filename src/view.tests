@@ -23,6 +23,14 @@ fn screen_after(keys: Str, size: (Int, Int) = (30, 18)) -> Text {
   render(edit session, edit app).text()
 }
 
+fn summary_after(keys: Str) -> Text {
+  var app = new_app(), session = ui.Session.new((30, 18))
+  _ = render(edit session, edit app)
+  session.send_keys(keys)
+  _ = render(edit session, edit app)
+  summary.text("Amina", app.progress)
+}
+
 fn keys_for(row: Row) -> Text {
   :line(number) = row.place else return "e\r"
   "{number}\r" + row.values.map(value => "{value}\r").join("")
@@ -200,6 +208,26 @@ test "a step that's taken again doesn't bring the end any nearer" {
   expect table_after("{keys}e ") == "2✗ 3~ 5~, 1✓ 8✓ 8✓, 2✓ 8✓ 5✓, end✗"
   screen = screen_after("{keys}e ")
   expect screen.contains("Line 3 was next.") and screen.contains("Done: 2 mistakes, 2 carried")
+}
+
+test "a step may be taken again with the value above corrected, or as it was typed" {
+  keys = "a" + "1 7 8 " + "3 16 8 "
+  expect table_after("{keys}2 8 5 3 13 5 e ") == "1✓ 7✗ 8✓, 3✗ 16~ 8~, 2✓ 8✓ 5✓, 3✓ 13✓ 5✓, end✓"
+  expect screen_after("{keys}2 8 5 3 13 5 e ").contains("Done: 2 mistakes, 2 carried")
+  expect table_after("{keys}2 7 5 3 12 5 e ") == "1✓ 7✗ 8✓, 3✗ 16~ 8~, 2✓ 7~ 5✓, 3✓ 12~ 5✓, end✓"
+}
+
+test "a step that's taken again with a corrected value may be on another line" {
+  keys = "h" + "1 3 0 " + "2 4 0 " + "1 0 0 " + "1 0 0 " + "2 3 0 "
+  expect table_after(keys) == "1✓ 3✓ 0✓, 2✓ 4✗ 0✓, 1✓ 0✗ 0✓, 1✗ 0~ 0✓, 2✓ 3~ 0✓"
+}
+
+test "a step that's taken again with a corrected value counts once, so a later slip is caught" {
+  keys = "h" + "1 3 0 " + "2 4 0 " + "3 4 1 " + "1 2 0 " + "2 1 0 " + "2 0 0 "
+  expect table_after(keys) == "1✓ 3✓ 0✓, 2✓ 4✗ 0✓, 3✗ 4~ 1~, 1✓ 2✓ 0✓, 2✓ 1✓ 0✓, 2✗ 0~ 0✓"
+  expect screen_after(keys).contains("Test left out?")
+  expect summary_after(keys).contains("Fresh mistakes: 3")
+  expect [2, 3, 6].all(step => summary_after(keys).contains("Step {step}: "))
 }
 
 test "a student may rejoin the real run without taking the step again" {
