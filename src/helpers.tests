@@ -48,6 +48,7 @@ pub type Move =
   | go_on_from_due_row
   | rejoin
   | take_step_again
+  | take_step_again_as_corrected
   | repeat_row
   | run_line(u8)
   | miscalculate(variable: u8, value: i8)
@@ -56,8 +57,13 @@ pub type Move =
   | slip_in_line(LineSlip)
   | slip_in_values(ValueSlip)
 
-// The free ways of putting a wrong line right.
-pub const ways_to_mend: List<Move> = [:go_on_as_corrected, :go_on_from_due_row, :take_step_again]
+// Each of these is free just after a wrong line.
+pub const ways_to_mend: List<Move> = [
+  :go_on_as_corrected,
+  :go_on_from_due_row,
+  :take_step_again,
+  :take_step_again_as_corrected,
+]
 
 // Returns an unfinished table, in which the moves that give no row have been passed over.
 pub fn sheet_after(exercise: Size, moves: [Move]) -> Sheet {
@@ -78,6 +84,8 @@ pub fn row_for(sheet: Sheet, move: Move) -> Row? {
     :go_on_from_due_row => traced.step(try row_for(sheet, :take_step_again))
     :rejoin => traced.step(sheet.basis.real)
     :take_step_again => traced.step((try sheet.rows.last()).above)
+    :take_step_again_as_corrected =>
+      traced.step(put_right(traced, try sheet.rows.get(sheet.rows.size - 2)))
     :repeat_row => sheet.rows.last()?.typed
     :run_line(choice) => row_at(traced, above, :line(choice % traced.lines.size + 1))
     :miscalculate(variable, value) => with_value(try traced.step(above), variable, value)

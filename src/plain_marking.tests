@@ -41,14 +41,24 @@ fn Table.starting_points(self) -> List<Row> {
     if @traced.step(@rows[last - 1]) is some(due) { points.push(due) }
   }
 
-  var corrected = copy @rows[last]
-  for variable, mark in @marks[last].values {
+  points + [@corrected(last)]
+}
+
+fn Table.corrected(self, at: Size) -> Row {
+  var corrected = copy @rows[at]
+  for variable, mark in @marks[at].values {
     if mark != :fresh { continue }
-    corrected.values[variable] = @traced.value_after(@rows[last - 1], corrected.place, variable)
+    corrected.values[variable] = @traced.value_after(@rows[at - 1], corrected.place, variable)
       else panic("a cell with no answer is never a mistake")
   }
 
-  points + [corrected]
+  corrected
+}
+
+fn Table.is_step_taken_again(self, typed: Row) -> Bool {
+  if @marks.last()?.line != :fresh { return false }
+  before = @rows.size - 2
+  @traced.step(@rows[before]) == typed or @traced.step(@corrected(before)) == typed
 }
 
 // Lists what each slip makes of the last row.
@@ -78,7 +88,7 @@ fn Table.is_far_from_the_end(self) -> Bool {
 }
 
 fn Table.add(edit self, typed: Row) -> Marks {
-  while @marks.last()?.line == :fresh and @traced.step(@rows[@rows.size - 2]) == typed {
+  while @is_step_taken_again(typed) {
     _ = @rows.pop()
     _ = @marks.pop()
   }

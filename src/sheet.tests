@@ -181,23 +181,40 @@ test "after any step is taken again, rows are marked and explained as if it had 
 ) {
   for exercise in 0..exercises.all.size {
     sheet = sheet_after(exercise, before)
-    due = sheet.program.step(sheet.basis.own) else continue
-    turns = List.filled_by(sheet.program.lines.size, at => Move.run_line(u8(at)))
-    for turn in turns + [Move.repeat_row] {
-      var first_time = copy sheet, again = copy sheet
-      again.add(row_for(sheet, turn) else continue)
-      if again.rows[sheet.rows.size].marks.line != :fresh { continue }
+    expect_like_first_time(sheet, row_for(sheet, :go_on) else continue, after)
+  }
+}
 
-      expect_same_marking(edit first_time, edit again, due)
-      for move in after {
-        if first_time.is_finished() { break }
-        expect_same_marking(edit first_time, edit again, row_for(first_time, move) else continue)
-      }
-
-      if not first_time.is_finished() {
-        expect_same_marking(edit first_time, edit again, end_row())
-      }
+test "a step that's taken again from any corrected row is like one that was right at once" (
+  before: List<Move>,
+  line: u8,
+  variable: u8,
+  value: i8,
+  after: List<Move>,
+) {
+  for exercise in 0..exercises.all.size {
+    for mistake in [Move.miscalculate(variable, value), :miscalculate_line(line, variable, value)] {
+      sheet = sheet_after(exercise, before + [mistake])
+      expect_like_first_time(sheet, row_for(sheet, :go_on_as_corrected) else continue, after)
     }
+  }
+}
+
+// Compares typing `due` at once with typing it after each wrong line.
+fn expect_like_first_time(sheet: Sheet, due: Row, after: [Move]) {
+  turns = List.filled_by(sheet.program.lines.size, at => Move.run_line(u8(at)))
+  for turn in turns + [Move.repeat_row] {
+    var first_time = copy sheet, again = copy sheet
+    again.add(row_for(sheet, turn) else continue)
+    if again.rows[sheet.rows.size].marks.line != :fresh { continue }
+
+    expect_same_marking(edit first_time, edit again, due)
+    for move in after {
+      if first_time.is_finished() { break }
+      expect_same_marking(edit first_time, edit again, row_for(first_time, move) else continue)
+    }
+
+    if not first_time.is_finished() { expect_same_marking(edit first_time, edit again, end_row()) }
   }
 }
 
@@ -234,6 +251,8 @@ fn expect_fair_end(sheet: Sheet) {
   is_real_run_over = traced.step(basis.real) == end_row()
   is_at_end = (basis.is_in_step and is_real_run_over)
     or ([basis.own] + basis.mended).any(row => traced.step(row) == end_row())
+    or (sheet.rows.last()?.marks.line == :fresh
+      and row_for(sheet, :take_step_again_as_corrected) == end_row())
   is_near_end = steps_left(traced, basis.own) is some(steps) and steps <= 20
   is_way_out = not is_at_end and is_real_run_over and not is_near_end
 
