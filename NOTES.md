@@ -1,7 +1,6 @@
 # Notes
 
 ## Open questions
-- **May a step be taken again with a corrected value?** Only the row that follows from what the student typed counts as due. So in Copy a value, after `1 7 8` and the wrong line `3 16 8`, `2 7 5` takes the step again, but `2 8 5` doesn't, and its 8 is a fresh mistake. That's what the program really does, so it sits badly with rule 1. The row that was due from the corrected row could count too.
 - **After a wrong line, must a row go on from just one row?** Today its cells may come from different ones, unless that makes a named slip. So in Copy a value, typing the wrong `2 3 5` a second time is free. Asking for one row would catch that, but would charge a student who puts only some cells right.
 - **What should Enter keep when a step is taken again?** Today it's the wrong row's value. In Countdown, after `2 2 0`, line 1 and Enters give `1 2 0`, which is free but doesn't take the step again. It could keep the values from before the wrong row, which would tell the student more.
 - **Is it worth losing hints after a wrong turn, to keep rule 5?** Where more than one line is free, a hint for one is about a later row if the student takes another, so no answer is given. That's usually one row, after a wrong line or a test that a wrong value has turned. But a student who leaves out a line and carries on may rejoin the real run at any row, so they can go without answers until it's over. In Matatu fare, after `2 7 80 120` and `4 7 80 120`, a hint on line 6 would give the row below, since `4 7 80 120` may be typed again.
@@ -27,8 +26,8 @@
 - A row is marked as a whole, and can't be changed afterward. Its explanation gives what was due in that row, but never the values of a wrong line, or how the row's test comes out.
 - A corrected row is the typed row, on the same line, with each value that was marked ✗ put right. The next row may go on from the last one as typed or as corrected, even if its line was wrong. After a wrong line, it may also go on from the row before, as typed, or from the row that follows that one.
 - Those may be mixed, cell by cell. But if the row just after a wrong line is exactly what one slip makes of it, only the row as typed counts, so the slip is a fresh mistake. That doesn't apply to the line that was due, or to a row that follows as a whole from a corrected one.
-- If the row just after a wrong line is exactly the row that was due, in its line and every value, it takes that step again. It and the rows below are compared with the real run as if the wrong row had never been typed, each time that happens. The wrong row stays in the table and the summary, with its number, its marks and its cost.
-- The row that was due is the one that follows from the student's row before the wrong one, as typed. If it was due for several wrong lines running, it takes them all back.
+- If the row just after a wrong line is exactly a row that was due, in its line and every value, it takes that step again. It and the rows below are compared with the real run as if the wrong row had never been typed, each time that happens. The wrong row stays in the table and the summary, with its number, its marks and its cost.
+- A row was due if it follows from the student's row before the wrong one, as typed or as corrected, even where those lead to different lines. If it was due for several wrong lines running, it takes them all back. Going on from the wrong row's own corrected form doesn't take the step again.
 - The real run's values are accepted cell by cell while the student's lines have kept to it. After a wrong turn they're only accepted as a whole row, since one cell may match by chance.
 - If a mistake makes a later cell divide by zero or outgrow its range, any answer there is carried forward.
 - Typing `e` always finishes the attempt. While the student's lines keep to the real run, or have rejoined it, it's right where the real run ends. Otherwise it's marked like any other line, however many rows have been typed: free if it follows from the row above, as typed or as corrected, and else one mistake. The summary shows how many steps were taken.

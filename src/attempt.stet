@@ -97,7 +97,7 @@ fn Attempt.show_hint(edit self) {
 }
 
 fn Attempt.hint_words(self, level: Level) -> Text {
-  hints.for_cell(@sheet.program, @sheet.basis, @draft.value_cell())
+  hints.for_cell(@sheet, @draft.value_cell())
     .words(level, @sheet.program.names, @sheet.basis.own.values)
 }
 

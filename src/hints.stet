@@ -1,6 +1,5 @@
 // Hints for the cell that has the cursor. `for_cell` picks out the few facts that a hint may use,
 // and the words are made from those alone, so they can't reach a later row.
-import ./marking { Basis }
 import ./program { Condition, Expression, Operand, Place, Program, Row, Value, end_row }
 import ./sheet { Sheet }
 
@@ -21,22 +20,38 @@ pub type Hint =
 
 // `cursor` is the line that was typed and the variable that has the cursor, or none in the line's
 // cell.
-pub fn for_cell(program: Program, basis: Basis, cursor: (Size, Size)?) -> Hint {
+pub fn for_cell(sheet: Sheet, cursor: (Size, Size)?) -> Hint {
   // Nothing is told just when a line is free that doesn't follow the student's last row.
-  claim (result is :choice_of_lines) == any line in 1..=program.lines.size {
-    basis.accepts_line(program, :line(line)) and program.next_place(basis.own) != :line(line)
+  claim (result is :choice_of_lines) == any line in 1..=sheet.program.lines.size {
+    sheet.accepts_line(:line(line)) and sheet.program.next_place(sheet.basis.own) != :line(line)
   }
+
+  claim result is :choice_of_lines or result == from_row(sheet.program, sheet.basis.own, cursor)
+
+  // An `e` that's free doesn't matter, since no row comes after it.
+  next = sheet.program.next_place(sheet.basis.own)
+  for line in 1..=sheet.program.lines.size {
+    if next != :line(line) and sheet.accepts_line(:line(line)) { return :choice_of_lines }
+  }
+
+  from_row(sheet.program, sheet.basis.own, cursor)
+}
+
+// Works a hint out from the student's last row, which is all that this sees of their table.
+fn from_row(program: Program, own: Row, cursor: (Size, Size)?) -> Hint {
+  // After a test that has no answer, any line is free.
+  claim (result is :choice_of_lines) == (program.next_place(own) is none)
 
   // A hint on the line only tells what follows the student's last row.
   claim if result is not :choice_of_lines {
     (cursor is none) == (result is :first_line | :after_assignment(_) | :after_test(_, _))
   }
 
-  claim if result is :first_line { basis.own.place is not :line(_) }
-  claim if result is :after_assignment(next) { program.next_place(basis.own) == next }
+  claim if result is :first_line { own.place is not :line(_) }
+  claim if result is :after_assignment(next) { program.next_place(own) == next }
   claim if result is :after_test(condition, next) {
-    program.next_place(basis.own) == next
-      and basis.own.place is :line(above)
+    program.next_place(own) == next
+      and own.place is :line(above)
       and program.line(above).action is :test(test)
       and test.condition == condition
   }
@@ -44,36 +59,25 @@ pub fn for_cell(program: Program, basis: Basis, cursor: (Size, Size)?) -> Hint {
   // Typing a line that can't run now gets nothing about it, and a test gets nothing about its
   // outcome.
   claim if cursor is some((line, _)) and result is not :choice_of_lines {
-    (result is :wrong_line) == (program.next_place(basis.own) != :line(line))
+    (result is :wrong_line) == (program.next_place(own) != :line(line))
       and if program.line(line).action is :test(_) { result is :wrong_line | :only_a_test }
   }
 
   // A hint on a value only tells that one cell.
   claim if result is :assigned(expression, value) {
     cursor is some((line, variable))
-      and program.value_after(basis.own, :line(line), variable) == value
+      and program.value_after(own, :line(line), variable) == value
       and program.line(line).action is :assign(assignment)
       and assignment.variable == variable
       and assignment.value == expression
   }
 
-  next = only_next_place(program, basis) else return :choice_of_lines
-  (line, variable) = cursor else return for_line(program, basis.own.place, next)
+  next = program.next_place(own) else return :choice_of_lines
+  (line, variable) = cursor else return for_line(program, own.place, next)
   if next != :line(line) { return :wrong_line }
   :assign(assignment) = program.line(line).action else return :only_a_test
   if assignment.variable != variable { return :left_alone }
-  :assigned(assignment.value, program.value_after(basis.own, :line(line), variable))
-}
-
-// Returns the place that follows the student's last row, unless some other line is free too. An `e`
-// that's free doesn't matter, since no row comes after it.
-fn only_next_place(program: Program, basis: Basis) -> Place? {
-  next = try program.next_place(basis.own)
-  for line in 1..=program.lines.size {
-    if next != :line(line) and basis.accepts_line(program, :line(line)) { return none }
-  }
-
-  next
+  :assigned(assignment.value, program.value_after(own, :line(line), variable))
 }
 
 fn for_line(program: Program, above: Place, next: Place) -> Hint {
@@ -100,9 +104,9 @@ pub fn hint_is_about_the_next_row(
   var later = copy sheet
   later.add(typed)
   if later.rows.last()?.marks.line == :fresh { return true }
-  prove sheet.basis.accepts_line(sheet.program, :line(number))
+  prove sheet.accepts_line(:line(number))
 
-  hint = for_cell(sheet.program, sheet.basis, cursor)
+  hint = for_cell(sheet, cursor)
   match hint {
     :choice_of_lines | :wrong_line => true
     :first_line => typed.place == :line(1)
@@ -117,7 +121,7 @@ pub fn hint_is_about_the_next_row(
 pub fn hinted_end_is_free(sheet: Sheet) -> Bool {
   claim result
 
-  hint = for_cell(sheet.program, sheet.basis, none)
+  hint = for_cell(sheet, none)
   if hint is not :after_assignment(:end) | :after_test(_, :end) { return true }
 
   var ended = copy sheet

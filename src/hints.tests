@@ -5,11 +5,7 @@ import ./program { Assignment, Line }
 const halving = "start n = 5, b = 0\nwhile n > 2\n  n = n div 2 - b"
 
 fn words_for(sheet: Sheet, cursor: (Size, Size)?, level: Level = :answer) -> Text {
-  words_on(sheet.program, sheet.basis, cursor, level)
-}
-
-fn words_on(traced: Program, basis: Basis, cursor: (Size, Size)?, level: Level) -> Text {
-  for_cell(traced, basis, cursor).words(level, traced.names, basis.own.values)
+  for_cell(sheet, cursor).words(level, sheet.program.names, sheet.basis.own.values)
 }
 
 test "hints on the line" {
@@ -41,18 +37,20 @@ test "a hint on a test's row doesn't depend on how the test comes out" {
 }
 
 // Lists every hint that can be had at one step, for any line that might be typed.
-fn every_hint(traced: Program, basis: Basis) -> List<Text> {
-  var all = List<Text>()
-  for level in Level.all {
-    all.push(words_on(traced, basis, none, level))
-    for line in 1..=traced.lines.size {
-      for variable in 0..traced.names.size {
-        all.push(words_on(traced, basis, (line, variable), level))
-      }
-    }
+fn every_hint(sheet: Sheet) -> List<Text> {
+  every_hint_by(sheet, cursor => for_cell(sheet, cursor))
+}
+
+fn every_hint_by(sheet: Sheet, hint_for: fn((Size, Size)?) -> Hint) -> List<Text> {
+  traced = sheet.program
+  var hints: List<Hint> = [hint_for(none)]
+  for line in 1..=traced.lines.size {
+    for variable in 0..traced.names.size { hints.push(hint_for((line, variable))) }
   }
 
-  all
+  Level.all.flat_map(
+    level => hints.map(hint => hint.words(level, traced.names, sheet.basis.own.values))
+  )
 }
 
 test "no hint changes when the rest of the run is changed" {
@@ -74,7 +72,7 @@ test "no hint changes when the rest of the run is changed" {
     other.add(row)
   }
 
-  expect every_hint(traced, sheet.basis) == every_hint(changed, other.basis)
+  expect every_hint(sheet) == every_hint(other)
 }
 
 // Returns the program with other sums on all of its lines but one. Each still leads where it did.
@@ -94,7 +92,8 @@ test "whichever line a student goes on to at no cost, no hint came from another 
 ) {
   for exercise in 0..exercises.all.size {
     sheet = sheet_after(exercise, moves)
-    hints = every_hint(sheet.program, sheet.basis)
+    hints = every_hint(sheet)
+    if hints == every_hint_by(sheet, _ => :choice_of_lines) { continue }
     for move in [Move.go_on, :rejoin] + ways_to_mend {
       next = row_for(sheet, move) else continue
       if next.place is :end { continue }
@@ -102,14 +101,15 @@ test "whichever line a student goes on to at no cost, no hint came from another 
       var later = copy sheet
       later.add(next)
       if later.count(:fresh) > sheet.count(:fresh) { continue }
-      expect every_hint(with_other_sums(sheet.program, next.place), sheet.basis) == hints
+      changed = with_other_sums(sheet.program, next.place)
+      expect every_hint_by(sheet, cursor => from_row(changed, sheet.basis.own, cursor)) == hints
     }
   }
 }
 
 test "nothing is told after a test that has no answer, since any line is free" {
   sheet = sheet_of("start a = 1\na = 2\nif 4 div a > 1\n  a = 3", "1: 0; 2: 0")
-  expect for_cell(sheet.program, sheet.basis, each(none, (1, 0), (3, 0))) == :choice_of_lines
+  expect for_cell(sheet, each(none, (1, 0), (3, 0))) == :choice_of_lines
 }
 
 test "an answer's words give the line or the value that follows from the student's row" (
@@ -118,7 +118,7 @@ test "an answer's words give the line or the value that follows from the student
   for exercise in 0..exercises.all.size {
     sheet = sheet_after(exercise, moves)
     (traced, above) = (sheet.program, sheet.basis.own)
-    if for_cell(traced, sheet.basis, none) is :choice_of_lines { continue }
+    if for_cell(sheet, none) is :choice_of_lines { continue }
     due = traced.step(above) else continue
     on_line = words_for(sheet, none)
     if above.place is :line(number) and traced.line(number).action is :test(test) {
@@ -147,4 +147,10 @@ test "what a student is told of div and mod holds below 0 too" {
   expect sheet_of(digits, "1: -5 0; 2: -5 5; 3: 0 5").value_slip(2)?.lesson
     == "div rounds down, even below 0."
   expect sheet_of(digits, "1: -5 0; 2: -5 5; 3: -1 5").count(:fresh) == 1
+}
+
+test "nothing is told if only taking a step again with a corrected value leads to another line" {
+  // From the wrong row, the row before it and the row that was due, only the end comes next.
+  sheet = sheet_of(halving, "1: 2 0; 1: 2 0")
+  expect for_cell(sheet, none) == :choice_of_lines
 }

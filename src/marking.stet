@@ -11,6 +11,8 @@ const max_steps_left = 20
 pub data Basis {
   // The student's last row.
   own: Row,
+  // That row with each value that was marked wrong put right.
+  corrected: Row,
   // Where a student who read that row's marks might go on from instead.
   mended: List<Row>,
   // The real run after as many steps. One that was taken again counts once.
@@ -22,7 +24,19 @@ pub data Basis {
 
 pub fn Basis.at_start(program: Program) -> Basis {
   start = program.start_row()
-  Basis { own: start, mended: [], real: start, is_in_step: true }
+  Basis { own: start, corrected: start, mended: [], real: start, is_in_step: true }
+}
+
+// Lists the rows that follow exactly from the student's last row, as typed or as corrected.
+pub fn Basis.due_rows(self, program: Program) -> List<Row> {
+  claim every row: Row {
+    result.has(row) == (program.step(@own) == row or program.step(@corrected) == row)
+  }
+
+  var rows = List<Row>()
+  if program.step(@own) is some(due) { rows.push(due) }
+  if program.step(@corrected) is some(due) { rows.push_unique(due) }
+  rows
 }
 
 pub data Marks { line: Mark, values: List<Mark> }
@@ -214,37 +228,36 @@ pub fn Basis.after(self, program: Program, typed: Row, marks: Marks) -> Basis {
   }
 
   // After wrong values, on any line, they may go on from the same row with just those corrected.
+  claim @is_correction(program, typed, marks, result.corrected)
   claim if marks.values.has(:fresh) {
-    any row in result.mended { @is_correction(program, typed, marks, row) }
+    result.mended.has(result.corrected)
+  } else {
+    result.corrected == typed
   }
 
   // There's nothing else to go on from.
   claim every row in result.mended {
     (marks.line == :fresh and (row == @own or program.step(@own) == row))
-      or (marks.values.has(:fresh) and @is_correction(program, typed, marks, row))
+      or (marks.values.has(:fresh) and row == result.corrected)
   }
+
+  var mended = List<Row>()
+  if marks.line == :fresh {
+    mended.push(@own)
+    if program.step(@own) is some(due) { mended.push(due) }
+  }
+
+  corrected = @correct(program, typed, marks)
+  if marks.values.has(:fresh) { mended.push(corrected) }
 
   real = @next_real(program)
   Basis {
     own: typed,
-    mended: @mend(program, typed, marks),
+    corrected,
+    mended,
     real,
     is_in_step: @lines_up(typed, real) and typed.place == real.place,
   }
-}
-
-fn Basis.mend(self, program: Program, typed: Row, marks: Marks) -> List<Row> {
-  var rows = List<Row>()
-
-  // After a wrong line, they might take the step again, or go on as if they had taken the right
-  // one.
-  if marks.line == :fresh {
-    rows.push(@own)
-    if program.step(@own) is some(due) { rows.push(due) }
-  }
-
-  if marks.values.has(:fresh) { rows.push(@correct(program, typed, marks)) }
-  rows
 }
 
 fn Basis.correct(self, program: Program, typed: Row, marks: Marks) -> Row {

@@ -120,6 +120,15 @@ fn judge<T: Equal + Copy>(typed: T, real: T?, lines_up: Bool, answers: [T?]) -> 
 }
 
 test "each row, and an e after it, gets the marks that a plain marker gives" (moves: List<Move>) {
+  expect_plain_marks(moves)
+}
+
+test "corrections around a wrong line get the plain marker's marks" {
+  expect_plain_marks([:run_line(1), :go_on, :repeat_row, :go_on_as_corrected])
+  expect_plain_marks([:miscalculate(0, 0), :take_step_again, :go_on])
+}
+
+fn expect_plain_marks(moves: [Move]) {
   for exercise in exercises.all {
     var sheet = Sheet.new(exercise.program), plain = Table.new(exercise.program)
     for move in moves {

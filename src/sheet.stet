@@ -31,22 +31,25 @@ pub spec fn cells_marked(rows: [MarkedRow], kind: Mark) -> Int {
 // Each fresh mistake costs one, and nothing else costs anything.
 spec fn cost(rows: [MarkedRow]) -> Int { cells_marked(rows, :fresh) }
 
+// A row that was due in place of a wrong line, and what it would have been marked against there.
+data Retake { due: Row, basis: Basis }
+
 pub type Sheet {
   pub readonly program: Program,
   pub readonly rows: List<MarkedRow>,
   pub readonly basis: Basis,
-  // If the last row had a wrong line, the basis to go back to should that step be taken again.
-  before_wrong_line: Basis? = none,
+  // If the last row had a wrong line, the ways to take that step again.
+  retakes: List<Retake> = [],
 }
   // Until the first mistake, there's nothing to go on from but the real run.
   claim if cost(@rows) == 0 {
-    @basis.own == @basis.real and @basis.mended.is_empty() and @before_wrong_line is none
+    @basis.own == @basis.real and @basis.mended.is_empty() and @retakes.is_empty()
   }
-  claim if @before_wrong_line is some(before) {
-    @rows.last() is some(wrong)
-      and wrong.marks.line == :fresh
-      and @program.step(wrong.above) == @program.step(before.own)
-      and @basis.mended.has(wrong.above)
+  claim @basis.corrected == @basis.own or @basis.mended.has(@basis.corrected)
+  claim every retake in @retakes {
+    @rows.last()?.marks.line == :fresh
+      and (@program.step(retake.basis.own) == retake.due
+        or retake.basis.mended.any(row => @program.step(row) == retake.due))
   }
 
 pub fn Sheet.new(program: Program) -> Sheet {
@@ -81,7 +84,8 @@ pub fn Sheet.add(edit self, typed: Row) {
   // A student who works correctly from their own last row never pays again.
   claim if @program.step(old @basis.own) == typed { cost(@rows) == cost(old @rows) }
 
-  // Nor does one who works correctly from a corrected form of it.
+  // Nor does one who puts right the values that were just marked wrong, or mends it another way.
+  claim if @program.step(old @basis.corrected) == typed { cost(@rows) == cost(old @rows) }
   claim if (old @basis).mended.any(row => @program.step(row) == typed) {
     cost(@rows) == cost(old @rows)
   }
@@ -94,37 +98,44 @@ pub fn Sheet.add(edit self, typed: Row) {
   // A table has no mistakes for exactly as long as it's the real trace.
   claim (cost(@rows) == 0) == (cost(old @rows) == 0 and @program.step(old @basis.own) == typed)
 
+  // A step can be taken again just after a wrong line, by just the rows that were due.
+  claim every row: Row {
+    @retakes.any(retake => retake.due == row)
+      == (@rows.last()?.marks.line == :fresh and (old @basis).due_rows(@program).has(row))
+  }
+
   basis = @basis_for(typed)
   marks = basis.mark(@program, typed)
 
   // If the same row was due for several wrong lines running, typing it takes them all back.
-  before_wrong_line: Basis? = if marks.line == :fresh and @program.step(basis.own) is some(due) {
-    @basis_for(due)
+  retakes: List<Retake> = if marks.line == :fresh {
+    @basis.due_rows(@program).map(due => Retake { due, basis: @basis_for(due) })
   } else {
-    none
+    []
   }
 
   @rows.push(MarkedRow { above: basis.own, typed, marks })
   @basis = basis.after(@program, typed, marks)
-  @before_wrong_line = before_wrong_line
+  @retakes = retakes
 }
 
-// Returns what the next row is marked against. After a wrong line, exactly the row that was due
-// takes that step again, as if the wrong row had never been typed.
+// Returns what the next row is marked against. After a wrong line, exactly a row that was due takes
+// that step again, as if the wrong row had never been typed.
 fn Sheet.basis_for(self, typed: Row) -> Basis {
-  // No other row takes a step again, and only a new slip goes without the corrected rows.
+  // No other row takes a step again, and only a new slip goes without the mended rows.
   claim if result != @basis {
-    @rows.last() is some(wrong)
-      and wrong.marks.line == :fresh
-      and if @program.step(wrong.above) == typed {
-        @basis.accepts_line(@program, typed.place)
-      } else {
-        @is_new_slip(typed) and result == Basis { ..@basis, mended: [] }
-      }
+    @rows.last()?.marks.line == :fresh
+      and (@retakes.any(retake => retake.due == typed)
+        or (@is_new_slip(typed) and result == Basis { ..@basis, mended: [] }))
   }
 
-  if @before_wrong_line is some(before) and @program.step(before.own) == typed { return before }
+  if @retakes.first_where(each => each.due == typed) is some(retake) { return retake.basis }
   if @is_new_slip(typed) { Basis { ..@basis, mended: [] } } else { @basis }
+}
+
+// Whether this line could be the next row's without a fresh mistake.
+pub fn Sheet.accepts_line(self, place: Place) -> Bool {
+  @basis.accepts_line(@program, place) or @retakes.any(retake => retake.due.place == place)
 }
 
 // Whether the row after a wrong line is just what one slip makes of it, and no fair way of going
@@ -149,7 +160,7 @@ fn Sheet.is_new_slip(self, typed: Row) -> Bool {
 // Nothing calls this. It claims that a student who takes a step again, exactly, gets the same marks
 // as one who got it right the first time, and has the rows below marked against the same things.
 pub fn retaking_is_like_first_time(sheet: Sheet, wrong: Row, due: Row) -> Bool {
-  require sheet.program.step(sheet.basis.own) == due
+  require sheet.basis.due_rows(sheet.program).has(due)
 
   claim result
 
@@ -159,9 +170,11 @@ pub fn retaking_is_like_first_time(sheet: Sheet, wrong: Row, due: Row) -> Bool {
 
   again.add(due)
   first_time.add(due)
+  prove first_time.rows.last()?.marks.line != :fresh
+  prove first_time.retakes.first() is none and again.retakes.first() is none
   again.rows.last() == first_time.rows.last()
     and again.basis == first_time.basis
-    and again.before_wrong_line == first_time.before_wrong_line
+    and again.retakes == first_time.retakes
 }
 
 // Names the slip behind a fresh mistake in a row's line, if there's one that explains it.

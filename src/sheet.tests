@@ -75,6 +75,16 @@ test "the row that was due for two wrong lines running takes both back" {
     == "X.~ X.~ ... ..."
 }
 
+test "with a corrected value too, only the exact row takes a step again, and only straight away" {
+  expect marks_of(sum, "1: 0 5; 4: 0 50; 2: 1 0; 3: 1 1") == "..X X~~ ... ..."
+  expect marks_of(sum, "1: 0 5; 4: 0 50; 2: 7 0", first: 3) == "~XX"
+  expect marks_of(sum, "1: 0 5; 4: 0 50; 4: 0 500; 2: 1 0", first: 3) == "X~~ X.X"
+}
+
+test "e takes a step again if the corrected row ends the program" {
+  expect marks_of("start n = 0\nwhile n > 0\n  n = n - 1", "1: 5; 1: 5; end") == ".X X~ ."
+}
+
 test "a row that takes a step again isn't mistaken for a later row of the real run" {
   expect marks_of(sum, "2: 1 0; 3: 1 1") == "X~. ~.~"
   expect marks_of(sum, "2: 1 0; 4: 1 0; 3: 1 1") == "X~. X.. ~.~"
