@@ -280,9 +280,12 @@ test "with 21 steps left, the student is invited to end, and that's carried forw
   expect screen_after("{keys}e ").contains("Done: 1 mistake, 12 carried")
 }
 
-fn is_hint_withheld(keys: Str) -> Bool {
-  screen_after(keys, (200, 24)).contains("Hint: After your mistake, more than one line may come")
-}
+// The screen is wide enough that nothing is wrapped.
+fn shows(keys: Str, text: Str) -> Bool { screen_after(keys, (200, 24)).contains(text) }
+
+const withheld = "Hint: After your mistake, more than one line may come"
+
+fn is_hint_withheld(keys: Str) -> Bool { shows(keys, withheld) }
 
 test "after a wrong line, no hint gives a row that would come after taking the step again" {
   ask = each("h", "hh")
@@ -300,11 +303,31 @@ test "no hint gives either side of a test that a wrong value has turned" {
   expect is_hint_withheld("h" + "1 0 0 " + each("", "2 ", "3  ") + "hh")
 }
 
-test "no hint gives a row that would come after rejoining the real run" {
+test "a hint follows the student's own row, though they may still rejoin the real run" {
   // The real run is a step behind, so line 4 may be typed again, and line 6 comes below it.
   keys = "g" + "2 7 80 120 " + "4 7 80 120 "
-  expect table_after("{keys}4 7 80 120 6 7 80 40 ").ends_with("4✓ 7✓ 80✓ 120✓, 6✓ 7✓ 80✓ 40✓")
-  expect is_hint_withheld(keys + each("", "6   ") + "hh")
+  expect table_after("{keys}hh4 7 80 120 6 7 80 40 ").ends_with("4✓ 7✓ 80✓ 120✓, 6✓ 7✓ 80✓ 40✓")
+  expect table_after("{keys}hh6 7 80 40 ").ends_with("6~ 7✓ 80✓ 40~")
+  expect shows("{keys}hh", "Hint: 7 == 22 is false. Line 6 is next.")
+  expect shows("{keys}6   hh", "Hint: 120 - 80 is 40.")
+}
+
+test "hints come back a row after a wrong line, and only those that were given are counted" {
+  var keys = "i" + "1 0 0 " + "2 1 0 " + "3 1 1 " + "2 2 1 " + "h"
+  expect is_hint_withheld(keys)
+  keys += "3 2 3 h"
+  expect shows(keys, "Hint: Go down a line.")
+  keys += "h"
+  expect shows(keys, "Hint: Line 1 is next.")
+  keys += "1 2 3 hh"
+  expect shows(keys, "Hint: 2 < 3 is true. Line 2 is next.")
+  keys += "2 hh"
+  expect shows(keys, "Hint: 2 + 1 is 3.")
+  expect summary_after(keys).contains("Hints: 6\n")
+}
+
+test "the tutor doesn't hear of a hint that was withheld" {
+  expect summary_after("e" + "4 29 0 0 " + "2 29 0 hh").contains("Hints: 0\n")
 }
 
 test "hints go on once just one line can come next" {
