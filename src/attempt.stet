@@ -41,12 +41,16 @@ pub fn Attempt.new(id: Str, exercise: Exercise, started: Moment) -> Attempt {
 }
 
 pub fn Attempt.handle(edit self, input: Input) {
-  // The hints that are on record are just those that were shown, each under its own row.
+  // The hints that are on record are just those that were shown and not withheld, each under its
+  // own row.
   claim every row: Size {
     every words: Text {
       @seen_hints.has((row, words))
         == ((old @seen_hints).has((row, words))
-          or (row == @sheet.rows.size and @notice is some(:hint(shown, _)) and shown == words))
+          or (row == @sheet.rows.size
+            and @notice is some(:hint(shown, _))
+            and shown == words
+            and hints.for_cell(@sheet, @draft.value_cell()) is not :choice_of_lines))
     }
   }
 

@@ -26,6 +26,13 @@ pub fn for_cell(sheet: Sheet, cursor: (Size, Size)?) -> Hint {
     sheet.accepts_line(:line(line)) and sheet.program.next_place(sheet.basis.own) != :line(line)
   }
 
+  // A mistake only takes away the hints for the row just below it, or below a test that it leaves
+  // with no answer.
+  claim if result is :choice_of_lines {
+    sheet.program.next_place(sheet.basis.own) is none
+      or (sheet.rows.last() is some(above) and above.marks.count(:fresh) > 0)
+  }
+
   claim result is :choice_of_lines or result == from_row(sheet.program, sheet.basis.own, cursor)
 
   // An `e` that's free doesn't matter, since no row comes after it.

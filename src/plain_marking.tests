@@ -2,6 +2,7 @@
 // that were typed, and never looks at a Basis.
 import ./exercises
 import ./helpers { Move, real_trace, row_at, row_for }
+import ./hints
 import ./line_slips { LineSlip }
 import ./marking { Mark, Marks }
 import ./program { Program, Row, end_row }
@@ -87,6 +88,16 @@ fn Table.is_far_from_the_end(self) -> Bool {
   not run.has(end_row())
 }
 
+fn Table.withholds_hints(self) -> Bool {
+  next = @traced.next_place(@rows[@rows.size - 1]) else return true
+  var places = @starting_points().filter_map(row => @traced.next_place(row))
+  if @marks.last()?.line == :fresh and @traced.step(@corrected(@rows.size - 2)) is some(due) {
+    places.push(due.place)
+  }
+
+  places.any(place => place is :line(_) and place != next)
+}
+
 fn Table.add(edit self, typed: Row) -> Marks {
   while @is_step_taken_again(typed) {
     _ = @rows.pop()
@@ -119,7 +130,9 @@ fn judge<T: Equal + Copy>(typed: T, real: T?, lines_up: Bool, answers: [T?]) -> 
   if follows { :carried } else { :fresh }
 }
 
-test "each row, and an e after it, gets the marks that a plain marker gives" (moves: List<Move>) {
+test "each row, and an e after it, gets the marks and hints that a plain marker gives" (
+  moves: List<Move>,
+) {
   expect_plain_marks(moves)
 }
 
@@ -135,6 +148,7 @@ fn expect_plain_marks(moves: [Move]) {
       typed = row_for(sheet, move) else continue
       if typed.place is not :line(_) { continue }
       expect_same_marks(edit sheet, edit plain, typed)
+      expect (hints.for_cell(sheet, none) is :choice_of_lines) == plain.withholds_hints()
 
       var ended = copy sheet, plain_ended = copy plain
       expect_same_marks(edit ended, edit plain_ended, end_row())

@@ -427,7 +427,8 @@ test "the summary counts the marks and the hints that were on the screen" (
     })
 
     screen = render(edit session, edit app).text()
-    if screen.lines().first_where(line => line.starts_with("Hint: ")) is some(hint) {
+    if screen.lines().first_where(line => line.starts_with("Hint: ")) is some(hint)
+        and not hint.starts_with(withheld) {
       hints.add((marked_lines(screen).size, hint))
     }
   }
