@@ -3,8 +3,6 @@
 ## Open questions
 - **After a wrong line, must a row go on from just one row?** Today its cells may come from different ones, unless that makes a named slip. So in Copy a value, typing the wrong `2 3 5` a second time is free. Asking for one row would catch that, but would charge a student who puts only some cells right.
 - **What should Enter keep when a step is taken again?** Today it's the wrong row's value. In Countdown, after `2 2 0`, line 1 and Enters give `1 2 0`, which is free but doesn't take the step again. It could keep the values from before the wrong row, which would tell the student more.
-- **Is it worth losing hints after a wrong turn, to keep rule 5?** Where more than one line is free, a hint for one is about a later row if the student takes another, so no answer is given. That's usually one row, after a wrong line or a test that a wrong value has turned. But a student who leaves out a line and carries on may rejoin the real run at any row, so they can go without answers until it's over. In Matatu fare, after `2 7 80 120` and `4 7 80 120`, a hint on line 6 would give the row below, since `4 7 80 120` may be typed again.
-- **May a hint on a wrong value match a later pass?** In Countdown, after `1 3 0`, `2 1 0` and `1 1 0`, it says "1 - 1 is 0." If the student then goes back to the real values, that's the answer two rows down. To stop it, answers would have to be withheld in a loop while a value is carried.
 - **Should an early `e` count as finishing an exercise?** Typing it at once costs one mistake, so the menu shows "1 wrong", which beats a whole table with two, and "Exercises finished" goes up. Those two could leave out an attempt whose `e` was a fresh mistake.
 
 ## Rules that must always hold
@@ -12,7 +10,7 @@
 2. I pay for a mistake once. A cell that follows from my earlier mistake is carried forward, and costs nothing.
 3. A new mistake is never passed off as an old one, and a table with no mistakes is the real trace.
 4. I'm only told that I made a named slip if making that slip gives exactly what I typed.
-5. A hint never tells me about a later row.
+5. A hint tells me nothing beyond the one step that follows my own last row.
 6. My tutor's summary says what I really did, and saving never loses an earlier attempt.
 7. I can read and do everything on a narrow phone screen, with the phone's own keyboard.
 8. If I take a step again, exactly, I'm marked from there on just as if I'd got it right the first time.
@@ -36,8 +34,10 @@
 - The table never shows how many steps are left.
 - Each cell is marked by itself, so a slip that spoils two cells costs two. The slip is counted once.
 - If several slips give the typed answer, only the first in their list is named. A slip is applied to the student's own row above.
-- A hint only works from the student's last row, as typed. If another line could come next at no cost, by taking a step again, going on from a corrected row or rejoining the real run, it says so and gives no answer. That counts as a hint.
-- Hints cost nothing, but the tutor sees how many there were. The same hint in the same row counts once.
+- A hint helps with the row being filled in, worked from the student's last row as typed. It hasn't revealed a later row just because the student then goes back to the real run or its values, and comes to the same line or sum further down.
+- A hint is withheld only where the last row's test has no answer, or just after a fresh mistake, if a free way of putting it right leads to a different numbered line. Those ways are taking the step again, and going on from any of the rows that are allowed above. Rejoining the real run isn't one.
+- On a line that doesn't follow the student's last row, a hint that isn't withheld only says to check the line, even if it's the real run's.
+- Hints cost nothing, but the tutor sees how many there were. The same hint in the same row counts once, and a withheld one isn't counted.
 - An attempt is recorded from its first row or hint. An unfinished one can be picked up again until the program is closed, and then stays in the summary as not finished.
 - The menu shows the fewest mistakes in any finished attempt. Exercises are known by their titles.
 - Names that differ only in capitals or spacing are the same student. A name starts with a letter, and has none of `/ \ _ : * ? " < > |`.

@@ -1,7 +1,7 @@
 // One go at an exercise: the rows that have been marked, and the one that's being typed.
 import ./draft { Draft, Refusal }
 import ./exercises { Exercise }
-import ./hints { Level }
+import ./hints { Hint, Level }
 import ./program { Program }
 import ./progress { Mistake, NamedSlip, Report }
 import ./sheet { MarkedRow, Sheet, cells_marked }
@@ -21,7 +21,7 @@ pub type Attempt {
   pub readonly notice: Notice? = none,
   // The position of the marked row that the student is looking back at.
   pub readonly reviewed: Size? = none,
-  // Each hint that has been shown, with the position of its row. Seeing it there again adds
+  // Each hint that has been given, with the position of its row. Seeing it there again adds
   // nothing.
   seen_hints: Set<(Size, Text)> = Set(),
   // The cells in this row that have had their first hint.
@@ -50,7 +50,7 @@ pub fn Attempt.handle(edit self, input: Input) {
           or (row == @sheet.rows.size
             and @notice is some(:hint(shown, _))
             and shown == words
-            and hints.for_cell(@sheet, @draft.value_cell()) is not :choice_of_lines))
+            and @hint() is not :choice_of_lines))
     }
   }
 
@@ -96,13 +96,14 @@ fn Attempt.apply(edit self, input: Input) {
 fn Attempt.show_hint(edit self) {
   level: Level = if @nudged.add(@draft.value_cell()) { :nudge } else { :answer }
   words = @hint_words(level)
-  @seen_hints.add((@sheet.rows.size, words))
+  if @hint() is not :choice_of_lines { @seen_hints.add((@sheet.rows.size, words)) }
   @notice = :hint(words, words != @hint_words(:answer))
 }
 
+fn Attempt.hint(self) -> Hint { hints.for_cell(@sheet, @draft.value_cell()) }
+
 fn Attempt.hint_words(self, level: Level) -> Text {
-  hints.for_cell(@sheet, @draft.value_cell())
-    .words(level, @sheet.program.names, @sheet.basis.own.values)
+  @hint().words(level, @sheet.program.names, @sheet.basis.own.values)
 }
 
 // This changes whenever the report does.

@@ -21,10 +21,13 @@ pub type Hint =
 // `cursor` is the line that was typed and the variable that has the cursor, or none in the line's
 // cell.
 pub fn for_cell(sheet: Sheet, cursor: (Size, Size)?) -> Hint {
-  // Nothing is told just when a line is free that doesn't follow the student's last row.
-  claim (result is :choice_of_lines) == any line in 1..=sheet.program.lines.size {
-    sheet.accepts_line(:line(line)) and sheet.program.next_place(sheet.basis.own) != :line(line)
-  }
+  // A hint is withheld just when the last row's test has no answer, or putting that row right leads
+  // to another numbered line.
+  claim (result is :choice_of_lines)
+    == (sheet.program.next_place(sheet.basis.own) is none
+      or any line in 1..=sheet.program.lines.size {
+        sheet.mends_to(:line(line)) and sheet.program.next_place(sheet.basis.own) != :line(line)
+      })
 
   // A mistake only takes away the hints for the row just below it, or below a test that it leaves
   // with no answer.
@@ -33,12 +36,13 @@ pub fn for_cell(sheet: Sheet, cursor: (Size, Size)?) -> Hint {
       or (sheet.rows.last() is some(above) and above.marks.count(:fresh) > 0)
   }
 
+  // Nothing else goes into a hint that's given.
   claim result is :choice_of_lines or result == from_row(sheet.program, sheet.basis.own, cursor)
 
   // An `e` that's free doesn't matter, since no row comes after it.
   next = sheet.program.next_place(sheet.basis.own)
   for line in 1..=sheet.program.lines.size {
-    if next != :line(line) and sheet.accepts_line(:line(line)) { return :choice_of_lines }
+    if next != :line(line) and sheet.mends_to(:line(line)) { return :choice_of_lines }
   }
 
   from_row(sheet.program, sheet.basis.own, cursor)
@@ -95,8 +99,16 @@ fn for_line(program: Program, above: Place, next: Place) -> Hint {
   }
 }
 
+// Whether a line only comes next by going back to the real run.
+fn is_only_real(sheet: Sheet, place: Place) -> Bool {
+  sheet.program.next_place(sheet.basis.real) == place
+    and sheet.program.next_place(sheet.basis.own) != place
+    and not sheet.mends_to(place)
+}
+
 // Nothing calls this. It claims that whichever line a student goes on to at no cost, even by taking
-// a step again or rejoining the real run, a hint that told them anything was about that row.
+// a step again, a hint that told them anything was about that row, unless they left their own table
+// for the real run.
 pub fn hint_is_about_the_next_row(
   sheet: Sheet,
   cursor: (Size, Size)?,
@@ -110,8 +122,10 @@ pub fn hint_is_about_the_next_row(
   typed = Row { place: :line(number), values }
   var later = copy sheet
   later.add(typed)
-  if later.rows.last()?.marks.line == :fresh { return true }
-  prove sheet.accepts_line(:line(number))
+  if later.rows.last()?.marks.line == :fresh or is_only_real(sheet, typed.place) { return true }
+  prove sheet.program.next_place(sheet.basis.own) is none
+    or sheet.program.next_place(sheet.basis.own) == :line(number)
+    or sheet.mends_to(:line(number))
 
   hint = for_cell(sheet, cursor)
   match hint {

@@ -87,7 +87,7 @@ fn with_other_sums(traced: Program, kept: Place) -> Program {
   changed
 }
 
-test "whichever line a student goes on to at no cost, no hint came from another line's sum" (
+test "unless a student goes back to the real run, no hint came from another line's sum" (
   moves: List<Move>,
 ) {
   for exercise in 0..exercises.all.size {
@@ -96,7 +96,7 @@ test "whichever line a student goes on to at no cost, no hint came from another 
     if hints == every_hint_by(sheet, _ => :choice_of_lines) { continue }
     for move in [Move.go_on, :rejoin] + ways_to_mend {
       next = row_for(sheet, move) else continue
-      if next.place is :end { continue }
+      if next.place is :end or is_only_real(sheet, next.place) { continue }
 
       var later = copy sheet
       later.add(next)

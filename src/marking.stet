@@ -120,17 +120,6 @@ pub fn Basis.mark(self, program: Program, typed: Row) -> Marks {
   }
 }
 
-// Whether this line could be the next row's without a fresh mistake. After a wrong turn, the real
-// run's line can, with the real run's values.
-pub fn Basis.accepts_line(self, program: Program, place: Place) -> Bool {
-  claim result
-    == (@leads_to(program, place)
-      or (program.next_place(@real) == place and (@is_in_step or place is not :end))
-      or (place is :end and @has_way_out(program)))
-
-  @mark_line(program, place, @is_in_step or place is not :end) != :fresh
-}
-
 // Whether `e` is the way out of a loop that a mistake made endless or very long. A student who is
 // in step needs none, since their `e` is right when the real run ends.
 pub fn Basis.has_way_out(self, program: Program) -> Bool {

@@ -45,6 +45,8 @@ pub type Sheet {
   claim if cost(@rows) == 0 {
     @basis.own == @basis.real and @basis.mended.is_empty() and @retakes.is_empty()
   }
+  // Only a row with a fresh mistake has anything to put right.
+  claim @basis.mended.is_empty() or (@rows.last() is some(last) and last.marks.count(:fresh) > 0)
   claim @basis.corrected == @basis.own or @basis.mended.has(@basis.corrected)
   claim every retake in @retakes {
     @rows.last()?.marks.line == :fresh
@@ -133,9 +135,10 @@ fn Sheet.basis_for(self, typed: Row) -> Basis {
   if @is_new_slip(typed) { Basis { ..@basis, mended: [] } } else { @basis }
 }
 
-// Whether this line could be the next row's without a fresh mistake.
-pub fn Sheet.accepts_line(self, place: Place) -> Bool {
-  @basis.accepts_line(@program, place) or @retakes.any(retake => retake.due.place == place)
+// Whether a free way of putting the last row's fresh mistakes right leads to this place.
+pub fn Sheet.mends_to(self, place: Place) -> Bool {
+  @basis.mended.any(row => @program.next_place(row) == place)
+    or @retakes.any(retake => retake.due.place == place)
 }
 
 // Whether the row after a wrong line is just what one slip makes of it, and no fair way of going
