@@ -45,6 +45,32 @@ test "an attempt is saved for the tutor, and is there the next time" with scenar
   })
 }
 
+test "an attempt that ended early is no score, even after a restart" with scenarios {
+  on_phone(() => {
+    first = start()
+    press(first, "ae ", "end✗")
+    press(first, "q", "Copy a value      started")
+    expect becomes_true(1s, () => summary_has("Copy a value: ended early"))
+    expect summary_has("Exercises finished: 0 of 14") and summary_has("Attempts: 1")
+    expect summary_has("Step 1: line end, not 1")
+
+    press(first, "a1 7 8 2 7 4 3 11 4 e q", "Copy a value      2 wrong")
+    first.type_text("q")
+    expect first.wait_for_exit(5s) == 0
+    expect screen(start()).contains("Copy a value      2 wrong")
+    expect summary_has("Exercises finished: 1 of 14") and summary_has("Attempts: 2")
+  })
+}
+
+test "an early end that an earlier build saved as finished has ended early" with scenarios {
+  on_phone(() => {
+    write_file("trace-results/amina.json", saved_sample)
+    expect screen(start()).contains("Copy a value      started")
+    expect becomes_true(1s, () => summary_has("Copy a value: ended early"))
+    expect summary_has("Exercises finished: 0 of 14")
+  })
+}
+
 test "a marked row survives a kill" with scenarios {
   on_phone(() => {
     process = start()

@@ -169,6 +169,13 @@ test "the menu shows the best finished attempt at each exercise" {
   expect screen_after("ae q" + "a1 8  2  5 3 13  e q").contains("a Copy a value      ✓")
 }
 
+test "an e that's carried forward finishes the attempt" {
+  keys = "g" + "2 7 80 120 " + "4 7 80 120 " + "6 7 80 40 " + "e "
+  expect table_after(keys) == "2✗ 7✓ 80~ 120✓, 4~ 7✓ 80✓ 120✓, 6~ 7✓ 80✓ 40~, end~"
+  expect summary_after(keys).contains("Matatu fare: finished")
+  expect screen_after("{keys}q").contains("g Matatu fare       1 wrong")
+}
+
 test "a nudge offers the answer, unless there's no more to tell" {
   expect screen_after("a1 h").contains("h again gives the answer.")
   expect not screen_after(each("a1 hh", "ah", "a2 h")).contains("h again")
