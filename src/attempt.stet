@@ -3,7 +3,7 @@ import ./draft { Draft, Refusal }
 import ./exercises { Exercise }
 import ./hints { Hint, Level }
 import ./program { Program }
-import ./progress { Mistake, NamedSlip, Report }
+import ./progress { Mistake, NamedSlip, Progress, Report }
 import ./sheet { MarkedRow, Sheet, cells_marked }
 
 pub type Input = char(Char) | confirm | erase | back | hint | up | down
@@ -230,4 +230,19 @@ fn slips(sheet: Sheet) -> List<NamedSlip> {
   }
 
   found
+}
+
+// Nothing calls this. It claims that an attempt whose `e` is a fresh mistake gives no exercise a
+// score, or a better one. An exercise only counts as finished if it has a score.
+pub fn early_end_earns_nothing(attempt: Attempt, before: Progress, exercise: Str) -> Bool {
+  require attempt.sheet.rows.last() is some(row)
+    and row.typed.place is :end
+    and row.marks.line == :fresh
+
+  claim result
+
+  var after = copy before
+  after.put(attempt.report())
+  score = after.best(exercise) else return true
+  before.best(exercise) is some(earlier) and earlier <= score
 }

@@ -176,6 +176,31 @@ test "an e that's carried forward finishes the attempt" {
   expect screen_after("{keys}q").contains("g Matatu fare       1 wrong")
 }
 
+test "any attempt is scored and counted as finished just if its e wasn't marked wrong" (
+  choice: u8,
+  moves: List<Move>,
+) {
+  exercise = Size(choice % exercises.all.size)
+  title = exercises.all[exercise].title
+  var app = new_app()
+  app.open(exercise, now)
+  for move in moves.first_items(10) + List.filled(15, Move.go_on) {
+    var ended = copy app
+    play(edit ended, exercise, "e ")
+    is_early = ended.current().sheet.rows.last()?.marks.line == :fresh
+    mistakes = ended.current().sheet.count(:fresh)
+    score = if mistakes == 0 { "✓" } else { "{mistakes} wrong" }
+    expect standing(ended.progress, title) == if is_early { "started" } else { score }
+
+    text = summary.text("Amina", ended.progress)
+    expect text.contains("Exercises finished: {if is_early { 0 } else { 1 }} of")
+    expect text.contains("{title}: {if is_early { "ended early" } else { "finished" }}\n")
+
+    typed = row_for(app.current().sheet, move) else continue
+    if typed.place is :line(_) { play(edit app, exercise, keys_for(typed).replace("\r", " ")) }
+  }
+}
+
 test "a nudge offers the answer, unless there's no more to tell" {
   expect screen_after("a1 h").contains("h again gives the answer.")
   expect not screen_after(each("a1 hh", "ah", "a2 h")).contains("h again")
