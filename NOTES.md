@@ -1,9 +1,8 @@
 # Notes
 
 ## Open questions
-- **After a wrong line, must a row go on from just one row?** Today its cells may come from different ones, unless that makes a named slip. So in Copy a value, typing the wrong `2 3 5` a second time is free. Asking for one row would catch that, but would charge a student who puts only some cells right.
-- **What should Enter keep when a step is taken again?** Today it's the wrong row's value. In Countdown, after `2 2 0`, line 1 and Enters give `1 2 0`, which is free but doesn't take the step again. It could keep the values from before the wrong row, which would tell the student more.
-- **Should an early `e` count as finishing an exercise?** Typing it at once costs one mistake, so the menu shows "1 wrong", which beats a whole table with two, and "Exercises finished" goes up. Those two could leave out an attempt whose `e` was a fresh mistake.
+- **Should a jump to the last line count as finishing?** In Copy a value, `3 11 8` and then `e` is `3✗ 11~ 8✓`, `end~`. An `e` that's carried forward finishes, so the menu shows "1 wrong", which still beats a whole table with two mistakes. The tutor can see it, as "Steps: 1 (real run: 3)".
+- **May a student go on from a corrected step without typing it?** After a wrong line, they may go on as if they had typed the row that follows from the one before, as typed. The row that follows from its corrected form only takes the step again. So in Copy a value, after `1 7 8` and `1 8 8`, `3 12 5` is free, but `3 13 5` is only free because it rejoins the real run. It wouldn't be for a student who was also carrying an earlier mistake.
 
 ## Rules that must always hold
 1. If I fill in what the program really does, I'm never marked wrong.
@@ -15,6 +14,8 @@
 7. I can read and do everything on a narrow phone screen, with the phone's own keyboard.
 8. If I take a step again, exactly, I'm marked from there on just as if I'd got it right the first time.
 9. If I'm invited to type `e`, I'm never charged for it.
+10. If I put right the values that were just marked wrong, and go on correctly from there, I don't pay again.
+11. An attempt that ended early never improves my score or my count of finished exercises.
 
 ## Other rules
 - Exercises are built in for now, so adding one takes a new build.
@@ -28,7 +29,7 @@
 - A row was due if it follows from the student's row before the wrong one, as typed or as corrected, even where those lead to different lines. If it was due for several wrong lines running, it takes them all back. Going on from the wrong row's own corrected form doesn't take the step again.
 - The real run's values are accepted cell by cell while the student's lines have kept to it. After a wrong turn they're only accepted as a whole row, since one cell may match by chance.
 - If a mistake makes a later cell divide by zero or outgrow its range, any answer there is carried forward.
-- Typing `e` always finishes the attempt. While the student's lines keep to the real run, or have rejoined it, it's right where the real run ends. Otherwise it's marked like any other line, however many rows have been typed: free if it follows from the row above, as typed or as corrected, and else one mistake. The summary shows how many steps were taken.
+- Typing `e` always ends the attempt. While the student's lines keep to the real run, or have rejoined it, it's right where the real run ends. Otherwise it's marked like any other line, however many rows have been typed: free if it follows from the row above, as typed or as corrected, and else one mistake. The summary shows how many steps were taken.
 - There's a way out of a loop that a mistake made endless or very long. An `e` that would be a fresh mistake is carried forward if the real run has no step left, and going on correctly from the student's last row, as typed, would take more than 20 steps, not counting the end, or come to a cell with no answer.
 - The invitation to type `e` is only shown where that way out is open. It isn't shown where `e` is right anyway because the lines have kept to the real run, or under a row with a fresh mistake.
 - The table never shows how many steps are left.
@@ -39,7 +40,8 @@
 - On a line that doesn't follow the student's last row, a hint that isn't withheld only says to check the line, even if it's the real run's.
 - Hints cost nothing, but the tutor sees how many there were. The same hint in the same row counts once, and a withheld one isn't counted.
 - An attempt is recorded from its first row or hint. An unfinished one can be picked up again until the program is closed, and then stays in the summary as not finished.
-- The menu shows the fewest mistakes in any finished attempt. Exercises are known by their titles.
+- An attempt whose `e` is right or carried forward is finished. One whose `e` is a fresh mistake has ended early, whenever it was saved. It's in the summary with its counts, mistakes and slips, headed "ended early", but doesn't count toward "Exercises finished".
+- The menu shows the fewest mistakes in any finished attempt, or "started" if no attempt is finished. Exercises are known by their titles.
 - Names that differ only in capitals or spacing are the same student. A name starts with a letter, and has none of `/ \ _ : * ? " < > |`.
 - The student sends the summary to the tutor. It's a text file on their own phone, so nothing stops them from editing it.
 - The summary's times are East Africa Time, whatever the phone's zone.

@@ -110,7 +110,7 @@ test "practice goes on while the disk is full, and is saved once there's room" w
     press(process, "e q", "Not saved: ")
     scenarios.set_disk_fault(:ok)
     expect becomes_true(15s, () => not screen(process).contains("Not saved"))
-    expect summary_has("Copy a value: finished")
+    expect summary_has("Copy a value: ended early")
   })
 }
 
@@ -187,7 +187,7 @@ test "a summary whose progress is missing stops the program, and isn't overwritt
 
     second = start_command("Amina", has_terminal: true)
     scenarios.wait(1s)
-    expect summary_has("Copy a value: finished")
+    expect summary_has("Copy a value: ended early")
     expect second.wait_for_exit(5s) == 1 and second.stderr().contains(summary_file)
 
     scenarios.remove_file(summary_file)
@@ -199,11 +199,11 @@ test "if the progress goes missing during practice, saving waits until it's back
   on_phone(() => {
     process = start()
     process.type_text("ae q")
-    expect becomes_true(1s, () => summary_has("Copy a value: finished"))
+    expect becomes_true(1s, () => summary_has("Copy a value: ended early"))
     saved = read_file("trace-results/amina.json") else panic("it wasn't saved")
     scenarios.remove_file("trace-results/amina.json")
     press(process, "be q", "Not saved: the .txt has no .json beside it.")
-    expect summary_has("Copy a value: finished")
+    expect summary_has("Copy a value: ended early")
 
     write_file("trace-results/amina.json", saved)
     expect becomes_true(15s, () => summary_has("Attempts: 2"))

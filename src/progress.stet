@@ -11,6 +11,7 @@ pub data Report {
   id: Text,
   exercise: Text,
   started: Moment,
+  // Whether `e` was typed, even too soon. For what that counts as, see `outcome`.
   is_finished: Bool,
   // The number of lines that the student ran, and that the real run takes.
   steps: Size,
@@ -20,6 +21,19 @@ pub data Report {
   hints: Size,
   mistakes: List<Mistake>,
   slips: List<NamedSlip>,
+}
+
+pub table Outcome | label: Str {
+  not_finished    | "not finished"
+  ended_early     | "ended early"
+  finished        | "finished"
+}
+
+// An early end is read from the mistakes, which every saved report has.
+pub fn Report.outcome(self) -> Outcome {
+  if not @is_finished { return :not_finished }
+  is_early = @mistakes.any(mistake => mistake.cell == "line" and mistake.typed == "end")
+  if is_early { :ended_early } else { :finished }
 }
 
 pub data Progress { reports: List<Report> = [] }
@@ -51,16 +65,19 @@ pub fn Progress.put(edit self, take report: Report) {
 pub fn Progress.best(self, exercise: Str) -> Size? {
   claim if result is some(fewest) {
     any report in @reports {
-      report.exercise == exercise and report.is_finished and report.mistakes.size == fewest
+      report.exercise == exercise
+        and report.outcome() is :finished
+        and report.mistakes.size == fewest
     }
   }
 
   claim every report in @reports {
-    if report.exercise == exercise and report.is_finished {
+    if report.exercise == exercise and report.outcome() is :finished {
       result is some(fewest) and fewest <= report.mistakes.size
     }
   }
 
-  finished = @reports.filter(report => report.exercise == exercise and report.is_finished)
+  finished =
+    @reports.filter(report => report.exercise == exercise and report.outcome() is :finished)
   finished.map(report => report.mistakes.size).min()
 }

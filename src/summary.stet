@@ -54,7 +54,7 @@ fn totals(progress: Progress) -> List<Text> {
 }
 
 fn is_flawless(report: Report) -> Bool {
-  report.is_finished and report.mistakes.is_empty() and report.hints == 0
+  report.outcome() is :finished and report.mistakes.is_empty() and report.hints == 0
 }
 
 // The commonest comes first.
@@ -69,9 +69,7 @@ fn slip_counts(progress: Progress) -> List<(Text, Int)> {
 
 fn attempt(report: Report) -> List<Text> {
   // Each number is under its own name.
-  claim result.has(
-    "{report.exercise}: {if report.is_finished { "finished" } else { "not finished" }}"
-  )
+  claim result.has("{report.exercise}: {report.outcome().label}")
     and result.has("  Steps: {report.steps} (real run: {report.real_steps})")
     and result.has("  Right cells: {report.right}")
     and result.has("  Carried forward: {report.carried}")
@@ -90,7 +88,7 @@ fn attempt(report: Report) -> List<Text> {
   }
 
   var lines: List<Text> = [
-    "{report.exercise}: {if report.is_finished { "finished" } else { "not finished" }}",
+    "{report.exercise}: {report.outcome().label}",
     "  {local_time(report.started)}",
     "  Steps: {report.steps} (real run: {report.real_steps})",
     "  Right cells: {report.right}",

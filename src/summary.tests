@@ -61,8 +61,8 @@ test "attempts are listed by when they started, and not by when they were saved"
   var app = new_app()
   for exercise in 0..3 { play(edit app, exercise, "e ") }
   for at, minutes in [5, 9, 1] { app.progress.reports[at].started += 1m * minutes }
-  expect text("Amina", app.progress).lines().filter(line => line.ends_with(": finished"))
-    == ["A broken swap: finished", "Copy a value: finished", "A real swap: finished"]
+  expect text("Amina", app.progress).lines().filter(line => line.ends_with(": ended early"))
+    == ["A broken swap: ended early", "Copy a value: ended early", "A real swap: ended early"]
 }
 
 test "the commonest slip is listed first" {

@@ -161,7 +161,7 @@ test "whatever is typed, all of the code and all of the message are on the small
 }
 
 test "the menu shows the best finished attempt at each exercise" {
-  screen = screen_after("a1 8  2  5 3 13  e q" + "ae q" + "b1 0 0 e q" + "chq" + "dq")
+  screen = screen_after("a1 8  2  5 3 13  e q" + "ae q" + "b1 0 0 2 0 0 3 1 0 e q" + "chq" + "dq")
   expect screen.contains("a Copy a value      ✓")
   expect screen.contains("b A broken swap     3 wrong")
   expect screen.contains("c A real swap       started")
