@@ -101,9 +101,9 @@ fn for_line(program: Program, above: Place, next: Place) -> Hint {
 
 // Whether a line only comes next by going back to the real run.
 fn is_only_real(sheet: Sheet, place: Place) -> Bool {
-  sheet.program.next_place(sheet.basis.real) == place
+  not sheet.mends_to(place)
     and sheet.program.next_place(sheet.basis.own) != place
-    and not sheet.mends_to(place)
+    and sheet.program.next_place(sheet.basis.real) == place
 }
 
 // Nothing calls this. It claims that whichever line a student goes on to at no cost, even by taking
