@@ -21,9 +21,15 @@ slips, has 14 exercises, and saves a summary for the tutor.
     Line 4 was next.
     Carry on from your own row.
 
-After a wrong line, a student may carry on from it, or take the step again by typing exactly the row
-that was due. If a mistake makes a loop endless or very long, `e` leaves it at no cost once the real
-run is over. NOTES.md has the exact rules.
+After a wrong line, a student may carry on from it, as typed or with its ✗ values put right. Or they
+may take the step again, by typing exactly what follows from the row before it, as typed or as
+corrected. If a mistake makes a loop endless or very long, `e` leaves it at no cost once the real
+run is over. An `e` that's a fresh mistake ends the attempt early: the tutor sees it, but it has no
+score and doesn't count as finished. NOTES.md has the exact rules.
+
+There's a limit to the marking. Just after a wrong line, a row may mix cells that follow from
+different rows. Unless that makes a named slip it's free, since what was typed can't show which row
+was meant. So in Copy a value, typing the wrong `2 3 5` a second time costs nothing.
 
 ## Running it
 Build it with `stet build`, and give it your name. It needs 30 columns and 18 rows.
@@ -42,7 +48,7 @@ it. Both are saved after every row.
 | Enter or Space | Goes to the next cell, and marks the row after the last. An empty cell keeps the value above it |
 | `e` | In the line's cell, says that the program has ended |
 | Backspace | Erases, and then goes back a cell. Left goes back without erasing |
-| `h` or `?` | Gives a nudge, and then this cell's answer, unless a mistake has left more than one line free |
+| `h` or `?` | Gives a nudge, and then this cell's answer, unless putting the last row right could lead to another line, or its test has no answer |
 | `k` and `j`, or Up and Down | Look back at the marked rows |
 | `q` | Goes to the menu, and from there quits |
 
@@ -72,14 +78,15 @@ return, and don't rule out a panic.
   run as it stood before the wrong line.
 - The real run moves on one row for each of the student's. They stay in step for as long as their
   lines are its lines, and are back in step just when they type a whole real row other than the end.
-- A step that's taken again, exactly, gets the marks that it would have had the first time, and
-  leaves the rows below to be marked in the same way. No other row takes a step again, and the wrong
-  row keeps its marks.
+- After a wrong line, a step is taken again by exactly what follows from the row before, as typed
+  or as corrected. It gets the marks that it would have had the first time, and leaves the rows below
+  to be marked in the same way. No other row takes a step again, and the wrong row keeps its marks.
 - A cell that follows from the student's last row is never a fresh mistake, and a whole row that
-  follows from a corrected form of it costs nothing. After wrong values, that form has just those
-  values put right. After a wrong line, the forms are the row before it and the row that was due.
-- A single cell that follows from a corrected form is free too, unless its row is taken for a new
-  slip just after a wrong line. Which rows those are, and that they're charged, is only tested.
+  follows from a mended form of it costs nothing. After wrong values, on any line, one form has just
+  those values put right. After a wrong line, two more are the row before it, as typed, and the row
+  that follows that one.
+- A single cell that follows from a mended form is free too, unless its row is taken for a new slip
+  just after a wrong line. Which rows those are, and that they're charged, is only tested.
 - A cell is only carried forward if it follows from one of those, if the last row leaves it with no
   answer, or if it's an `e` that takes the way out of a long loop. For a step that's taken again,
   the last row is the one before the wrong line.
@@ -98,21 +105,26 @@ return, and don't rule out a panic.
 - A hint is made from one cell's working, starting from the student's last row. It has nothing on a
   line that doesn't follow that row, or on how the current row's test comes out.
 - Whichever line the student then types without a fresh mistake, a hint that told anything was about
-  that line. That includes taking a step again and rejoining the real run. But a sum on the student's
-  own wrong values may match a later pass through that line.
-- An answer is withheld only if some other line is free. A hint's words are only tested.
+  that line, even if they take a step again. That leaves out a line that only the real run leads to,
+  and a student who goes back to the real run or its values may come to the same line or sum later.
+- A hint is withheld exactly when the last row's test has no answer, or a mended form of that row, or
+  taking its step again, leads to another numbered line. The second only happens just after a fresh
+  mistake. A hint's words are only tested.
 
 **The tutor's summary**
 - An attempt's report has each fresh mistake, with its step, what was typed and what was due, and no
   others. It has each named slip once, and the table's counts of steps, right cells and carried cells.
-- It counts each hint that a key brought up, once for each row that it was given in.
+- It counts each hint that a key brought up, once for each row that it was given in, and no hint
+  that was withheld.
 - When a key changes a report, that report is due to be saved. A save that fails leaves it due.
 - A save writes the new reports, keeps every other attempt that it loaded, and makes the summary
   from the same data. Adding a report never lists an attempt twice.
 - Neither file is written unless the progress file was read, or both were found to be missing.
 - The summary has every attempt, with those counts, each mistake, and each slip at a mistake's step.
   Its totals, its order and that it says nothing more are only tested.
-- An exercise's best score is the fewest mistakes in any finished attempt at it.
+- An exercise's best score is the fewest mistakes in any finished attempt at it. An attempt whose
+  `e` is a fresh mistake never gives an exercise a score, or a better one. That any other `e`
+  finishes, and that "Exercises finished" counts those with a score, are only tested.
 
 ## What's only tested
 - The keys, turning them into a row and handing it to the marking, the explanations, and what's
@@ -121,4 +133,5 @@ return, and don't rule out a panic.
 - That each attempt has its own id, that saves are started, and that the files read back. Saving is
   tried with crashes, power cuts, a full disk and several copies running at once.
 
-Drawn attempts at every exercise are also compared with a plain marker that's written from NOTES.md.
+Drawn attempts at every exercise are also compared with a plain marker that's written from NOTES.md,
+both for their marks and for when a hint is withheld.

@@ -142,7 +142,7 @@ pub fn Sheet.mends_to(self, place: Place) -> Bool {
 }
 
 // Whether the row after a wrong line is just what one slip makes of it, and no fair way of going
-// on. Such a row has gone on from the student's own, so a cell only fits a corrected row by chance.
+// on. Such a row has gone on from the student's own, so a cell only fits a mended row by chance.
 fn Sheet.is_new_slip(self, typed: Row) -> Bool {
   wrong = @rows.last() else return false
   if wrong.marks.line != :fresh or @program.next_place(wrong.above) == typed.place { return false }
