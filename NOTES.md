@@ -24,7 +24,7 @@
 - A cell holds -9999 to 9999, which is what fits three variables in 30 columns. What can't be an answer, such as a line that doesn't exist, is refused and costs nothing. Any of `. , / + * % =` stays in its cell, which is refused until that's erased.
 - A row is marked as a whole, and can't be changed afterward. Its explanation gives what was due in that row, but never the values of a wrong line, or how the row's test comes out.
 - A corrected row is the typed row, on the same line, with each value that was marked ✗ put right. The next row may go on from the last one as typed or as corrected, even if its line was wrong. After a wrong line, it may also go on from the row before, as typed, or from the row that follows that one.
-- Those may be mixed, cell by cell. But if the row just after a wrong line is exactly what one slip makes of it, only the row as typed counts, so the slip is a fresh mistake. That doesn't apply to the line that was due, or to a row that follows as a whole from a corrected one.
+- Those may be mixed, cell by cell. But if the row just after a wrong line is exactly what one slip makes of it, only the row as typed counts, so the slip is a fresh mistake. That doesn't apply to the line that the student was told was next, to a step that's taken again, or to a row that follows as a whole from one that they may go on from.
 - If the row just after a wrong line is exactly a row that was due, in its line and every value, it takes that step again. It and the rows below are compared with the real run as if the wrong row had never been typed, each time that happens. The wrong row stays in the table and the summary, with its number, its marks and its cost.
 - A row was due if it follows from the student's row before the wrong one, as typed or as corrected, even where those lead to different lines. If it was due for several wrong lines running, it takes them all back. Going on from the wrong row's own corrected form doesn't take the step again.
 - The real run's values are accepted cell by cell while the student's lines have kept to it. After a wrong turn they're only accepted as a whole row, since one cell may match by chance.

@@ -107,9 +107,9 @@ return, and don't rule out a panic.
 - Whichever line the student then types without a fresh mistake, a hint that told anything was about
   that line, even if they take a step again. That leaves out a line that only the real run leads to,
   and a student who goes back to the real run or its values may come to the same line or sum later.
-- A hint is withheld exactly when the last row's test has no answer, or a mended form of that row, or
-  taking its step again, leads to another numbered line. The second only happens just after a fresh
-  mistake. A hint's words are only tested.
+- A hint is only withheld just after a fresh mistake, or where the last row's test has no answer.
+  That it's still given after a fresh mistake if putting that right leads to no other line is only
+  tested, and so are a hint's words.
 
 **The tutor's summary**
 - An attempt's report has each fresh mistake, with its step, what was typed and what was due, and no
