@@ -1,8 +1,7 @@
 # Notes
 
 ## Open questions
-- **Should a jump to the last line count as finishing?** In Copy a value, `3 11 8` and then `e` is `3✗ 11~ 8✓`, `end~`. An `e` that's carried forward finishes, so the menu shows "1 wrong", which still beats a whole table with two mistakes. The tutor can see it, as "Steps: 1 (real run: 3)".
-- **May a student go on from a corrected step without typing it?** After a wrong line, they may go on as if they had typed the row that follows from the one before, as typed. The row that follows from its corrected form only takes the step again. So in Copy a value, after `1 7 8` and `1 8 8`, `3 12 5` is free, but `3 13 5` is only free because it rejoins the real run. It wouldn't be for a student who was also carrying an earlier mistake.
+- **Should two copies that one student runs at once share their turns?** Each copy counts the attempts that were saved when it began, and its own, so both may give the same start. Every attempt is kept, and the next run counts them all.
 
 ## Rules that must always hold
 1. If I fill in what the program really does, I'm never marked wrong.
@@ -16,14 +15,16 @@
 9. If I'm invited to type `e`, I'm never charged for it.
 10. If I put right the values that were just marked wrong, and go on correctly from there, I don't pay again.
 11. An attempt that ended early never improves my score or my count of finished exercises.
+12. My score for an exercise only ever comes from attempts at that very exercise.
+13. If a set is accepted, I can read all of it on the smallest screen, and finish each exercise from each start with no mistake.
+14. Whichever set I open, or none, my summary keeps every attempt.
 
 ## Other rules
-- Exercises are built in for now, so adding one takes a new build.
 - Each test of an `if` or a `while` is a step. An `else` isn't, and has no number.
 - `div` rounds down, and `mod` has the divisor's sign.
 - A cell holds -9999 to 9999, which is what fits three variables in 30 columns. What can't be an answer, such as a line that doesn't exist, is refused and costs nothing. Any of `. , / + * % =` stays in its cell, which is refused until that's erased.
 - A row is marked as a whole, and can't be changed afterward. Its explanation gives what was due in that row, but never the values of a wrong line, or how the row's test comes out.
-- A corrected row is the typed row, on the same line, with each value that was marked ✗ put right. The next row may go on from the last one as typed or as corrected, even if its line was wrong. After a wrong line, it may also go on from the row before, as typed, or from the row that follows that one.
+- A corrected row is the typed row, on the same line, with each value that was marked ✗ put right. The next row may go on from the last one as typed or as corrected, even if its line was wrong. After a wrong line, it may also go on from the row before, as typed, or from the row that follows that one. The row that follows its corrected form only takes the step again, and can't be gone on from without typing it.
 - Those may be mixed, cell by cell. But if the row just after a wrong line is exactly what one slip makes of it, only the row as typed counts, so the slip is a fresh mistake. That doesn't apply to the line that the student was told was next, to a step that's taken again, or to a row that follows as a whole from one that they may go on from.
 - If the row just after a wrong line is exactly a row that was due, in its line and every value, it takes that step again. It and the rows below are compared with the real run as if the wrong row had never been typed, each time that happens. The wrong row stays in the table and the summary, with its number, its marks and its cost.
 - A row was due if it follows from the student's row before the wrong one, as typed or as corrected, even where those lead to different lines. If it was due for several wrong lines running, it takes them all back. Going on from the wrong row's own corrected form doesn't take the step again.
@@ -40,8 +41,8 @@
 - On a line that doesn't follow the student's last row, a hint that isn't withheld only says to check the line, even if it's the real run's.
 - Hints cost nothing, but the tutor sees how many there were. The same hint in the same row counts once, and a withheld one isn't counted.
 - An attempt is recorded from its first row or hint. An unfinished one can be picked up again until the program is closed, and then stays in the summary as not finished.
-- An attempt whose `e` is right or carried forward is finished. One whose `e` is a fresh mistake has ended early, whenever it was saved. It's in the summary with its counts, mistakes and slips, headed "ended early", but doesn't count toward "Exercises finished".
-- The menu shows the fewest mistakes in any finished attempt, or "started" if no attempt is finished. Exercises are known by their titles.
+- An attempt whose `e` is right or carried forward is finished, even after a jump to the last line. One whose `e` is a fresh mistake has ended early, whenever it was saved. It's in the summary with its counts, mistakes and slips, headed "ended early", but doesn't count toward "Exercises finished".
+- The menu shows the fewest mistakes in any finished attempt, or "started" if no attempt is finished. A built-in exercise is known by its title. A set's is known by its set's name, title, list of starts and code, and is never the same as a built-in one.
 - Names that differ only in capitals or spacing are the same student. A name starts with a letter, and has none of `/ \ _ : * ? " < > |`.
 - The student sends the summary to the tutor. It's a text file on their own phone, so nothing stops them from editing it.
 - The summary's times are East Africa Time, whatever the phone's zone.
@@ -49,3 +50,15 @@
 - If both files are removed during practice, later saves only have the attempts that change from then on.
 - Saved progress that can't be read stops the program, and is never overwritten. The same goes for a file with the summary's name that has no progress beside it.
 - On a screen that's too small, only `q` works, and it quits.
+
+### A tutor's set
+- A set has 1 to 14 exercises with different titles, each with 1 to 5 starts, 1 to 3 variables and 1 to 7 lines of code within 27 columns. Every real run ends within 50 steps. A file with any fault is refused before anything is opened or saved.
+- Extra spaces are dropped before anything is measured, shown or compared, in names and titles too. Capitals count. Starts are compared by their values, and code by its words, so `03` is `3` only in a start.
+- Only code is indented, and only by spaces. A tab between words is a space, except inside a name or a title, where it's refused. So is any other character that isn't printable, such as a no-break space or the joiner in some emoji.
+- An exercise's first fault is the one on its lowest line. A missing start or missing code is at the `exercise` line, and a start, a line of code or an exercise too many is at the first extra one. An `if`, `else` or `while` with no block is at its own line.
+- The lines above the first exercise give at most one fault, and the exercises are still checked. A file that can't be read gives `FILE: reason`, with no line.
+- A run's fault quotes the line that can't be worked out, but no value or step. Working may outgrow a cell if what's stored fits, unless it outgrows 64 bits.
+- `--check` ignores a name and `--folder`, and can't be given with `--set`.
+- Recorded attempts at an exercise take its starts in turn, whether or not they were finished. The menu's score is the best from any start.
+- The menu has the set's name under its heading.
+- Sets are known by their names. One counts as opened once the screen opens, and "first" and "last" go by when that was saved. A copy that's still running with an older file doesn't undo a later opening.
