@@ -13,7 +13,7 @@ pub const all: List<Exercise> = files.map(((_, contents)) => read(contents))
 fn read(contents: [u8]) -> Exercise {
   text = contents.utf8() else panic("an exercise isn't UTF-8")
   (title, some(code)) = text.cut('\n') else panic("an exercise has no code")
-  program = parse.program(code) catch e { panic("{title}: can't read {e.text}") }
+  program = parse.program(code) catch e { panic("{title}: {e.reason}") }
   Exercise { title, program, steps: count_steps(program) }
 }
 

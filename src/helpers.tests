@@ -9,7 +9,7 @@ import ./sheet { MarkedRow, Sheet }
 import ./value_slips { ValueSlip }
 
 pub fn code(text: Str) -> Program {
-  parse.program(text) catch e { panic("can't read {e.text}") }
+  parse.program(text) catch e { panic("{e.reason}") }
 }
 
 // Reads rows such as "1: 3 0; 2: 3 1; end", in which a line's number comes before the values.

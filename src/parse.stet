@@ -10,50 +10,64 @@ import ./program {
   Test, Value,
 }
 
-pub data Unreadable { text: Text }
+// `reason` is in words for whoever wrote the line.
+pub data Unreadable { reason: Text }
+
+// `at` is the position of the first line of code that can't be read.
+pub data UnreadableLine { at: Size, reason: Text }
 
 // A line as it's written, before it's linked to the lines that may run after it.
-type Source { depth: Size, text: Text }
+type Source { depth: Size, has_whole_indent: Bool, text: Text }
 
 pub fn program(text: Str) -> Program {
   lines = text.lines().filter(line => not line.is_blank())
-  [heading, _, ..] = lines else fail Unreadable { text }
-  (names, start_values) = variables(heading)
-  sources = lines[1..].map(line => source(line))
-  check_indentation(sources)
+  [heading, _, ..] = lines else fail Unreadable { reason: "it needs a start line, and then code" }
+  (names, start_values) = start(heading)
+  linked = code(lines[1..], names) catch e { fail Unreadable { reason: e.reason } }
+  Program { names, start_values, lines: linked }
+}
 
+// Returns the variables' names and their values.
+pub fn start(line: Str) -> (List<Text>, List<Value>) {
+  misshapen = Unreadable { reason: "write a start line like this: start n = 3, total = 0" }
+  spaced = single_spaced(line)
+  settings = spaced.strip_prefix("start ") else fail misshapen
+  var names = Set<Text>(), values = List<Value>()
+  for setting in settings.split(',') {
+    [name, "=", digits] = setting.words().list() else fail misshapen
+    if not names.add(name) { fail Unreadable { reason: "\"{name}\" is given twice" } }
+    value = number(digits)
+      else fail Unreadable { reason: "\"{digits}\" isn't a whole number from -9999 to 9999" }
+    values.push(value)
+  }
+
+  (names.keys(), values)
+}
+
+// None of the lines may be blank.
+pub fn code(lines: [Str], names: [Text]) -> List<Line> {
+  sources = lines.map(line => source(line))
   var linked = List<Line>()
   for at, each in sources {
+    if misplacement(sources, at) is some(reason) { fail UnreadableLine { at, reason } }
     if each.is_else() { continue }
     follows_else = at > 0 and sources[at - 1].is_else()
     linked.push(Line {
       text: each.text,
       depth: each.depth,
       follows_else,
-      action: action(sources, at, names),
+      action: action(sources, at, names) catch e { fail UnreadableLine { at, reason: e.reason } },
     })
   }
 
-  Program { names, start_values, lines: linked }
+  linked
 }
 
-fn variables(heading: Str) -> (List<Text>, List<Value>) {
-  settings = heading.strip_prefix("start ") else fail Unreadable { text: heading }
-  var names = List<Text>(), values = List<Value>()
-  for setting in settings.split(',') {
-    [name, "=", digits] = setting.words().list() else fail Unreadable { text: setting }
-    if names.has(name) { fail Unreadable { text: setting } }
-    names.push(name)
-    values.push(number(digits) else fail Unreadable { text: digits })
-  }
-
-  (names, values)
-}
+pub fn single_spaced(line: Str) -> Text { line.words().list().join(" ") }
 
 fn source(line: Str) -> Source {
-  spaces = line.skip(0, " ")
-  if spaces % 2 != 0 { fail Unreadable { text: line } }
-  Source { depth: spaces / 2, text: line.trim() }
+  depth = (line.size - line.trim_start().size).ceil_div(2)
+  Source { depth, has_whole_indent: line.skip(0, " ") == depth * 2, text: single_spaced(line) }
 }
 
 fn Source.is_if(self) -> Bool { @text.starts_with("if ") }
@@ -62,23 +76,43 @@ fn Source.is_while(self) -> Bool { @text.starts_with("while ") }
 fn Source.opens_block(self) -> Bool { @is_if() or @is_else() or @is_while() }
 
 // Every `if`, `else` and `while` has a block, nothing else does, and every `else` has its `if`.
-fn check_indentation(sources: [Source]) {
-  if sources[0].depth != 0 { fail Unreadable { text: sources[0].text } }
-  for at, each in sources {
-    next_depth = sources.get(at + 1)?.depth else 0
-    fits = if each.opens_block() { next_depth == each.depth + 1 } else { next_depth <= each.depth }
-    follows_if = sources[..at].last_where(above => above.depth <= each.depth) is some(opener)
-      and opener.is_if()
-      and opener.depth == each.depth
-    if not fits or (each.is_else() and not follows_if) { fail Unreadable { text: each.text } }
+// Returns how the line at `at` breaks that.
+fn misplacement(sources: [Source], at: Size) -> Text? {
+  this = sources[at]
+  if not this.has_whole_indent { return "indent each block by two spaces, with no tabs" }
+
+  deepest = match sources.get(at - 1) {
+    some(above) => if above.opens_block() { above.depth + 1 } else { above.depth }
+    none => 0
   }
+
+  if this.depth > deepest {
+    return "this is indented too far. A block goes two spaces in from its if, else or while"
+  }
+
+  follows_if = sources[..at].last_where(above => above.depth <= this.depth) is some(opener)
+    and opener.is_if()
+    and opener.depth == this.depth
+  if this.is_else() and not follows_if { return "this else has no if lined up above it" }
+
+  // If the next line's indent can't be read, that's the line to mend.
+  has_block =
+    sources.get(at + 1) is some(next) and (next.depth > this.depth or not next.has_whole_indent)
+  if this.opens_block() and not has_block {
+    return "this needs a line below it that's indented by two more spaces"
+  }
+
+  none
 }
 
 fn action(sources: [Source], at: Size, names: [Text]) -> Action {
   this = sources[at]
   words = this.text.words().list()
   if not this.opens_block() {
-    [name, "=", ..] = words else fail Unreadable { text: this.text }
+    [name, "=", ..] = words else fail Unreadable {
+      reason: "write \"n = n + 1\", \"if n < 5\", \"else\" or \"while n < 5\", with spaces between words",
+    }
+
     value = expression(words[2..], names)
     return :assign(Assignment { variable: variable(name, names), value, next: after(sources, at) })
   }
@@ -117,7 +151,7 @@ fn after(sources: [Source], at: Size) -> Place {
   if sources[parent].is_while() { place(sources, parent) } else { after(sources, parent) }
 }
 
-fn place(sources: [Source], at: Size) -> Place { :line(numbered_lines(sources[..=at])) }
+fn place(sources: [Source], at: Size) -> Place { :line(numbered_lines(sources[..at]) + 1) }
 
 fn numbered_lines(sources: [Source]) -> Size { sources.count(each => not each.is_else()) }
 
@@ -128,15 +162,18 @@ fn condition(words: [Str], names: [Text]) -> Condition {
     return Condition { left, comparison, right: expression(words[at + 1..], names) }
   }
 
-  fail Unreadable { text: words.join(" ") }
+  fail Unreadable { reason: "a test needs one of < <= > >= == !=, with a space on each side" }
 }
 
 fn expression(words: [Str], names: [Text]) -> Expression {
-  if words.size % 2 == 0 { fail Unreadable { text: words.join(" ") } }
+  if words.size % 2 == 0 {
+    fail Unreadable { reason: "a value or an operator is missing, or a space between them" }
+  }
+
   var rest = List<(Operator, Operand)>()
   for at in 1..words.size by 2 {
     operator = Operator.all.first_where(each => each.symbol == words[at])
-      else fail Unreadable { text: words[at] }
+      else fail Unreadable { reason: "\"{words[at]}\" isn't one of + - * div mod" }
     rest.push((operator, operand(words[at + 1], names)))
   }
 
@@ -144,11 +181,15 @@ fn expression(words: [Str], names: [Text]) -> Expression {
 }
 
 fn operand(word: Str, names: [Text]) -> Operand {
-  if number(word) is some(value) { :number(value) } else { :variable(variable(word, names)) }
+  if number(word) is some(value) { return :number(value) }
+  :variable(names.find(word) else fail Unreadable {
+    reason: "\"{word}\" isn't a variable from the start line, or a whole number from -9999 to 9999",
+  })
 }
 
 fn number(word: Str) -> Value? { Value.of(try word.to_int()) }
 
 fn variable(name: Str, names: [Text]) -> Size {
-  names.find(name) else fail Unreadable { text: name }
+  names.find(name)
+    else fail Unreadable { reason: "\"{name}\" isn't a variable from the start line" }
 }

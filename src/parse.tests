@@ -1,6 +1,6 @@
 // Lists where each line can lead, with a test's true side first.
-fn links(code: Str) -> List<List<Place>> {
-  program("start a = 0\n{code}").lines.map(line => match line.action {
+fn links(text: Str) -> List<List<Place>> {
+  program("start a = 0\n{text}").lines.map(line => match line.action {
     :assign(assignment) => [assignment.next]
     :test(test) => [test.if_true, test.if_false]
   })
@@ -34,7 +34,7 @@ test "an else belongs to the if that it lines up with" {
 }
 
 test "mistakes in the code are refused" {
-  code = each(
+  text = each(
     "",
     "b = 1",
     "a = b",
@@ -52,10 +52,38 @@ test "mistakes in the code are refused" {
     "while a < 1\n  a = 1\nelse\n  a = 2",
     "if a < 1\n  else\n    a = 1",
   )
-  expect links(code) fails Unreadable { .. }
+  expect links(text) fails Unreadable { .. }
 }
 
 test "mistakes in the starting values are refused" {
   heading = each("a = 1", "start a", "start a = x", "start a = 1, a = 2")
   expect program("{heading}\na = 1") fails Unreadable { .. }
+}
+
+test "extra spaces between or after words mean nothing" {
+  expect program("start  a  =  1 ,  b = 2 \nif  a  <  b \n  a  =  b\nelse  \n  b = a")
+    == program("start a = 1, b = 2\nif a < b\n  a = b\nelse\n  b = a")
+}
+
+test "the first line that can't be read is given, with what to mend" {
+  (text, expected_at, words) = each(
+    ("a = 1\nz = 1", 1, `"z" isn't a variable`),
+    ("a = 10000", 0, "-9999 to 9999"),
+    ("a = 1 / 2", 0, `"/" isn't one of`),
+    ("a = a +1", 0, "a space between"),
+    ("a=1", 0, "spaces between words"),
+    ("if a = 1\n  a = 2", 0, "a test needs"),
+    ("a = z\n   a = 1", 0, `"z"`),
+    ("a = 1\n  a = 2", 1, "too far"),
+    ("if a < 1\n    a = 2", 1, "too far"),
+    ("if a < 1\n a = 2", 1, "two spaces"),
+    ("if a < 1\n  if a < 1\n\ta = 2", 2, "no tabs"),
+    ("if a < 1\n  a = 2\n\ta = 3", 2, "no tabs"),
+    ("if a < 1\na = 2", 0, "a line below it"),
+    ("if a < 1\n  a = 2\nelse", 2, "a line below it"),
+    ("if a < 1\n  a = 2\nelse\n  a = 3\nelse\n  a = 4", 4, "has no if"),
+  )
+  expect code(text.lines(), ["a"]) fails UnreadableLine { at, reason }
+    and at == expected_at
+    and reason.contains(words)
 }
