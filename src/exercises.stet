@@ -2,6 +2,7 @@
 // and then the code.
 import ./parse
 import ./program { Program }
+import ./real_run
 
 // `steps` is the number of lines that the real run takes.
 pub data Exercise { title: Text, program: Program, steps: Size }
@@ -14,14 +15,6 @@ fn read(contents: [u8]) -> Exercise {
   text = contents.utf8() else panic("an exercise isn't UTF-8")
   (title, some(code)) = text.cut('\n') else panic("an exercise has no code")
   program = parse.program(code) catch e { panic("{title}: {e.reason}") }
-  Exercise { title, program, steps: count_steps(program) }
-}
-
-fn count_steps(program: Program) -> Size {
-  var row = program.start_row(), steps = 0
-  loop {
-    row = program.step(row) else panic("an exercise divides by zero, or outgrows its cells")
-    if row.place is :end { return steps }
-    steps += 1
-  }
+  steps = real_run.count_steps(program) catch stall { panic("{title}: {stall.reason()}") }
+  Exercise { title, program, steps }
 }
