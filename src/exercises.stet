@@ -7,6 +7,9 @@ import ./real_run
 // `steps` is the number of lines that the real run takes.
 pub data Exercise { title: Text, program: Program, steps: Size }
 
+// A line of the menu. `turns` has its exercise from each start, in order.
+pub data Entry { turns: List<Exercise> }
+
 const files = embed "../exercises/"
 
 pub const all: List<Exercise> = files.map(((_, contents)) => read(contents))

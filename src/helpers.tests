@@ -147,3 +147,26 @@ pub fn play(edit state: App, exercise: Size, keys: Str) {
 }
 
 pub fn new_app(run_id: Str = "run") -> App { App.new(run_id, Progress {}) }
+
+pub const week_3 = """
+  set Week 3
+
+  exercise Doubling
+  start n = 3, go = 0
+  start n = 5, go = 0
+  while n < 5
+    n = n * 2
+    go = go + 1
+
+  exercise Countdown
+  start x = 2, y = 7
+  x = y
+
+  """
+
+// Replaces a line, counting from 1.
+pub fn with_line(file: Str, number: Size, text: Str) -> Text {
+  var lines = file.lines()
+  lines[number - 1] = text
+  lines.join("\n")
+}

@@ -5,6 +5,7 @@
 //     while n > 0
 //       total = total + n
 //       n = n - 1
+import unicode
 import ./program {
   Action, Assignment, Comparison, Condition, Expression, Line, Operand, Operator, Place, Program,
   Test, Value,
@@ -66,7 +67,8 @@ pub fn code(lines: [Str], names: [Text]) -> List<Line> {
 pub fn single_spaced(line: Str) -> Text { line.words().list().join(" ") }
 
 fn source(line: Str) -> Source {
-  depth = (line.size - line.trim_start().size).ceil_div(2)
+  (indent, _) = unicode.split_prefix_where(line, char => char.is_space())
+  depth = indent.char_count().ceil_div(2)
   Source { depth, has_whole_indent: line.skip(0, " ") == depth * 2, text: single_spaced(line) }
 }
 
