@@ -1,4 +1,5 @@
 // filltrace NAME [--folder FOLDER]
+// filltrace --check FILE
 //
 // A practice grid in which students predict each variable after each step of a short program.
 import cli
@@ -9,6 +10,7 @@ import terminal
 import uuid
 import extra/term_ui as ui
 import ./app { App }
+import ./sets { TutorSet }
 import ./store { LoneSummary, Store }
 import ./summary
 import ./view
@@ -18,13 +20,14 @@ claim never uses files except [files.read, Store.save]
 
 // Practice tracing code, one step at a time.
 data Options {
-  name: Words,        // your name, for the tutor's summary
+  name: List<Text>,   // your name, for the tutor's summary
   folder: cli.File?,  // where to save, in place of trace-results
+  check: cli.File?,   // only check a tutor's set, which needs no NAME
 }
 
-type Words = List<Text> where it.size > 0
-
-Options is cli.Cli { name as "NAME", folder as "--folder FOLDER" }
+Options is cli.Cli {
+  name as "NAME", folder as "--folder FOLDER", check as "--check FILE"
+}
 
 // How long the program has to finish after a signal such as SIGTERM.
 const time_to_stop = 5s
@@ -97,8 +100,32 @@ fn run(store: Store) -> ui.Ending {
   ending
 }
 
+// If the set is refused, this prints why and returns none.
+fn read_set(file: cli.File) -> TutorSet? {
+  sets.read(io.read(file.path())) catch e {
+    match e {
+      io.Error(problem) => io.print_error(problem.unquoted())
+      sets.Refused(refused) => for fault in refused.faults {
+        io.print_error("{file.text()}:{fault.line}: {fault.reason}")
+      }
+    }
+
+    none
+  }
+}
+
+fn check_set(file: cli.File) -> u8 {
+  claim never uses files except [files.read]
+
+  set = read_set(file) else return 1
+  Console.print("{set.name} is ready.")
+  0
+}
+
 fn main() -> u8 {
   options = cli.read<Options>("filltrace") catch e { return cli.report(e) }
+  if options.check is some(file) { return check_set(file) }
+
   folder: Path = if options.folder is some(given) { given.path() } else { "trace-results" }
   store = Store.new(folder, options.name.join(" ")) else return cli.report(
     cli.invalid("filltrace", "NAME should be your name, such as Amina Otieno")

@@ -1,8 +1,9 @@
 // These tests run the real main on a simulated phone. Time is simulated, so waiting takes no time.
 import extra/tui
 import server/scenarios {
-  HostProcess, becomes_true, read_file, run_command, start_command, write_file,
+  CommandResult, HostProcess, becomes_true, read_file, run_command, start_command, write_file,
 }
+import ./helpers { week_3, with_line }
 
 const summary_file = "trace-results/amina.txt"
 
@@ -225,5 +226,33 @@ test "SIGTERM puts the terminal back, and loses nothing" with scenarios {
     process.signal(:term)
     expect process.wait_for_exit(10s) == 143
     expect not screen(process).contains("7✗") and summary_has("Step 1: a 7, not 8")
+  })
+}
+
+test "--check needs no name or terminal, and only says that a sound set is ready" with scenarios {
+  on_phone(() => {
+    write_file("week3.txt", week_3)
+    for name in ["", "Amina "] {
+      expect run_command("{name}--check week3.txt")
+        == CommandResult { exit_code: 0, stdout: "Week 3 is ready.\n" }
+    }
+
+    expect read_file(summary_file) is none
+  })
+}
+
+test "a set that's faulty or missing is refused, and nothing is saved" with scenarios {
+  command = "--check"
+  on_phone(() => {
+    write_file("bad.txt", with_line(with_line(week_3, 5, "start n = 0, go = 0"), 12, "x = z"))
+    stderr = """
+      bad.txt:5: from this start, the run doesn't end within 50 steps
+      bad.txt:12: "z" isn't a variable from the start line, or a whole number from -9999 to 9999
+
+      """
+    expect run_command("{command} bad.txt") == CommandResult { exit_code: 1, stderr }
+    expect run_command("{command} gone.txt")
+      == CommandResult { exit_code: 1, stderr: "gone.txt: no such file or folder\n" }
+    expect read_file(summary_file) is none
   })
 }
