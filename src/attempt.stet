@@ -3,7 +3,7 @@ import ./draft { Draft, Refusal }
 import ./exercises { Exercise }
 import ./hints { Hint, Level }
 import ./program { Program }
-import ./progress { Mistake, NamedSlip, Progress, Report }
+import ./progress { Identity, Mistake, NamedSlip, Progress, Report }
 import ./sheet { MarkedRow, Sheet, cells_marked }
 
 pub type Input = char(Char) | confirm | erase | back | hint | up | down
@@ -111,6 +111,7 @@ pub fn Attempt.report_version(self) -> Int { @sheet.rows.size + @seen_hints.size
 
 pub fn Attempt.report(self) -> Report {
   claim result.id == @id and result.exercise == @exercise.title and result.started == @started
+  claim result.origin == @exercise.origin
   claim result.is_finished == (@sheet.basis.own.place is :end)
   claim result.steps == @sheet.rows.count(row => row.typed.place is :line(_))
   claim result.real_steps == @exercise.steps
@@ -122,6 +123,7 @@ pub fn Attempt.report(self) -> Report {
   Report {
     id: @id,
     exercise: @exercise.title,
+    origin: @exercise.origin,
     started: @started,
     is_finished: @sheet.is_finished(),
     steps: @sheet.rows.count(row => row.typed.place is :line(_)),
@@ -234,7 +236,7 @@ fn slips(sheet: Sheet) -> List<NamedSlip> {
 
 // Nothing calls this. It claims that an attempt whose `e` is a fresh mistake gives no exercise a
 // score, or a better one. An exercise only counts as finished if it has a score.
-pub fn early_end_earns_nothing(attempt: Attempt, before: Progress, exercise: Str) -> Bool {
+pub fn early_end_earns_nothing(attempt: Attempt, before: Progress, exercise: Identity) -> Bool {
   require attempt.sheet.rows.last() is some(row)
     and row.typed.place is :end
     and row.marks.line == :fresh

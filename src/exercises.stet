@@ -1,18 +1,22 @@
-// The exercises, which are read from exercises/ when the program is built. Each file has a title
-// and then the code.
+// The built-in exercises, which are read from exercises/ when the program is built. Each file has a
+// title and then the code.
 import ./parse
 import ./program { Program }
+import ./progress { Identity, Origin }
 import ./real_run
 
-// `steps` is the number of lines that the real run takes.
-pub data Exercise { title: Text, program: Program, steps: Size }
+// `steps` is the number of lines that the real run takes. Only a set's exercise has an `origin`.
+pub data Exercise { title: Text, program: Program, steps: Size, origin: Origin? = none }
 
 // A line of the menu. `turns` has its exercise from each start, in order.
-pub data Entry { turns: List<Exercise> }
+pub data Entry { identity: Identity, turns: List<Exercise> }
 
 const files = embed "../exercises/"
 
 pub const all: List<Exercise> = files.map(((_, contents)) => read(contents))
+
+pub const entries: List<Entry> =
+  all.map(exercise => Entry { identity: Identity { title: exercise.title }, turns: [exercise] })
 
 fn read(contents: [u8]) -> Exercise {
   text = contents.utf8() else panic("an exercise isn't UTF-8")

@@ -7,9 +7,21 @@ pub data Mistake { step: Size, cell: Text, typed: Text, due: Text }
 
 pub data NamedSlip { step: Size, title: Text }
 
+// All that makes a set's exercise the one that it is, apart from its title. Each line of `code` has
+// its indent.
+pub data Definition { set: Text, starts: List<Text>, code: List<Text> }
+
+// Two exercises are the same one just if these are equal. A built-in one has no definition.
+pub data Identity { title: Text, definition: Definition? = none }
+
+// Which of a set's exercises is traced, and from which of its starts.
+pub data Origin { definition: Definition, start: Text }
+
 pub data Report {
   id: Text,
   exercise: Text,
+  // This is none for a built-in exercise.
+  origin: Origin? = none,
   started: Moment,
   // Whether `e` was typed, even too soon. For what that counts as, see `outcome`.
   is_finished: Bool,
@@ -21,6 +33,10 @@ pub data Report {
   hints: Size,
   mistakes: List<Mistake>,
   slips: List<NamedSlip>,
+}
+
+pub fn Report.is_at(self, exercise: Identity) -> Bool {
+  @exercise == exercise.title and @origin?.definition == exercise.definition
 }
 
 pub table Outcome | label: Str {
@@ -62,22 +78,19 @@ pub fn Progress.put(edit self, take report: Report) {
 }
 
 // Returns the fewest mistakes in any finished attempt at an exercise.
-pub fn Progress.best(self, exercise: Str) -> Size? {
+pub fn Progress.best(self, exercise: Identity) -> Size? {
   claim if result is some(fewest) {
     any report in @reports {
-      report.exercise == exercise
-        and report.outcome() is :finished
-        and report.mistakes.size == fewest
+      report.is_at(exercise) and report.outcome() is :finished and report.mistakes.size == fewest
     }
   }
 
   claim every report in @reports {
-    if report.exercise == exercise and report.outcome() is :finished {
+    if report.is_at(exercise) and report.outcome() is :finished {
       result is some(fewest) and fewest <= report.mistakes.size
     }
   }
 
-  finished =
-    @reports.filter(report => report.exercise == exercise and report.outcome() is :finished)
+  finished = @reports.filter(report => report.is_at(exercise) and report.outcome() is :finished)
   finished.map(report => report.mistakes.size).min()
 }

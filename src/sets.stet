@@ -10,6 +10,7 @@ import unicode
 import ./exercises { Entry, Exercise }
 import ./parse
 import ./program { Line, Program, Value }
+import ./progress { Definition, Identity, Origin }
 import ./real_run
 
 const max_exercises = 14
@@ -47,7 +48,7 @@ pub fn read(contents: [u8]) -> TutorSet {
       continue
     }
 
-    entry = read_exercise(section, edit titles) catch fault {
+    entry = read_exercise(name, section, edit titles) catch fault {
       faults.push(fault)
       continue
     }
@@ -94,7 +95,7 @@ fn set_name(lines: [FileLine], first_exercise: Int?) -> Text {
 
 // Fails with the fault on the lowest line, but only tries the runs if there's no other. A faulty
 // exercise's title is taken too, so that one check finds both it and a later one with that title.
-fn read_exercise(section: [FileLine], edit titles: Set<Text>) -> Entry {
+fn read_exercise(set: Str, section: [FileLine], edit titles: Set<Text>) -> Entry {
   (heading, body) = (section[0], section[1..])
   heading.check_heading()
   title = heading.label_after("exercise", "the title")
@@ -111,19 +112,34 @@ fn read_exercise(section: [FileLine], edit titles: Set<Text>) -> Entry {
     fail heading.fault("the exercise needs code below its start lines")
   }
 
-  (names, starts) = read_starts(body[..start_count])
-  lines = read_code(body[start_count..], names)
+  read_body(set, title, body[..start_count], body[start_count..])
+}
+
+fn read_body(set: Str, title: Str, start_lines: [FileLine], code_lines: [FileLine]) -> Entry {
+  (names, starts) = read_starts(start_lines)
+  lines = read_code(code_lines, names)
+  definition = Definition {
+    set,
+    starts: starts.map(values => start_text(names, values)),
+    code: code_lines.map(line => line.tidied()),
+  }
+
   var turns = List<Exercise>()
   for at, start_values in starts {
     program = Program { names, start_values, lines }
     steps = real_run.count_steps(program) catch stall {
-      fail body[at].fault("from this start, {stall.reason()}")
+      fail start_lines[at].fault("from this start, {stall.reason()}")
     }
 
-    turns.push(Exercise { title, program, steps })
+    origin = Origin { definition, start: definition.starts[at] }
+    turns.push(Exercise { title, program, steps, origin })
   }
 
-  Entry { turns }
+  Entry { identity: Identity { title, definition }, turns }
+}
+
+fn start_text(names: [Text], values: [Value]) -> Text {
+  List.filled_by(names.size, at => "{names[at]} = {values[at]}").join(", ")
 }
 
 // Returns the variables' names, and their values in each start.
@@ -190,7 +206,7 @@ fn check_code(lines: [FileLine]) {
       fail line.fault("code has at most {max_code_lines} lines, counting else")
     }
 
-    columns = line.text.skip(0, " ") + unicode.display_width(parse.single_spaced(line.text))
+    columns = unicode.display_width(line.tidied())
     if columns > max_code_columns {
       fail line.fault(
         "this is {columns} columns wide with its indent, and only {max_code_columns} fit"
@@ -202,6 +218,9 @@ fn check_code(lines: [FileLine]) {
 fn FileLine.fault(self, reason: Str) -> Fault { Fault { line: @number, reason } }
 
 fn FileLine.begins_with(self, keyword: Str) -> Bool { unicode.words(@text).first() == keyword }
+
+// Keeps the indent, and drops the extra spaces.
+fn FileLine.tidied(self) -> Text { " ".repeat(@text.skip(0, " ")) + parse.single_spaced(@text) }
 
 // `start = 1` is meant as code.
 fn FileLine.is_start(self) -> Bool { @begins_with("start") and @text.words().get(1) != "=" }

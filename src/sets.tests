@@ -111,3 +111,38 @@ test "any jumble of lines is read, or has printable faults in order" (lines: Lis
   expect every at in 1..faults.size { faults[at - 1].line < faults[at].line }
   expect faults.all(fault => fault.reason.chars.all(unicode.is_printable))
 }
+
+fn doubling_in(file: Str) -> Identity {
+  read(file).entries.first_where(entry => entry.identity.title != "Countdown")?.identity
+    else panic("it has two exercises")
+}
+
+test "an exercise is another one if its set's name, title, list of starts or code changes" {
+  changed = each(
+    with_line(week_3, 1, "set Revision"),
+    with_line(week_3, 3, "exercise doubling"),
+    with_line(week_3, 5, "start n = 6, go = 0"),
+    with_line(week_3, 5, ""),
+    with_line(with_line(week_3, 4, "start n = 5, go = 0"), 5, "start n = 3, go = 0"),
+    with_line(week_3, 6, "while n < 9"),
+    with_line(week_3, 8, "go = go + 1"),
+    week_3.replace("go", "goes"),
+  )
+  expect doubling_in(changed) != doubling_in(week_3)
+}
+
+test "an exercise stays the same one when the others change" {
+  changed = each(
+    with_line(week_3, 12, "y = x"),
+    with_line(week_3.cut_text("exercise Countdown").0, 2, "exercise Countdown\nstart x = 1\nx = 2"),
+  )
+  expect doubling_in(changed) == doubling_in(week_3)
+}
+
+const countdown: [u8] = embed "../exercises/08-countdown.txt"
+
+test "an exact copy of a built-in exercise is another one" {
+  copied = read(concat(["set S\nexercise ", countdown])).entries[0]
+  expect copied.turns[0].program == exercises.all[7].program
+  expect copied.identity != exercises.entries[7].identity
+}

@@ -41,9 +41,9 @@ spec fn has_run(lines: [Text], run: [Text]) -> Bool {
 proof fn ends_with_run(lines: [Text], run: [Text]) { claim has_run(lines + ([""] + run), run) }
 
 fn totals(progress: Progress) -> List<Text> {
-  finished = exercises.all.count(exercise => progress.best(exercise.title) is not none)
-  mastered = exercises.all.count(exercise => {
-    progress.reports.any(report => report.exercise == exercise.title and is_flawless(report))
+  finished = exercises.entries.count(entry => progress.best(entry.identity) is not none)
+  mastered = exercises.entries.count(entry => {
+    progress.reports.any(report => report.is_at(entry.identity) and is_flawless(report))
   })
 
   [

@@ -5,7 +5,7 @@ import ./app { App }
 import ./attempt { Input }
 import ./exercises
 import ./grid
-import ./progress { Progress }
+import ./progress { Identity, Progress }
 
 // The key that opens each exercise. There's no q, since that quits.
 const letters = "abcdefghijklmnoprstuvwxyz"
@@ -65,8 +65,8 @@ fn input_for(event: Event) -> Input? {
 fn menu(edit app: App, now: Moment) {
   ui.label("Fill In the Trace", style: Style { bold: true })
   app.selected = ui.list("exercises", exercises.all.size, app.selected, at => {
-    title = exercises.all[at].title
-    ui.label("{Char(letters[at])} {title.pad_end(17)} {standing(app.progress, title)}")
+    identity = exercises.entries[at].identity
+    ui.label("{Char(letters[at])} {identity.title.pad_end(17)} {standing(app.progress, identity)}")
   })
 
   if app.save_problem is some(problem) {
@@ -83,10 +83,10 @@ fn menu(edit app: App, now: Moment) {
   if ui.is_pressed(:char('q')) { ui.quit() }
 }
 
-fn standing(progress: Progress, exercise: Str) -> Text {
+fn standing(progress: Progress, exercise: Identity) -> Text {
   match progress.best(exercise) {
     some(0) => "✓"
     some(mistakes) => "{mistakes} wrong"
-    none => if progress.reports.any(report => report.exercise == exercise) { "started" } else { "" }
+    none => if progress.reports.any(report => report.is_at(exercise)) { "started" } else { "" }
   }
 }

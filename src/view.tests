@@ -190,7 +190,7 @@ test "any attempt is scored and counted as finished just if its e wasn't marked 
     is_early = ended.current().sheet.rows.last()?.marks.line == :fresh
     mistakes = ended.current().sheet.count(:fresh)
     score = if mistakes == 0 { "✓" } else { "{mistakes} wrong" }
-    expect standing(ended.progress, title) == if is_early { "started" } else { score }
+    expect standing(ended.progress, Identity { title }) == if is_early { "started" } else { score }
 
     text = summary.text("Amina", ended.progress)
     expect text.contains("Exercises finished: {if is_early { 0 } else { 1 }} of")
