@@ -1,34 +1,44 @@
 // The state of the interface. This module knows nothing about the screen.
 import ./attempt { Attempt, Input }
-import ./exercises
+import ./exercises { Entry }
 import ./progress { Progress }
+import ./sets { TutorSet }
 
 pub data App {
   // Tells this run's attempts from those of every other run.
   run_id: Text,
+  // If there's a set, its exercises take the place of the built-in ones.
+  set: TutorSet?,
   progress: Progress,
   // The reports that have changed since the last save, or none if no save is due. One is due at the
   // start, to mend a summary that's out of date and to warn early if saving doesn't work.
   unsaved: Progress? = Progress {},
   save_problem: Text? = none,
   attempt_count: Int = 0,
-  // A position in `exercises.all`.
+  // A position in `entries()`.
   selected: Size = 0,
   is_open: Bool = false,
   // The latest attempt at each exercise that has been opened.
   attempts: Map<Size, Attempt> = Map(),
 }
 
-pub fn App.new(run_id: Str, progress: Progress) -> App { App { run_id, progress } }
+pub fn App.new(run_id: Str, progress: Progress, set: TutorSet? = none) -> App {
+  App { run_id, set, progress }
+}
+
+pub fn App.entries(self) -> [Entry] {
+  if @set is some(set) { set.entries } else { exercises.entries }
+}
 
 // Goes on with an unfinished attempt, so that leaving by accident loses nothing.
 pub fn App.open(edit self, exercise: Size, now: Moment) {
-  require exercise < exercises.all.size
+  require exercise < @entries().size
 
   is_resumed = @attempts.get(exercise) is some(latest) and not latest.sheet.is_finished()
   if not is_resumed {
     @attempt_count += 1
-    @attempts[exercise] = Attempt.new("{@run_id}-{@attempt_count}", exercises.all[exercise], now)
+    turn = @entries()[exercise].next_turn(@progress)
+    @attempts[exercise] = Attempt.new("{@run_id}-{@attempt_count}", turn, now)
   }
 
   @selected = exercise

@@ -1,4 +1,4 @@
-import ./helpers { new_app, play }
+import ./helpers { app_with_set, new_app, play, week_3 }
 import ./progress { Mistake, NamedSlip }
 
 test "a report has each fresh mistake and slip, and counts the other cells" {
@@ -45,4 +45,18 @@ test "a hint that's used again in a later row is counted again" {
   var app = new_app()
   play(edit app, 7, "1 h  " + "2 2  " + "1 hh")
   expect app.progress.reports[0].hints == 2
+}
+
+test "recorded attempts take the starts in turn, and one that's picked up keeps its start" {
+  var app = app_with_set(week_3)
+  for keys in ["", "h", "1   ", "e ", "e ", "h"] {
+    play(edit app, 0, keys)
+    play(edit app, 1, "e ")
+  }
+
+  var restarted = app_with_set(week_3, app.progress)
+  play(edit restarted, 0, "h")
+  doubling = restarted.progress.reports.filter(report => report.exercise == "Doubling")
+  expect doubling.filter_map(report => report.origin?.start)
+    == ["n = 3, go = 0", "n = 5, go = 0", "n = 3, go = 0", "n = 5, go = 0"]
 }

@@ -2,7 +2,7 @@
 // title and then the code.
 import ./parse
 import ./program { Program }
-import ./progress { Identity, Origin }
+import ./progress { Identity, Origin, Progress }
 import ./real_run
 
 // `steps` is the number of lines that the real run takes. Only a set's exercise has an `origin`.
@@ -10,6 +10,11 @@ pub data Exercise { title: Text, program: Program, steps: Size, origin: Origin? 
 
 // A line of the menu. `turns` has its exercise from each start, in order.
 pub data Entry { identity: Identity, turns: List<Exercise> }
+
+// Recorded attempts take the starts in turn, going round.
+pub fn Entry.next_turn(self, progress: Progress) -> Exercise {
+  @turns[progress.reports.count(report => report.is_at(@identity)) % @turns.size]
+}
 
 const files = embed "../exercises/"
 

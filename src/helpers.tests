@@ -5,6 +5,7 @@ import ./line_slips { LineSlip }
 import ./parse
 import ./program { Place, Program, Row, Value, end_row }
 import ./progress { Progress }
+import ./sets
 import ./sheet { MarkedRow, Sheet }
 import ./value_slips { ValueSlip }
 
@@ -147,6 +148,11 @@ pub fn play(edit state: App, exercise: Size, keys: Str) {
 }
 
 pub fn new_app(run_id: Str = "run") -> App { App.new(run_id, Progress {}) }
+
+pub fn app_with_set(file: Str, saved: Progress = Progress {}) -> App {
+  set = sets.read(file) catch refused { panic("{refused.faults}") }
+  App.new("after {saved.reports.size}", saved, set)
+}
 
 pub const week_3 = """
   set Week 3

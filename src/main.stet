@@ -1,4 +1,4 @@
-// filltrace NAME [--folder FOLDER]
+// filltrace NAME [--folder FOLDER] [--set FILE]
 // filltrace --check FILE
 //
 // A practice grid in which students predict each variable after each step of a short program.
@@ -22,11 +22,12 @@ claim never uses files except [files.read, Store.save]
 data Options {
   name: List<Text>,   // your name, for the tutor's summary
   folder: cli.File?,  // where to save, in place of trace-results
+  set: cli.File?,     // a tutor's exercises, in place of the built-in ones
   check: cli.File?,   // only check a tutor's set, which needs no NAME
-}
+} where set is none or check is none, "give --set or --check, but not both"
 
 Options is cli.Cli {
-  name as "NAME", folder as "--folder FOLDER", check as "--check FILE"
+  name as "NAME", folder as "--folder FOLDER", set as "--set FILE", check as "--check FILE"
 }
 
 // How long the program has to finish after a signal such as SIGTERM.
@@ -75,7 +76,7 @@ fn run_on_screen(store: Store, edit app: App) -> ui.Ending {
   ending
 }
 
-fn run(store: Store) -> ui.Ending {
+fn run(store: Store, set: TutorSet?) -> ui.Ending {
   saved = store.load() catch e {
     reason: LogLine = match e {
       io.Error(problem) => "{problem}"
@@ -86,7 +87,7 @@ fn run(store: Store) -> ui.Ending {
     fail Failure { message: "can't read your saved work, so it was left as it is: {reason}" }
   }
 
-  var app = App.new("{uuid.v4(Random.bytes(16))}", saved)
+  var app = App.new("{uuid.v4(Random.bytes(16))}", saved, set)
   ending = run_on_screen(store, edit app) catch e {
     fail Failure { message: "can't use the terminal: {e}" }
   }
@@ -130,7 +131,8 @@ fn main() -> u8 {
   store = Store.new(folder, options.name.join(" ")) else return cli.report(
     cli.invalid("filltrace", "NAME should be your name, such as Amina Otieno")
   )
-  ending = run(store) catch failure { return io.report(1, "filltrace: {failure.message}") }
+  set: TutorSet? = if options.set is some(file) { read_set(file) else return 1 } else { none }
+  ending = run(store, set) catch failure { return io.report(1, "filltrace: {failure.message}") }
   match ending {
     :quit => 0
     :interrupted => 130  // as a shell reports Ctrl-C

@@ -242,7 +242,7 @@ test "--check needs no name or terminal, and only says that a sound set is ready
 }
 
 test "a set that's faulty or missing is refused, and nothing is saved" with scenarios {
-  command = "--check"
+  command = each("--check", "Amina --set")
   on_phone(() => {
     write_file("bad.txt", with_line(with_line(week_3, 5, "start n = 0, go = 0"), 12, "x = z"))
     stderr = """
@@ -254,5 +254,13 @@ test "a set that's faulty or missing is refused, and nothing is saved" with scen
     expect run_command("{command} gone.txt")
       == CommandResult { exit_code: 1, stderr: "gone.txt: no such file or folder\n" }
     expect read_file(summary_file) is none
+  })
+}
+
+test "--set opens a set, and can't be given with --check" with scenarios {
+  on_phone(() => {
+    write_file("week3.txt", week_3)
+    expect run_command("Amina --set week3.txt --check week3.txt").exit_code == 2
+    expect screen(start("Amina --set week3.txt")).contains("a Doubling\nb Countdown\n")
   })
 }

@@ -1,9 +1,9 @@
 // The menu, which screen to show, and what each key does.
+import unicode
 import extra/term_ui as ui
 import extra/tui { Event, Style }
 import ./app { App }
 import ./attempt { Input }
-import ./exercises
 import ./grid
 import ./progress { Identity, Progress }
 
@@ -64,9 +64,11 @@ fn input_for(event: Event) -> Input? {
 
 fn menu(edit app: App, now: Moment) {
   ui.label("Fill In the Trace", style: Style { bold: true })
-  app.selected = ui.list("exercises", exercises.all.size, app.selected, at => {
-    identity = exercises.entries[at].identity
-    ui.label("{Char(letters[at])} {identity.title.pad_end(17)} {standing(app.progress, identity)}")
+  if app.set is some(set) { ui.label("Set: {set.name}") }
+  app.selected = ui.list("exercises", app.entries().size, app.selected, at => {
+    identity = app.entries()[at].identity
+    title = unicode.pad_end(identity.title, 17)
+    ui.label("{Char(letters[at])} {title} {standing(app.progress, identity)}")
   })
 
   if app.save_problem is some(problem) {
@@ -75,7 +77,7 @@ fn menu(edit app: App, now: Moment) {
 
   ui.label("Press a letter. q quits", style: Style { dim: true })
 
-  for at in 0..exercises.all.size {
+  for at in 0..app.entries().size {
     if ui.is_pressed(:char(Char(letters[at]))) { app.open(at, now) }
   }
 

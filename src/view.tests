@@ -1,7 +1,8 @@
 // A Session runs the view with no terminal.
 import extra/tui { Frame }
+import ./exercises
 import ./feedback
-import ./helpers { Move, new_app, play, real_trace, row_for }
+import ./helpers { Move, app_with_set, new_app, play, real_trace, row_for, week_3, with_line }
 import ./line_slips { LineSlip }
 import ./program { Row }
 import ./sheet { Sheet }
@@ -486,4 +487,31 @@ test "a decimal is refused, and isn't read as a whole number that fits some slip
   expect not screen_after(keys).contains("Result not stored")
   expect screen_after(keys).contains("25._") and screen_after(keys).contains("whole number")
   expect table_after("{keys}\x7f   ").ends_with("4✓ 25✓ 4✓ 4✓")
+}
+
+test "a set's menu has its name and just its exercises, with the best score from any start" {
+  var app = app_with_set(week_3)
+  play(edit app, 0, "1   2 6  3  2 1   e ")
+  play(edit app, 0, "1 6 1 e ")
+  app.close()
+  expect unwrapped(draw(edit app, (30, 18)))
+    == "Fill In the Trace Set: Week 3 a Doubling 1 wrong b Countdown Press a letter. q quits"
+}
+
+test "the fullest menu fits the smallest screen, even in wide letters" {
+  titles = List.filled_by(14, at => "九九九九九九九九{Char(letters[at])}")
+  file = titles.map(title => "exercise {title}\nstart n = 1\nn = 2\n").join("")
+  var app = app_with_set("set Seventeen columns\n{file}")
+  for at in 0..14 { play(edit app, at, "1 3 e ") }
+  app.close()
+  screen = draw(edit app, (30, 18))
+  expect screen.contains("Seventeen columns") and screen.contains("q quits")
+  for title in titles { expect screen.contains("{title} 1 wrong") }
+}
+
+test "a line of 27 columns shows whole" {
+  line = "x = y + 1000 + 1000 + 1 + 1"
+  var app = app_with_set(with_line(week_3, 12, line))
+  app.open(1, now)
+  expect draw(edit app, (30, 18)).contains("1  {line}\n")
 }
