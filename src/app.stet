@@ -1,7 +1,7 @@
 // The state of the interface. This module knows nothing about the screen.
 import ./attempt { Attempt, Input }
 import ./exercises { Entry }
-import ./progress { Progress }
+import ./progress { Opening, Progress }
 import ./sets { TutorSet }
 
 pub data App {
@@ -9,9 +9,12 @@ pub data App {
   run_id: Text,
   // If there's a set, its exercises take the place of the built-in ones.
   set: TutorSet?,
+  // This goes with every save.
+  opening: Opening?,
   progress: Progress,
   // The reports that have changed since the last save, or none if no save is due. One is due at the
-  // start, to mend a summary that's out of date and to warn early if saving doesn't work.
+  // start, to record the set, to mend a summary that's out of date and to warn early if saving
+  // doesn't work.
   unsaved: Progress? = Progress {},
   save_problem: Text? = none,
   attempt_count: Int = 0,
@@ -22,8 +25,10 @@ pub data App {
   attempts: Map<Size, Attempt> = Map(),
 }
 
-pub fn App.new(run_id: Str, progress: Progress, set: TutorSet? = none) -> App {
-  App { run_id, set, progress }
+pub fn App.new(run_id: Str, take progress: Progress, set: TutorSet? = none) -> App {
+  opening = set?.opening()
+  if opening is some(opened) { progress.record(opened) }
+  App { run_id, set, opening, progress }
 }
 
 pub fn App.entries(self) -> [Entry] {
@@ -81,4 +86,5 @@ pub fn App.handle(edit self, input: Input) {
 pub fn App.mark_saved(edit self) {
   @unsaved = none
   @save_problem = none
+  if edit @opening is some(opening) { opening.is_saved = true }
 }

@@ -46,11 +46,13 @@ fn save_changes(store: Store, edit app: App) {
   // Reports stay due until they've been saved.
   claim if fails { app.unsaved == old app.unsaved }
   claim if succeeds and old app.unsaved is some(due) {
-    any Store.save(_, saved) returned _ { saved == due.reports }
+    any Store.save(_, saved, opening) returned _ {
+      saved == due.reports and opening == old app.opening
+    }
   }
 
   unsaved = app.unsaved else return
-  store.save(unsaved.reports)
+  store.save(unsaved.reports, app.opening)
   app.mark_saved()
 }
 

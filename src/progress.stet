@@ -52,9 +52,22 @@ pub fn Report.outcome(self) -> Outcome {
   if is_early { :ended_early } else { :finished }
 }
 
-pub data Progress { reports: List<Report> = [] }
+pub data Progress {
+  reports: List<Report> = [],
+  // Each set's exercises as it was last opened, by its name, in the order first opened.
+  sets: Map<Text, List<Identity>> = Map(),
+}
 
 pub Progress is Json { is_saved = true }
+
+// The set that a run opened. `is_saved` is whether that run has saved this before.
+pub data Opening { set: Text, exercises: List<Identity>, is_saved: Bool = false }
+
+// An opening that has been saved mustn't undo another copy's later one. So it's only put back if
+// the set has gone, as when the files are removed.
+pub fn Progress.record(edit self, opening: Opening) {
+  if not opening.is_saved or not @sets.has(opening.set) { @sets[opening.set] = opening.exercises }
+}
 
 // Adds an attempt's report, or brings it up to date.
 pub fn Progress.put(edit self, take report: Report) {

@@ -10,7 +10,7 @@ import unicode
 import ./exercises { Entry, Exercise }
 import ./parse
 import ./program { Line, Program, Value }
-import ./progress { Definition, Identity, Origin }
+import ./progress { Definition, Identity, Opening, Origin }
 import ./real_run
 
 const max_exercises = 14
@@ -24,6 +24,10 @@ const max_title_columns = 17
 const reserved_words = ["if", "else", "while", "div", "mod", "set", "start", "line", "end"]
 
 pub data TutorSet { name: Text, entries: List<Entry> }
+
+pub fn TutorSet.opening(self) -> Opening {
+  Opening { set: @name, exercises: @entries.map(entry => entry.identity) }
+}
 
 // `line` counts from 1, and includes the blank lines.
 pub data Fault { line: Int, reason: Text }

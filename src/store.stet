@@ -2,7 +2,7 @@
 import io
 import json
 import unicode
-import ./progress { Progress, Report }
+import ./progress { Opening, Progress, Report }
 import ./summary
 
 // How long to wait for another copy of the program to finish saving.
@@ -56,7 +56,7 @@ pub fn Store.load(self) -> Progress {
 
 // Adds the reports to whatever is saved by now, which another copy of the program may have added
 // to. If this stops between the two files, the next save brings the summary up to date.
-pub fn Store.save(self, reports: [Report]) {
+pub fn Store.save(self, reports: [Report], opening: Opening? = none) {
   // What's written has every attempt that was there once the lock had been taken.
   claim before Store.load(_) { io.lock returned _ }
   claim before Store.write(_, all) {
@@ -69,6 +69,7 @@ pub fn Store.save(self, reports: [Report]) {
   io.make_folders(@folder)
   _lock = io.lock("{@folder}/", lock_wait)
   var all = @load()
+  if opening is some(opened) { all.record(opened) }
   for report in reports { all.put(report) }
   @write(all)
 }

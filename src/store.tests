@@ -1,7 +1,7 @@
 import sim
 import system { FakeDisk }
 import tasks
-import ./helpers { new_app, play }
+import ./helpers { app_with_set, new_app, play, week_3, with_line }
 
 with Fs, Disk, FileInfo, FileControl = FakeDisk.new()
 
@@ -87,5 +87,37 @@ test "a crash, a failing disk or a power cut loses no earlier attempt" {
   on_disk = io.read_text("results/amina.txt")
   if on_disk != summary.text("Amina", kept) {
     expect not is_saved and on_disk == summary.text("Amina", Progress { reports: earlier })
+  }
+}
+
+test "a copy that's still running doesn't undo a later opening, but puts back a set that has gone" {
+  store = store_for("Amina")
+  var older = app_with_set(week_3)
+  newer = app_with_set(with_line(week_3, 12, "y = x"))
+  store.save([], older.opening)
+  older.mark_saved()
+  store.save([], newer.opening)
+  store.save([], older.opening)
+  expect store.load() == newer.progress
+
+  io.remove_tree("results")
+  store.save([], older.opening)
+  expect store.load() == older.progress
+}
+
+test "copies that save different sets at the same time keep each other's sets and attempts" {
+  saved = simulate(() => tasks.map(["A", "B", "C"], name => {
+    var app = app_with_set(with_line(week_3, 1, "set {name}"))
+    app.run_id = name
+    play(edit app, 0, "e ")
+    store_for("Amina").save(app.progress.reports, app.opening) catch _ { return none }
+    some(app.progress)
+  }))
+
+  kept = store_for("Amina").load()
+  for outcome in saved {
+    own = outcome else continue
+    expect kept.reports.has(own.reports[0])
+    expect own.sets.all((name, exercises) => kept.sets.get(name) == exercises)
   }
 }
