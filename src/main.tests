@@ -264,3 +264,126 @@ test "--set opens a set, and can't be given with --check" with scenarios {
     expect screen(start("Amina --set week3.txt")).contains("a Doubling\nb Countdown\n")
   })
 }
+
+fn open_set(name: Str, contents: Str) -> HostProcess {
+  write_file(name, contents)
+  start("Amina --set {name}")
+}
+
+// Each text is looked for with the screen's spaces and line breaks made single spaces.
+fn expect_shown(process: HostProcess, keys: Str, texts: [Str]) {
+  process.type_text(keys)
+  scenarios.wait(1s)
+  shown = screen(process).words().list().join(" ")
+  for text in texts { expect shown.contains(text) }
+}
+
+fn quit(process: HostProcess) {
+  process.type_text("q")
+  expect process.wait_for_exit(5s) == 0
+}
+
+fn finish_doubling() {
+  process = open_set("week3.txt", week_3)
+  expect_shown(process, "", ["Week 3 a Doubling b Countdown Press"])
+  expect_shown(process, "a1 3 0 2 6 0 3 6 1 1 6 1 e ", [
+    "1 1✓ 3✓ 0✓ 2 2✓ 6✓ 0✓ 3 3✓ 6✓ 1✓ 4 1✓ 6✓ 1✓ 5 end✓",
+  ])
+  expect_shown(process, "q", ["a Doubling ✓"])
+  quit(process)
+  expect summary_has("Doubling: finished")
+  expect summary_has("EAT\n  Set: Week 3\n  Start: n = 3, go = 0\n  Steps: 4 (real run: 4)")
+}
+
+fn take_the_second_start() {
+  looking = open_set("week3.txt", week_3)
+  expect_shown(looking, "a", ["start 5 0"])
+  expect_shown(looking, "q", ["a Doubling ✓"])
+  quit(looking)
+
+  process = open_set("week3.txt", week_3)
+  expect_shown(process, "a1 5 0 hh", [
+    "start 5 0 1 1✓ 5✓ 0✓",
+    "5 < 5 is false. No line is left to run, so type e.",
+  ])
+  expect_shown(process, "2 10 0 ", ["2 2✗ 10~ 0~", "Extra loop pass?"])
+  expect_shown(process, "3 10 1 1 10 1 e ", ["3 3~ 10~ 1~ 4 1~ 10~ 1~ 5 end✓"])
+  expect_shown(process, "qa", ["start 3 0"])
+  expect_shown(process, "q", ["a Doubling ✓"])
+  quit(process)
+  expect summary_has("Start: n = 5, go = 0\n  Steps: 4 (real run: 1)")
+}
+
+fn slip_in_countdown_and_go_without_the_file() {
+  process = open_set("week3.txt", week_3)
+  expect_shown(process, "b1 2 2 ", ["1✓ 2✗ 2✗", "Reversed assignment?"])
+  expect_shown(process, "e ", ["end✓"])
+  expect_shown(process, "q", ["b Countdown 2 wrong"])
+  quit(process)
+
+  scenarios.remove_file("week3.txt")
+  built_in = start()
+  expect_shown(built_in, "", ["a Copy a value b", "h Countdown i", "n A loop in a loop"])
+  quit(built_in)
+  expect summary_has("Exercises finished: 0 of 14") and summary_has("1 x Reversed assignment")
+  expect summary_has("Attempts: 3\nWeek 3: 2 of 2 finished")
+}
+
+fn change_doubling_and_change_it_back() {
+  changed = open_set("copy.txt", with_line(week_3, 6, "while n < 9"))
+  expect_shown(changed, "a", ["start 3 0"])
+  expect_shown(changed, "q", ["a Doubling b Countdown 2 wrong"])
+  quit(changed)
+  expect summary_has("Attempts: 3\nWeek 3: 1 of 2 finished") and summary_has("y = 7\n  Steps")
+  for n in [3, 5] {
+    expect summary_has("Start: n = {n}, go = 0\n  Since changed or removed")
+  }
+
+  lines = week_3.lines()
+  reordered = (lines[..2] + lines[9..] + lines[2..9]).join("\r\n").replace("n = n", "n  =  n")
+  restored = open_set("other.txt", reordered)
+  expect_shown(restored, "", ["a Countdown 2 wrong b Doubling ✓"])
+  quit(restored)
+  expect summary_has("Week 3: 2 of 2 finished") and not summary_has("Since changed or removed")
+}
+
+test "a student's work at a set lasts through restarts, changes and another set" with scenarios {
+  on_phone(() => {
+    finish_doubling()
+    expect summary_has("0 of 14\nWith no mistake or hint: 0\nAttempts: 1\nWeek 3: 1 of 2 finished")
+    take_the_second_start()
+    slip_in_countdown_and_go_without_the_file()
+    change_doubling_and_change_it_back()
+
+    revision = open_set("revision.txt", with_line(week_3, 1, "set Revision"))
+    expect_shown(revision, "", ["a Doubling b Countdown Press"])
+    expect summary_has("Attempts: 3\nWeek 3: 2 of 2 finished\nRevision: 0 of 2 finished")
+  })
+}
+
+// The build before sets wrote these two.
+const progress_before_sets: [u8] = embed "before_sets.json"
+const summary_before_sets: [u8] = embed "before_sets.txt"
+
+test "work that was saved before there were sets reads exactly as it did" with scenarios {
+  on_phone(() => {
+    write_file("trace-results/amina.json", progress_before_sets)
+    write_file(summary_file, summary_before_sets)
+    finish_doubling()
+    expect_shown(start(), "", ["a Copy a value 2 wrong"])
+    expect summary_has("Exercises finished: 1 of 14") and summary_has("Week 3: 1 of 2 finished")
+
+    heading = summary_before_sets.find_bytes("Copy a value") else panic("it has that attempt")
+    expect summary_has(summary_before_sets[heading..].utf8_lossy())
+  })
+}
+
+test "a set that's opened while the disk is full is saved once there's room" with scenarios {
+  on_phone(() => {
+    write_file("week3.txt", week_3)
+    scenarios.set_disk_fault(:full)
+    press(start("Amina --set week3.txt"), "be ", "NOT SAVED")
+    scenarios.set_disk_fault(:ok)
+    expect becomes_true(15s, () => summary_has("Attempts: 1\nWeek 3: 0 of 2 finished"))
+  })
+}

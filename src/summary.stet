@@ -12,10 +12,10 @@ pub fn text(student: Str, progress: Progress) -> Text {
 
 fn all_lines(student: Str, progress: Progress) -> List<Text> {
   // Every attempt is there, with its lines together.
-  claim every report in progress.reports { has_run(result, attempt(report)) }
+  claim every report in progress.reports { has_run(result, attempt(progress, report)) }
 
   var lines: List<Text> = ["Fill In the Trace", "Student: {student}", ""]
-  lines += totals(progress)
+  lines += totals(progress) + set_totals(progress)
   if progress.reports.any(report => not report.slips.is_empty()) {
     lines += ["", "Slips that fit the answers"]
     for (title, count) in slip_counts(progress) { lines.push("  {count} x {title}") }
@@ -23,12 +23,12 @@ fn all_lines(student: Str, progress: Progress) -> List<Text> {
 
   in_order = progress.reports.sorted_by(each => each.started)
   for at, report in reverse in_order {
-    invariant every listed in in_order[at..] { has_run(lines, attempt(listed)) }
+    invariant every listed in in_order[at..] { has_run(lines, attempt(progress, listed)) }
 
     spec before = lines
-    added = [""] + attempt(report)
+    added = [""] + attempt(progress, report)
     lines += added
-    proof ends_with_run(before, attempt(report))
+    proof ends_with_run(before, attempt(progress, report))
   }
 
   lines
@@ -53,6 +53,13 @@ fn totals(progress: Progress) -> List<Text> {
   ]
 }
 
+fn set_totals(progress: Progress) -> List<Text> {
+  progress.sets.map((name, listed) => {
+    finished = listed.count(exercise => progress.best(exercise) is not none)
+    "{name}: {finished} of {listed.size} finished"
+  })
+}
+
 fn is_flawless(report: Report) -> Bool {
   report.outcome() is :finished and report.mistakes.is_empty() and report.hints == 0
 }
@@ -67,7 +74,7 @@ fn slip_counts(progress: Progress) -> List<(Text, Int)> {
   counts.map((title, count) => (title, count)).sorted_by(((_, count)) => -count)
 }
 
-fn attempt(report: Report) -> List<Text> {
+fn attempt(progress: Progress, report: Report) -> List<Text> {
   // Each number is under its own name.
   claim result.has("{report.exercise}: {report.outcome().label}")
     and result.has("  Steps: {report.steps} (real run: {report.real_steps})")
@@ -90,6 +97,10 @@ fn attempt(report: Report) -> List<Text> {
   var lines: List<Text> = [
     "{report.exercise}: {report.outcome().label}",
     "  {local_time(report.started)}",
+  ]
+
+  lines += origin_lines(progress, report)
+  lines += [
     "  Steps: {report.steps} (real run: {report.real_steps})",
     "  Right cells: {report.right}",
     "  Carried forward: {report.carried}",
@@ -113,6 +124,15 @@ fn attempt(report: Report) -> List<Text> {
     }
   }
 
+  lines
+}
+
+fn origin_lines(progress: Progress, report: Report) -> List<Text> {
+  origin = report.origin else return []
+  var lines: List<Text> = ["  Set: {origin.definition.set}", "  Start: {origin.start}"]
+  is_listed = progress.sets.get(origin.definition.set) is some(listed)
+    and listed.any(exercise => report.is_at(exercise))
+  if not is_listed { lines.push("  Since changed or removed") }
   lines
 }
 

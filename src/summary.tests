@@ -1,4 +1,4 @@
-import ./helpers { new_app, play }
+import ./helpers { app_with_set, new_app, play, week_3, with_line }
 
 test "a summary has totals, slips and then each attempt, newest first" {
   var app = new_app()
@@ -107,4 +107,39 @@ test "the tutor hears of an old value that's used just after a wrong line" {
   var app = new_app()
   play(edit app, 8, "1 0 0 2 1 0 3 1 1 " + "2 2 1 " + "3 2 2 ")
   expect text("Amina", app.progress).contains("Step 5: total 2, not 3\n      Old value used?")
+}
+
+test "a set has a line under the totals, and its attempt has the set and the start" {
+  var app = app_with_set(week_3)
+  play(edit app, 1, "1 7  e ")
+  changed = app_with_set(with_line(week_3, 12, "y = x"), app.progress)
+  expect text("Amina", changed.progress).ends_with("""
+    Exercises finished: 0 of 14
+    With no mistake or hint: 0
+    Attempts: 1
+    Week 3: 0 of 2 finished
+
+    Countdown: finished
+      2027-01-08 00:30 EAT
+      Set: Week 3
+      Start: x = 2, y = 7
+      Since changed or removed
+      Steps: 1 (real run: 1)
+      Right cells: 4
+      Carried forward: 0
+      Hints: 0
+      Fresh mistakes: 0
+
+    """)
+}
+
+test "sets stay in the order first opened, and an early end finishes nothing in one" {
+  var app = app_with_set(week_3)
+  play(edit app, 0, "e ")
+  for name in ["Revision", "Week 3"] {
+    app = app_with_set(with_line(week_3, 1, "set {name}"), app.progress)
+  }
+
+  expect text("Amina", app.progress)
+    .contains("Attempts: 1\nWeek 3: 0 of 2 finished\nRevision: 0 of 2 finished\n\n")
 }
