@@ -515,3 +515,104 @@ test "a line of 27 columns shows whole" {
   app.open(1, now)
   expect draw(edit app, (30, 18)).contains("1  {line}\n")
 }
+
+// These are at the limits of what a set may have.
+const hardest_set = """
+  set Seventeen columns
+  exercise Wide
+  start aaaaa = -9999, bbbbb = -9998, ccccc = -9997
+  start aaaaa = -9997, bbbbb = -9998, ccccc = -9999
+  start aaaaa = 9999, bbbbb = 9999, ccccc = 9999
+  while aaaaa - bbbbb + 1 < 1
+    if aaaaa * 1000 < ccccc
+      aaaaa = ccccc
+    else
+      bbbbb = aaaaa div -1000
+  ccccc = bbbbb
+  bbbbb = ccccc mod aaaaa - 1
+  exercise Long
+  start n = 24
+  start n = -9999
+  while n > 0
+    n = n - 1
+  n = 1
+  exercise Deep
+  start a = -9999
+  start a = 9999
+  if a + a + a + a < a + a
+    if a < 0
+      if a < 0
+        if a < 0
+          if a < 0
+            while a < 0
+              a = a mod a - a
+  """
+
+// Types the keys, and returns the smallest screen, which has to have all the code and any message.
+fn whole_screen_after(edit app: App, exercise: Size, keys: Str) -> Text {
+  play(edit app, exercise, keys)
+  screen = unwrapped(draw(edit app, (min_columns, min_rows)))
+  sheet = app.current().sheet
+  expect not screen.contains("…") and sheet.program.lines.all(line => screen.contains(line.text))
+  if app.current().notice is some(:hint(words, _)) {
+    expect screen.contains(words)
+  } else if not sheet.rows.is_empty() {
+    expect screen.contains(feedback.on_row(sheet, sheet.rows.size - 1).join(" "))
+  }
+
+  screen
+}
+
+fn type_with_every_hint(edit app: App, exercise: Size, row: Row) {
+  for cell in keys_for(row).words() {
+    for keys in ["h", "h", "{cell} "] { _ = whole_screen_after(edit app, exercise, keys) }
+  }
+}
+
+test "a set at its limits can be read and finished from each start on the smallest screen" {
+  var app = app_with_set(hardest_set)
+  exercise = each(0..app.entries().size)
+  for turn in copy app.entries()[exercise].turns {
+    values = turn.program.start_values.map(value => "{value}")
+    expect whole_screen_after(edit app, exercise, "")
+      .contains("line {turn.program.names.join(" ")} start {values.join(" ")}")
+    for row in real_trace(turn.program) { type_with_every_hint(edit app, exercise, row) }
+    expect draw(edit app, (min_columns, min_rows)).contains("Done, with no mistakes!")
+  }
+}
+
+test "whatever goes wrong in a set at its limits, every message fits" (
+  choice: u8,
+  moves: List<Move>,
+) {
+  var app = app_with_set(hardest_set)
+  exercise = Size(choice % app.entries().size)
+  app.open(exercise, now)
+  for move in moves.first_items(8) {
+    typed = row_for(app.current().sheet, move) else continue
+    if typed.place is :line(_) { type_with_every_hint(edit app, exercise, typed) }
+  }
+}
+
+// Adds operators and operands for as long as the line fits.
+fn filled_line(beginning: Str, choices: [u8]) -> Text {
+  var line = Text(beginning)
+  for choice in choices {
+    added = " {["+", "-", "*", "div", "mod"][choice % 5]} {["a", "bb", "ccccc"][choice / 5 % 3]}"
+    if line.size + added.size <= 27 { line += added }
+  }
+
+  line
+}
+
+test "the hints on any long line fit, with the widest values" (choices: List<u8>) {
+  for beginning in ["a = a", "if a < a", "if a >= a"] {
+    line = filled_line(beginning, choices + [0, 0, 0, 0, 0])
+    below = if beginning.starts_with("if") { "  a = 1" } else { "a = 1" }
+    code = "a = 1\n".repeat(5) + "{line}\n{below}"
+    var app = app_with_set("set S\nexercise E\nstart a = 1, bb = 1, ccccc = 1\n{code}")
+    play(edit app, 0, "1 -9999 -9999 -9999 2    3    4    5    ")
+    type_with_every_hint(edit app, 0, Row { place: :line(6), values: [-9999, -9999, -9999] })
+    for _ in 0..2 { _ = whole_screen_after(edit app, 0, "h") }
+  }
+}
