@@ -26,6 +26,9 @@ pub data App {
 }
 
 pub fn App.new(run_id: Str, take progress: Progress, set: TutorSet? = none) -> App {
+  // Opening a set, or none, keeps every attempt.
+  claim result.progress.reports == (old progress).reports
+
   opening = set?.opening()
   if opening is some(opened) { progress.record(opened) }
   App { run_id, set, opening, progress }
@@ -38,6 +41,13 @@ pub fn App.entries(self) -> [Entry] {
 // Goes on with an unfinished attempt, so that leaving by accident loses nothing.
 pub fn App.open(edit self, exercise: Size, now: Moment) {
   require exercise < @entries().size
+
+  // An attempt that's picked up keeps its start. A new one takes the next after those on record.
+  claim if (old @attempts).get(exercise) is some(latest) and not latest.sheet.is_finished() {
+    @current().exercise == latest.exercise
+  } else {
+    @current().exercise == @entries()[exercise].next_turn(@progress)
+  }
 
   is_resumed = @attempts.get(exercise) is some(latest) and not latest.sheet.is_finished()
   if not is_resumed {

@@ -248,3 +248,18 @@ pub fn early_end_earns_nothing(attempt: Attempt, before: Progress, exercise: Ide
   score = after.best(exercise) else return true
   before.best(exercise) is some(earlier) and earlier <= score
 }
+
+// Nothing calls this. It claims that an attempt gives no score, or better score, to an exercise
+// that differs from its own in any way, or to a built-in one if it's from a set, or the other way
+// round.
+pub fn other_exercise_earns_nothing(attempt: Attempt, before: Progress, other: Identity) -> Bool {
+  require attempt.exercise.title != other.title
+    or attempt.exercise.origin?.definition != other.definition
+
+  claim result
+
+  var after = copy before
+  after.put(attempt.report())
+  score = after.best(other) else return true
+  before.best(other) is some(earlier) and earlier <= score
+}

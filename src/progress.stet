@@ -36,6 +36,8 @@ pub data Report {
 }
 
 pub fn Report.is_at(self, exercise: Identity) -> Bool {
+  claim result == (Identity { title: @exercise, definition: @origin?.definition } == exercise)
+
   @exercise == exercise.title and @origin?.definition == exercise.definition
 }
 
@@ -66,6 +68,25 @@ pub data Opening { set: Text, exercises: List<Identity>, is_saved: Bool = false 
 // An opening that has been saved mustn't undo another copy's later one. So it's only put back if
 // the set has gone, as when the files are removed.
 pub fn Progress.record(edit self, opening: Opening) {
+  claim @reports == old @reports
+  claim every other: Text {
+    other == opening.set or @sets.get(other) == (old @sets).get(other)
+  }
+
+  claim if opening.is_saved and (old @sets).has(opening.set) {
+    @sets == old @sets
+  } else {
+    @sets.get(opening.set) == opening.exercises
+  }
+
+  // The sets stay in the order first opened.
+  claim @sets.keys()
+    == if (old @sets).has(opening.set) {
+      (old @sets).keys()
+    } else {
+      (old @sets).keys() + [opening.set]
+    }
+
   if not opening.is_saved or not @sets.has(opening.set) { @sets[opening.set] = opening.exercises }
 }
 

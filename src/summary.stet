@@ -83,6 +83,15 @@ fn attempt(progress: Progress, report: Report) -> List<Text> {
     and result.has("  Hints: {report.hints}")
     and result.has("  Fresh mistakes: {report.mistakes.size}")
 
+  // A set's attempt has its set and its start, and says if the set has lost its exercise.
+  claim if report.origin is some(origin) {
+    result.has("  Set: {origin.definition.set}")
+      and result.has("  Start: {origin.start}")
+      and (result.has("  Since changed or removed")
+        or (progress.sets.get(origin.definition.set) is some(listed)
+          and listed.any(exercise => report.is_at(exercise))))
+  }
+
   // No mistake is left out, and nor is a slip that explains one.
   claim every mistake in report.mistakes {
     result.has("    Step {mistake.step}: {mistake.cell} {mistake.typed}, not {mistake.due}")
