@@ -133,7 +133,7 @@ pub fn Basis.has_way_out(self, program: Program) -> Bool {
 }
 
 // Whether going on correctly from a row takes no more than this many steps, not counting the end.
-spec fn ends_within(program: Program, row: Row, steps: Int) -> Bool {
+pub spec fn ends_within(program: Program, row: Row, steps: Int) -> Bool {
   if program.next_place(row) is some(:end) { return true }
   steps > 0 and program.step(row) is some(next) and ends_within(program, next, steps - 1)
 }

@@ -8,6 +8,7 @@
 //     n = n * 2
 import unicode
 import ./exercises { Entry, Exercise }
+import ./marking { ends_within }
 import ./parse
 import ./program { Line, Program, Value }
 import ./progress { Definition, Identity, Opening, Origin }
@@ -37,7 +38,23 @@ pub data Refused { faults: List<Fault> }
 
 type FileLine { number: Int, text: Text, is_utf8: Bool }
 
+// Whether the real run ends from each start, and an attempt from any of them is recorded as one at
+// this exercise, which isn't a built-in one.
+spec fn is_sound(entry: Entry) -> Bool {
+  entry.identity.definition is not none
+    and 1 <= entry.turns.size <= 5
+    and every turn in entry.turns {
+      ends_within(turn.program, turn.program.start_row(), 50)
+        and turn.title == entry.identity.title
+        and turn.origin?.definition == entry.identity.definition
+    }
+}
+
 pub fn read(contents: [u8]) -> TutorSet {
+  claim if succeeds {
+    result.entries.size <= 14 and every entry in result.entries { is_sound(entry) }
+  }
+
   parts = sections(contents)
   var faults = List<Fault>()
   name = set_name(parts[0], parts.get(1)?.first()?.number) catch fault {
@@ -47,6 +64,8 @@ pub fn read(contents: [u8]) -> TutorSet {
 
   var entries = List<Entry>(), titles = Set<Text>()
   for at, section in parts[1..] {
+    invariant entries.size <= at and (at <= max_exercises or not faults.is_empty())
+
     if at == max_exercises {
       faults.push(section[0].fault("a set has at most {max_exercises} exercises"))
       continue
@@ -100,6 +119,8 @@ fn set_name(lines: [FileLine], first_exercise: Int?) -> Text {
 // Fails with the fault on the lowest line, but only tries the runs if there's no other. A faulty
 // exercise's title is taken too, so that one check finds both it and a later one with that title.
 fn read_exercise(set: Str, section: [FileLine], edit titles: Set<Text>) -> Entry {
+  claim if succeeds { is_sound(result) }
+
   (heading, body) = (section[0], section[1..])
   heading.check_heading()
   title = heading.label_after("exercise", "the title")
@@ -120,6 +141,10 @@ fn read_exercise(set: Str, section: [FileLine], edit titles: Set<Text>) -> Entry
 }
 
 fn read_body(set: Str, title: Str, start_lines: [FileLine], code_lines: [FileLine]) -> Entry {
+  require not start_lines.is_empty()
+
+  claim if succeeds { is_sound(result) }
+
   (names, starts) = read_starts(start_lines)
   lines = read_code(code_lines, names)
   definition = Definition {
@@ -148,6 +173,8 @@ fn start_text(names: [Text], values: [Value]) -> Text {
 
 // Returns the variables' names, and their values in each start.
 fn read_starts(lines: [FileLine]) -> (List<Text>, List<List<Value>>) {
+  claim if succeeds { result.1.size == lines.size and lines.size <= max_starts }
+
   var first_names = List<Text>(), starts = List<List<Value>>()
   for at, line in lines {
     if at == max_starts {
