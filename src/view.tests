@@ -499,7 +499,8 @@ test "a set's menu has its name and just its exercises, with the best score from
 }
 
 test "the fullest menu fits the smallest screen, even in wide letters" {
-  titles = List.filled_by(14, at => "九九九九九九九九{Char(letters[at])}")
+  wide = each("九", "👍🏽", "🇰🇪", "❤️", "u\u{303}i\u{303}").repeat(8)
+  titles = List.filled_by(14, at => "{wide}{Char(letters[at])}")
   file = titles.map(title => "exercise {title}\nstart n = 1\nn = 2\n").join("")
   var app = app_with_set("set Seventeen columns\n{file}")
   for at in 0..14 { play(edit app, at, "1 3 e ") }

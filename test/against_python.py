@@ -2,7 +2,7 @@
 """Has Python trace every exercise, and types its answers into the built program.
 
 The pseudocode is nearly Python, which makes Python a reference that shares no code with ours. This
-then does the same on top of a long history, and with one very long table.
+then does the same on top of a long history, with one very long table, and with the largest set.
 """
 import fcntl
 import json
@@ -22,8 +22,7 @@ PROGRESS = Path("trace-results/amina.json")
 SUMMARY = Path("trace-results/amina.txt")
 
 
-def keys_for(exercise):
-    _, start, *lines = exercise.read_text().splitlines()
+def keys_for(start, *lines):
     variables = {}
     exec(start.removeprefix("start ").replace(", ", "; "), {}, variables)
 
@@ -42,7 +41,7 @@ def keys_for(exercise):
             events.append((frame.f_lineno, list(variables.values())))
         return record
 
-    code = compile("\n".join(source), exercise.name, "exec")
+    code = compile("\n".join(source), "exercise", "exec")
     sys.settrace(record)
     exec(code, {}, variables)
     sys.settrace(None)
@@ -51,12 +50,12 @@ def keys_for(exercise):
     return "".join(f"{cell}\r" for row in rows for cell in row) + "e\r"
 
 
-def play(keys):
+def play(keys, *options):
     """Types the keys on a phone-sized terminal, and returns the summary."""
     ours, theirs = pty.openpty()
     fcntl.ioctl(theirs, termios.TIOCSWINSZ, struct.pack("HHHH", 18, 30, 0, 0))
     child = subprocess.Popen(
-        [os.environ["PROGRAM"], "Amina"],
+        [os.environ["PROGRAM"], "Amina", *options],
         stdin=theirs, stdout=theirs, stderr=theirs, start_new_session=True,
         env={**os.environ, "TERM": "xterm"},
     )
@@ -79,8 +78,19 @@ def play(keys):
     return SUMMARY.read_text()
 
 
+# A set that's refused leaves nothing behind, not even the folder.
+Path("bad.txt").write_text("set Bad\nexercise Countdown\nstart x = 2\nx = z\n")
+for options in (["--check"], ["Amina", "--set"]):
+    for file in ("bad.txt", "gone/set.txt"):
+        refusal = subprocess.run([os.environ["PROGRAM"], *options, file], capture_output=True)
+        assert refusal.returncode == 1 and refusal.stderr.startswith(f"{file}:".encode()), refusal
+        assert not SUMMARY.parent.exists()
+
 count = len(EXERCISES)
-every_exercise = "".join(f"{letter}{keys_for(path)}q" for letter, path in zip(LETTERS, EXERCISES))
+every_exercise = "".join(
+    f"{letter}{keys_for(*path.read_text().splitlines()[1:])}q"
+    for letter, path in zip(LETTERS, EXERCISES)
+)
 summary = play(every_exercise + "q")
 assert f"With no mistake or hint: {count}\n" in summary, summary
 assert summary.count("Carried forward: 0\n") == count, summary
@@ -96,3 +106,24 @@ reports = json.loads(PROGRESS.read_text())["reports"]
 history = [{**reports[at % len(reports)], "id": f"old-{at}"} for at in range(3000)]
 PROGRESS.write_text(json.dumps({"reports": history}))
 assert f"Attempts: {3000 + count}\n" in play(every_exercise + "q")
+
+# The largest set has 14 exercises, each with five starts that take 50 steps.
+starts = [f"start n = 12, total = {total}, other = -9999" for total in (-9000, -7, 0, 100, 9000)]
+code = [
+    "while n > 0",
+    "  if total mod 3 == n mod 2",
+    "    total = total + n * 3",
+    "  else",
+    "    other = other div -2",
+    "  n = n - 1",
+    "total = total + other",
+]
+titles = [f"Countdown {number}" for number in range(14)]
+lines = [line for title in titles for line in (f"exercise {title}", *starts, *code)]
+Path("largest.txt").write_text("\n".join(["set Largest", *lines]))
+keys = "".join(f"{letter}{keys_for(start, *code)}q" for letter in LETTERS[:14] for start in starts)
+PROGRESS.unlink()
+SUMMARY.unlink()
+summary = play(keys + "q", "--set", "largest.txt")
+assert "Attempts: 70\nLargest: 14 of 14 finished\n" in summary, summary[:600]
+assert summary.count("Steps: 50 (real run: 50)\n  Right cells: 201\n") == 70, summary[:600]
