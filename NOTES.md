@@ -60,5 +60,5 @@
 - A run's fault quotes the line that can't be worked out, but no value or step. Working may outgrow a cell if what's stored fits, unless it outgrows 64 bits.
 - `--check` ignores a name and `--folder`, and can't be given with `--set`.
 - Recorded attempts at an exercise take its starts in turn, whether or not they were finished. The menu's score is the best from any start.
-- The menu has the set's name under its heading.
+- The menu has the set's name under its heading. On the smallest screen, an exercise with seven lines of code has its title only in the menu.
 - Sets are known by their names. One counts as opened once the screen opens, and "first" and "last" go by when that was saved. A copy that's still running with an older file doesn't undo a later opening.

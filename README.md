@@ -3,7 +3,7 @@
 A practice grid for narrow terminals. A student reads a few lines of pseudocode, and predicts which
 line runs next and what each variable becomes. Every cell is marked as right (✓), a fresh mistake
 (✗), or carried forward from an earlier mistake (~), which costs nothing more. It recognizes 19
-slips, has 14 exercises, and saves a summary for the tutor.
+slips, has 14 exercises, opens a tutor's own, and saves a summary for the tutor.
 
     Adding up
     1  while i < 3
@@ -36,6 +36,7 @@ Build it with `stet build`, and give it your name. It needs 30 columns and 18 ro
 
     tmp/main Amina Otieno
     tmp/main Amina Otieno --folder class
+    tmp/main Amina Otieno --set week3.txt
 
 The tutor's summary is `trace-results/amina_otieno.txt`, or the same name in the folder that you
 choose. It lists each attempt's mistakes, slips and hints, and is made from the `.json` file beside
@@ -52,19 +53,48 @@ it. Both are saved after every row.
 | `k` and `j`, or Up and Down | Look back at the marked rows |
 | `q` | Goes to the menu, and from there quits |
 
-## Adding an exercise
-Put a file in exercises/, list its outcome in src/exercises.tests, and build again. It has a title,
-the starting values, and code whose blocks are indented by two spaces:
+## Setting your own exercises
+A tutor can send a set as a UTF-8 text file. With `--set`, the menu has its exercises in place of the
+built-in ones.
 
-    Countdown
-    start n = 3, done = 0
-    while n > 0
-      n = n - 1
-    done = 1
+    set Week 3
+
+    exercise Doubling
+    start n = 3, go = 0
+    start n = 5, go = 0
+    while n < 5
+      n = n * 2
+      go = go + 1
+
+    exercise Countdown
+    start x = 2, y = 7
+    x = y
 
 The code has `=`, `if`, `else` and `while`, the operators `+ - * div mod`, and the comparisons
-`< <= > >= == !=`, with a space between words. To fit the screen, keep to seven lines and three
-variables of up to five letters.
+`< <= > >= == !=`, with a space between words. Blocks are indented by two spaces. Blank lines, extra
+spaces between or after words, Windows line endings and a byte order mark mean nothing.
+
+- A set has 1 to 14 exercises, with different titles. Its name and each title are printable, and 1
+  to 17 columns wide.
+- An exercise has 1 to 5 `start` lines, with the same 1 to 3 variables in the same order.
+- A variable is 1 to 5 letters from a to z, and none of `if else while div mod set start line end`.
+- Code is 1 to 7 lines, counting `else`, each within 27 columns with its indent.
+- From every start, the run ends within 50 steps. It never divides by zero, or stores a value
+  outside -9999 to 9999.
+
+`tmp/main --check week3.txt` prints "Week 3 is ready.", and gives no answers. If the file has faults,
+both `--check` and `--set` give each faulty exercise's first as `FILE:LINE: reason`, save nothing and
+exit with 1.
+
+A student's attempts take an exercise's starts in turn, and the menu shows the best from any of them.
+If you change a set's name, or an exercise's title, starts or code, that exercise begins again with
+no score. The student's one summary keeps every attempt, with its set and its start, and says "Since
+changed or removed" if the set as last opened lacks that exercise. Each set has a line such as "Week
+3: 1 of 2 finished", while "Exercises finished" and "With no mistake or hint" are about the built-in
+exercises.
+
+To add a built-in exercise, put a file in exercises/ with a title, one `start` line and the code,
+within the same limits. List its outcome in src/exercises.tests, and build again.
 
 ## What's proved
 These are proved in terms of the program's own way of running pseudocode. That is only tested, by
@@ -126,7 +156,21 @@ return, and don't rule out a panic.
   `e` is a fresh mistake never gives an exercise a score, or a better one. That any other `e`
   finishes, and that "Exercises finished" counts those with a score, are only tested.
 
+**A tutor's set**
+- In a set that's accepted, the real run ends within 50 steps from every start, with an answer for
+  every cell. That holds because each run is tried as the file is read. A run that does so is never
+  a fault.
+- An attempt is recorded under its own exercise, and never gives another a score, or a better one.
+  A set's exercise is never a built-in one. That what's recorded changes just when the set's name,
+  title, starts or code do is only tested.
+- An attempt that's picked up keeps its start. That new ones take the starts in turn is only tested.
+- Opening a set keeps every attempt, every other set and the order in which they were first opened.
+- A set's attempt has its set and its start in the summary, and "Since changed or removed" if the
+  set as last opened lacks its exercise. That it doesn't otherwise is only tested.
+
 ## What's only tested
+- Reading a set's file, its other limits, and each fault's line and words. That an accepted set fits
+  the smallest screen is tried on sets at the limits, with every hint.
 - The keys, turning them into a row and handing it to the marking, the explanations, and what's
   drawn. After each row of each real run, every line and slip is tried on the smallest screen. Drawn
   attempts compare the marks and hints on the screen with the summary.
