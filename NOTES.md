@@ -1,7 +1,7 @@
 # Notes
 
 ## Open questions
-- **Should two copies that one student runs at once share their turns?** Each copy counts the attempts that were saved when it began, and its own, so both may give the same start. Every attempt is kept, and the next run counts them all.
+None.
 
 ## Rules that must always hold
 1. If I fill in what the program really does, I'm never marked wrong.
@@ -18,12 +18,15 @@
 12. My score for an exercise only ever comes from attempts at that very exercise.
 13. If a set is accepted, I can read all of it on the smallest screen, and finish each exercise from each start with no mistake.
 14. Whichever set I open, or none, my summary keeps every attempt.
+15. A sum that I'm shown for a wrong value uses the numbers that my cell was marked from, and comes to the value that I'm told was due.
 
 ## Other rules
 - Each test of an `if` or a `while` is a step. An `else` isn't, and has no number.
 - `div` rounds down, and `mod` has the divisor's sign.
 - A cell holds -9999 to 9999, which is what fits three variables in 30 columns. What can't be an answer, such as a line that doesn't exist, is refused and costs nothing. Any of `. , / + * % =` stays in its cell, which is refused until that's erased.
 - A row is marked as a whole, and can't be changed afterward. Its explanation gives what was due in that row, but never the values of a wrong line, or how the row's test comes out.
+- If the variable that a row's line assigns is marked ✗, and the line isn't, the explanation has the sum, unless the right side is one name or one number. It starts a line just before "The row above gives", and is written as a hint writes it, from the student's own row above as typed, even if they went on from a corrected one. It isn't a hint, and changes no mark, slip or count.
+- A message is never cut short. If a sum takes it past six rows, it takes the table's rows down to two, and then the title's. If that's too few, its sentences are run together, though the sum still starts a line. After that the keys give way, and then the question. The warning that saving failed always stays, if need be in place of the table's heading.
 - A corrected row is the typed row, on the same line, with each value that was marked ✗ put right. The next row may go on from the last one as typed or as corrected, even if its line was wrong. After a wrong line, it may also go on from the row before, as typed, or from the row that follows that one. The row that follows its corrected form only takes the step again, and can't be gone on from without typing it.
 - Those may be mixed, cell by cell. But if the row just after a wrong line is exactly what one slip makes of it, only the row as typed counts, so the slip is a fresh mistake. That doesn't apply to the line that the student was told was next, to a step that's taken again, or to a row that follows as a whole from one that they may go on from.
 - If the row just after a wrong line is exactly a row that was due, in its line and every value, it takes that step again. It and the rows below are compared with the real run as if the wrong row had never been typed, each time that happens. The wrong row stays in the table and the summary, with its number, its marks and its cost.
@@ -60,5 +63,6 @@
 - A run's fault quotes the line that can't be worked out, but no value or step. Working may outgrow a cell if what's stored fits, unless it outgrows 64 bits.
 - `--check` ignores a name and `--folder`, and can't be given with `--set`.
 - Recorded attempts at an exercise take its starts in turn, whether or not they were finished. The menu's score is the best from any start.
+- Two copies that one student runs at once may give the same start, since each counts the attempts that were saved when it began, and its own. The next run counts them all.
 - The menu has the set's name under its heading. On the smallest screen, an exercise with seven lines of code has its title only in the menu.
 - Sets are known by their names. One counts as opened once the screen opens, and "first" and "last" go by when that was saved. A copy that's still running with an older file doesn't undo a later opening.
