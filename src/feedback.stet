@@ -1,11 +1,13 @@
 // What a student is told about a row that has been marked. It never says how a test on that row
 // came out, since that's the next row's answer.
+import ./hints
 import ./program { Program, end_row }
 import ./sheet { MarkedRow, Sheet }
 
 const invitation = "The real run is over by now, so you may also type e."
 
-// Returns a few short paragraphs, which take at most six rows of the narrowest screen.
+// Returns a few short paragraphs. Without a sum, they take at most six rows of the narrowest
+// screen.
 pub fn on_row(sheet: Sheet, at: Size) -> List<Text> {
   require at < sheet.rows.size
 
@@ -29,6 +31,15 @@ pub fn on_row(sheet: Sheet, at: Size) -> List<Text> {
   if is_latest and sheet.basis.has_way_out(sheet.program) { told.push(invitation) }
 
   told
+}
+
+// Returns the same words in at most eight rows of the narrowest screen. Only a sum starts a line.
+pub fn run_together(sheet: Sheet, at: Size) -> Text {
+  require at < sheet.rows.size
+
+  told = on_row(sheet, at).join(" ")
+  sum = sum_behind(sheet.program, sheet.rows[at]) else return told
+  told.replace(" {sum}", "\n{sum}")
 }
 
 fn on_sound_row(program: Program, row: MarkedRow) -> Text {
@@ -86,8 +97,21 @@ fn on_values(sheet: Sheet, at: Size) -> List<Text> {
     ["✗ That isn't what it gives."]
   }
 
+  if sum_behind(sheet.program, row) is some(sum) { told.push(sum) }
   told.push("The row above gives {corrections.join(", ")}.")
   told
+}
+
+// Works out the value that a row's line assigns, if that's a fresh mistake and takes any working.
+fn sum_behind(program: Program, row: MarkedRow) -> Text? {
+  if row.marks.line == :fresh { return none }
+  :line(number) = row.typed.place else return none
+  :assign(assignment) = program.line(number).action else return none
+  if row.marks.values[assignment.variable] != :fresh or assignment.value.rest.is_empty() {
+    return none
+  }
+
+  hints.worked_out(assignment.value, row.above.values, row.due_value(program, assignment.variable))
 }
 
 // It's put as a question, since a student can reach the same answer some other way.

@@ -13,9 +13,14 @@ const step_width = 3
 const step_and_line_width = 8
 const value_width = 6
 
-// The rows below the table: six for a message, one for the question and one for the keys.
+// The rows that are kept for a message. Only one with a sum may need more.
 const message_height = 6
-const footer_height = message_height + 2
+
+// The table needs the row that's being typed and the row above that.
+const min_table_rows = 2
+
+// The table's heading, the question and the keys have a row each.
+const label_rows = 3
 
 const bold = Style { bold: true }
 const dim = Style { dim: true }
@@ -35,13 +40,20 @@ table look(mark: Mark) -> (Str, Style) {
   :fresh   => ("✗", Style { color: :red, bold: true })
 }
 
-pub fn show(attempt: Attempt, screen_height: Size, has_save_failed: Bool) {
+pub fn show(attempt: Attempt, screen_width: Size, screen_height: Size, has_save_failed: Bool) {
   program = attempt.sheet.program
   code = listing(program, marked_line(attempt))
 
-  // The table needs its heading, the row that's being typed and the row above that.
-  var room = screen_height - code.size - footer_height - 1
-  if room > 2 {
+  // The code, two rows of the table and the whole message always show. If that leaves too little
+  // for the labels, the keys give way, and then the question. A warning outranks even the heading.
+  below_code = screen_height - code.size
+  told = message(attempt, screen_width, below_code - min_table_rows - label_rows)
+  told_height = height_of(told, screen_width)
+  spare = below_code - min_table_rows - told_height
+  labels = if has_save_failed { spare - 1 } else { spare }
+
+  var room = max(below_code - label_rows - max(told_height, message_height), min_table_rows)
+  if room > min_table_rows {
     ui.label(attempt.exercise.title, style: bold)
     room -= 1
   }
@@ -49,17 +61,23 @@ pub fn show(attempt: Attempt, screen_height: Size, has_save_failed: Bool) {
   for line in code { ui.styled_text([line], wraps: false) }
   has_gaps = room >= 8
   if has_gaps { ui.label("") }
-  ui.label(heading(program), style: Style { bold: true, underline: true })
+  if labels >= 1 {
+    ui.label(heading(program), style: Style { bold: true, underline: true })
+  }
+
   for row in table_rows(attempt, if has_gaps { room - 2 } else { room }) {
     ui.styled_text(row, wraps: false)
   }
 
   if has_gaps { ui.label("") }
-  ui.label(question(attempt), style: Style { color: :cyan, bold: true })
-  ui.column(height: :fill, () => ui.text(message(attempt)))
+  if labels >= 2 {
+    ui.label(question(attempt), style: Style { color: :cyan, bold: true })
+  }
+
+  ui.column(height: :fill, () => ui.text(told))
   if has_save_failed {
     ui.label("NOT SAVED. q shows why", style: Style { color: :red, bold: true })
-  } else {
+  } else if labels >= 3 {
     ui.label(keys(attempt), style: dim)
   }
 }
@@ -188,11 +206,17 @@ fn result(sheet: Sheet) -> Text {
   "Done: {mistakes.with_noun("mistake", "mistakes")}, {sheet.count(:carried)} carried"
 }
 
-fn message(attempt: Attempt) -> Text {
+// A row's explanation is run together if it would otherwise take more than `room` rows.
+fn message(attempt: Attempt, width: Size, room: Int) -> Text {
   if attempt.notice is some(notice) { return notice_text(notice) }
   if attempt.sheet.rows.is_empty() { return introduction }
-  feedback.on_row(attempt.sheet, attempt.reviewed else (attempt.sheet.rows.size - 1)).join("\n")
+
+  at = attempt.reviewed else (attempt.sheet.rows.size - 1)
+  told = feedback.on_row(attempt.sheet, at).join("\n")
+  if height_of(told, width) <= room { told } else { feedback.run_together(attempt.sheet, at) }
 }
+
+fn height_of(text: Str, width: Size) -> Size { tui.wrap([Run { text }], width).size }
 
 fn notice_text(notice: Notice) -> Text {
   match notice {

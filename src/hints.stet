@@ -169,11 +169,16 @@ pub fn Hint.words(self, level: Level, names: [Text], above: [Value]) -> Text {
     (:left_alone, _) => "Only the name left of = changes, and it isn't this one."
     (:assigned(expression, _), :nudge) => "Work out {written(expression, operand => named(operand, names))} from the row above.{reminder(expression)}"
     (:assigned(expression, value), :answer) => {
-      sum = filled_in(expression, above)
-      number = value else return no_answer(sum)
-      if expression.rest.is_empty() { "It becomes {number}." } else { "{sum} is {number}." }
+      number = value else return no_answer(filled_in(expression, above))
+      if expression.rest.is_empty() { return "It becomes {number}." }
+      worked_out(expression, above, number)
     }
   }
+}
+
+// Writes a sum with numbers in place of its names, and then its answer.
+pub fn worked_out(expression: Expression, values: [Value], answer: Value) -> Text {
+  "{filled_in(expression, values)} is {answer}."
 }
 
 fn going_to(place: Place) -> Text {

@@ -19,7 +19,7 @@ pub fn show(edit app: App, now: Moment) {
     if columns < min_columns or rows < min_rows {
       too_small()
     } else if app.is_open {
-      exercise(edit app, rows)
+      exercise(edit app, columns, rows)
     } else {
       menu(edit app, now)
     }
@@ -34,8 +34,8 @@ fn too_small() {
   if ui.is_pressed(:char('q')) { ui.quit() }
 }
 
-fn exercise(edit app: App, rows: Size) {
-  grid.show(app.current(), rows, app.save_problem is not none)
+fn exercise(edit app: App, columns: Size, rows: Size) {
+  grid.show(app.current(), columns, rows, app.save_problem is not none)
   if ui.is_pressed(:char('q')) or ui.is_pressed(:escape) { app.close() }
   ui.on_event(event => {
     app.handle(input_for(event) else return false)

@@ -617,3 +617,179 @@ test "the hints on any long line fit, with the widest values" (choices: List<u8>
     for _ in 0..2 { _ = whole_screen_after(edit app, 0, "h") }
   }
 }
+
+// Returns the rows between the question and the keys.
+fn message_on(screen: Str) -> Text {
+  lines = screen.lines()
+  question = lines.find_where(line => line.starts_with("Which") or line.starts_with("Looking"))
+    else lines.find_where(line => line.starts_with("Done"))
+  lines[(question else panic("there's no question")) + 1..lines.size - 1].join("\n").trim()
+}
+
+fn message_after(keys: Str) -> Text { message_on(screen_after(keys, (100, 24))) }
+
+const wrong_answer = "✗ That isn't what it gives."
+const carry_on = "Carry on from your own row."
+
+test "a wrong value's sum has a line of its own" {
+  expect message_on(screen_after("d1 3 75 200 ")) == """
+    ✗ That isn't what it gives.
+    10 + 3 * 20 is 70.
+    The row above gives cost=70.
+    Carry on from your own row.
+    """
+}
+
+test "a sum is there when looking back, even after the end, and isn't counted as a hint" {
+  var keys = "d" + "1 3 75 200 " + "2 3 75 120 "
+  second = "{wrong_answer}\n200 - 75 is 125.\nThe row above gives cash=125."
+  expect message_after(keys) == "{second}\n{carry_on}"
+  for row in ["3 4 75 120 ", "4 4 90 120 ", "e "] {
+    keys += row
+    expect not message_after(keys).contains(" is ")
+  }
+
+  expect table_after(keys) == "1✓ 3✓ 75✗ 200✓, 2✓ 3✓ 75~ 120✗, 3✓ 4✓ 75~ 120~, 4✓ 4✓ 90✓ 120~, end✓"
+  expect message_after("{keys}kkkk") == second
+  expect message_after("{keys}kkkkk")
+    == "{wrong_answer}\n10 + 3 * 20 is 70.\nThe row above gives cost=70."
+  expect summary_after("{keys}kkkkk").contains("Hints: 0\n  Fresh mistakes: 2\n")
+}
+
+test "a named slip has its sum after its lesson" {
+  expect message_after("d1 3 75 200 e q" + "d1 3 260 200 ") == """
+    ✗ Left to right?
+    *, div and mod come before + and -.
+    10 + 3 * 20 is 70.
+    The row above gives cost=70.
+    Carry on from your own row.
+    """
+}
+
+test "a sum has its negative numbers in brackets" {
+  keys = "m" + "1 3 0 2 3 0 4 3 -3 5 2 -3 1 2 -3 2 2 -3 " + "3 2 -5 "
+  expect table_after(keys).ends_with("3✓ 2✓ -5✗")
+  expect screen_after(keys).contains("\n(-3) + 2 is -1.\nThe row above gives score=-1.\n")
+}
+
+test "a sum goes on from a step that was taken again" {
+  keys = "d" + "2 3 50 150 " + "1 3 70 200 " + "2 3 70 140 "
+  expect table_after(keys) == "2✗ 3✓ 50~ 150~, 1✓ 3✓ 70✓ 200✓, 2✓ 3✓ 70✓ 140✗"
+  expect screen_after(keys).contains("\n200 - 70 is 130.\n")
+}
+
+test "a copy, a variable that's left alone and a wrong line have no sum" {
+  expect message_after("a1 3 3 ")
+    == "✗ Reversed assignment?\nThe name left of = is the one that changes.\nThe row above gives a=8, b=8.\n{carry_on}"
+  expect message_after("e1 28 4 0 ") == "{wrong_answer}\nThe row above gives eggs=29.\n{carry_on}"
+  expect message_after("h2 1 0 ")
+    == "✗ Test left out?\nEvery test is a step of its own.\nLine 1 was next.\n✗ The values don't follow.\n{carry_on}"
+}
+
+test "a tutor's exercise has its sums too" {
+  var app = app_with_set(week_3)
+  play(edit app, 0, "1 3 0 2 7 1 ")
+  expect message_on(draw(edit app, (30, 18)))
+    == "{wrong_answer}\n3 * 2 is 6.\nThe row above gives n=6, go=0.\n{carry_on}"
+}
+
+// Returns an attempt in which the first row has the widest values, and the second has line 2.
+fn app_at_line(line: Str, code_size: Size, typed: Str) -> App {
+  code = "b = 1\n{line}\n" + "b = 2\n".repeat(code_size - 2)
+  var app = app_with_set("set S\nexercise Title\nstart aaaa = 1, b = 1, ccccc = 1\n{code}")
+  play(edit app, 0, "1 -9999 -9999 -9999 2 {typed} ")
+  app
+}
+
+// Taking this mod for div gives a message of nine rows, which is the most that there can be.
+fn app_with_longest_message(code_size: Size) -> App {
+  app_at_line("aaaa = b + b + b mod b - b", code_size, "-9998 -9999 -9999")
+}
+
+test "a long message takes the table's spare rows, and then the title's" {
+  var app = app_with_longest_message(4)
+  expect draw(edit app, (30, 19)).starts_with("Title\n")
+  expect draw(edit app, (30, 18)) == """
+    1  b = 1
+    2> aaaa = b + b + b mod b - b
+    3  b = 2
+    4  b = 2
+        line   aaaa      b  ccccc
+      2    2✓ -9998✗ -9999~ -9999~
+      3     _     .      .      .
+    Which line runs next?
+    ✗ Div and mod mixed up?
+    div is how many fit, mod is
+    what's left.
+    (-9999) + (-9999) + (-9999)
+    mod (-9999) - (-9999) is
+    -9999.
+    The row above gives
+    aaaa=-9999.
+    Carry on from your own row.
+    e end  h hint  k up  q menu
+    """
+}
+
+test "a message that's still too long is run together, but its sum starts a line" {
+  var app = app_at_line("aaaa = b div 10", 7, "1 -9999 -9999")
+  expect draw(edit app, (30, 18)).ends_with("""
+    Which line runs next?
+    ✗ Div and mod mixed up? div is
+    how many fit, mod is what's
+    left.
+    (-9999) div 10 is -1000. The
+    row above gives aaaa=-1000.
+    Carry on from your own row.
+    e end  h hint  k up  q menu
+    """)
+}
+
+test "then the keys give way, then the question, and to a warning the heading" {
+  (code_size, has_save_failed, labels) = each(
+    (5, false, "line   aaaa, Which line, q menu"),
+    (6, false, "line   aaaa, Which line"),
+    (7, false, "line   aaaa"),
+    (5, true, "line   aaaa, Which line, NOT SAVED"),
+    (6, true, "line   aaaa, NOT SAVED"),
+    (7, true, "NOT SAVED"),
+  )
+  var app = app_with_longest_message(code_size)
+  if has_save_failed { app.save_problem = "the disk is full" }
+  _ = whole_screen_after(edit app, 0, "")
+  screen = draw(edit app, (30, 18))
+  shown = ["line   aaaa", "Which line", "q menu", "NOT SAVED"].filter(text => screen.contains(text))
+  expect shown.join(", ") == labels
+  expect screen.contains("  2    2✓ -9998✗ -9999~ -9999~\n  3     _     .      .      .\n")
+}
+
+test "any long line's sum fits, with any slip, as the next row is typed and looking back" (
+  choices: List<u8>,
+  choice: u8,
+  has_save_failed: Bool,
+) {
+  name = ["a", "bb", "ccccc"][choice % 3]
+  line = filled_line("{name} = a", choices + [0, 1, 0, 1, 0])
+  code = "a = 1\n{line}\n" + "a = 1\n".repeat(2 + choice / 3 % 4)
+  var app = app_with_set("set S\nexercise E\nstart a = 2, bb = 1, ccccc = 1\n{code}")
+  play(edit app, 0, "1 -1000 -1001 -1234 ")
+  if has_save_failed { app.save_problem = "the disk is full" }
+  sheet = copy app.current().sheet
+  slipped = ValueSlip.all.filter_map(
+    slip => slip.apply(sheet.program, sheet.program.start_row(), sheet.basis.own, 2)
+  )
+  for values in slipped + [[-9999, -9999, -9999]] {
+    typed = Row { place: :line(2), values }
+    var tried = copy app
+    for keys in [keys_for(typed).replace("\r", " "), "3 "] {
+      screen = whole_screen_after(edit tried, 0, keys)
+      expect screen.contains(" 2 2✓ {typed.values[0]}") and screen.contains(" _ . .")
+      expect screen.contains("NOT SAVED") == has_save_failed
+    }
+
+    tried.handle(:up)
+    screen = unwrapped(draw(edit tried, (min_columns, min_rows)))
+    expect screen.contains(" -1234✗ >2 2✓ ") and not screen.contains("…")
+    expect screen.contains(feedback.on_row(tried.current().sheet, 1).join(" "))
+  }
+}
