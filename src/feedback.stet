@@ -1,7 +1,7 @@
 // What a student is told about a row that has been marked. It never says how a test on that row
 // came out, since that's the next row's answer.
 import ./hints
-import ./program { Program, end_row }
+import ./program { Program, Row, end_row }
 import ./sheet { MarkedRow, Sheet }
 
 const invitation = "The real run is over by now, so you may also type e."
@@ -18,6 +18,9 @@ pub fn on_row(sheet: Sheet, at: Size) -> List<Text> {
       and not sheet.is_finished()
       and sheet.rows[at].marks.count(:fresh) == 0
       and sheet.basis.has_way_out(sheet.program))
+
+  // A row's sum is there whether or not it's the last row, and whether or not the table is over.
+  claim if sum_behind(sheet.program, sheet.rows[at]) is some(sum) { result.has(sum) }
 
   row = sheet.rows[at]
   is_latest = at + 1 == sheet.rows.size and not sheet.is_finished()
@@ -83,6 +86,9 @@ fn on_line(sheet: Sheet, at: Size) -> List<Text> {
 fn on_values(sheet: Sheet, at: Size) -> List<Text> {
   require at < sheet.rows.size
 
+  claim not result.has(invitation)
+  claim if sum_behind(sheet.program, sheet.rows[at]) is some(sum) { result[result.size - 2] == sum }
+
   row = sheet.rows[at]
   var corrections = List<Text>()
   for variable, mark in row.marks.values {
@@ -104,6 +110,25 @@ fn on_values(sheet: Sheet, at: Size) -> List<Text> {
 
 // Works out the value that a row's line assigns, if that's a fresh mistake and takes any working.
 fn sum_behind(program: Program, row: MarkedRow) -> Text? {
+  claim (result is not none)
+    == (row.marks.line != :fresh
+      and row.typed.place is :line(number)
+      and program.line(number).action is :assign(assignment)
+      and row.marks.values.get(assignment.variable) == :fresh
+      and assignment.value.rest.size > 0)
+
+  // It's written from the numbers that the cell was marked from, and they give what was due.
+  claim if result is some(sum) {
+    row.typed.place is :line(number)
+      and program.line(number).action is :assign(assignment)
+      and assignment.value.evaluate(row.above.values) == row.due_value(program, assignment.variable)
+      and sum == hints.worked_out(
+        assignment.value,
+        row.above.values,
+        row.due_value(program, assignment.variable),
+      )
+  }
+
   if row.marks.line == :fresh { return none }
   :line(number) = row.typed.place else return none
   :assign(assignment) = program.line(number).action else return none
@@ -127,4 +152,20 @@ pub fn invitation_is_free(sheet: Sheet, at: Size) -> Bool {
   var ended = copy sheet
   ended.add(end_row())
   ended.count(:fresh) == sheet.count(:fresh)
+}
+
+// Nothing calls this. It claims that a sum is always worked from the row that the student typed
+// just above, and never comes to the value that they were marked wrong for.
+pub fn sum_is_from_own_row(sheet: Sheet, typed: Row) -> Bool {
+  claim result
+
+  var later = copy sheet
+  later.add(typed)
+  row = later.rows[sheet.rows.size]
+  if sum_behind(sheet.program, row) is none { return true }
+
+  row.above == sheet.basis.own
+    and typed.place is :line(number)
+    and sheet.program.line(number).action is :assign(assignment)
+    and assignment.value.evaluate(sheet.basis.own.values) != typed.values[assignment.variable]
 }

@@ -178,6 +178,8 @@ pub fn Hint.words(self, level: Level, names: [Text], above: [Value]) -> Text {
 
 // Writes a sum with numbers in place of its names, and then its answer.
 pub fn worked_out(expression: Expression, values: [Value], answer: Value) -> Text {
+  claim result.ends_with(" is {answer}.")
+
   "{filled_in(expression, values)} is {answer}."
 }
 
