@@ -33,6 +33,8 @@ fn main() {
   wait_for(terminal, edit screen, "Reversed assignment?")
   terminal.add("2\r\r5\r3\r8\r\re\r".bytes)
   wait_for(terminal, edit screen, "Done: 2 mistakes, 2 carried")
+  terminal.add("qd1\r3\r75\r200\r".bytes)
+  wait_for(terminal, edit screen, "10 + 3 * 20 is 70.")
   terminal.add("qq".bytes)
 
   // Read to the end, since it can't end while the terminal's buffer is full.
