@@ -21,6 +21,14 @@ slips, has 14 exercises, opens a tutor's own, and saves a summary for the tutor.
     Line 4 was next.
     Carry on from your own row.
 
+When the value that a line assigns is wrong, the message shows the sum, with the numbers from the
+student's own row above. It's there when they look back too, and isn't counted as a hint.
+
+    ✗ That isn't what it gives.
+    10 + 3 * 20 is 70.
+    The row above gives cost=70.
+    Carry on from your own row.
+
 After a wrong line, a student may carry on from it, as typed or with its ✗ values put right. Or they
 may take the step again, by typing exactly what follows from the row before it, as typed or as
 corrected. If a mistake makes a loop endless or very long, `e` leaves it at no cost once the real
@@ -125,6 +133,15 @@ return, and don't rule out a panic.
   or all of the row's typed values. That holds because each slip is tried before it's named. That a
   slip does what its name says, that it's found, and that the screen gives that name are only tested.
 
+**The sum behind a wrong value**
+- A row has a sum just when the variable that its line assigns is a fresh mistake, the line isn't,
+  and the right side is more than one name or number. It's in that row's message, even when looking
+  back, and after the end.
+- It's made from the row that the cell was marked from, which is the one that the student typed just
+  above, or the start. It comes to what was due, and never to what they typed. How its numbers are
+  written, that "The row above gives" follows with the same value, and that other messages have no
+  sum are only tested.
+
 **The way out**
 - It's open exactly when the student is out of step, the real run is over, and their own run
   wouldn't end within 20 steps.
@@ -171,6 +188,8 @@ return, and don't rule out a panic.
 ## What's only tested
 - Reading a set's file, its other limits, and each fault's line and words. That an accepted set fits
   the smallest screen is tried on sets at the limits, with every hint.
+- That a message with a sum is never cut short. That's tried on drawn long lines, with wide values
+  and each slip. NOTES.md says what gives way to it on a small screen.
 - The keys, turning them into a row and handing it to the marking, the explanations, and what's
   drawn. After each row of each real run, every line and slip is tried on the smallest screen. Drawn
   attempts compare the marks and hints on the screen with the summary.
