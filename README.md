@@ -105,30 +105,30 @@ To add a built-in exercise, put a file in exercises/ with a title, one `start` l
 within the same limits. List its outcome in src/exercises.tests, and build again.
 
 ## What's proved
-These are proved in terms of the program's own way of running pseudocode. That is only tested, by
-hand-worked examples and by comparing every exercise with Python. The proofs cover calls that
-return, and don't rule out a panic.
+The *real run* is the table that the code really gives. A student is *in step* while their lines are
+its lines. A *corrected* row is a typed one with its ✗ values put right.
+
+Three gaps apply to all of these rules. They rest on the program's own way of running pseudocode,
+which is only tested, by hand-worked examples and by comparing every built-in exercise with Python.
+They leave out reading the keys and drawing the screen. And they don't rule out a panic.
 
 **Marking**
-- The real run's next row is marked right, and a cell is only marked right if it's in that row. But
-  once the student's lines have left the real run's, a cell also has to follow from their own table,
-  or be in a whole real row other than the end. A step that's taken again is compared with the real
-  run as it stood before the wrong line.
-- The real run moves on one row for each of the student's. They stay in step for as long as their
-  lines are its lines, and are back in step just when they type a whole real row other than the end.
-- After a wrong line, a step is taken again by exactly what follows from the row before, as typed
-  or as corrected. It gets the marks that it would have had the first time, and leaves the rows below
-  to be marked in the same way. No other row takes a step again, and the wrong row keeps its marks.
-- A cell that follows from the student's last row is never a fresh mistake, and a whole row that
-  follows from a mended form of it costs nothing. After wrong values, on any line, one form has just
-  those values put right. After a wrong line, two more are the row before it, as typed, and the row
-  that follows that one.
-- A single cell that follows from a mended form is free too, unless its row is taken for a new slip
-  just after a wrong line. Which rows those are, and that they're charged, is only tested.
-- A cell is only carried forward if it follows from one of those, if the last row leaves it with no
-  answer, or if it's an `e` that takes the way out of a long loop. For a step that's taken again,
-  the last row is the one before the wrong line.
-- A table has no mistakes for exactly as long as it's the real trace.
+- The real run moves on one row for each of the student's. A student who has left its lines is back
+  in step just when they type a whole real row other than the end.
+- In step, a cell is marked right just when it's in the real run's next row. Out of step, it also has
+  to follow from the student's own table, or be in a row that puts them back in step.
+- After a wrong line, a student takes the step again by typing exactly what follows from the row
+  before, as typed or as corrected. That row and those below are marked as if the wrong one had never
+  been typed. No other row takes a step again, and the wrong row keeps its marks.
+- A cell that follows from the student's last row is never a fresh mistake.
+- After a mistake, a whole row also costs nothing if it follows from the corrected row. After a wrong
+  line, so does one that follows from the row before it, as typed, or from the row that should have
+  come after that.
+- A single cell that follows from one of those rows is free too, unless its row is taken for a new
+  slip just after a wrong line. Which rows those are, and that they're charged, is only tested.
+- Nothing else is carried forward, except a cell that the last row leaves with no answer, and an `e`
+  that takes the way out of a long loop.
+- A table has no mistakes for exactly as long as it's the real run.
 - A slip is only named for a fresh mistake, and only if applying it gives exactly the typed line,
   or all of the row's typed values. That holds because each slip is tried before it's named. That a
   slip does what its name says, that it's found, and that the screen gives that name are only tested.
@@ -136,13 +136,13 @@ return, and don't rule out a panic.
 **The sum behind a wrong value**
 - A row has a sum just when the variable that its line assigns is a fresh mistake, the line isn't,
   and the right side is more than one name or number. It's in that row's message, even when looking
-  back, and after the end.
-- It's made from the row that the cell was marked from, which is the one that the student typed just
-  above, or the start. It comes to what was due, and never to what they typed. How its numbers are
-  written, that "The row above gives" follows with the same value, and that other messages have no
-  sum are only tested.
+  back, and after the end. That other messages have no sum is only tested.
+- The answer after "is" is what was due, and never what the student typed. It's worked out from the
+  row that the cell was marked from, which is the one that they typed just above, or the start.
+- It's only tested that the working before "is" shows that row's numbers and the line's operators,
+  and that "The row above gives" follows with the same answer.
 
-**The way out**
+**The way out of a long loop**
 - It's open exactly when the student is out of step, the real run is over, and their own run
   wouldn't end within 20 steps.
 - The invitation is under the last row exactly when the way out is open and that row has no fresh
@@ -166,9 +166,10 @@ return, and don't rule out a panic.
 - When a key changes a report, that report is due to be saved. A save that fails leaves it due.
 - A save writes the new reports, keeps every other attempt that it loaded, and makes the summary
   from the same data. Adding a report never lists an attempt twice.
-- Neither file is written unless the progress file was read, or both were found to be missing.
-- The summary has every attempt, with those counts, each mistake, and each slip at a mistake's step.
-  Its totals, its order and that it says nothing more are only tested.
+- Neither file is written unless the progress file could be opened and read, or both were found to be
+  missing. That one with damaged contents is refused, and not overwritten, is only tested.
+- The summary has every attempt, with those counts, each mistake, and the name of each slip. Which
+  step a slip is listed under, the totals, the order and that it says nothing more are only tested.
 - An exercise's best score is the fewest mistakes in any finished attempt at it. An attempt whose
   `e` is a fresh mistake never gives an exercise a score, or a better one. That any other `e`
   finishes, and that "Exercises finished" counts those with a score, are only tested.
@@ -182,6 +183,7 @@ return, and don't rule out a panic.
   title, starts or code do is only tested.
 - An attempt that's picked up keeps its start. That new ones take the starts in turn is only tested.
 - Opening a set keeps every attempt, every other set and the order in which they were first opened.
+  That a save keeps those sets, as it does the attempts, is only tested.
 - A set's attempt has its set and its start in the summary, and "Since changed or removed" if the
   set as last opened lacks its exercise. That it doesn't otherwise is only tested.
 
