@@ -793,3 +793,33 @@ test "any long line's sum fits, with any slip, as the next row is typed and look
     expect screen.contains(feedback.on_row(tried.current().sheet, 1).join(" "))
   }
 }
+
+const mangoes_from_line_3 = "d" + "3 4 50 200 "
+
+test "a step that's taken again with a slip is marked and explained from the row before" {
+  keys = mangoes_from_line_3 + "1 3 75 200 "
+  expect message_after(keys)
+    == "{wrong_answer}\n10 + 3 * 20 is 70.\nThis step gives cost=70.\n{carry_on}"
+
+  whole = keys + "2 3 70 130 " + "3 4 70 130 " + "4 4 90 130 " + "e "
+  expect table_after(whole)
+    == "3✗ 4~ 50~ 200✓, 1✓ 3✓ 75✗ 200✓, 2✓ 3✓ 70✓ 130✓, 3✓ 4✓ 70✓ 130✓, 4✓ 4✓ 90✓ 130✓, end✓"
+  expect summary_after(whole)
+    .contains("Fresh mistakes: 2\n    Step 1: line 3, not 1\n    Step 2: cost 75, not 70\n")
+  expect summary_after(mangoes_from_line_3 + "1 3 260 200 ")
+    .contains("Step 2: cost 260, not 70\n      Left to right?")
+}
+
+test "a step isn't taken again if that would charge a cell that's otherwise free" {
+  keys = mangoes_from_line_3 + "1 4 95 200 "
+  expect table_after(keys).ends_with(", 1~ 4~ 95✗ 200~")
+  expect message_after(keys)
+    == "{wrong_answer}\n10 + 4 * 20 is 90.\nThe row above gives cost=90.\n{carry_on}"
+  expect table_after(mangoes_from_line_3 + "1 4 90 200 ").ends_with(", 1~ 4~ 90~ 200~")
+}
+
+test "after a step is taken again with a slip, leaving out a later one is a fresh mistake" {
+  keys = "h" + "2 2 0 " + "1 3 1 " + "2 2 0 " + "2 1 0 "
+  expect table_after(keys) == "2✗ 2~ 0✓, 1✓ 3✓ 1✗, 2✓ 2✓ 0✓, 2✗ 1~ 0✓"
+  expect screen_after(keys).contains("✗ Test left out?")
+}
