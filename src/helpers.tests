@@ -50,6 +50,7 @@ pub type Move =
   | rejoin
   | take_step_again
   | take_step_again_as_corrected
+  | miscalculate_again(variable: u8, value: i8)
   | repeat_row
   | run_line(u8)
   | miscalculate(variable: u8, value: i8)
@@ -87,6 +88,8 @@ pub fn row_for(sheet: Sheet, move: Move) -> Row? {
     :take_step_again => traced.step((try sheet.rows.last()).above)
     :take_step_again_as_corrected =>
       traced.step(put_right(traced, try sheet.rows.get(sheet.rows.size - 2)))
+    :miscalculate_again(variable, value) =>
+      with_value(try row_for(sheet, :take_step_again), variable, value)
     :repeat_row => sheet.rows.last()?.typed
     :run_line(choice) => row_at(traced, above, :line(choice % traced.lines.size + 1))
     :miscalculate(variable, value) => with_value(try traced.step(above), variable, value)

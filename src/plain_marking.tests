@@ -56,10 +56,23 @@ fn Table.corrected(self, at: Size) -> Row {
   corrected
 }
 
-fn Table.is_step_taken_again(self, typed: Row) -> Bool {
-  if @marks.last()?.line != :fresh { return false }
+// Returns the table in which `typed` takes the place of a wrong last row, if it takes that step
+// again. `otherwise` has the marks that it gets if it doesn't.
+fn Table.with_step_taken_again(self, typed: Row, otherwise: Marks) -> Table? {
+  if @marks.last()?.line != :fresh { return none }
   before = @rows.size - 2
-  @traced.step(@rows[before]) == typed or @traced.step(@corrected(before)) == typed
+  is_exact = @traced.step(@rows[before]) == typed or @traced.step(@corrected(before)) == typed
+  if not is_exact and @traced.next_place(@rows[before]) != typed.place { return none }
+
+  var again = copy self
+  _ = again.rows.pop()
+  _ = again.marks.pop()
+  marks = again.add(typed)
+  for variable, mark in marks.values {
+    if not is_exact and mark == :fresh and otherwise.values[variable] != :fresh { return none }
+  }
+
+  again
 }
 
 // Lists what each slip makes of the last row.
@@ -99,11 +112,18 @@ fn Table.withholds_hints(self) -> Bool {
 }
 
 fn Table.add(edit self, typed: Row) -> Marks {
-  while @is_step_taken_again(typed) {
-    _ = @rows.pop()
-    _ = @marks.pop()
+  marks = @mark_below(typed)
+  if @with_step_taken_again(typed, marks) is some(again) {
+    self = again
+  } else {
+    @rows.push(typed)
+    @marks.push(marks)
   }
 
+  @marks[@marks.size - 1]
+}
+
+fn Table.mark_below(self, typed: Row) -> Marks {
   real = @real_row(@rows.size)
   lines_up = @keeps_to_real_run() or (typed == real and typed != end_row())
   var points = @starting_points()
@@ -118,8 +138,6 @@ fn Table.add(edit self, typed: Row) -> Marks {
     judge(typed.values[variable], real.values.get(variable), lines_up, answers)
   })
 
-  @rows.push(typed)
-  @marks.push(Marks { line, values })
   Marks { line, values }
 }
 

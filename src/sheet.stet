@@ -160,10 +160,13 @@ fn Sheet.is_new_slip(self, typed: Row) -> Bool {
     }
 }
 
-// Nothing calls this. It claims that a student who takes a step again, exactly, gets the same marks
-// as one who got it right the first time, and has the rows below marked against the same things.
-pub fn retaking_is_like_first_time(sheet: Sheet, wrong: Row, due: Row) -> Bool {
-  require sheet.basis.due_rows(sheet.program).has(due)
+// Nothing calls this. It claims that a student who takes a step again gets the same marks as one
+// who never typed the wrong row, and has the rows below marked against the same things. That goes
+// for a row that was due, and for any on the line that was next, unless it would charge a free
+// cell.
+pub fn retaking_is_like_first_time(sheet: Sheet, wrong: Row, typed: Row) -> Bool {
+  require sheet.basis.due_rows(sheet.program).has(typed)
+    or sheet.program.next_place(sheet.basis.own) == typed.place
 
   claim result
 
@@ -171,8 +174,15 @@ pub fn retaking_is_like_first_time(sheet: Sheet, wrong: Row, due: Row) -> Bool {
   again.add(wrong)
   if again.rows.last()?.marks.line != :fresh { return true }
 
-  again.add(due)
-  first_time.add(due)
+  otherwise = again.basis.mark(sheet.program, typed)
+  first_time.add(typed)
+  would_charge = any variable, mark in first_time.rows[sheet.rows.size].marks.values {
+    mark == :fresh and otherwise.values[variable] != :fresh
+  }
+
+  again.add(typed)
+  if would_charge { return again.rows.last()?.marks == otherwise }
+
   prove first_time.rows.last()?.marks.line != :fresh
   prove first_time.retakes.first() is none and again.retakes.first() is none
   again.rows.last() == first_time.rows.last()

@@ -210,15 +210,41 @@ test "a step that's taken again from any corrected row is like one that was righ
   }
 }
 
-// Compares typing `due` at once with typing it after each wrong line.
-fn expect_like_first_time(sheet: Sheet, due: Row, after: [Move]) {
+test "a step that's taken again with any slip is like one that had that slip at once" (
+  before: List<Move>,
+  variable: u8,
+  value: i8,
+  after: List<Move>,
+) {
+  for exercise in 0..exercises.all.size {
+    sheet = sheet_after(exercise, before)
+    slips = ValueSlip.all.map(slip => Move.slip_in_values(slip))
+    for move in slips + [Move.miscalculate(variable, value), :use_real_value(variable)] {
+      expect_like_first_time(sheet, row_for(sheet, move) else continue, after.first_items(3))
+    }
+  }
+}
+
+// Compares typing a row at once with typing it after each wrong line. It's a row that was due, or
+// one on the line that was next.
+fn expect_like_first_time(sheet: Sheet, typed: Row, after: [Move]) {
   turns = List.filled_by(sheet.program.lines.size, at => Move.run_line(u8(at)))
   for turn in turns + [Move.repeat_row] {
     var first_time = copy sheet, again = copy sheet
     again.add(row_for(sheet, turn) else continue)
     if again.rows[sheet.rows.size].marks.line != :fresh { continue }
 
-    expect_same_marking(edit first_time, edit again, due)
+    otherwise = again.basis.mark(sheet.program, typed)
+    would_charge = any variable, mark in marks_for(sheet, typed).values {
+      mark == :fresh and otherwise.values[variable] != :fresh
+    }
+
+    if would_charge {
+      expect marks_for(again, typed) == otherwise
+      continue
+    }
+
+    expect_same_marking(edit first_time, edit again, typed)
     for move in after {
       if first_time.is_finished() { break }
       expect_same_marking(edit first_time, edit again, row_for(first_time, move) else continue)
@@ -226,6 +252,12 @@ fn expect_like_first_time(sheet: Sheet, due: Row, after: [Move]) {
 
     if not first_time.is_finished() { expect_same_marking(edit first_time, edit again, end_row()) }
   }
+}
+
+fn marks_for(sheet: Sheet, typed: Row) -> Marks {
+  var later = copy sheet
+  later.add(typed)
+  later.rows[sheet.rows.size].marks
 }
 
 fn expect_same_marking(edit one: Sheet, edit other: Sheet, typed: Row) {
