@@ -11,7 +11,7 @@ None.
 5. A hint tells me nothing beyond the one step that follows my own last row.
 6. My tutor's summary says what I really did, and saving never loses an earlier attempt.
 7. I can read and do everything on a narrow phone screen, with the phone's own keyboard.
-8. If I take a step again, exactly, I'm marked from there on just as if I'd got it right the first time.
+8. If I take a step again, even with a slip, I'm marked from there on as if the wrong row had never been typed.
 9. If I'm invited to type `e`, I'm never charged for it.
 10. If I put right the values that were just marked wrong, and go on correctly from there, I don't pay again.
 11. An attempt that ended early never improves my score or my count of finished exercises.
@@ -25,12 +25,13 @@ None.
 - `div` rounds down, and `mod` has the divisor's sign.
 - A cell holds -9999 to 9999, which is what fits three variables in 30 columns. What can't be an answer, such as a line that doesn't exist, is refused and costs nothing. Any of `. , / + * % =` stays in its cell, which is refused until that's erased.
 - A row is marked as a whole, and can't be changed afterward. Its explanation gives what was due in that row, but never the values of a wrong line, or how the row's test comes out.
-- If the variable that a row's line assigns is marked ✗, and the line isn't, the explanation has the sum, unless the right side is one name or one number. It starts a line just before "The row above gives", and is written as a hint writes it, from the student's own row above as typed, even if they went on from a corrected one. It isn't a hint, and changes no mark, slip or count.
+- If the variable that a row's line assigns is marked ✗, and the line isn't, the explanation has the sum, unless the right side is one name or one number. It starts a line just before "The row above gives", and is written as a hint writes it, from the student's own row above as typed, even if they went on from a corrected one. In a step that's taken again, it's from the row before the wrong one. It isn't a hint, and changes no mark, slip or count.
 - A message is never cut short. If a sum takes it past six rows, it takes the table's rows down to two, and then the title's. If that's too few, its sentences are run together, though the sum still starts a line. After that the keys give way, and then the question. The warning that saving failed always stays, if need be in place of the table's heading.
 - A corrected row is the typed row, on the same line, with each value that was marked ✗ put right. The next row may go on from the last one as typed or as corrected, even if its line was wrong. After a wrong line, it may also go on from the row before, as typed, or from the row that follows that one. The row that follows its corrected form only takes the step again, and can't be gone on from without typing it.
 - Those may be mixed, cell by cell. But if the row just after a wrong line is exactly what one slip makes of it, only the row as typed counts, so the slip is a fresh mistake. That doesn't apply to the line that the student was told was next, to a step that's taken again, or to a row that follows as a whole from one that they may go on from.
-- If the row just after a wrong line is exactly a row that was due, in its line and every value, it takes that step again. It and the rows below are compared with the real run as if the wrong row had never been typed, each time that happens. The wrong row stays in the table and the summary, with its number, its marks and its cost.
-- A row was due if it follows from the student's row before the wrong one, as typed or as corrected, even where those lead to different lines. If it was due for several wrong lines running, it takes them all back. Going on from the wrong row's own corrected form doesn't take the step again.
+- If the row just after a wrong line is exactly a row that was due, in its line and every value, it takes that step again. So does any other row on the line that the student was told was next, unless that would put a ✗ on a cell that's otherwise free.
+- A row that takes a step again, and the rows below it, get their marks, slips and sums as if the wrong row had never been typed, each time that happens. Its message says "This step gives" for "The row above gives". The wrong row stays in the table and the summary, with its number, its marks and its cost.
+- A row was due if it follows from the student's row before the wrong one, as typed or as corrected, even where those lead to different lines. A row that takes a step again is judged in the wrong row's place, so by the same rules it may take back a wrong line just above that too. Going on from the wrong row's own corrected form doesn't take the step again.
 - The real run's values are accepted cell by cell while the student's lines have kept to it. After a wrong turn they're only accepted as a whole row, since one cell may match by chance.
 - If a mistake makes a later cell divide by zero or outgrow its range, any answer there is carried forward.
 - Typing `e` always ends the attempt. While the student's lines keep to the real run, or have rejoined it, it's right where the real run ends. Otherwise it's marked like any other line, however many rows have been typed: free if it follows from the row above, as typed or as corrected, and else one mistake. The summary shows how many steps were taken.

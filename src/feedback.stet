@@ -104,7 +104,8 @@ fn on_values(sheet: Sheet, at: Size) -> List<Text> {
   }
 
   if sum_behind(sheet.program, row) is some(sum) { told.push(sum) }
-  told.push("The row above gives {corrections.join(", ")}.")
+  due = corrections.join(", ")
+  told.push(if row.is_retake { "This step gives {due}." } else { "The row above gives {due}." })
   told
 }
 
@@ -155,7 +156,8 @@ pub fn invitation_is_free(sheet: Sheet, at: Size) -> Bool {
 }
 
 // Nothing calls this. It claims that a sum is always worked from the row that the student typed
-// just above, and never comes to the value that they were marked wrong for.
+// just above, unless they took a step again, and never comes to the value that they were marked
+// wrong for.
 pub fn sum_is_from_own_row(sheet: Sheet, typed: Row) -> Bool {
   claim result
 
@@ -164,8 +166,8 @@ pub fn sum_is_from_own_row(sheet: Sheet, typed: Row) -> Bool {
   row = later.rows[sheet.rows.size]
   if sum_behind(sheet.program, row) is none { return true }
 
-  row.above == sheet.basis.own
+  (row.is_retake or row.above == sheet.basis.own)
     and typed.place is :line(number)
     and sheet.program.line(number).action is :assign(assignment)
-    and assignment.value.evaluate(sheet.basis.own.values) != typed.values[assignment.variable]
+    and assignment.value.evaluate(row.above.values) != typed.values[assignment.variable]
 }

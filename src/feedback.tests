@@ -97,14 +97,17 @@ test "each row has just the sum that the screen's code and the row above it call
           and row.marks.values[variable] == :fresh
           and right_side is some(sum)
           and sum.contains(" ") {
-        above = sheet.rows.get(at - 1)?.typed.values else sheet.program.start_values
+        just_above = sheet.rows.get(at - 1)?.typed.values else sheet.program.start_values
+        above = if row.is_retake { row.above.values } else { just_above }
         filled = by_hand(names, above.map(value => Int(value)), sum)
         due = code("start x = 0\nx = {filled.replace("(", "").replace(")", "")}")
         answer = real_trace(due)[0].values[0]
         expect sums == ["{filled} is {answer}."]
 
         next = paragraphs[(paragraphs.find(sums[0]) else panic("it's one of them")) + 1]
-        expect next.starts_with("The row above gives ")
+        expect next.starts_with(
+          if row.is_retake { "This step gives " } else { "The row above gives " }
+        )
         expect next.contains(" {name}={answer},") or next.ends_with(" {name}={answer}.")
       } else {
         expect sums.is_empty()

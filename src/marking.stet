@@ -11,6 +11,8 @@ const max_steps_left = 20
 pub data Basis {
   // The student's last row.
   own: Row,
+  // The row that it was marked against, where a slip may find an old value.
+  earlier: Row,
   // That row with each value that was marked wrong put right.
   corrected: Row,
   // Where a student who read that row's marks might go on from instead.
@@ -24,7 +26,7 @@ pub data Basis {
 
 pub fn Basis.at_start(program: Program) -> Basis {
   start = program.start_row()
-  Basis { own: start, corrected: start, mended: [], real: start, is_in_step: true }
+  Basis { own: start, earlier: start, corrected: start, mended: [], real: start, is_in_step: true }
 }
 
 // Lists the rows that follow exactly from the student's last row, as typed or as corrected.
@@ -43,6 +45,12 @@ pub data Marks { line: Mark, values: List<Mark> }
 
 pub fn Marks.count(self, kind: Mark) -> Int {
   @values.count(each => each == kind) + if @line == kind { 1 } else { 0 }
+}
+
+// Whether a cell is a fresh mistake here, but free in other marks for the same row.
+pub fn Marks.charges_cell_free_in(self, other: Marks) -> Bool {
+  (@line == :fresh and other.line != :fresh)
+    or any variable, mark in @values { mark == :fresh and other.values[variable] != :fresh }
 }
 
 // Whether a place comes after the last row, as typed or as mended, or nothing can come after it.
@@ -202,7 +210,7 @@ spec fn Basis.is_correction(self, program: Program, typed: Row, marks: Marks, ro
 // Returns the basis for the row below `typed`.
 pub fn Basis.after(self, program: Program, typed: Row, marks: Marks) -> Basis {
   // Both tables move on by one row.
-  claim result.own == typed and program.step(@real) == result.real
+  claim result.own == typed and result.earlier == @own and program.step(@real) == result.real
 
   // Keeping in step takes the real row's line. Getting back in step takes the whole row, and not
   // the end's.
@@ -242,6 +250,7 @@ pub fn Basis.after(self, program: Program, typed: Row, marks: Marks) -> Basis {
   real = @next_real(program)
   Basis {
     own: typed,
+    earlier: @own,
     corrected,
     mended,
     real,

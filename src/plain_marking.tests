@@ -6,7 +6,7 @@ import ./hints
 import ./line_slips { LineSlip }
 import ./marking { Mark, Marks }
 import ./program { Program, Row, end_row }
-import ./sheet { Sheet }
+import ./sheet { MarkedRow, Sheet }
 import ./value_slips { ValueSlip }
 
 // `rows` begins with the start, and leaves out any wrong row whose step was taken again. So it
@@ -175,6 +175,12 @@ fn expect_plain_marks(moves: [Move]) {
 }
 
 fn expect_same_marks(edit sheet: Sheet, edit plain: Table, typed: Row) {
+  size_before = plain.rows.size
+  marks = plain.add(typed)
+  size = plain.rows.size
+  (earlier, above) = (plain.rows[max(size - 3, 0)], plain.rows[size - 2])
+
   sheet.add(typed)
-  expect sheet.rows.last()?.marks == plain.add(typed)
+  expect sheet.rows.last()
+    == MarkedRow { above, earlier, typed, marks, is_retake: size <= size_before }
 }

@@ -4,9 +4,16 @@ import ./marking { Basis, Mark, Marks }
 import ./program { Place, Program, Row, Value }
 import ./value_slips { ValueSlip }
 
-// `above` is the student's row that this one was marked against. For a step that's taken again,
-// that's the row before the wrong one.
-pub data MarkedRow { above: Row, typed: Row, marks: Marks }
+pub data MarkedRow {
+  // The student's row that this one was marked against, and the row above that. A wrong row doesn't
+  // count once its step has been taken again.
+  above: Row,
+  earlier: Row,
+  typed: Row,
+  marks: Marks,
+  // Whether this takes the step of the wrong row just before it again.
+  is_retake: Bool,
+}
 
 // These two return what should have been in a cell that's a fresh mistake.
 pub fn MarkedRow.due_place(self, program: Program) -> Place {
@@ -31,28 +38,27 @@ pub spec fn cells_marked(rows: [MarkedRow], kind: Mark) -> Int {
 // Each fresh mistake costs one, and nothing else costs anything.
 spec fn cost(rows: [MarkedRow]) -> Int { cells_marked(rows, :fresh) }
 
-// A row that was due in place of a wrong line, and what it would have been marked against there.
-data Retake { due: Row, basis: Basis }
-
 pub type Sheet {
   pub readonly program: Program,
   pub readonly rows: List<MarkedRow>,
   pub readonly basis: Basis,
-  // If the last row had a wrong line, the ways to take that step again.
-  retakes: List<Retake> = [],
+  // The basis that each wrong line at the foot of the table was typed on, from the top down.
+  before_wrong_lines: List<Basis> = [],
 }
   // Until the first mistake, there's nothing to go on from but the real run.
   claim if cost(@rows) == 0 {
-    @basis.own == @basis.real and @basis.mended.is_empty() and @retakes.is_empty()
+    @basis.own == @basis.real and @basis.mended.is_empty() and @before_wrong_lines.is_empty()
   }
   // Only a row with a fresh mistake has anything to put right.
   claim @basis.mended.is_empty() or (@rows.last() is some(last) and last.marks.count(:fresh) > 0)
-  claim @basis.corrected == @basis.own or @basis.mended.has(@basis.corrected)
-  claim every retake in @retakes {
-    @rows.last()?.marks.line == :fresh
-      and (@program.step(retake.basis.own) == retake.due
-        or retake.basis.mended.any(row => @program.step(row) == retake.due))
-  }
+  claim @before_wrong_lines.is_empty() == (@rows.last()?.marks.line != :fresh)
+  claim if @before_wrong_lines.last() is some(before) { @basis.mended.has(before.own) }
+  claim allows_correction(@basis)
+    and every basis in @before_wrong_lines { allows_correction(basis) }
+
+spec fn allows_correction(basis: Basis) -> Bool {
+  basis.corrected == basis.own or basis.mended.has(basis.corrected)
+}
 
 pub fn Sheet.new(program: Program) -> Sheet {
   claim result.program == program and result.rows.is_empty()
@@ -78,10 +84,12 @@ pub fn Sheet.add(edit self, typed: Row) {
   claim @basis.own == typed and @program == old @program
   claim @rows.size == (old @rows).size + 1 and @rows[..@rows.size - 1] == old @rows
   claim @rows.last() is some(added)
-    and added.above == (old self).basis_for(typed).own
+    and added.above == (old self).reading_of(typed).basis.own
+    and added.earlier == (old self).reading_of(typed).basis.earlier
     and added.typed == typed
-    and added.marks == (old self).basis_for(typed).mark(@program, typed)
-    and @basis == (old self).basis_for(typed).after(@program, typed, added.marks)
+    and added.marks == (old self).reading_of(typed).basis.mark(@program, typed)
+    and added.is_retake == (old self).reading_of(typed).is_retake
+    and @basis == (old self).reading_of(typed).basis.after(@program, typed, added.marks)
 
   // A student who works correctly from their own last row never pays again.
   claim if @program.step(old @basis.own) == typed { cost(@rows) == cost(old @rows) }
@@ -100,64 +108,84 @@ pub fn Sheet.add(edit self, typed: Row) {
   // A table has no mistakes for exactly as long as it's the real trace.
   claim (cost(@rows) == 0) == (cost(old @rows) == 0 and @program.step(old @basis.own) == typed)
 
-  // A step can be taken again just after a wrong line, by just the rows that were due.
-  claim every row: Row {
-    @retakes.any(retake => retake.due == row)
-      == (@rows.last()?.marks.line == :fresh and (old @basis).due_rows(@program).has(row))
+  // Only the steps of the wrong lines since the last free one can be taken again.
+  claim if @rows.last()?.marks.line == :fresh {
+    @before_wrong_lines == old @before_wrong_lines + [old @basis]
   }
 
-  basis = @basis_for(typed)
+  Reading { basis, is_retake } = @reading_of(typed)
   marks = basis.mark(@program, typed)
+  if marks.line == :fresh { @before_wrong_lines.push(@basis) } else { @before_wrong_lines.clear() }
 
-  // If the same row was due for several wrong lines running, typing it takes them all back.
-  retakes: List<Retake> = if marks.line == :fresh {
-    @basis.due_rows(@program).map(due => Retake { due, basis: @basis_for(due) })
-  } else {
-    []
-  }
-
-  @rows.push(MarkedRow { above: basis.own, typed, marks })
+  @rows.push(MarkedRow { above: basis.own, earlier: basis.earlier, typed, marks, is_retake })
   @basis = basis.after(@program, typed, marks)
-  @retakes = retakes
 }
 
-// Returns what the next row is marked against. After a wrong line, exactly a row that was due takes
-// that step again, as if the wrong row had never been typed.
-fn Sheet.basis_for(self, typed: Row) -> Basis {
-  // No other row takes a step again, and only a new slip goes without the mended rows.
-  claim if result != @basis {
-    @rows.last()?.marks.line == :fresh
-      and (@retakes.any(retake => retake.due == typed)
-        or (@is_new_slip(typed) and result == Basis { ..@basis, mended: [] }))
+// What a row is marked against, and whether that's because it takes a step again.
+data Reading { basis: Basis, is_retake: Bool = false }
+
+fn Sheet.reading_of(self, typed: Row) -> Reading {
+  read_row(@program, @before_wrong_lines, @basis, typed)
+}
+
+// A row that takes a step again is read just as it would have been in the wrong row's place, where
+// it may take the step before again too.
+fn read_row(program: Program, before_wrong_lines: [Basis], basis: Basis, typed: Row) -> Reading {
+  // A step is only taken again by a row that goes back to it, and never at the cost of a free cell.
+  claim if result.is_retake {
+    before_wrong_lines.last() is some(before)
+      and goes_back_to(program, before, typed)
+      and not result.basis.mark(program, typed).charges_cell_free_in(basis.mark(program, typed))
   }
 
-  if @retakes.first_where(each => each.due == typed) is some(retake) { return retake.basis }
-  if @is_new_slip(typed) { Basis { ..@basis, mended: [] } } else { @basis }
+  // Of the other rows, only a new slip goes without the mended rows.
+  claim if not result.is_retake and result.basis != basis {
+    not before_wrong_lines.is_empty()
+      and is_new_slip(program, basis, typed)
+      and result.basis == Basis { ..basis, mended: [] }
+  }
+
+  before = before_wrong_lines.last() else return Reading { basis }
+  if goes_back_to(program, before, typed) {
+    rest = before_wrong_lines[..before_wrong_lines.size - 1]
+    again = read_row(program, rest, before, typed).basis
+    if not again.mark(program, typed).charges_cell_free_in(basis.mark(program, typed)) {
+      return Reading { basis: again, is_retake: true }
+    }
+  } else if is_new_slip(program, basis, typed) {
+    return Reading { basis: Basis { ..basis, mended: [] } }
+  }
+
+  Reading { basis }
+}
+
+// Whether a row is on the line that the student was told was next, or is exactly one that was due.
+fn goes_back_to(program: Program, before: Basis, typed: Row) -> Bool {
+  program.next_place(before.own) == typed.place or before.due_rows(program).has(typed)
+}
+
+// Whether the row after a wrong line is just what one slip makes of it, and no fair way of going
+// on. Such a row has gone on from the student's own, so a cell only fits a mended row by chance.
+fn is_new_slip(program: Program, basis: Basis, typed: Row) -> Bool {
+  if basis.mended.any(row => program.step(row) == typed) { return false }
+
+  own = basis.own
+  if program.next_place(own) == typed.place {
+    return program.step(own) != typed
+      and value_slips.explain(program, basis.earlier, own, typed) is not none
+  }
+
+  line_slips.explain(program, own, typed.place) is not none
+    and every variable, value in typed.values {
+      program.value_after(own, typed.place, variable) == value
+    }
 }
 
 // Whether a free way of putting the last row's fresh mistakes right leads to this place.
 pub fn Sheet.mends_to(self, place: Place) -> Bool {
   @basis.mended.any(row => @program.next_place(row) == place)
-    or @retakes.any(retake => retake.due.place == place)
-}
-
-// Whether the row after a wrong line is just what one slip makes of it, and no fair way of going
-// on. Such a row has gone on from the student's own, so a cell only fits a mended row by chance.
-fn Sheet.is_new_slip(self, typed: Row) -> Bool {
-  wrong = @rows.last() else return false
-  if wrong.marks.line != :fresh or @program.next_place(wrong.above) == typed.place { return false }
-  if @basis.mended.any(row => @program.step(row) == typed) { return false }
-
-  own = @basis.own
-  if @program.next_place(own) == typed.place {
-    return @program.step(own) != typed
-      and value_slips.explain(@program, wrong.above, own, typed) is not none
-  }
-
-  line_slips.explain(@program, own, typed.place) is not none
-    and every variable, value in typed.values {
-      @program.value_after(own, typed.place, variable) == value
-    }
+    or (@before_wrong_lines.last() is some(before)
+      and before.due_rows(@program).any(due => due.place == place))
 }
 
 // Nothing calls this. It claims that a student who takes a step again gets the same marks as one
@@ -183,11 +211,9 @@ pub fn retaking_is_like_first_time(sheet: Sheet, wrong: Row, typed: Row) -> Bool
   again.add(typed)
   if would_charge { return again.rows.last()?.marks == otherwise }
 
-  prove first_time.rows.last()?.marks.line != :fresh
-  prove first_time.retakes.first() is none and again.retakes.first() is none
-  again.rows.last() == first_time.rows.last()
+  again.rows.last() == MarkedRow { ..first_time.rows[sheet.rows.size], is_retake: true }
     and again.basis == first_time.basis
-    and again.retakes == first_time.retakes
+    and again.before_wrong_lines == first_time.before_wrong_lines
 }
 
 // Names the slip behind a fresh mistake in a row's line, if there's one that explains it.
@@ -211,11 +237,10 @@ pub fn Sheet.value_slip(self, at: Size) -> ValueSlip? {
   claim if result is some(slip) {
     @rows[at].marks.values.has(:fresh)
       and @rows[at].typed.place is :line(number)
-      and slip.apply(@program, @rows[max(at - 1, 0)].above, @rows[at].above, number)
-        == @rows[at].typed.values
+      and slip.apply(@program, @rows[at].earlier, @rows[at].above, number) == @rows[at].typed.values
   }
 
   row = @rows[at]
   if not row.marks.values.has(:fresh) { return none }
-  value_slips.explain(@program, @rows[max(at - 1, 0)].above, row.above, row.typed)
+  value_slips.explain(@program, row.earlier, row.above, row.typed)
 }

@@ -66,7 +66,7 @@ test "a step may be taken again each time, and keeps any value that was being ca
   expect marks_of(sum, "1: 0 5; 4: 0 50; 2: 1 5; 3: 1 6") == "..X X~~ ..~ ..~"
 }
 
-test "the line that was due, with other values, doesn't take the step again" {
+test "the line that was due, with the wrong row's values, doesn't take the step again" {
   expect marks_of(sum, "2: 1 0; 1: 1 0; 2: 2 0") == "X~. ~.. ~~~"
 }
 
@@ -75,9 +75,14 @@ test "the row that was due for two wrong lines running takes both back" {
     == "X.~ X.~ ... ..."
 }
 
-test "with a corrected value too, only the exact row takes a step again, and only straight away" {
+test "a row with a slip takes back two wrong lines too, or as many as charge no free cell" {
+  expect marks_of(sum, "1: 0 0; 2: 1 0; 2: 1 0; 4: 1 0; 3: 1 7; 1: 1 7", first: 5) == "..X ..~"
+  expect marks_of(sum, "1: 0 0; 2: 1 0; 2: 2 0; 4: 2 0; 3: 2 7; 1: 2 7", first: 5) == "~~X ~.~"
+}
+
+test "a step may be taken again with a corrected value, even beside a slip, but only straight away" {
   expect marks_of(sum, "1: 0 5; 4: 0 50; 2: 1 0; 3: 1 1") == "..X X~~ ... ..."
-  expect marks_of(sum, "1: 0 5; 4: 0 50; 2: 7 0", first: 3) == "~XX"
+  expect marks_of(sum, "1: 0 5; 4: 0 50; 2: 7 0", first: 3) == ".X."
   expect marks_of(sum, "1: 0 5; 4: 0 50; 4: 0 500; 2: 1 0", first: 3) == "X~~ X.X"
 }
 
@@ -122,9 +127,9 @@ test "there's no way out while the real run has a step left" {
 }
 
 test "there's a way out of a run that would come to a cell with no answer" {
-  doubling = "start a = 1\na = a + 1\na = a * 2"
-  expect marks_of(doubling, "2: 2; 1: 5000; end", first: 3) == "~"
-  expect marks_of(doubling, "2: 2; 1: 4999; end", first: 3) == "X"
+  doubling = "start a = 1\na = a + 1\na = a + 1\na = a * 2"
+  expect marks_of(doubling, "2: 2; 1: 3; 2: 5000; end", first: 4) == "~"
+  expect marks_of(doubling, "2: 2; 1: 3; 2: 4999; end", first: 4) == "X"
 }
 
 test "while the lines keep to the real run, e is right where it ends, whatever the values" {
@@ -175,6 +180,11 @@ test "an old value is the one from two rows up" {
 
 test "an old value isn't taken from a wrong row whose step was taken again" {
   sheet = sheet_of("start x = 4, y = 9\nx = y\ny = x\nx = 0", "3: 0 9; 1: 9 9; 2: 9 4")
+  expect sheet.value_slip(2) == :old_value
+}
+
+test "an old value in a step that's taken again is from two rows above the wrong one" {
+  sheet = sheet_of("start x = 4, y = 9\nx = y\ny = x\nx = 0", "1: 9 9; 3: 0 9; 2: 9 4")
   expect sheet.value_slip(2) == :old_value
 }
 
@@ -244,7 +254,7 @@ fn expect_like_first_time(sheet: Sheet, typed: Row, after: [Move]) {
       continue
     }
 
-    expect_same_marking(edit first_time, edit again, typed)
+    expect_retake(edit first_time, edit again, typed)
     for move in after {
       if first_time.is_finished() { break }
       expect_same_marking(edit first_time, edit again, row_for(first_time, move) else continue)
@@ -265,6 +275,15 @@ fn expect_same_marking(edit one: Sheet, edit other: Sheet, typed: Row) {
   other.add(typed)
   expect one.rows.last() == other.rows.last()
   expect last_feedback(one) == last_feedback(other)
+}
+
+fn expect_retake(edit first_time: Sheet, edit again: Sheet, typed: Row) {
+  first_time.add(typed)
+  again.add(typed)
+  expect again.rows.last()
+    == first_time.rows.last().map(row => MarkedRow { ..row, is_retake: true })
+  expect last_feedback(again)
+    == last_feedback(first_time).map(told => told.replace("The row above gives", "This step gives"))
 }
 
 // Counts the steps from this row to the end. Returns none if it isn't reached in 30.

@@ -275,8 +275,8 @@ test "a student may put a wrong line's values right, and carry on from it" {
 }
 
 test "on a wrong line, only a value that was marked wrong may change, and only to what was due" {
-  expect table_after("h" + "2 4 0 " + "1 1 0 ") == "2✗ 4✗ 0✓, 1~ 1✗ 0✓"
-  expect table_after("h" + "2 3 0 " + "1 2 0 ") == "2✗ 3✓ 0✓, 1~ 2✗ 0✓"
+  expect table_after("h" + "2 4 0 " + "1 1 0 ") == "2✗ 4✗ 0✓, 1✓ 1✗ 0✓"
+  expect table_after("h" + "2 3 0 " + "1 2 0 ") == "2✗ 3✓ 0✓, 1✓ 2✗ 0✓"
 }
 
 test "ending after both branches, with a line still to run, is a fresh mistake" {
