@@ -823,3 +823,23 @@ test "after a step is taken again with a slip, leaving out a later one is a fres
   expect table_after(keys) == "2✗ 2~ 0✓, 1✓ 3✓ 1✗, 2✓ 2✓ 0✓, 2✗ 1~ 0✓"
   expect screen_after(keys).contains("✗ Test left out?")
 }
+
+test "a value that's carried forward costs nothing beside a mistyped line" {
+  keys = "d" + "1 3 75 200 " + "3 3 75 125 " + "3 4 75 125 " + "4 4 90 125 " + "e "
+  expect table_after(keys) == "1✓ 3✓ 75✗ 200✓, 3✗ 3✓ 75~ 125~, 3✓ 4✓ 75~ 125~, 4✓ 4✓ 90✓ 125~, end✓"
+  expect summary_after(keys).contains("Fresh mistakes: 2\n")
+}
+
+test "a value that doesn't follow is still charged beside a mistyped line" {
+  keys = "d" + "1 3 75 200 " + "3 3 75 120 "
+  expect table_after(keys).ends_with("3✗ 3✓ 75~ 120✗")
+  expect summary_after(keys).contains("Step 2: cash 120, not 200")
+}
+
+test "a carried value beside a mistyped line isn't taken for a slip" {
+  keys = "h" + "1 3 0 " + "2 4 0 " + "2 4 0 "
+  expect table_after(keys) == "1✓ 3✓ 0✓, 2✓ 4✗ 0✓, 2✗ 4~ 0✓"
+  text = summary_after(keys)
+  expect text.contains("Fresh mistakes: 2\n")
+  expect text.count("?") == 1 and text.contains("Test left out?")
+}
