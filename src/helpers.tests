@@ -53,6 +53,7 @@ pub type Move =
   | miscalculate_again(variable: u8, value: i8)
   | repeat_row
   | run_line(u8)
+  | mistype_line(line: u8, is_corrected: Bool)
   | miscalculate(variable: u8, value: i8)
   | miscalculate_line(line: u8, variable: u8, value: i8)
   | use_real_value(variable: u8)
@@ -92,6 +93,14 @@ pub fn row_for(sheet: Sheet, move: Move) -> Row? {
       with_value(try row_for(sheet, :take_step_again), variable, value)
     :repeat_row => sheet.rows.last()?.typed
     :run_line(choice) => row_at(traced, above, :line(choice % traced.lines.size + 1))
+    :mistype_line(choice, is_corrected) => {
+      due = try row_for(sheet, if is_corrected { :go_on_as_corrected } else { :go_on })
+      if due.place is :end {
+        none
+      } else {
+        Row { ..due, place: :line(choice % traced.lines.size + 1) }
+      }
+    }
     :miscalculate(variable, value) => with_value(try traced.step(above), variable, value)
     :miscalculate_line(line, variable, value) =>
       with_value(try row_for(sheet, :run_line(line)), variable, value)

@@ -134,7 +134,13 @@ fn Table.mark_below(self, typed: Row) -> Marks {
   }
 
   values = List.filled_by(typed.values.size, variable => {
-    answers = points.map(row => @traced.value_after(row, typed.place, variable))
+    var answers = points.map(row => @traced.value_after(row, typed.place, variable))
+    if line == :fresh {
+      for row in [@rows[@rows.size - 1], @corrected(@rows.size - 1)] {
+        answers.push(@traced.value_after(row, @traced.next_place(row) else continue, variable))
+      }
+    }
+
     judge(typed.values[variable], real.values.get(variable), lines_up, answers)
   })
 

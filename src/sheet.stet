@@ -100,7 +100,16 @@ pub fn Sheet.add(edit self, typed: Row) {
     cost(@rows) == cost(old @rows)
   }
 
-  // Nor does one who takes the way out.
+  // Beside a mistyped line, a value is free if a row that was due has it.
+  claim if @rows.last() is some(added) and added.marks.line == :fresh {
+    every due in (old @basis).due_rows(@program) {
+      every variable, value in typed.values {
+        if due.values.get(variable) == value { added.marks.values[variable] != :fresh }
+      }
+    }
+  }
+
+  // Taking the way out costs nothing.
   claim if typed.place is :end and (old @basis).has_way_out(@program) {
     cost(@rows) == cost(old @rows)
   }
