@@ -1,11 +1,11 @@
 # Notes
 
 ## Open questions
-None.
+- Beside a mistyped line, should any value be free in a cell that the line that was due leaves with no answer? In Buying mangoes, after `3✓ 500✗ 70✓ 130✓`, any cost is free on line 4. For now, `3✗ 500~ 9999✗ 130✓` pays for its cost, since no row that was due has it.
 
 ## Rules that must always hold
 1. If I fill in what the program really does, I'm never marked wrong.
-2. I pay for a mistake once. A cell that follows from my earlier mistake is carried forward, and costs nothing.
+2. I pay for a mistake once. A cell that follows from my earlier mistake is carried forward, and costs nothing, even beside a mistyped line.
 3. A new mistake is never passed off as an old one, and a table with no mistakes is the real trace.
 4. I'm only told that I made a named slip if making that slip gives exactly what I typed.
 5. A hint tells me nothing beyond the one step that follows my own last row.
@@ -32,6 +32,7 @@ None.
 - If the row just after a wrong line is exactly a row that was due, in its line and every value, it takes that step again. So does any other row on the line that the student was told was next, unless that would put a ✗ on a cell that's otherwise free.
 - A row that takes a step again, and the rows below it, get their marks, slips and sums as if the wrong row had never been typed, each time that happens. Its message says "This step gives" for "The row above gives". The wrong row stays in the table and the summary, with its number, its marks and its cost.
 - A row was due if it follows from the student's row before the wrong one, as typed or as corrected, even where those lead to different lines. A row that takes a step again is judged in the wrong row's place, so by the same rules it may take back a wrong line just above that too. Going on from the wrong row's own corrected form doesn't take the step again.
+- In a row whose line is ✗, a value also follows if the line that was due gives it in that cell, from the student's last row as typed or as corrected. That holds even if the line leaves another cell with no answer. A value that's still ✗ is reported against the line as typed.
 - The real run's values are accepted cell by cell while the student's lines have kept to it. After a wrong turn they're only accepted as a whole row, since one cell may match by chance.
 - If a mistake makes a later cell divide by zero or outgrow its range, any answer there is carried forward.
 - Typing `e` always ends the attempt. While the student's lines keep to the real run, or have rejoined it, it's right where the real run ends. Otherwise it's marked like any other line, however many rows have been typed: free if it follows from the row above, as typed or as corrected, and else one mistake. The summary shows how many steps were taken.

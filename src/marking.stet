@@ -61,11 +61,22 @@ spec fn Basis.leads_to(self, program: Program, place: Place) -> Bool {
 }
 
 // Whether a cell is what its line gives from the last row, as typed or as mended, or the row as
-// typed leaves it with no answer.
-spec fn Basis.gives(self, program: Program, place: Place, variable: Size, value: Value) -> Bool {
+// typed leaves it with no answer. If the line's mark is a fresh mistake, the cell may also be what
+// the line that was due gives, from the last row as typed or as corrected.
+spec fn Basis.gives(
+  self,
+  program: Program,
+  place: Place,
+  line: Mark,
+  variable: Size,
+  value: Value,
+) -> Bool {
   program.value_after(@own, place, variable) is none
     or program.value_after(@own, place, variable) == value
     or @mended.any(row => program.value_after(row, place, variable) == value)
+    or (line == :fresh and any row in [@own, @corrected] {
+      program.next_place(row) is some(due) and program.value_after(row, due, variable) == value
+    })
 }
 
 // Whether the real run's cells count one by one: in step, or in a whole real row that has values.
@@ -87,7 +98,9 @@ pub fn Basis.mark(self, program: Program, typed: Row) -> Marks {
   // mistake.
   claim if @leads_to(program, typed.place) { result.line != :fresh }
   claim every variable, value in typed.values {
-    if @gives(program, typed.place, variable, value) { result.values[variable] != :fresh }
+    if @gives(program, typed.place, result.line, variable, value) {
+      result.values[variable] != :fresh
+    }
   }
 
   // Only a cell of the real row is right. After a wrong turn it may match by chance, so it has to
@@ -99,7 +112,8 @@ pub fn Basis.mark(self, program: Program, typed: Row) -> Marks {
     (result.values[variable] == :right)
       == (program.step(@real) is some(real)
         and real.values.get(variable) == value
-        and (@is_beside_real_run(program, typed) or @gives(program, typed.place, variable, value)))
+        and (@is_beside_real_run(program, typed)
+          or @gives(program, typed.place, result.line, variable, value)))
   }
 
   // After a wrong turn, the end is only right if the student's own table has reached it.
@@ -114,18 +128,22 @@ pub fn Basis.mark(self, program: Program, typed: Row) -> Marks {
   }
 
   claim every variable, value in typed.values {
-    if result.values[variable] == :carried { @gives(program, typed.place, variable, value) }
+    if result.values[variable] == :carried {
+      @gives(program, typed.place, result.line, variable, value)
+    }
   }
 
   real = @next_real(program)
   lines_up = @lines_up(typed, real)
-  Marks {
-    line: @mark_line(program, typed.place, lines_up),
-    values: List.filled_by(typed.values.size, variable => {
-      is_real = real.values.get(variable) == typed.values[variable]
-      mark_cell(is_real, lines_up, @value_follows(program, typed, variable))
-    }),
-  }
+  line = @mark_line(program, typed.place, lines_up)
+  values = List.filled_by(typed.values.size, variable => {
+    value = typed.values[variable]
+    follows = @value_follows(program, typed, variable)
+      or (line == :fresh and @was_due(program, variable, value))
+    mark_cell(real.values.get(variable) == value, lines_up, follows)
+  })
+
+  Marks { line, values }
 }
 
 // Whether `e` is the way out of a loop that a mistake made endless or very long. A student who is
@@ -192,6 +210,14 @@ fn Basis.value_follows(self, program: Program, typed: Row, variable: Size) -> Bo
   due = program.value_after(@own, typed.place, variable) else return true
   value = typed.values[variable]
   value == due or @mended.any(row => program.value_after(row, typed.place, variable) == value)
+}
+
+// A wrong line may only be a mistyped number. This goes cell by cell, and not by `due_rows`, since
+// a mistake may have left another cell of the row with no answer.
+fn Basis.was_due(self, program: Program, variable: Size, value: Value) -> Bool {
+  [@own, @corrected].any(row => {
+    program.next_place(row) is some(due) and program.value_after(row, due, variable) == value
+  })
 }
 
 // Whether `row` is the typed row, with what was due in place of each fresh mistake.

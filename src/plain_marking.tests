@@ -163,6 +163,8 @@ test "each row, and an e after it, gets the marks and hints that a plain marker 
 test "corrections around a wrong line get the plain marker's marks" {
   expect_plain_marks([:run_line(1), :go_on, :repeat_row, :go_on_as_corrected])
   expect_plain_marks([:miscalculate(0, 0), :take_step_again, :go_on])
+  expect_plain_marks([:go_on, :go_on, :repeat_row, :miscalculate_line(0, 0, 0)])
+  expect_plain_marks([:mistype_line(1, false), :mistype_line(1, false)])
 }
 
 fn expect_plain_marks(moves: [Move]) {

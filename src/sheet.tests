@@ -104,6 +104,16 @@ test "a mistyped line number doesn't spoil the right values" {
   expect marks_of(sum, "1: 0 0; 3: 1 0; 3: 1 1") == "... X.. ..."
 }
 
+test "beside a mistyped line, a value may come from the corrected row, even out of step" {
+  expect marks_of(sum, "2: 1 0; 3: 1 1; 1: 1 1; 2: 7 1; 4: 2 3", first: 4) == "~X. X.~"
+}
+
+test "beside a mistyped line, a value that was due is free though another cell has no answer" {
+  growing = "start a = 1, b = 0\na = a + 1\nb = a * 100"
+  expect marks_of(growing, "1: 500 0; 1: 500 0") == ".X. X~~"
+  expect marks_of(growing, "1: 500 0; 1: 500 7") == ".X. X~X"
+}
+
 test "after a wrong turn, a mistake isn't hidden by matching the real table by chance" {
   // The real fifth row has sum = 1, but this student's fifth row is at line 3, and should add to
   // it.
