@@ -9,6 +9,7 @@ import ./sheet { Sheet }
 import ./summary
 import ./value_slips { ValueSlip }
 
+const backspace = "\x7f"
 const down = "\x1b[B"
 const now = Moment.epoch()
 
@@ -214,8 +215,8 @@ test "the last row says what Enter will do" {
 }
 
 test "either code that a keyboard may send for Enter or Backspace works" {
-  (enter, backspace) = (each("\r", "\n"), each("\x7f", "\x08"))
-  expect screen_after("a1{enter}87{backspace}{enter}{enter}").contains("1✓     8✓     8✓")
+  (enter, erase) = (each("\r", "\n"), each("\x7f", "\x08"))
+  expect screen_after("a1{enter}87{erase}{enter}{enter}").contains("1✓     8✓     8✓")
 }
 
 // Returns the marked rows that a tall screen shows after these keys, without their steps' numbers.
@@ -842,4 +843,39 @@ test "a carried value beside a mistyped line isn't taken for a slip" {
   text = summary_after(keys)
   expect text.contains("Fresh mistakes: 2\n")
   expect text.count("?") == 1 and text.contains("Test left out?")
+}
+
+const at_first_cost = "d" + "1 3 "
+const at_else_branch = "m" + "1 3 0 " + "2 3 0 "
+
+test "a value that can't be an answer is refused, however often Enter is pressed" {
+  cost = each("200-70", "5-", "--5", "12000", "4r5", "29÷6", "100×2", "100x2", "x")
+  keys = at_first_cost + cost + "\r".repeat(each(1..=4))
+  expect table_after(keys) == "" and shows(keys, "Press Backspace to go on.")
+}
+
+test "a digit too many stays in its cell until it's erased, and costs nothing" {
+  keys = at_first_cost + "12000\r"
+  expect shows(keys, " 12000_") and shows(keys + backspace, " 1200_")
+  expect table_after(keys + backspace.repeat(5) + "70 200 ") == "1✓ 3✓ 70✓ 200✓"
+}
+
+test "a phone's minus sign and its dash are both a minus" {
+  expect table_after(at_else_branch + "4 3 {each("-", "−", "–")}3 ").ends_with(", 4✓ 3✓ -3✓")
+}
+
+test "a line that can't be an answer is refused until what spoiled it is erased" {
+  keys = at_else_branch + each("else", "14", "49", "94", "4e") + "\r".repeat(4)
+  expect table_after(keys) == table_after(at_else_branch)
+  expect shows(keys, "Press Backspace to go on.")
+  expect table_after(at_else_branch + "49{backspace} 3 -3 ").ends_with(", 4✓ 3✓ -3✓")
+}
+
+test "the end may be typed as e or as end" {
+  expect shows("a" + "1 8 8 " + "2 8 5 " + "3 13 5 " + each("e\r", "end\r"), "with no mistakes!")
+}
+
+test "a number that's typed over a kept value isn't joined to it" {
+  back = each(backspace, "\x1b[D")
+  expect table_after(at_first_cost + "\r{back}70 200 ") == "1✓ 3✓ 70✓ 200✓"
 }
