@@ -1,3 +1,4 @@
+import unicode
 import ./helpers { code, row }
 
 // Types the keys, in which a space confirms a cell, < erases and ^ goes back.
@@ -66,4 +67,77 @@ test "two numbers with a sign between them are never run together" (left: Value,
   expect draft.confirm(traced.start_row()) fails :not_whole
   draft.erase()
   expect draft.confirm(traced.start_row()) == Row { place: :line(1), values: [left] }
+}
+
+// Most drawn keys could be part of some answer, so that a cell gets a long way before it's spoiled.
+type Key = digit(u8) | number(Value) | minus(u8) | start_of_end(u8) | other(Char)
+
+fn Key.text(self) -> Text {
+  match self {
+    :digit(choice) => "{choice % 10}"
+    :number(value) => "{value}"
+    :minus(choice) => ["-", "−", "–"][choice % 3]
+    :start_of_end(choice) => ["e", "en", "end"][choice % 3]
+    :other(char) => "{char}"
+  }
+}
+
+// `kept_value` is one that Enter passed over, and that the student has come back to.
+type Cell = line | value | kept_value
+
+// Returns the row that a reader would take this text for, if its other cells are those of `1 7 0`.
+fn meaning(cell: Cell, text: Str) -> Row? {
+  if cell == :line {
+    return match text {
+      "1" | "2" => row("{text}: 7 0")
+      "e" | "end" => end_row()
+      else => none
+    }
+  }
+
+  if text.is_empty() { return row("1: 7 0") }
+  if text.starts_with("+") { return none }
+  number = try text.replace("−", "-").replace("–", "-").to_int()
+  Row { place: :line(1), values: [try Value.of(number), 0] }
+}
+
+// Presses Enter more often than any row needs.
+fn entered(take draft: Draft, traced: Program) -> Row? {
+  for _ in 0..4 {
+    if (draft.confirm(traced.start_row()) catch _ { none }) is some(whole) { return whole }
+  }
+
+  none
+}
+
+test "whatever is typed in a cell is taken for just that, or refused until it's erased" (
+  keys: List<Key>,
+) {
+  traced = code("start a = 7, b = 0\na = 1\nb = 2")
+  for cell in Cell.all {
+    var draft = Draft.new(traced)
+    if cell != :line {
+      draft.type_char(traced, '1')
+      _ = draft.confirm(traced.start_row())
+    }
+
+    if cell == :kept_value {
+      _ = draft.confirm(traced.start_row())
+      draft.go_back()
+    }
+
+    // `sound` is as much of the text as could still become an answer.
+    var text = "", sound = ""
+    for char in keys.map(key => key.text()).join("").chars {
+      draft.type_char(traced, char) catch _ {}
+      if unicode.is_printable(char) { text.push_char(char) }
+      if ["", "1", "d"].any(rest => meaning(cell, text + rest) is not none) { sound = text }
+      expect entered(draft, traced) == meaning(cell, text)
+
+      if sound == text { continue }
+      var erased = copy draft
+      erased.erase()
+      expect entered(erased, traced) == meaning(cell, sound)
+    }
+  }
 }
