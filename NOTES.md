@@ -19,11 +19,15 @@
 13. If a set is accepted, I can read all of it on the smallest screen, and finish each exercise from each start with no mistake.
 14. Whichever set I open, or none, my summary keeps every attempt.
 15. A sum that I'm shown for a wrong value uses the numbers that my cell was marked from, and comes to the value that I'm told was due.
+16. A cell is marked as just what I typed in it, or as the value above if I typed nothing. Otherwise it's refused, and costs nothing.
 
 ## Other rules
 - Each test of an `if` or a `while` is a step. An `else` isn't, and has no number.
 - `div` rounds down, and `mod` has the divisor's sign.
-- A cell holds -9999 to 9999, which is what fits three variables in 30 columns. What can't be an answer, such as a line that doesn't exist, is refused and costs nothing. Any of `. , / + * % =` stays in its cell, which is refused until that's erased.
+- A cell holds -9999 to 9999, which is what fits three variables in 30 columns. Leading zeros are dropped, and `−` (U+2212) and `–` (U+2013) are `-`.
+- The first printable character that can't be part of an answer stays in its cell, which takes no more and is refused, with a reason, until that's erased. That includes a minus that isn't first, a digit too many and a line that doesn't exist. A character that isn't printable is ignored, and so is a paste.
+- The end is typed as `e` or `end`, and either shows as "end". `en` is refused. Backspace takes back one typed letter.
+- A value that Enter kept from the row above shows in its cell. If the student goes back there, typing replaces it, and Backspace edits it as if they'd typed it.
 - A row is marked as a whole, and can't be changed afterward. Its explanation gives what was due in that row, but never the values of a wrong line, or how the row's test comes out.
 - If the variable that a row's line assigns is marked ✗, and the line isn't, the explanation has the sum, unless the right side is one name or one number. It starts a line just before "The row above gives", and is written as a hint writes it, from the student's own row above as typed, even if they went on from a corrected one. In a step that's taken again, it's from the row before the wrong one. It isn't a hint, and changes no mark, slip or count.
 - A message is never cut short. If a sum takes it past six rows, it takes the table's rows down to two, and then the title's. If that's too few, its sentences are run together, though the sum still starts a line. After that the keys give way, and then the question. The warning that saving failed always stays, if need be in place of the table's heading.

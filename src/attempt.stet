@@ -81,7 +81,7 @@ fn Attempt.apply(edit self, input: Input) {
     }
     // The draft may be out of sight during a review, so this key doesn't change it.
     _ if @reviewed is not none or @sheet.is_finished() => @reviewed = none
-    :char(char) => @draft.type_char(@sheet.program, char)
+    :char(char) => @draft.type_char(char)
     :hint => @show_hint()
     :erase => @draft.erase()
     :back => @draft.go_back()

@@ -10,7 +10,7 @@ fn typed(keys: Str) -> Row? {
       ' ' => if draft.confirm(traced.start_row()) is some(whole) { return whole }
       '<' => draft.erase()
       '^' => draft.go_back()
-      else => draft.type_char(traced, key)
+      else => draft.type_char(key)
     }
   }
 
@@ -25,15 +25,25 @@ test "a row is complete once its last cell is confirmed" {
 test "an empty cell keeps the value above it" { expect typed("2   ") == row("2: 7 -2") }
 
 test "the end needs no values" {
-  expect typed("e ") == end_row() and typed("1 5^e ") == end_row()
+  expect typed("e ") == end_row() and typed("1 5^<e ") == end_row()
 }
 
-test "a second key replaces the line" { expect typed("e12   ") == row("2: 7 -2") }
+test "a line is only replaced once it's erased" {
+  expect typed("e<1<2   ") == row("2: 7 -2")
+  expect typed("12") fails :no_such_line
+  expect typed(each("e1", "1e", "el", "ends", "-")) fails :not_a_line
+}
 
-test "minus changes the sign wherever it's typed, and leading zeros are dropped" {
-  expect typed("1 5- -5- ") == row("1: -5 5")
+test "a minus only comes first, and leading zeros are dropped" {
+  expect typed(each("1 5-", "1 -5-", "1 --", "1 0-")) fails :not_whole
   expect typed("1 000007 -012 ") == row("1: 7 -12")
-  expect typed("1 -0 x3e ") == row("1: 0 3")
+  expect typed("1 -0 3 ") == row("1: 0 3")
+}
+
+test "typing replaces a kept value, unless Backspace has begun to change it" {
+  expect typed("1  ^12  ") == row("1: 12 -2")
+  expect typed("1  <<12  ") == row("1: 12 -2")
+  expect typed("1  ^1 ^2  ") == row("1: 12 -2")
 }
 
 test "erasing goes back through the cells" {
@@ -42,9 +52,10 @@ test "erasing goes back through the cells" {
 }
 
 test "what can't be an answer is refused, and not marked" {
-  expect typed(" ") fails :no_line
+  expect typed(each(" ", "en ")) fails :no_line
   expect typed(each("0", "3")) fails :no_such_line
   expect typed("1 - ") fails :no_digits
+  expect typed(each("1 x", "1 3e", "1 ٣")) fails :not_whole
   expect typed("1 10000") fails :too_many_digits
 }
 
@@ -60,7 +71,7 @@ test "two numbers with a sign between them are never run together" (left: Value,
     if key == ' ' {
       _ = draft.confirm(traced.start_row())
     } else {
-      draft.type_char(traced, key) catch _ {}
+      draft.type_char(key) catch _ {}
     }
   }
 
@@ -117,7 +128,7 @@ test "whatever is typed in a cell is taken for just that, or refused until it's 
   for cell in Cell.all {
     var draft = Draft.new(traced)
     if cell != :line {
-      draft.type_char(traced, '1')
+      draft.type_char('1')
       _ = draft.confirm(traced.start_row())
     }
 
@@ -129,7 +140,7 @@ test "whatever is typed in a cell is taken for just that, or refused until it's 
     // `sound` is as much of the text as could still become an answer.
     var text = "", sound = ""
     for char in keys.map(key => key.text()).join("").chars {
-      draft.type_char(traced, char) catch _ {}
+      draft.type_char(char) catch _ {}
       if unicode.is_printable(char) { text.push_char(char) }
       if ["", "1", "d"].any(rest => meaning(cell, text + rest) is not none) { sound = text }
       expect entered(draft, traced) == meaning(cell, text)

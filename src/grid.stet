@@ -1,4 +1,5 @@
 // The screen for one exercise: its code, the table, and what to do next.
+import unicode
 import extra/term_ui as ui
 import extra/tui { Run, Style }
 import ./attempt { Attempt, Notice }
@@ -85,7 +86,7 @@ pub fn show(attempt: Attempt, screen_width: Size, screen_height: Size, has_save_
 // Returns the line that the student chose. The one that's due is never pointed out.
 fn marked_line(attempt: Attempt) -> Place {
   if attempt.reviewed is some(at) { return attempt.sheet.rows[at].typed.place }
-  attempt.draft.place else attempt.sheet.basis.own.place
+  attempt.draft.place() else attempt.sheet.basis.own.place
 }
 
 fn listing(program: Program, marked: Place) -> List<Run> {
@@ -131,7 +132,7 @@ fn table_rows(attempt: Attempt, room: Int) -> List<List<Run>> {
   })
 }
 
-// `sign` is one character, which goes to the right of the text.
+// `sign` is at most one character, which goes to the right of the text.
 type Cell { text: Text, sign: Text = " ", style: Style = Style {} }
 
 fn lay_out(step: Text, line: Cell, values: [Cell]) -> List<Run> {
@@ -143,7 +144,7 @@ fn lay_out(step: Text, line: Cell, values: [Cell]) -> List<Run> {
 }
 
 fn Cell.runs(self, width: Int) -> List<Run> {
-  padding = " ".repeat(max(width - @text.char_count(), 0))
+  padding = " ".repeat(max(width - unicode.display_width(@text), 0))
   [Run { text: padding }, Run { text: @text + @sign, style: @style }]
 }
 
@@ -171,7 +172,7 @@ fn marked_cell(text: Str, mark: Mark) -> Cell {
 }
 
 fn draft_row(step: Int, draft: Draft) -> List<Run> {
-  line = draft_cell(draft.place.map(place => place.label()) else "", draft.cursor is none)
+  line = draft_cell(draft.line_label(), draft.cursor is none)
   lay_out(
     "{step}",
     line,
@@ -180,11 +181,13 @@ fn draft_row(step: Int, draft: Draft) -> List<Run> {
 }
 
 fn draft_cell(text: Str, has_cursor: Bool) -> Cell {
+  // A wide character that's refused after the longest number takes the sign's column too.
+  sign = if unicode.display_width(text) > value_width { "" } else if has_cursor { "_" } else { " " }
   if has_cursor {
-    return Cell { text: text.pad_start(3), sign: "_", style: Style { reverse: true } }
+    return Cell { text: unicode.pad_start(text, 3), sign, style: Style { reverse: true } }
   }
 
-  if text.is_empty() { empty_cell() } else { Cell { text } }
+  if text.is_empty() { empty_cell() } else { Cell { text, sign } }
 }
 
 fn empty_row(step: Int, program: Program) -> List<Run> {

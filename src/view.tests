@@ -87,9 +87,9 @@ test "the widest values fit" {
   expect screen_after("c1 -9999 -9999 -9999 ").contains("  1    1✓ -9999✗ -9999✗ -9999✗")
 }
 
-test "a refusal is shown until the next key" {
-  expect screen_after("a9").contains("No line has that number.")
-  expect not screen_after("a91").contains("No line")
+test "a refusal is shown until its cause is erased" {
+  expect screen_after(each("a9", "a91")).contains("No line has that number.")
+  expect not screen_after("a91{backspace}").contains("No line")
 }
 
 test "an unfinished attempt goes on, and a finished one starts again" {
@@ -144,7 +144,7 @@ test "a hint starts from its nudge again in a later row" {
 // Chooses keys that mostly make whole rows, with the odd key of any kind among them.
 const key_groups = [
   "1 ", "2 ", "3 ", "4 ", "5 ", "6 ", " ", " ", "  ", "   ", "0 ", "-9999 ", "9999 ", "7", "-", "h",
-  "hh", "hh", "k", "j", "\x7f", "\x1b[D", "é", "e", ".",
+  "hh", "hh", "k", "j", "\x7f", "\x1b[D", "é", "e", ".", "九",
 ]
 
 test "whatever is typed, all of the code and all of the message are on the smallest screen" (
@@ -878,4 +878,19 @@ test "the end may be typed as e or as end" {
 test "a number that's typed over a kept value isn't joined to it" {
   back = each(backspace, "\x1b[D")
   expect table_after(at_first_cost + "\r{back}70 200 ") == "1✓ 3✓ 70✓ 200✓"
+}
+
+test "a kept value can still be changed a digit at a time" {
+  expect table_after(at_first_cost + "\r{backspace}{backspace}5 200 ") == "1✓ 3✓ 55✗ 200✓"
+}
+
+test "a refused character and its reason fit the smallest screen, even after the longest number" {
+  (stray, shown) = each(("9", "9_"), ("×", "×_"), ("九", "九"), ("👍", "👍"))
+  keys = "g1 -9999 -9999 -9999{stray}"
+  screen = screen_after(keys)
+  expect screen.contains("  1    1  -9999  -9999 -9999{shown}\n")
+  expect unwrapped(screen).contains("Press Backspace to go on.")
+
+  all_refused = screen_after(keys + "\x1b[D{stray}".repeat(3))
+  expect all_refused.count("-9999{stray}") == 3 and not all_refused.contains("…")
 }
