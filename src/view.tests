@@ -894,3 +894,14 @@ test "a refused character and its reason fit the smallest screen, even after the
   all_refused = screen_after(keys + "\x1b[D{stray}".repeat(3))
   expect all_refused.count("-9999{stray}") == 3 and not all_refused.contains("…")
 }
+
+const at_second_cash = "d" + "1 3 70 200 " + "2 3 70 "
+
+test "a number that's begun while looking back goes in whole" {
+  expect table_after("{at_second_cash}k130\r") == "1✓ 3✓ 70✓ 200✓, 2✓ 3✓ 70✓ 130✓"
+}
+
+test "Enter, Space, Backspace, Left and the hint keys only end the looking back" {
+  key = each("\r", " ", backspace, "\x1b[D", "h", "?")
+  expect screen_after("{at_second_cash}k{key}") == screen_after(at_second_cash)
+}
