@@ -905,3 +905,24 @@ test "Enter, Space, Backspace, Left and the hint keys only end the looking back"
   key = each("\r", " ", backspace, "\x1b[D", "h", "?")
   expect screen_after("{at_second_cash}k{key}") == screen_after(at_second_cash)
 }
+
+test "looking back before any character changes nothing that's typed, refused or marked" (
+  choice: u8,
+  groups: List<u8>,
+) {
+  var plain = "{Char(letters[choice % exercises.all.size])}1    "
+  var looking_back = copy plain
+  for group in groups.first_items(12) {
+    keys = key_groups[group % key_groups.size]
+    if not " hjk\x7f\x1b".has(keys[0]) { looking_back += "k".repeat(1 + group % 2) }
+    looking_back += keys
+    plain += keys
+    expect screen_after(looking_back) == screen_after(plain)
+  }
+
+  expect summary_after(looking_back) == summary_after(plain)
+}
+
+test "once the attempt is over, a character only ends the looking back" {
+  expect screen_after("a1 8 8 e k{each("1", "9", "x")}") == screen_after("a1 8 8 e ")
+}
