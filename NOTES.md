@@ -28,6 +28,7 @@
 - The first printable character that can't be part of an answer stays in its cell, which takes no more and is refused, with a reason, until that's erased. That includes a minus that isn't first, a digit too many and a line that doesn't exist. A character that isn't printable is ignored, and so is a paste.
 - The end is typed as `e` or `end`, and either shows as "end". `en` is refused. Backspace takes back one typed letter.
 - A value that Enter kept from the row above shows in its cell. If the student goes back there, typing replaces it, and Backspace edits it as if they'd typed it.
+- While an attempt is going on, a character that would go in a cell ends any looking back, and goes in the cell too, even if it's refused there. Enter, Space, Backspace, Left and the hint keys only end it.
 - A row is marked as a whole, and can't be changed afterward. Its explanation gives what was due in that row, but never the values of a wrong line, or how the row's test comes out.
 - If the variable that a row's line assigns is marked ✗, and the line isn't, the explanation has the sum, unless the right side is one name or one number. It starts a line just before "The row above gives", and is written as a hint writes it, from the student's own row above as typed, even if they went on from a corrected one. In a step that's taken again, it's from the row before the wrong one. It isn't a hint, and changes no mark, slip or count.
 - A message is never cut short. If a sum takes it past six rows, it takes the table's rows down to two, and then the title's. If that's too few, its sentences are run together, though the sum still starts a line. After that the keys give way, and then the question. The warning that saving failed always stays, if need be in place of the table's heading.

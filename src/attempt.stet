@@ -79,9 +79,12 @@ fn Attempt.apply(edit self, input: Input) {
     :down => if @reviewed is some(at) {
       @reviewed = if at + 1 < @sheet.rows.size { at + 1 } else { none }
     }
-    // The draft may be out of sight during a review, so this key doesn't change it.
+    :char(char) => {
+      @reviewed = none
+      if not @sheet.is_finished() { @draft.type_char(char) }
+    }
+    // The draft may be out of sight during a review, so the other keys don't act on it.
     _ if @reviewed is not none or @sheet.is_finished() => @reviewed = none
-    :char(char) => @draft.type_char(char)
     :hint => @show_hint()
     :erase => @draft.erase()
     :back => @draft.go_back()

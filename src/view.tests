@@ -114,7 +114,7 @@ test "a row's feedback stays while the next is typed" {
   expect screen_after("a1 3 3 2 3").contains("✗ Reversed assignment?")
 }
 
-test "k and j look back through the rows, and another key returns to the draft untouched" {
+test "k and j look back through the rows, and j or Space returns to the draft untouched" {
   keys = "m1 3 9 " + "2   4   5 2 6 1   2   3 2 8 "
   screen = screen_after("{keys}kkkkkkkkk")
   expect screen.contains(" >1    1✓     3✓     9✗") and screen.contains("gives score=0.")
