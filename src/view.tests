@@ -926,3 +926,8 @@ test "looking back before any character changes nothing that's typed, refused or
 test "once the attempt is over, a character only ends the looking back" {
   expect screen_after("a1 8 8 e k{each("1", "9", "x")}") == screen_after("a1 8 8 e ")
 }
+
+test "a line feed opens the chosen exercise" {
+  expect screen_after("\n").starts_with("Copy a value")
+  expect screen_after("{down}\n").starts_with("A broken swap")
+}
