@@ -931,3 +931,13 @@ test "a line feed opens the chosen exercise" {
   expect screen_after("\n").starts_with("Copy a value")
   expect screen_after("{down}\n").starts_with("A broken swap")
 }
+
+test "on every screen, it makes no difference which codes Enter and Backspace send" (
+  choices: List<u8>,
+) {
+  var keys = ""
+  for choice in choices.first_items(20) {
+    keys += ["\r", "\r\r\r", backspace, down, "q", "1", "k", "e", "h"][choice % 9]
+    expect screen_after(keys.replace("\r", "\n").replace(backspace, "\x08")) == screen_after(keys)
+  }
+}
