@@ -59,6 +59,7 @@
 - If saving fails, practice goes on under a warning, and it's tried again every 10 seconds. If it still fails at the end, the summary is printed and the exit code is 1.
 - If both files are removed during practice, later saves only have the attempts that change from then on.
 - Saved progress that can't be read stops the program, and is never overwritten. The same goes for a file with the summary's name that has no progress beside it.
+- A line feed (Ctrl-J) is Enter, in the menu as in the table, and Ctrl-H is Backspace.
 - On a screen that's too small, only `q` works, and it quits.
 
 ### A tutor's set

@@ -1,7 +1,7 @@
 // The menu, which screen to show, and what each key does.
 import unicode
 import extra/term_ui as ui
-import extra/tui { Event, Style }
+import extra/tui { Event, Key, Style }
 import ./app { App }
 import ./attempt { Input }
 import ./grid
@@ -43,14 +43,19 @@ fn exercise(edit app: App, columns: Size, rows: Size) {
   })
 }
 
+// Returns the key that was pressed, whichever code the keyboard sends for Backspace and Enter.
+fn key_for(event: Event) -> Key? {
+  match event {
+    :key(:char('h'), :ctrl) => :backspace
+    :key(:char('j'), :ctrl) => :enter
+    :key(key, :plain) => key
+    else => none
+  }
+}
+
 // A phone's keyboard may have no arrows, so none is needed.
 fn input_for(event: Event) -> Input? {
-  // Some keyboards send these for Backspace and Enter.
-  if event is :key(:char('h'), :ctrl) { return :erase }
-  if event is :key(:char('j'), :ctrl) { return :confirm }
-
-  :key(key, :plain) = event else return none
-  match key {
+  match try key_for(event) {
     :enter | :char(' ') => :confirm
     :backspace => :erase
     :left => :back
@@ -81,8 +86,12 @@ fn menu(edit app: App, now: Moment) {
     if ui.is_pressed(:char(Char(letters[at]))) { app.open(at, now) }
   }
 
-  if ui.is_pressed(:enter) { app.open(app.selected, now) }
   if ui.is_pressed(:char('q')) { ui.quit() }
+  ui.on_event(event => {
+    if key_for(event) != :enter { return false }
+    app.open(app.selected, now)
+    true
+  })
 }
 
 fn standing(progress: Progress, exercise: Identity) -> Text {

@@ -29,7 +29,7 @@ fn main() {
   terminal = Exec.stream(child, :input) else panic("it has no terminal")
   var screen = tui.Pane.new(30, 18, 0)
   wait_for(terminal, edit screen, "Countdown")
-  terminal.add("a1\r3\r3\r".bytes)
+  terminal.add("\n1\r3\r3\r".bytes)
   wait_for(terminal, edit screen, "Reversed assignment?")
   terminal.add("2\r\r5\r3\r8\r\re\r".bytes)
   wait_for(terminal, edit screen, "Done: 2 mistakes, 2 carried")
