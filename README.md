@@ -30,14 +30,21 @@ student's own row above. It's there when they look back too, and isn't counted a
     Carry on from your own row.
 
 After a wrong line, a student may carry on from it, as typed or with its ✗ values put right. Or they
-may take the step again, by typing exactly what follows from the row before it, as typed or as
-corrected. If a mistake makes a loop endless or very long, `e` leaves it at no cost once the real
-run is over. An `e` that's a fresh mistake ends the attempt early: the tutor sees it, but it has no
-score and doesn't count as finished. NOTES.md has the exact rules.
+may take the step again, even with a slip, by going to the line that they were told was next. They're
+then marked as if the wrong row had never been typed, though it keeps its cost. If they only mistyped
+the line's number, the values that were due are free beside it.
 
-There's a limit to the marking. Just after a wrong line, a row may mix cells that follow from
-different rows. Unless that makes a named slip it's free, since what was typed can't show which row
-was meant. So in Copy a value, typing the wrong `2 3 5` a second time costs nothing.
+If a mistake makes a loop endless or very long, `e` leaves it at no cost once the real run is over.
+An `e` that's a fresh mistake ends the attempt early: the tutor sees it, but it has no score and
+doesn't count as finished. NOTES.md has the exact rules.
+
+What's typed can't always show what was meant, so the marking has two limits just after a wrong line.
+- A row on the line that was next takes the step again, whatever the student meant, unless that would
+  put a ✗ on a cell that's otherwise free. So a slip that happens to follow from the wrong row is
+  read as carrying on. In Buying mangoes, after `3✗ 4 50 200`, the row `1 3 75 200` takes the step
+  again, but `1 4 95 200` and `1 3 90 200` don't.
+- A row may mix cells that follow from different rows. Unless that makes a named slip it's free. So
+  in Copy a value, typing the wrong `2 3 5` a second time costs nothing.
 
 ## Running it
 Build it with `stet build`, and give it your name. It needs 30 columns and 18 rows.
@@ -53,13 +60,16 @@ it. Both are saved after every row.
 | Key | What it does |
 |-|-|
 | a letter, or the arrows and Enter | Opens an exercise from the menu |
-| digits, `-` | Fill in the cell |
+| digits, `-` | Fill in the cell. `−` and `–` count as `-` |
 | Enter or Space | Goes to the next cell, and marks the row after the last. An empty cell keeps the value above it |
-| `e` | In the line's cell, says that the program has ended |
+| `e` or `end` | In the line's cell, says that the program has ended |
 | Backspace | Erases, and then goes back a cell. Left goes back without erasing |
 | `h` or `?` | Gives a nudge, and then this cell's answer, unless putting the last row right could lead to another line, or its test has no answer |
-| `k` and `j`, or Up and Down | Look back at the marked rows |
+| `k` and `j`, or Up and Down | Look back at the marked rows. Typing goes back to the cell, and into it |
 | `q` | Goes to the menu, and from there quits |
+
+The first character that can't be part of an answer, such as the `-` of `3-1` or a fifth digit, stays
+in its cell. The cell is refused, at no cost, until Backspace erases it.
 
 ## Setting your own exercises
 A tutor can send a set as a UTF-8 text file. With `--set`, the menu has its exercises in place of the
@@ -118,14 +128,18 @@ They leave out reading the keys and drawing the screen. And they don't rule out 
 - In step, a cell is marked right just when it's in the real run's next row. Out of step, it also has
   to follow from the student's own table, or be in a row that puts them back in step.
 - After a wrong line, a student takes the step again by typing exactly what follows from the row
-  before, as typed or as corrected. That row and those below are marked as if the wrong one had never
-  been typed. No other row takes a step again, and the wrong row keeps its marks.
+  before, as typed or as corrected. So does any other row on the line that was next, unless that
+  would put a ✗ on a cell that's otherwise free. That row and those below are marked as if the wrong
+  one had never been typed, and from the same rows. No other row takes a step again, and the wrong
+  row keeps its marks. That their messages are the same too, but for "This step gives", is only tested.
 - A cell that follows from the student's last row is never a fresh mistake.
 - After a mistake, a whole row also costs nothing if it follows from the corrected row. After a wrong
   line, so does one that follows from the row before it, as typed, or from the row that should have
   come after that.
 - A single cell that follows from one of those rows is free too, unless its row is taken for a new
   slip just after a wrong line. Which rows those are, and that they're charged, is only tested.
+- Beside a wrong line, a value is free if the line that was due gives it, from the last row as typed
+  or as corrected.
 - Nothing else is carried forward, except a cell that the last row leaves with no answer, and an `e`
   that takes the way out of a long loop.
 - A table has no mistakes for exactly as long as it's the real run.
@@ -138,9 +152,10 @@ They leave out reading the keys and drawing the screen. And they don't rule out 
   and the right side is more than one name or number. It's in that row's message, even when looking
   back, and after the end. That other messages have no sum is only tested.
 - The answer after "is" is what was due, and never what the student typed. It's worked out from the
-  row that the cell was marked from, which is the one that they typed just above, or the start.
+  row that the cell was marked from, which is the one that they typed just above, or the start. In
+  a step that's taken again, the wrong row doesn't count.
 - It's only tested that the working before "is" shows that row's numbers and the line's operators,
-  and that "The row above gives" follows with the same answer.
+  and that "The row above gives" or "This step gives" follows with the same answer.
 
 **The way out of a long loop**
 - It's open exactly when the student is out of step, the real run is over, and their own run
@@ -195,8 +210,10 @@ They leave out reading the keys and drawing the screen. And they don't rule out 
 - The keys, turning them into a row and handing it to the marking, the explanations, and what's
   drawn. After each row of each real run, every line and slip is tried on the smallest screen. Drawn
   attempts compare the marks and hints on the screen with the summary.
+- That a cell is marked as just what was typed in it, or else refused. That's tried with drawn keys
+  in each kind of cell, as are looking back before an entry and either code for Enter and Backspace.
 - That each attempt has its own id, that saves are started, and that the files read back. Saving is
   tried with crashes, power cuts, a full disk and several copies running at once.
 
 Drawn attempts at every exercise are also compared with a plain marker that's written from NOTES.md,
-both for their marks and for when a hint is withheld.
+for their marks, which rows take a step again, and when a hint is withheld.
