@@ -143,7 +143,7 @@ fn read_row(program: Program, before_wrong_lines: [Basis], basis: Basis, typed: 
   // A step is only taken again by a row that goes back to it, and never at the cost of a free cell.
   claim if result.is_retake {
     before_wrong_lines.last() is some(before)
-      and goes_back_to(program, before, typed)
+      and (program.next_place(before.own) == typed.place or program.step(before.corrected) == typed)
       and not result.basis.mark(program, typed).charges_cell_free_in(basis.mark(program, typed))
   }
 
