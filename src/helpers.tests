@@ -147,12 +147,38 @@ fn with_value(take typed: Row, variable: u8, value: Value) -> Row? {
   typed
 }
 
-// Opens an exercise and types the keys, in which a space confirms a cell and h asks for a hint.
-pub fn play(edit state: App, exercise: Size, keys: Str) {
-  state.open(exercise, Moment.from_seconds(1_799_357_400))  // 2027-01-07, at 21:30 UTC
+// The built-in exercises, in the menu's order.
+pub const titles: List<Text> = exercises.all.map(exercise => exercise.title)
+
+// Turns a drawn number into the title of a built-in exercise.
+pub fn drawn_title(choice: u8) -> Text { titles[choice % titles.size] }
+
+fn position_in(menu: [Text], title: Str) -> Size {
+  menu.find_where(each => each == title) else panic("the menu has no {title}")
+}
+
+// Returns the key that opens an exercise from the menu.
+pub fn choose(title: Str, menu: [Text] = titles) -> Text {
+  "{Char("abcdefghijklmn"[position_in(menu, title)])}"
+}
+
+pub fn keys_for(typed: Row) -> Text {
+  :line(number) = typed.place else return "e\r"
+  "{number}\r" + typed.values.map(value => "{value}\r").join("")
+}
+
+pub fn open(edit state: App, title: Str) {
+  at = position_in(state.entries().map(entry => entry.identity.title), title)
+  state.open(at, Moment.from_seconds(1_799_357_400))  // 2027-01-07, at 21:30 UTC
+}
+
+// Opens an exercise and types the keys, without drawing anything. As on the screen, Enter or a
+// space confirms a cell, and h asks for a hint.
+pub fn play(edit state: App, title: Str, keys: Str) {
+  open(edit state, title)
   for key in keys.chars {
     state.handle(match key {
-      ' ' => :confirm
+      '\r' | ' ' => :confirm
       'h' => :hint
       else => :char(key)
     })

@@ -143,6 +143,8 @@ const countdown: [u8] = embed "../exercises/08-countdown.txt"
 
 test "an exact copy of a built-in exercise is another one" {
   copied = read(concat(["set S\nexercise ", countdown])).entries[0]
-  expect copied.turns[0].program == exercises.all[7].program
-  expect copied.identity != exercises.entries[7].identity
+  built_in = exercises.entries.first_where(entry => entry.identity.title == "Countdown")
+    else panic("it's built in")
+  expect copied.turns[0].program == built_in.turns[0].program
+  expect copied.identity != built_in.identity
 }

@@ -9,7 +9,7 @@ fn store_for(name: Str) -> Store { Store.new("results", name) else panic("that's
 
 fn reports(run_id: Str, keys: Str) -> List<Report> {
   var app = new_app(run_id)
-  play(edit app, 0, keys)
+  play(edit app, "Copy a value", keys)
   app.progress.reports
 }
 
@@ -109,7 +109,7 @@ test "copies that save different sets at the same time keep each other's sets an
   saved = simulate(() => tasks.map(["A", "B", "C"], name => {
     var app = app_with_set(with_line(week_3, 1, "set {name}"))
     app.run_id = name
-    play(edit app, 0, "e ")
+    play(edit app, "Doubling", "e ")
     store_for("Amina").save(app.progress.reports, app.opening) catch _ { return none }
     some(app.progress)
   }))

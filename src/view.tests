@@ -2,7 +2,10 @@
 import extra/tui { Frame }
 import ./exercises
 import ./feedback
-import ./helpers { Move, app_with_set, new_app, play, real_trace, row_for, week_3, with_line }
+import ./helpers {
+  Move, app_with_set, choose, drawn_title, keys_for, new_app, open, play, real_trace, row_for,
+  titles, week_3, with_line,
+}
 import ./line_slips { LineSlip }
 import ./program { Row }
 import ./sheet { Sheet }
@@ -31,11 +34,6 @@ fn summary_after(keys: Str) -> Text {
   session.send_keys(keys)
   _ = render(edit session, edit app)
   summary.text("Amina", app.progress)
-}
-
-fn keys_for(row: Row) -> Text {
-  :line(number) = row.place else return "e\r"
-  "{number}\r" + row.values.map(value => "{value}\r").join("")
 }
 
 test "the menu gives each exercise a letter" {
@@ -69,14 +67,14 @@ test "the result counts only the fresh mistakes" {
 }
 
 test "each exercise can be done on the smallest screen, with nothing cut off" {
-  at = each(0..exercises.all.size)
+  exercise = exercises.all[each(0..exercises.all.size)]
   var app = new_app(), session = ui.Session.new((min_columns, min_rows))
   _ = render(edit session, edit app)
-  session.send_keys("{Char(letters[at])}")
-  for row in real_trace(exercises.all[at].program) {
+  session.send_keys(choose(exercise.title))
+  for row in real_trace(exercise.program) {
     screen = render(edit session, edit app).text()
     expect not screen.contains("…") and screen.contains("q menu")
-    for line in exercises.all[at].program.lines { expect screen.contains(line.text) }
+    for line in exercise.program.lines { expect screen.contains(line.text) }
     session.send_keys(keys_for(row))
   }
 
@@ -106,7 +104,7 @@ test "a screen that's too small says so, and takes no answers" {
 
 test "a screen of any size can be drawn" (columns: u8, rows: u8) {
   var app = new_app(), session = ui.Session.new((Int(columns), Int(rows)))
-  app.open(6, now)
+  open(edit app, "Matatu fare")
   _ = render(edit session, edit app)
 }
 
@@ -152,7 +150,7 @@ test "whatever is typed, all of the code and all of the message are on the small
   groups: List<u8>,
 ) {
   var app = new_app(), session = ui.Session.new((min_columns, min_rows))
-  app.open(Size(choice % exercises.all.size), now)
+  open(edit app, drawn_title(choice))
   _ = render(edit session, edit app)
   for group in groups.first_items(60) {
     session.send_keys(key_groups[group % key_groups.size])
@@ -182,13 +180,12 @@ test "any attempt is scored and counted as finished just if its e wasn't marked 
   choice: u8,
   moves: List<Move>,
 ) {
-  exercise = Size(choice % exercises.all.size)
-  title = exercises.all[exercise].title
+  title = drawn_title(choice)
   var app = new_app()
-  app.open(exercise, now)
+  open(edit app, title)
   for move in moves.first_items(10) + List.filled(15, Move.go_on) {
     var ended = copy app
-    play(edit ended, exercise, "e ")
+    play(edit ended, title, "e ")
     is_early = ended.current().sheet.rows.last()?.marks.line == :fresh
     mistakes = ended.current().sheet.count(:fresh)
     score = if mistakes == 0 { "✓" } else { "{mistakes} wrong" }
@@ -199,7 +196,7 @@ test "any attempt is scored and counted as finished just if its e wasn't marked 
     expect text.contains("{title}: {if is_early { "ended early" } else { "finished" }}\n")
 
     typed = row_for(app.current().sheet, move) else continue
-    if typed.place is :line(_) { play(edit app, exercise, keys_for(typed).replace("\r", " ")) }
+    if typed.place is :line(_) { play(edit app, title, keys_for(typed)) }
   }
 }
 
@@ -376,7 +373,7 @@ test "the arrows and Escape work too, for a keyboard that has them" {
   expect screen_after("a1 7  \x1b[A{down}") == screen_after("a1 7  ")
 
   var app = new_app(), session = ui.Session.new((30, 18))
-  app.open(0, now)
+  open(edit app, "Copy a value")
   _ = render(edit session, edit app)
   session.send_event(:key(:escape, :plain))
   expect render(edit session, edit app).text().starts_with("Fill In the Trace")
@@ -390,7 +387,7 @@ test "q quits from a screen that's too small" {
 }
 
 test "the empty rows don't tell how many steps are left" {
-  screen = screen_after("{Char(letters[each(0..exercises.all.size)])}", (30, 60))
+  screen = screen_after(choose(each(titles)), (30, 60))
   expect screen.lines().count(line => line.contains("  .  ")) == 7
 }
 
@@ -419,24 +416,24 @@ fn rows_to_try(sheet: Sheet) -> List<Row> {
 }
 
 test "the smallest screen has the row, its whole explanation, just its slips and the next row" {
-  exercise = each(0..exercises.all.size)
-  titles = LineSlip.all.map(slip => slip.title) + ValueSlip.all.map(slip => slip.title)
+  title = each(titles)
+  slips = LineSlip.all.map(slip => slip.title) + ValueSlip.all.map(slip => slip.title)
   var app = new_app()
-  app.open(exercise, now)
-  for at, real in real_trace(exercises.all[exercise].program) {
+  open(edit app, title)
+  for at, real in real_trace(app.current().sheet.program) {
     for typed in rows_to_try(app.current().sheet) {
       var tried = copy app
-      play(edit tried, exercise, keys_for(typed).replace("\r", " "))
+      play(edit tried, title, keys_for(typed))
       screen = unwrapped(draw(edit tried, (min_columns, min_rows)))
       sheet = tried.current().sheet
       expect screen.contains(" {at + 1} {typed.place.label()}") and screen.contains(" {at + 2} _ .")
       expect screen.contains(feedback.on_row(sheet, at).join(" "))
 
       named = [sheet.line_slip(at)?.title, sheet.value_slip(at)?.title]
-      expect titles.all(title => screen.contains(title) == named.has(title))
+      expect slips.all(slip => screen.contains(slip) == named.has(slip))
     }
 
-    play(edit app, exercise, keys_for(real).replace("\r", " "))
+    play(edit app, title, keys_for(real))
   }
 }
 
@@ -448,7 +445,7 @@ test "the summary counts the marks and the hints that were on the screen" (
   presses: List<Press>,
 ) {
   var app = new_app(), session = ui.Session.new((200, 80)), hints = Set<(Int, Text)>()
-  app.open(Size(choice % exercises.all.size), now)
+  open(edit app, drawn_title(choice))
   var screen = render(edit session, edit app).text()
   for press in [Press.hint] + presses.first_items(30) {
     session.send_keys(match press {
@@ -492,8 +489,8 @@ test "a decimal is refused, and isn't read as a whole number that fits some slip
 
 test "a set's menu has its name and just its exercises, with the best score from any start" {
   var app = app_with_set(week_3)
-  play(edit app, 0, "1   2 6  3  2 1   e ")
-  play(edit app, 0, "1 6 1 e ")
+  play(edit app, "Doubling", "1   2 6  3  2 1   e ")
+  play(edit app, "Doubling", "1 6 1 e ")
   app.close()
   expect unwrapped(draw(edit app, (30, 18)))
     == "Fill In the Trace Set: Week 3 a Doubling 1 wrong b Countdown Press a letter. q quits"
@@ -501,20 +498,20 @@ test "a set's menu has its name and just its exercises, with the best score from
 
 test "the fullest menu fits the smallest screen, even in wide letters" {
   wide = each("九", "👍🏽", "🇰🇪", "❤️", "u\u{303}i\u{303}").repeat(8)
-  titles = List.filled_by(14, at => "{wide}{Char(letters[at])}")
-  file = titles.map(title => "exercise {title}\nstart n = 1\nn = 2\n").join("")
+  wide_titles = List.filled_by(14, at => "{wide}{Char(letters[at])}")
+  file = wide_titles.map(title => "exercise {title}\nstart n = 1\nn = 2\n").join("")
   var app = app_with_set("set Seventeen columns\n{file}")
-  for at in 0..14 { play(edit app, at, "1 3 e ") }
+  for title in wide_titles { play(edit app, title, "1 3 e ") }
   app.close()
   screen = draw(edit app, (30, 18))
   expect screen.contains("Seventeen columns") and screen.contains("q quits")
-  for title in titles { expect screen.contains("{title} 1 wrong") }
+  for title in wide_titles { expect screen.contains("{title} 1 wrong") }
 }
 
 test "a line of 27 columns shows whole" {
   line = "x = y + 1000 + 1000 + 1 + 1"
   var app = app_with_set(with_line(week_3, 12, line))
-  app.open(1, now)
+  open(edit app, "Countdown")
   expect draw(edit app, (30, 18)).contains("1  {line}\n")
 }
 
@@ -551,8 +548,8 @@ const hardest_set = """
   """
 
 // Types the keys, and returns the smallest screen, which has to have all the code and any message.
-fn whole_screen_after(edit app: App, exercise: Size, keys: Str) -> Text {
-  play(edit app, exercise, keys)
+fn whole_screen_after(edit app: App, title: Str, keys: Str) -> Text {
+  play(edit app, title, keys)
   screen = unwrapped(draw(edit app, (min_columns, min_rows)))
   sheet = app.current().sheet
   expect not screen.contains("…") and sheet.program.lines.all(line => screen.contains(line.text))
@@ -565,20 +562,21 @@ fn whole_screen_after(edit app: App, exercise: Size, keys: Str) -> Text {
   screen
 }
 
-fn type_with_every_hint(edit app: App, exercise: Size, row: Row) {
+fn type_with_every_hint(edit app: App, title: Str, row: Row) {
   for cell in keys_for(row).words() {
-    for keys in ["h", "h", "{cell} "] { _ = whole_screen_after(edit app, exercise, keys) }
+    for keys in ["h", "h", "{cell} "] { _ = whole_screen_after(edit app, title, keys) }
   }
 }
 
 test "a set at its limits can be read and finished from each start on the smallest screen" {
   var app = app_with_set(hardest_set)
-  exercise = each(0..app.entries().size)
-  for turn in copy app.entries()[exercise].turns {
+  entry = copy app.entries()[each(0..app.entries().size)]
+  title = entry.identity.title
+  for turn in entry.turns {
     values = turn.program.start_values.map(value => "{value}")
-    expect whole_screen_after(edit app, exercise, "")
+    expect whole_screen_after(edit app, title, "")
       .contains("line {turn.program.names.join(" ")} start {values.join(" ")}")
-    for row in real_trace(turn.program) { type_with_every_hint(edit app, exercise, row) }
+    for row in real_trace(turn.program) { type_with_every_hint(edit app, title, row) }
     expect draw(edit app, (min_columns, min_rows)).contains("Done, with no mistakes!")
   }
 }
@@ -588,11 +586,11 @@ test "whatever goes wrong in a set at its limits, every message fits" (
   moves: List<Move>,
 ) {
   var app = app_with_set(hardest_set)
-  exercise = Size(choice % app.entries().size)
-  app.open(exercise, now)
+  title = copy app.entries()[choice % app.entries().size].identity.title
+  open(edit app, title)
   for move in moves.first_items(8) {
     typed = row_for(app.current().sheet, move) else continue
-    if typed.place is :line(_) { type_with_every_hint(edit app, exercise, typed) }
+    if typed.place is :line(_) { type_with_every_hint(edit app, title, typed) }
   }
 }
 
@@ -613,9 +611,9 @@ test "the hints on any long line fit, with the widest values" (choices: List<u8>
     below = if beginning.starts_with("if") { "  a = 1" } else { "a = 1" }
     code = "a = 1\n".repeat(5) + "{line}\n{below}"
     var app = app_with_set("set S\nexercise E\nstart a = 1, bb = 1, ccccc = 1\n{code}")
-    play(edit app, 0, "1 -9999 -9999 -9999 2    3    4    5    ")
-    type_with_every_hint(edit app, 0, Row { place: :line(6), values: [-9999, -9999, -9999] })
-    for _ in 0..2 { _ = whole_screen_after(edit app, 0, "h") }
+    play(edit app, "E", "1 -9999 -9999 -9999 2    3    4    5    ")
+    type_with_every_hint(edit app, "E", Row { place: :line(6), values: [-9999, -9999, -9999] })
+    for _ in 0..2 { _ = whole_screen_after(edit app, "E", "h") }
   }
 }
 
@@ -689,7 +687,7 @@ test "a copy, a variable that's left alone and a wrong line have no sum" {
 
 test "a tutor's exercise has its sums too" {
   var app = app_with_set(week_3)
-  play(edit app, 0, "1 3 0 2 7 1 ")
+  play(edit app, "Doubling", "1 3 0 2 7 1 ")
   expect message_on(draw(edit app, (30, 18)))
     == "{wrong_answer}\n3 * 2 is 6.\nThe row above gives n=6, go=0.\n{carry_on}"
 }
@@ -698,7 +696,7 @@ test "a tutor's exercise has its sums too" {
 fn app_at_line(line: Str, code_size: Size, typed: Str) -> App {
   code = "b = 1\n{line}\n" + "b = 2\n".repeat(code_size - 2)
   var app = app_with_set("set S\nexercise Title\nstart aaaa = 1, b = 1, ccccc = 1\n{code}")
-  play(edit app, 0, "1 -9999 -9999 -9999 2 {typed} ")
+  play(edit app, "Title", "1 -9999 -9999 -9999 2 {typed} ")
   app
 }
 
@@ -757,7 +755,7 @@ test "then the keys give way, then the question, and to a warning the heading" {
   )
   var app = app_with_longest_message(code_size)
   if has_save_failed { app.save_problem = "the disk is full" }
-  _ = whole_screen_after(edit app, 0, "")
+  _ = whole_screen_after(edit app, "Title", "")
   screen = draw(edit app, (30, 18))
   shown = ["line   aaaa", "Which line", "q menu", "NOT SAVED"].filter(text => screen.contains(text))
   expect shown.join(", ") == labels
@@ -773,7 +771,7 @@ test "any long line's sum fits, with any slip, as the next row is typed and look
   line = filled_line("{name} = a", choices + [0, 1, 0, 1, 0])
   code = "a = 1\n{line}\n" + "a = 1\n".repeat(2 + choice / 3 % 4)
   var app = app_with_set("set S\nexercise E\nstart a = 2, bb = 1, ccccc = 1\n{code}")
-  play(edit app, 0, "1 -1000 -1001 -1234 ")
+  play(edit app, "E", "1 -1000 -1001 -1234 ")
   if has_save_failed { app.save_problem = "the disk is full" }
   sheet = copy app.current().sheet
   slipped = ValueSlip.all.filter_map(
@@ -782,8 +780,8 @@ test "any long line's sum fits, with any slip, as the next row is typed and look
   for values in slipped + [[-9999, -9999, -9999]] {
     typed = Row { place: :line(2), values }
     var tried = copy app
-    for keys in [keys_for(typed).replace("\r", " "), "3 "] {
-      screen = whole_screen_after(edit tried, 0, keys)
+    for keys in [keys_for(typed), "3 "] {
+      screen = whole_screen_after(edit tried, "E", keys)
       expect screen.contains(" 2 2✓ {typed.values[0]}") and screen.contains(" _ . .")
       expect screen.contains("NOT SAVED") == has_save_failed
     }
@@ -910,7 +908,7 @@ test "looking back before any character changes nothing that's typed, refused or
   choice: u8,
   groups: List<u8>,
 ) {
-  var plain = "{Char(letters[choice % exercises.all.size])}1    "
+  var plain = choose(drawn_title(choice)) + "1    "
   var looking_back = copy plain
   for group in groups.first_items(12) {
     keys = key_groups[group % key_groups.size]
