@@ -3,9 +3,10 @@ import extra/tui
 import server/scenarios {
   CommandResult, HostProcess, becomes_true, read_file, run_command, start_command, write_file,
 }
-import ./helpers { week_3, with_line }
+import ./helpers { choose, week_3, with_line }
 
 const summary_file = "trace-results/amina.txt"
+const week_3_menu: List<Text> = ["Doubling", "Countdown"]
 
 // The built program wrote this.
 const saved_sample: [u8] = embed "saved_sample.json"
@@ -37,7 +38,7 @@ fn summary_has(text: Str) -> Bool {
 test "an attempt is saved for the tutor, and is there the next time" with scenarios {
   on_phone(() => {
     first = start()
-    press(first, "a1 3 3 2  5 3 8  e ", "Done: 2 mistakes, 2 carried")
+    press(first, choose("Copy a value") + "1 3 3 2  5 3 8  e ", "Done: 2 mistakes, 2 carried")
     first.type_text("qq")
     expect first.wait_for_exit(5s) == 0
     expect first.stdout().contains("summary is in {summary_file}")
@@ -49,13 +50,13 @@ test "an attempt is saved for the tutor, and is there the next time" with scenar
 test "an attempt that ended early is no score, even after a restart" with scenarios {
   on_phone(() => {
     first = start()
-    press(first, "ae ", "end✗")
+    press(first, choose("Copy a value") + "e ", "end✗")
     press(first, "q", "Copy a value      started")
     expect becomes_true(1s, () => summary_has("Copy a value: ended early"))
     expect summary_has("Exercises finished: 0 of 14") and summary_has("Attempts: 1")
     expect summary_has("Step 1: line end, not 1")
 
-    press(first, "a1 7 8 2 7 4 3 11 4 e q", "Copy a value      2 wrong")
+    press(first, choose("Copy a value") + "1 7 8 2 7 4 3 11 4 e q", "Copy a value      2 wrong")
     first.type_text("q")
     expect first.wait_for_exit(5s) == 0
     expect screen(start()).contains("Copy a value      2 wrong")
@@ -75,7 +76,7 @@ test "an early end that an earlier build saved as finished has ended early" with
 test "a marked row survives a kill" with scenarios {
   on_phone(() => {
     process = start()
-    press(process, "a1 7  ", "7✗")
+    press(process, choose("Copy a value") + "1 7  ", "7✗")
     scenarios.wait(100ms)
     process.signal(:kill)
     expect summary_has("Copy a value: not finished") and summary_has("Step 1: a 7, not 8")
@@ -85,7 +86,7 @@ test "a marked row survives a kill" with scenarios {
 test "a row that's typed just before Ctrl-C is saved" with scenarios {
   on_phone(() => {
     process = start()
-    process.type_text("a1 7  \x03")
+    process.type_text(choose("Copy a value") + "1 7  \x03")
     expect process.wait_for_exit(5s) == 130 and summary_has("Step 1: a 7, not 8")
   })
 }
@@ -93,7 +94,7 @@ test "a row that's typed just before Ctrl-C is saved" with scenarios {
 test "two copies at once keep each other's attempts" with scenarios {
   on_phone(() => {
     copies = [start(), start()]
-    for keys in ["a1 7  ", "e ", "qq"] {
+    for keys in [choose("Copy a value") + "1 7  ", "e ", "qq"] {
       for process in copies { process.type_text(keys) }
       scenarios.wait(20ms)
     }
@@ -107,7 +108,7 @@ test "practice goes on while the disk is full, and is saved once there's room" w
   on_phone(() => {
     process = start()
     scenarios.set_disk_fault(:full)
-    press(process, "a1 7  ", "NOT SAVED")
+    press(process, choose("Copy a value") + "1 7  ", "NOT SAVED")
     press(process, "e q", "Not saved: ")
     scenarios.set_disk_fault(:ok)
     expect becomes_true(15s, () => not screen(process).contains("Not saved"))
@@ -119,7 +120,11 @@ test "attempts that couldn't be saved are all kept, however many tries fail" wit
   on_phone(() => {
     process = start()
     scenarios.set_disk_fault(:full)
-    press(process, "a1 7  qb1 1  ", "NOT SAVED")
+    press(
+      process,
+      choose("Copy a value") + "1 7  q" + choose("A broken swap") + "1 1  ",
+      "NOT SAVED",
+    )
     scenarios.wait(35s)
     scenarios.set_disk_fault(:ok)
     expect becomes_true(15s, () => summary_has("Step 1: a 7, not 8"))
@@ -131,7 +136,7 @@ test "a summary that can't be saved in the end is printed" with scenarios {
   on_phone(() => {
     process = start()
     scenarios.set_disk_fault(:full)
-    process.type_text("a1 7  qq")
+    process.type_text(choose("Copy a value") + "1 7  qq")
     expect process.wait_for_exit(5s) == 1
     expect process.stdout().contains("Step 1: a 7, not 8")
       and process.stderr().contains("can't save")
@@ -141,7 +146,7 @@ test "a summary that can't be saved in the end is printed" with scenarios {
 test "a summary that's missing is made again, in the chosen folder" with scenarios {
   on_phone(() => {
     first = start("Amina Otieno --folder class")
-    first.type_text("ae qq")
+    first.type_text(choose("Copy a value") + "e qq")
     expect first.wait_for_exit(5s) == 0
     before = read_file("class/amina_otieno.txt") else panic("it wasn't saved")
     scenarios.remove_file("class/amina_otieno.txt")
@@ -182,7 +187,7 @@ test "damaged progress stops the program, and isn't overwritten" with scenarios 
 test "a summary whose progress is missing stops the program, and isn't overwritten" with scenarios {
   on_phone(() => {
     first = start()
-    first.type_text("ae qq")
+    first.type_text(choose("Copy a value") + "e qq")
     expect first.wait_for_exit(5s) == 0
     scenarios.remove_file("trace-results/amina.json")
 
@@ -199,11 +204,11 @@ test "a summary whose progress is missing stops the program, and isn't overwritt
 test "if the progress goes missing during practice, saving waits until it's back" with scenarios {
   on_phone(() => {
     process = start()
-    process.type_text("ae q")
+    process.type_text(choose("Copy a value") + "e q")
     expect becomes_true(1s, () => summary_has("Copy a value: ended early"))
     saved = read_file("trace-results/amina.json") else panic("it wasn't saved")
     scenarios.remove_file("trace-results/amina.json")
-    press(process, "be q", "Not saved: the .txt has no .json beside it.")
+    press(process, choose("A broken swap") + "e q", "Not saved: the .txt has no .json beside it.")
     expect summary_has("Copy a value: ended early")
 
     write_file("trace-results/amina.json", saved)
@@ -222,7 +227,7 @@ test "it needs a name and a terminal" with scenarios {
 test "SIGTERM puts the terminal back, and loses nothing" with scenarios {
   on_phone(() => {
     process = start()
-    press(process, "a1 7  ", "7✗")
+    press(process, choose("Copy a value") + "1 7  ", "7✗")
     process.signal(:term)
     expect process.wait_for_exit(10s) == 143
     expect not screen(process).contains("7✗") and summary_has("Step 1: a 7, not 8")
@@ -286,7 +291,7 @@ fn quit(process: HostProcess) {
 fn finish_doubling() {
   process = open_set("week3.txt", week_3)
   expect_shown(process, "", ["Week 3 a Doubling b Countdown Press"])
-  expect_shown(process, "a1 3 0 2 6 0 3 6 1 1 6 1 e ", [
+  expect_shown(process, choose("Doubling", week_3_menu) + "1 3 0 2 6 0 3 6 1 1 6 1 e ", [
     "1 1✓ 3✓ 0✓ 2 2✓ 6✓ 0✓ 3 3✓ 6✓ 1✓ 4 1✓ 6✓ 1✓ 5 end✓",
   ])
   expect_shown(process, "q", ["a Doubling ✓"])
@@ -297,18 +302,18 @@ fn finish_doubling() {
 
 fn take_the_second_start() {
   looking = open_set("week3.txt", week_3)
-  expect_shown(looking, "a", ["start 5 0"])
+  expect_shown(looking, choose("Doubling", week_3_menu), ["start 5 0"])
   expect_shown(looking, "q", ["a Doubling ✓"])
   quit(looking)
 
   process = open_set("week3.txt", week_3)
-  expect_shown(process, "a1 5 0 hh", [
+  expect_shown(process, choose("Doubling", week_3_menu) + "1 5 0 hh", [
     "start 5 0 1 1✓ 5✓ 0✓",
     "5 < 5 is false. No line is left to run, so type e.",
   ])
   expect_shown(process, "2 10 0 ", ["2 2✗ 10~ 0~", "Extra loop pass?"])
   expect_shown(process, "3 10 1 1 10 1 e ", ["3 3~ 10~ 1~ 4 1~ 10~ 1~ 5 end✓"])
-  expect_shown(process, "qa", ["start 3 0"])
+  expect_shown(process, "q" + choose("Doubling", week_3_menu), ["start 3 0"])
   expect_shown(process, "q", ["a Doubling ✓"])
   quit(process)
   expect summary_has("Start: n = 5, go = 0\n  Steps: 4 (real run: 1)")
@@ -316,7 +321,10 @@ fn take_the_second_start() {
 
 fn slip_in_countdown_and_go_without_the_file() {
   process = open_set("week3.txt", week_3)
-  expect_shown(process, "b1 2 2 ", ["1✓ 2✗ 2✗", "Reversed assignment?"])
+  expect_shown(process, choose("Countdown", week_3_menu) + "1 2 2 ", [
+    "1✓ 2✗ 2✗",
+    "Reversed assignment?",
+  ])
   expect_shown(process, "e ", ["end✓"])
   expect_shown(process, "q", ["b Countdown 2 wrong"])
   quit(process)
@@ -331,7 +339,7 @@ fn slip_in_countdown_and_go_without_the_file() {
 
 fn change_doubling_and_change_it_back() {
   changed = open_set("copy.txt", with_line(week_3, 6, "while n < 9"))
-  expect_shown(changed, "a", ["start 3 0"])
+  expect_shown(changed, choose("Doubling", week_3_menu), ["start 3 0"])
   expect_shown(changed, "q", ["a Doubling b Countdown 2 wrong"])
   quit(changed)
   expect summary_has("Attempts: 3\nWeek 3: 1 of 2 finished") and summary_has("y = 7\n  Steps")
@@ -382,7 +390,7 @@ test "a set that's opened while the disk is full is saved once there's room" wit
   on_phone(() => {
     write_file("week3.txt", week_3)
     scenarios.set_disk_fault(:full)
-    press(start("Amina --set week3.txt"), "be ", "NOT SAVED")
+    press(start("Amina --set week3.txt"), choose("Countdown", week_3_menu) + "e ", "NOT SAVED")
     scenarios.set_disk_fault(:ok)
     expect becomes_true(15s, () => summary_has("Attempts: 1\nWeek 3: 0 of 2 finished"))
   })

@@ -13,7 +13,9 @@ import ./summary
 import ./value_slips { ValueSlip }
 
 const backspace = "\x7f"
+const up = "\x1b[A"
 const down = "\x1b[B"
+const left = "\x1b[D"
 const now = Moment.epoch()
 
 fn render(edit session: ui.Session, edit app: App) -> Frame {
@@ -48,11 +50,12 @@ test "a letter or Enter opens an exercise, and q goes back" {
 }
 
 test "an else is shown with no number" {
-  expect screen_after("m").contains("3      score = score + n\n     else\n4      score = score - n")
+  expect screen_after(choose("Odd and even"))
+    .contains("3      score = score + n\n     else\n4      score = score - n")
 }
 
 test "each cell shows its mark" {
-  expect screen_after("a1 7  2  5 3 1").contains("""
+  expect screen_after(choose("Copy a value") + "1 7  2  5 3 1").contains("""
         line      a      b
        start      3      8
       1    1✓     7✗     8✓
@@ -63,7 +66,8 @@ test "each cell shows its mark" {
 }
 
 test "the result counts only the fresh mistakes" {
-  expect screen_after("a1 7  2  5 3 12  e ").contains("Done: 1 mistake, 2 carried")
+  expect screen_after(choose("Copy a value") + "1 7  2  5 3 12  e ")
+    .contains("Done: 1 mistake, 2 carried")
 }
 
 test "each exercise can be done on the smallest screen, with nothing cut off" {
@@ -82,22 +86,24 @@ test "each exercise can be done on the smallest screen, with nothing cut off" {
 }
 
 test "the widest values fit" {
-  expect screen_after("c1 -9999 -9999 -9999 ").contains("  1    1✓ -9999✗ -9999✗ -9999✗")
+  expect screen_after(choose("A real swap") + "1 -9999 -9999 -9999 ")
+    .contains("  1    1✓ -9999✗ -9999✗ -9999✗")
 }
 
 test "a refusal is shown until its cause is erased" {
-  expect screen_after(each("a9", "a91")).contains("No line has that number.")
-  expect not screen_after("a91{backspace}").contains("No line")
+  expect screen_after(choose("Copy a value") + each("9", "91")).contains("No line has that number.")
+  expect not screen_after(choose("Copy a value") + "91{backspace}").contains("No line")
 }
 
 test "an unfinished attempt goes on, and a finished one starts again" {
-  expect screen_after("a1 7  qbqa").contains("7✗")
-  expect not screen_after("a1 7  e qa").contains("7✗")
+  (copying, other) = (choose("Copy a value"), choose("A broken swap"))
+  expect screen_after("{copying}1 7  q{other}q{copying}").contains("7✗")
+  expect not screen_after("{copying}1 7  e q{copying}").contains("7✗")
 }
 
 test "a screen that's too small says so, and takes no answers" {
   var app = new_app(), session = ui.Session.new(each((29, 18), (30, 17)))
-  session.send_keys("a1   ")
+  session.send_keys(choose("Copy a value") + "1   ")
   expect render(edit session, edit app).text().contains("This needs 30 columns")
   expect app.attempts.is_empty()
 }
@@ -109,11 +115,11 @@ test "a screen of any size can be drawn" (columns: u8, rows: u8) {
 }
 
 test "a row's feedback stays while the next is typed" {
-  expect screen_after("a1 3 3 2 3").contains("✗ Reversed assignment?")
+  expect screen_after(choose("Copy a value") + "1 3 3 2 3").contains("✗ Reversed assignment?")
 }
 
 test "k and j look back through the rows, and j or Space returns to the draft untouched" {
-  keys = "m1 3 9 " + "2   4   5 2 6 1   2   3 2 8 "
+  keys = choose("Odd and even") + "1 3 9 " + "2   4   5 2 6 1   2   3 2 8 "
   screen = screen_after("{keys}kkkkkkkkk")
   expect screen.contains(" >1    1✓     3✓     9✗") and screen.contains("gives score=0.")
   expect screen_after("{keys}kkkj").contains("Looking back at step 6")
@@ -122,21 +128,22 @@ test "k and j look back through the rows, and j or Space returns to the draft un
 }
 
 test "h gives a nudge and then the cell's answer, and starts again in the next cell" {
-  expect screen_after("a1 h").contains("Hint: Work out b")
-  expect screen_after("a1 h?").contains("Hint: It becomes 8.")
-  expect screen_after("a1 hh8  h").contains("Hint: Go down a line.")
+  expect screen_after(choose("Copy a value") + "1 h").contains("Hint: Work out b")
+  expect screen_after(choose("Copy a value") + "1 h?").contains("Hint: It becomes 8.")
+  expect screen_after(choose("Copy a value") + "1 hh8  h").contains("Hint: Go down a line.")
 }
 
 test "asking for the same hint again isn't counted" {
   var app = new_app(), session = ui.Session.new((30, 18))
   _ = render(edit session, edit app)
-  session.send_keys("ahhh1 hhhh")
+  session.send_keys(choose("Copy a value") + "hhh1 hhhh")
   _ = render(edit session, edit app)
   expect app.current().report().hints == 3
 }
 
 test "a hint starts from its nudge again in a later row" {
-  expect screen_after("h" + "1   " + "2 hh2  " + "1   " + "2 h").contains("Hint: Work out n - 1")
+  expect screen_after(choose("Countdown") + "1   " + "2 hh2  " + "1   " + "2 h")
+    .contains("Hint: Work out n - 1")
 }
 
 // Chooses keys that mostly make whole rows, with the odd key of any kind among them.
@@ -161,16 +168,21 @@ test "whatever is typed, all of the code and all of the message are on the small
 }
 
 test "the menu shows the best finished attempt at each exercise" {
-  screen = screen_after("a1 8  2  5 3 13  e q" + "ae q" + "b1 0 0 2 0 0 3 1 0 e q" + "chq" + "dq")
+  flawless = choose("Copy a value") + "1 8  2  5 3 13  e q"
+  ended_early = choose("Copy a value") + "e q"
+  three_wrong = choose("A broken swap") + "1 0 0 2 0 0 3 1 0 e q"
+  hinted = choose("A real swap") + "hq"
+  only_opened = choose("Buying mangoes") + "q"
+  screen = screen_after(flawless + ended_early + three_wrong + hinted + only_opened)
   expect screen.contains("a Copy a value      ✓")
   expect screen.contains("b A broken swap     3 wrong")
   expect screen.contains("c A real swap       started")
   expect screen.contains("d Buying mangoes\n")
-  expect screen_after("ae q" + "a1 8  2  5 3 13  e q").contains("a Copy a value      ✓")
+  expect screen_after(ended_early + flawless).contains("a Copy a value      ✓")
 }
 
 test "an e that's carried forward finishes the attempt" {
-  keys = "g" + "2 7 80 120 " + "4 7 80 120 " + "6 7 80 40 " + "e "
+  keys = choose("Matatu fare") + "2 7 80 120 " + "4 7 80 120 " + "6 7 80 40 " + "e "
   expect table_after(keys) == "2✗ 7✓ 80~ 120✓, 4~ 7✓ 80✓ 120✓, 6~ 7✓ 80✓ 40~, end~"
   expect summary_after(keys).contains("Matatu fare: finished")
   expect screen_after("{keys}q").contains("g Matatu fare       1 wrong")
@@ -201,19 +213,20 @@ test "any attempt is scored and counted as finished just if its e wasn't marked 
 }
 
 test "a nudge offers the answer, unless there's no more to tell" {
-  expect screen_after("a1 h").contains("h again gives the answer.")
-  expect not screen_after(each("a1 hh", "ah", "a2 h")).contains("h again")
+  expect screen_after(choose("Copy a value") + "1 h").contains("h again gives the answer.")
+  expect not screen_after(choose("Copy a value") + each("1 hh", "h", "2 h")).contains("h again")
 }
 
 test "the last row says what Enter will do" {
-  expect screen_after("a1 ").contains("Enter keeps 3")
-  expect screen_after("a1 8").contains("Enter goes on")
-  expect screen_after("a1 8 8").contains("Enter checks the row")
+  expect screen_after(choose("Copy a value") + "1 ").contains("Enter keeps 3")
+  expect screen_after(choose("Copy a value") + "1 8").contains("Enter goes on")
+  expect screen_after(choose("Copy a value") + "1 8 8").contains("Enter checks the row")
 }
 
 test "either code that a keyboard may send for Enter or Backspace works" {
   (enter, erase) = (each("\r", "\n"), each("\x7f", "\x08"))
-  expect screen_after("a1{enter}87{erase}{enter}{enter}").contains("1✓     8✓     8✓")
+  expect screen_after(choose("Copy a value") + "1{enter}87{erase}{enter}{enter}")
+    .contains("1✓     8✓     8✓")
 }
 
 // Returns the marked rows that a tall screen shows after these keys, without their steps' numbers.
@@ -226,13 +239,13 @@ fn table_after(keys: Str) -> Text {
 }
 
 test "a step that's taken again is right, and leaving out a later one is a fresh mistake" {
-  keys = "h" + "2 2 0 " + "1 3 0 " + "2 2 0 " + "2 1 0 "
+  keys = choose("Countdown") + "2 2 0 " + "1 3 0 " + "2 2 0 " + "2 1 0 "
   expect table_after(keys) == "2✗ 2~ 0✓, 1✓ 3✓ 0✓, 2✓ 2✓ 0✓, 2✗ 1~ 0✓"
   expect screen_after(keys).contains("✗ Test left out?")
 }
 
 test "a step that's taken again doesn't bring the end any nearer" {
-  keys = "a" + "2 3 5 " + "1 8 8 " + "2 8 5 "
+  keys = choose("Copy a value") + "2 3 5 " + "1 8 8 " + "2 8 5 "
   expect table_after("{keys}3 13 5 e ") == "2✗ 3~ 5~, 1✓ 8✓ 8✓, 2✓ 8✓ 5✓, 3✓ 13✓ 5✓, end✓"
   expect screen_after("{keys}3 13 5 e ").contains("Done: 1 mistake, 2 carried")
 
@@ -242,19 +255,19 @@ test "a step that's taken again doesn't bring the end any nearer" {
 }
 
 test "a step may be taken again with the value above corrected, or as it was typed" {
-  keys = "a" + "1 7 8 " + "3 16 8 "
+  keys = choose("Copy a value") + "1 7 8 " + "3 16 8 "
   expect table_after("{keys}2 8 5 3 13 5 e ") == "1✓ 7✗ 8✓, 3✗ 16~ 8~, 2✓ 8✓ 5✓, 3✓ 13✓ 5✓, end✓"
   expect screen_after("{keys}2 8 5 3 13 5 e ").contains("Done: 2 mistakes, 2 carried")
   expect table_after("{keys}2 7 5 3 12 5 e ") == "1✓ 7✗ 8✓, 3✗ 16~ 8~, 2✓ 7~ 5✓, 3✓ 12~ 5✓, end✓"
 }
 
 test "a step that's taken again with a corrected value may be on another line" {
-  keys = "h" + "1 3 0 " + "2 4 0 " + "1 0 0 " + "1 0 0 " + "2 3 0 "
+  keys = choose("Countdown") + "1 3 0 " + "2 4 0 " + "1 0 0 " + "1 0 0 " + "2 3 0 "
   expect table_after(keys) == "1✓ 3✓ 0✓, 2✓ 4✗ 0✓, 1✓ 0✗ 0✓, 1✗ 0~ 0✓, 2✓ 3~ 0✓"
 }
 
 test "a step that's taken again with a corrected value counts once, so a later slip is caught" {
-  keys = "h" + "1 3 0 " + "2 4 0 " + "3 4 1 " + "1 2 0 " + "2 1 0 " + "2 0 0 "
+  keys = choose("Countdown") + "1 3 0 " + "2 4 0 " + "3 4 1 " + "1 2 0 " + "2 1 0 " + "2 0 0 "
   expect table_after(keys) == "1✓ 3✓ 0✓, 2✓ 4✗ 0✓, 3✗ 4~ 1~, 1✓ 2✓ 0✓, 2✓ 1✓ 0✓, 2✗ 0~ 0✓"
   expect screen_after(keys).contains("Test left out?")
   expect summary_after(keys).contains("Fresh mistakes: 3")
@@ -262,23 +275,24 @@ test "a step that's taken again with a corrected value counts once, so a later s
 }
 
 test "a student may rejoin the real run without taking the step again" {
-  keys = "a" + "1 8 8 " + "3 16 8 " + "3 13 5 " + "e "
+  keys = choose("Copy a value") + "1 8 8 " + "3 16 8 " + "3 13 5 " + "e "
   expect table_after(keys) == "1✓ 8✓ 8✓, 3✗ 16~ 8~, 3✓ 13✓ 5✓, end✓"
   expect screen_after(keys).contains("Done: 1 mistake,")
 }
 
 test "a student may put a wrong line's values right, and carry on from it" {
-  keys = "h" + "2 4 0 " + "1 2 0 " + "2 1 0 "
+  keys = choose("Countdown") + "2 4 0 " + "1 2 0 " + "2 1 0 "
   expect table_after(keys) == "2✗ 4✗ 0✓, 1~ 2✓ 0✓, 2~ 1~ 0✓"
 }
 
 test "on a wrong line, only a value that was marked wrong may change, and only to what was due" {
-  expect table_after("h" + "2 4 0 " + "1 1 0 ") == "2✗ 4✗ 0✓, 1✓ 1✗ 0✓"
-  expect table_after("h" + "2 3 0 " + "1 2 0 ") == "2✗ 3✓ 0✓, 1✓ 2✗ 0✓"
+  expect table_after(choose("Countdown") + "2 4 0 " + "1 1 0 ") == "2✗ 4✗ 0✓, 1✓ 1✗ 0✓"
+  expect table_after(choose("Countdown") + "2 3 0 " + "1 2 0 ") == "2✗ 3✓ 0✓, 1✓ 2✗ 0✓"
 }
 
 test "ending after both branches, with a line still to run, is a fresh mistake" {
-  keys = "g" + "1 7 50 120 " + "2 7 80 120 " + "3 7 70 120 " + "4 7 70 120 " + "e "
+  keys =
+    choose("Matatu fare") + "1 7 50 120 " + "2 7 80 120 " + "3 7 70 120 " + "4 7 70 120 " + "e "
   expect table_after(keys) == "1✓ 7✓ 50✓ 120✓, 2✓ 7✓ 80✓ 120✓, 3✗ 7✓ 70~ 120✓, 4~ 7✓ 70~ 120~, end✗"
   expect screen_after(keys).contains("Line 6 was next.")
 }
@@ -286,7 +300,16 @@ test "ending after both branches, with a line still to run, is a fresh mistake" 
 fn is_invited_to_end(keys: Str) -> Bool { screen_after(keys, (80, 24)).contains("type e") }
 
 test "an extra pass has to be traced to the end, with no invitation to stop" {
-  rows = ["j", "1 60 0 ", "2 60 0 ", "3 80 0 ", "4 80 1 ", "2 80 1 ", "5 75 1 ", "e "]
+  rows = [
+    choose("The water tank"),
+    "1 60 0 ",
+    "2 60 0 ",
+    "3 80 0 ",
+    "4 80 1 ",
+    "2 80 1 ",
+    "5 75 1 ",
+    "e ",
+  ]
   for last in 1..rows.size { expect not is_invited_to_end(rows[..=last].join("")) }
   expect table_after(rows.join(""))
     == "1✓ 60✓ 0✓, 2✓ 60✓ 0✓, 3✗ 80~ 0✓, 4~ 80~ 1~, 2~ 80~ 1~, 5~ 75~ 1~, end✓"
@@ -298,14 +321,14 @@ test "an extra pass has to be traced to the end, with no invitation to stop" {
 }
 
 test "with 20 steps left, there's no way out of a long loop" {
-  keys = "h" + "1 3 0 2 12 0 " + "1 12 0 2 11 0 " + "1 11 0 2 10 0 " + "1 10 0 2 9 0 "
+  keys = choose("Countdown") + "1 3 0 2 12 0 1 12 0 2 11 0 1 11 0 2 10 0 1 10 0 2 9 0 "
   expect not is_invited_to_end(keys)
   expect table_after("{keys}e ").ends_with("end✗")
   expect screen_after("{keys}e ").contains("Done: 2 mistakes,")
 }
 
 test "with 21 steps left, the student is invited to end, and that's carried forward" {
-  keys = "h" + "1 3 0 2 13 0 " + "1 13 0 2 12 0 " + "1 12 0 2 11 0 " + "1 11 0 2 10 0 " + "1 10 0 "
+  keys = choose("Countdown") + "1 3 0 2 13 0 1 13 0 2 12 0 1 12 0 2 11 0 1 11 0 2 10 0 1 10 0 "
   expect is_invited_to_end(keys)
   expect table_after("{keys}e ").ends_with("end~")
   expect screen_after("{keys}e ").contains("Done: 1 mistake, 12 carried")
@@ -320,23 +343,23 @@ fn is_hint_withheld(keys: Str) -> Bool { shows(keys, withheld) }
 
 test "after a wrong line, no hint gives a row that would come after taking the step again" {
   ask = each("h", "hh")
-  expect is_hint_withheld("e" + "4 29 0 0 " + "2 29 0 " + ask)
+  expect is_hint_withheld(choose("Boxes of eggs") + "4 29 0 0 " + "2 29 0 " + ask)
 
   // Here it's the line that follows the wrong one.
-  expect is_hint_withheld("d" + "2 3 50 150 " + each("", "3 ") + ask)
+  expect is_hint_withheld(choose("Buying mangoes") + "2 3 50 150 " + each("", "3 ") + ask)
 }
 
 test "no hint gives the step that was due, which a loop may come back to" {
-  expect is_hint_withheld("i" + "1 0 0 " + "3 0 0 " + "2 hh")
+  expect is_hint_withheld(choose("Adding up") + "1 0 0 " + "3 0 0 " + "2 hh")
 }
 
 test "no hint gives either side of a test that a wrong value has turned" {
-  expect is_hint_withheld("h" + "1 0 0 " + each("", "2 ", "3  ") + "hh")
+  expect is_hint_withheld(choose("Countdown") + "1 0 0 " + each("", "2 ", "3  ") + "hh")
 }
 
 test "a hint follows the student's own row, though they may still rejoin the real run" {
   // The real run is a step behind, so line 4 may be typed again, and line 6 comes below it.
-  keys = "g" + "2 7 80 120 " + "4 7 80 120 "
+  keys = choose("Matatu fare") + "2 7 80 120 " + "4 7 80 120 "
   expect table_after("{keys}hh4 7 80 120 6 7 80 40 ").ends_with("4✓ 7✓ 80✓ 120✓, 6✓ 7✓ 80✓ 40✓")
   expect table_after("{keys}hh6 7 80 40 ").ends_with("6~ 7✓ 80✓ 40~")
   expect shows("{keys}hh", "Hint: 7 == 22 is false. Line 6 is next.")
@@ -344,7 +367,7 @@ test "a hint follows the student's own row, though they may still rejoin the rea
 }
 
 test "hints come back a row after a wrong line, and only those that were given are counted" {
-  var keys = "i" + "1 0 0 " + "2 1 0 " + "3 1 1 " + "2 2 1 " + "h"
+  var keys = choose("Adding up") + "1 0 0 " + "2 1 0 " + "3 1 1 " + "2 2 1 " + "h"
   expect is_hint_withheld(keys)
   keys += "3 2 3 h"
   expect shows(keys, "Hint: Go down a line.")
@@ -358,19 +381,22 @@ test "hints come back a row after a wrong line, and only those that were given a
 }
 
 test "the tutor doesn't hear of a hint that was withheld" {
-  expect summary_after("e" + "4 29 0 0 " + "2 29 0 hh").contains("Hints: 0\n")
+  expect summary_after(choose("Boxes of eggs") + "4 29 0 0 " + "2 29 0 hh").contains("Hints: 0\n")
 }
 
 test "hints go on once just one line can come next" {
-  expect screen_after("e" + "4 29 0 0 " + "1 29 4 0 " + "2   hh").contains("29 mod 6 is 5.")
-  expect screen_after("j" + "1   2   3 80  4  1 2   " + "5 hh").contains("80 - 5 is 75.")
-  expect screen_after("h" + "1 7 0 " + "2 hh").contains("7 - 1 is 6.")
+  expect screen_after(choose("Boxes of eggs") + "4 29 0 0 " + "1 29 4 0 " + "2   hh")
+    .contains("29 mod 6 is 5.")
+  expect screen_after(choose("The water tank") + "1   2   3 80  4  1 2   " + "5 hh")
+    .contains("80 - 5 is 75.")
+  expect screen_after(choose("Countdown") + "1 7 0 " + "2 hh").contains("7 - 1 is 6.")
 }
 
 test "the arrows and Escape work too, for a keyboard that has them" {
-  expect screen_after("a1 7 5\x1b[D").contains("7_     5")
-  expect screen_after("a1 7  \x1b[A").contains("Looking back at step 1")
-  expect screen_after("a1 7  \x1b[A{down}") == screen_after("a1 7  ")
+  expect screen_after(choose("Copy a value") + "1 7 5{left}").contains("7_     5")
+  keys = choose("Copy a value") + "1 7  "
+  expect screen_after(keys + up).contains("Looking back at step 1")
+  expect screen_after(keys + up + down) == screen_after(keys)
 
   var app = new_app(), session = ui.Session.new((30, 18))
   open(edit app, "Copy a value")
@@ -454,7 +480,7 @@ test "the summary counts the marks and the hints that were on the screen" (
 
       // This leaves the row unmarked, with the cursor in its last cell, so that hints may follow.
       :row(move) =>
-        "\x7f".repeat(20) + keys_for(row_for(app.current().sheet, move) else continue).trim_end()
+        backspace.repeat(20) + keys_for(row_for(app.current().sheet, move) else continue).trim_end()
     })
 
     screen = render(edit session, edit app).text()
@@ -481,10 +507,10 @@ fn marked_lines(screen: Str) -> List<Text> {
 }
 
 test "a decimal is refused, and isn't read as a whole number that fits some slip" {
-  keys = "l" + "1    " + "2  4  " + "3   4 " + "4 25.4   "
+  keys = choose("Sum of digits") + "1    " + "2  4  " + "3   4 " + "4 25.4   "
   expect not screen_after(keys).contains("Result not stored")
   expect screen_after(keys).contains("25._") and screen_after(keys).contains("whole number")
-  expect table_after("{keys}\x7f   ").ends_with("4✓ 25✓ 4✓ 4✓")
+  expect table_after("{keys}{backspace}   ").ends_with("4✓ 25✓ 4✓ 4✓")
 }
 
 test "a set's menu has its name and just its exercises, with the best score from any start" {
@@ -631,7 +657,7 @@ const wrong_answer = "✗ That isn't what it gives."
 const carry_on = "Carry on from your own row."
 
 test "a wrong value's sum has a line of its own" {
-  expect message_on(screen_after("d1 3 75 200 ")) == """
+  expect message_on(screen_after(choose("Buying mangoes") + "1 3 75 200 ")) == """
     ✗ That isn't what it gives.
     10 + 3 * 20 is 70.
     The row above gives cost=70.
@@ -640,7 +666,7 @@ test "a wrong value's sum has a line of its own" {
 }
 
 test "a sum is there when looking back, even after the end, and isn't counted as a hint" {
-  var keys = "d" + "1 3 75 200 " + "2 3 75 120 "
+  var keys = choose("Buying mangoes") + "1 3 75 200 " + "2 3 75 120 "
   second = "{wrong_answer}\n200 - 75 is 125.\nThe row above gives cash=125."
   expect message_after(keys) == "{second}\n{carry_on}"
   for row in ["3 4 75 120 ", "4 4 90 120 ", "e "] {
@@ -656,7 +682,8 @@ test "a sum is there when looking back, even after the end, and isn't counted as
 }
 
 test "a named slip has its sum after its lesson" {
-  expect message_after("d1 3 75 200 e q" + "d1 3 260 200 ") == """
+  mangoes = choose("Buying mangoes")
+  expect message_after("{mangoes}1 3 75 200 e q" + "{mangoes}1 3 260 200 ") == """
     ✗ Left to right?
     *, div and mod come before + and -.
     10 + 3 * 20 is 70.
@@ -666,22 +693,23 @@ test "a named slip has its sum after its lesson" {
 }
 
 test "a sum has its negative numbers in brackets" {
-  keys = "m" + "1 3 0 2 3 0 4 3 -3 5 2 -3 1 2 -3 2 2 -3 " + "3 2 -5 "
+  keys = choose("Odd and even") + "1 3 0 2 3 0 4 3 -3 5 2 -3 1 2 -3 2 2 -3 " + "3 2 -5 "
   expect table_after(keys).ends_with("3✓ 2✓ -5✗")
   expect screen_after(keys).contains("\n(-3) + 2 is -1.\nThe row above gives score=-1.\n")
 }
 
 test "a sum goes on from a step that was taken again" {
-  keys = "d" + "2 3 50 150 " + "1 3 70 200 " + "2 3 70 140 "
+  keys = choose("Buying mangoes") + "2 3 50 150 " + "1 3 70 200 " + "2 3 70 140 "
   expect table_after(keys) == "2✗ 3✓ 50~ 150~, 1✓ 3✓ 70✓ 200✓, 2✓ 3✓ 70✓ 140✗"
   expect screen_after(keys).contains("\n200 - 70 is 130.\n")
 }
 
 test "a copy, a variable that's left alone and a wrong line have no sum" {
-  expect message_after("a1 3 3 ")
+  expect message_after(choose("Copy a value") + "1 3 3 ")
     == "✗ Reversed assignment?\nThe name left of = is the one that changes.\nThe row above gives a=8, b=8.\n{carry_on}"
-  expect message_after("e1 28 4 0 ") == "{wrong_answer}\nThe row above gives eggs=29.\n{carry_on}"
-  expect message_after("h2 1 0 ")
+  expect message_after(choose("Boxes of eggs") + "1 28 4 0 ")
+    == "{wrong_answer}\nThe row above gives eggs=29.\n{carry_on}"
+  expect message_after(choose("Countdown") + "2 1 0 ")
     == "✗ Test left out?\nEvery test is a step of its own.\nLine 1 was next.\n✗ The values don't follow.\n{carry_on}"
 }
 
@@ -793,7 +821,7 @@ test "any long line's sum fits, with any slip, as the next row is typed and look
   }
 }
 
-const mangoes_from_line_3 = "d" + "3 4 50 200 "
+const mangoes_from_line_3 = choose("Buying mangoes") + "3 4 50 200 "
 
 test "a step that's taken again with a slip is marked and explained from the row before" {
   keys = mangoes_from_line_3 + "1 3 75 200 "
@@ -818,33 +846,34 @@ test "a step isn't taken again if that would charge a cell that's otherwise free
 }
 
 test "after a step is taken again with a slip, leaving out a later one is a fresh mistake" {
-  keys = "h" + "2 2 0 " + "1 3 1 " + "2 2 0 " + "2 1 0 "
+  keys = choose("Countdown") + "2 2 0 " + "1 3 1 " + "2 2 0 " + "2 1 0 "
   expect table_after(keys) == "2✗ 2~ 0✓, 1✓ 3✓ 1✗, 2✓ 2✓ 0✓, 2✗ 1~ 0✓"
   expect screen_after(keys).contains("✗ Test left out?")
 }
 
 test "a value that's carried forward costs nothing beside a mistyped line" {
-  keys = "d" + "1 3 75 200 " + "3 3 75 125 " + "3 4 75 125 " + "4 4 90 125 " + "e "
+  keys =
+    choose("Buying mangoes") + "1 3 75 200 " + "3 3 75 125 " + "3 4 75 125 " + "4 4 90 125 " + "e "
   expect table_after(keys) == "1✓ 3✓ 75✗ 200✓, 3✗ 3✓ 75~ 125~, 3✓ 4✓ 75~ 125~, 4✓ 4✓ 90✓ 125~, end✓"
   expect summary_after(keys).contains("Fresh mistakes: 2\n")
 }
 
 test "a value that doesn't follow is still charged beside a mistyped line" {
-  keys = "d" + "1 3 75 200 " + "3 3 75 120 "
+  keys = choose("Buying mangoes") + "1 3 75 200 " + "3 3 75 120 "
   expect table_after(keys).ends_with("3✗ 3✓ 75~ 120✗")
   expect summary_after(keys).contains("Step 2: cash 120, not 200")
 }
 
 test "a carried value beside a mistyped line isn't taken for a slip" {
-  keys = "h" + "1 3 0 " + "2 4 0 " + "2 4 0 "
+  keys = choose("Countdown") + "1 3 0 " + "2 4 0 " + "2 4 0 "
   expect table_after(keys) == "1✓ 3✓ 0✓, 2✓ 4✗ 0✓, 2✗ 4~ 0✓"
   text = summary_after(keys)
   expect text.contains("Fresh mistakes: 2\n")
   expect text.count("?") == 1 and text.contains("Test left out?")
 }
 
-const at_first_cost = "d" + "1 3 "
-const at_else_branch = "m" + "1 3 0 " + "2 3 0 "
+const at_first_cost = choose("Buying mangoes") + "1 3 "
+const at_else_branch = choose("Odd and even") + "1 3 0 " + "2 3 0 "
 
 test "a value that can't be an answer is refused, however often Enter is pressed" {
   cost = each("200-70", "5-", "--5", "12000", "4r5", "29÷6", "100×2", "100x2", "x")
@@ -870,11 +899,12 @@ test "a line that can't be an answer is refused until what spoiled it is erased"
 }
 
 test "the end may be typed as e or as end" {
-  expect shows("a" + "1 8 8 " + "2 8 5 " + "3 13 5 " + each("e\r", "end\r"), "with no mistakes!")
+  keys = choose("Copy a value") + "1 8 8 " + "2 8 5 " + "3 13 5 "
+  expect shows(keys + each("e\r", "end\r"), "with no mistakes!")
 }
 
 test "a number that's typed over a kept value isn't joined to it" {
-  back = each(backspace, "\x1b[D")
+  back = each(backspace, left)
   expect table_after(at_first_cost + "\r{back}70 200 ") == "1✓ 3✓ 70✓ 200✓"
 }
 
@@ -884,23 +914,23 @@ test "a kept value can still be changed a digit at a time" {
 
 test "a refused character and its reason fit the smallest screen, even after the longest number" {
   (stray, shown) = each(("9", "9_"), ("×", "×_"), ("九", "九"), ("👍", "👍"))
-  keys = "g1 -9999 -9999 -9999{stray}"
+  keys = choose("Matatu fare") + "1 -9999 -9999 -9999{stray}"
   screen = screen_after(keys)
   expect screen.contains("  1    1  -9999  -9999 -9999{shown}\n")
   expect unwrapped(screen).contains("Press Backspace to go on.")
 
-  all_refused = screen_after(keys + "\x1b[D{stray}".repeat(3))
+  all_refused = screen_after(keys + "{left}{stray}".repeat(3))
   expect all_refused.count("-9999{stray}") == 3 and not all_refused.contains("…")
 }
 
-const at_second_cash = "d" + "1 3 70 200 " + "2 3 70 "
+const at_second_cash = choose("Buying mangoes") + "1 3 70 200 " + "2 3 70 "
 
 test "a number that's begun while looking back goes in whole" {
   expect table_after("{at_second_cash}k130\r") == "1✓ 3✓ 70✓ 200✓, 2✓ 3✓ 70✓ 130✓"
 }
 
 test "Enter, Space, Backspace, Left and the hint keys only end the looking back" {
-  key = each("\r", " ", backspace, "\x1b[D", "h", "?")
+  key = each("\r", " ", backspace, left, "h", "?")
   expect screen_after("{at_second_cash}k{key}") == screen_after(at_second_cash)
 }
 
@@ -922,7 +952,8 @@ test "looking back before any character changes nothing that's typed, refused or
 }
 
 test "once the attempt is over, a character only ends the looking back" {
-  expect screen_after("a1 8 8 e k{each("1", "9", "x")}") == screen_after("a1 8 8 e ")
+  keys = choose("Copy a value") + "1 8 8 e "
+  expect screen_after("{keys}k{each("1", "9", "x")}") == screen_after(keys)
 }
 
 test "a line feed opens the chosen exercise" {
