@@ -1,5 +1,3 @@
-// A Session runs the view with no terminal.
-import extra/tui { Frame }
 import ./exercises
 import ./feedback
 import ./helpers {
@@ -8,35 +6,12 @@ import ./helpers {
 }
 import ./line_slips { LineSlip }
 import ./program { Row }
+import ./screens/phone {
+  Phone, backspace, down, left, phone_after, screen_after, screen_of, summary_after, up,
+}
 import ./sheet { Sheet }
 import ./summary
 import ./value_slips { ValueSlip }
-
-const backspace = "\x7f"
-const up = "\x1b[A"
-const down = "\x1b[B"
-const left = "\x1b[D"
-const now = Moment.epoch()
-
-fn render(edit session: ui.Session, edit app: App) -> Frame {
-  session.render((edit provider) => with ui.View = edit provider { show(edit app, now) })
-}
-
-// Returns the text on a phone's screen after these keys are typed.
-fn screen_after(keys: Str, size: (Int, Int) = (30, 18)) -> Text {
-  var app = new_app(), session = ui.Session.new(size)
-  _ = render(edit session, edit app)
-  session.send_keys(keys)
-  render(edit session, edit app).text()
-}
-
-fn summary_after(keys: Str) -> Text {
-  var app = new_app(), session = ui.Session.new((30, 18))
-  _ = render(edit session, edit app)
-  session.send_keys(keys)
-  _ = render(edit session, edit app)
-  summary.text("Amina", app.progress)
-}
 
 test "the menu gives each exercise a letter" {
   expect screen_after("").contains("a Copy a value")
@@ -72,17 +47,14 @@ test "the result counts only the fresh mistakes" {
 
 test "each exercise can be done on the smallest screen, with nothing cut off" {
   exercise = exercises.all[each(0..exercises.all.size)]
-  var app = new_app(), session = ui.Session.new((min_columns, min_rows))
-  _ = render(edit session, edit app)
-  session.send_keys(choose(exercise.title))
+  var phone = phone_after(choose(exercise.title))
   for row in real_trace(exercise.program) {
-    screen = render(edit session, edit app).text()
-    expect not screen.contains("…") and screen.contains("q menu")
-    for line in exercise.program.lines { expect screen.contains(line.text) }
-    session.send_keys(keys_for(row))
+    expect not phone.screen.contains("…") and phone.screen.contains("q menu")
+    for line in exercise.program.lines { expect phone.screen.contains(line.text) }
+    phone.press(keys_for(row))
   }
 
-  expect render(edit session, edit app).text().contains("Done, with no mistakes!")
+  expect phone.screen.contains("Done, with no mistakes!")
 }
 
 test "the widest values fit" {
@@ -102,16 +74,15 @@ test "an unfinished attempt goes on, and a finished one starts again" {
 }
 
 test "a screen that's too small says so, and takes no answers" {
-  var app = new_app(), session = ui.Session.new(each((29, 18), (30, 17)))
-  session.send_keys(choose("Copy a value") + "1   ")
-  expect render(edit session, edit app).text().contains("This needs 30 columns")
-  expect app.attempts.is_empty()
+  phone = phone_after(choose("Copy a value") + "1   ", each((29, 18), (30, 17)))
+  expect phone.screen.contains("This needs 30 columns")
+  expect phone.app.attempts.is_empty()
 }
 
 test "a screen of any size can be drawn" (columns: u8, rows: u8) {
-  var app = new_app(), session = ui.Session.new((Int(columns), Int(rows)))
+  var app = new_app()
   open(edit app, "Matatu fare")
-  _ = render(edit session, edit app)
+  _ = screen_of(app, (Int(columns), Int(rows)))
 }
 
 test "a row's feedback stays while the next is typed" {
@@ -134,11 +105,7 @@ test "h gives a nudge and then the cell's answer, and starts again in the next c
 }
 
 test "asking for the same hint again isn't counted" {
-  var app = new_app(), session = ui.Session.new((30, 18))
-  _ = render(edit session, edit app)
-  session.send_keys(choose("Copy a value") + "hhh1 hhhh")
-  _ = render(edit session, edit app)
-  expect app.current().report().hints == 3
+  expect summary_after(choose("Copy a value") + "hhh1 hhhh").contains("Hints: 3\n")
 }
 
 test "a hint starts from its nudge again in a later row" {
@@ -156,14 +123,11 @@ test "whatever is typed, all of the code and all of the message are on the small
   choice: u8,
   groups: List<u8>,
 ) {
-  var app = new_app(), session = ui.Session.new((min_columns, min_rows))
-  open(edit app, drawn_title(choice))
-  _ = render(edit session, edit app)
+  var phone = phone_after(choose(drawn_title(choice)))
   for group in groups.first_items(60) {
-    session.send_keys(key_groups[group % key_groups.size])
-    screen = render(edit session, edit app).text()
-    expect not screen.contains("…")
-    expect app.current().sheet.program.lines.all(line => screen.contains(line.text))
+    phone.press(key_groups[group % key_groups.size])
+    expect not phone.screen.contains("…")
+    expect phone.app.current().sheet.program.lines.all(line => phone.screen.contains(line.text))
   }
 }
 
@@ -398,28 +362,16 @@ test "the arrows and Escape work too, for a keyboard that has them" {
   expect screen_after(keys + up).contains("Looking back at step 1")
   expect screen_after(keys + up + down) == screen_after(keys)
 
-  var app = new_app(), session = ui.Session.new((30, 18))
-  open(edit app, "Copy a value")
-  _ = render(edit session, edit app)
-  session.send_event(:key(:escape, :plain))
-  expect render(edit session, edit app).text().starts_with("Fill In the Trace")
+  var phone = phone_after(choose("Copy a value"))
+  phone.send(:key(:escape, :plain))
+  expect phone.screen.starts_with("Fill In the Trace")
 }
 
-test "q quits from a screen that's too small" {
-  var app = new_app(), session = ui.Session.new((20, 10))
-  session.send_keys("q")
-  _ = render(edit session, edit app)
-  expect session.has_quit()
-}
+test "q quits from a screen that's too small" { expect phone_after("q", (20, 10)).has_quit() }
 
 test "the empty rows don't tell how many steps are left" {
   screen = screen_after(choose(each(titles)), (30, 60))
   expect screen.lines().count(line => line.contains("  .  ")) == 7
-}
-
-fn draw(edit app: App, size: (Int, Int)) -> Text {
-  var session = ui.Session.new(size)
-  render(edit session, edit app).text()
 }
 
 fn unwrapped(text: Str) -> Text { text.words().list().join(" ") }
@@ -450,7 +402,7 @@ test "the smallest screen has the row, its whole explanation, just its slips and
     for typed in rows_to_try(app.current().sheet) {
       var tried = copy app
       play(edit tried, title, keys_for(typed))
-      screen = unwrapped(draw(edit tried, (min_columns, min_rows)))
+      screen = unwrapped(screen_of(tried))
       sheet = tried.current().sheet
       expect screen.contains(" {at + 1} {typed.place.label()}") and screen.contains(" {at + 2} _ .")
       expect screen.contains(feedback.on_row(sheet, at).join(" "))
@@ -470,28 +422,27 @@ test "the summary counts the marks and the hints that were on the screen" (
   choice: u8,
   presses: List<Press>,
 ) {
-  var app = new_app(), session = ui.Session.new((200, 80)), hints = Set<(Int, Text)>()
-  open(edit app, drawn_title(choice))
-  var screen = render(edit session, edit app).text()
+  var phone = phone_after(choose(drawn_title(choice)), (200, 80)), hints = Set<(Int, Text)>()
   for press in [Press.hint] + presses.first_items(30) {
-    session.send_keys(match press {
+    phone.press(match press {
       :hint => "h"
       :confirm => "\r"
 
       // This leaves the row unmarked, with the cursor in its last cell, so that hints may follow.
-      :row(move) =>
-        backspace.repeat(20) + keys_for(row_for(app.current().sheet, move) else continue).trim_end()
+      :row(move) => {
+        typed = row_for(phone.app.current().sheet, move) else continue
+        backspace.repeat(20) + keys_for(typed).trim_end()
+      }
     })
 
-    screen = render(edit session, edit app).text()
-    if screen.lines().first_where(line => line.starts_with("Hint: ")) is some(hint)
+    if phone.screen.lines().first_where(line => line.starts_with("Hint: ")) is some(hint)
         and not hint.starts_with(withheld) {
-      hints.add((marked_lines(screen).size, hint))
+      hints.add((marked_lines(phone.screen).size, hint))
     }
   }
 
-  marks = marked_lines(screen).join("")
-  expect summary.text("Amina", app.progress).contains("""
+  marks = marked_lines(phone.screen).join("")
+  expect phone.summary().contains("""
       Right cells: {marks.count("✓")}
       Carried forward: {marks.count("~")}
       Hints: {hints.size}
@@ -518,7 +469,7 @@ test "a set's menu has its name and just its exercises, with the best score from
   play(edit app, "Doubling", "1   2 6  3  2 1   e ")
   play(edit app, "Doubling", "1 6 1 e ")
   app.close()
-  expect unwrapped(draw(edit app, (30, 18)))
+  expect unwrapped(screen_of(app))
     == "Fill In the Trace Set: Week 3 a Doubling 1 wrong b Countdown Press a letter. q quits"
 }
 
@@ -529,7 +480,7 @@ test "the fullest menu fits the smallest screen, even in wide letters" {
   var app = app_with_set("set Seventeen columns\n{file}")
   for title in wide_titles { play(edit app, title, "1 3 e ") }
   app.close()
-  screen = draw(edit app, (30, 18))
+  screen = screen_of(app)
   expect screen.contains("Seventeen columns") and screen.contains("q quits")
   for title in wide_titles { expect screen.contains("{title} 1 wrong") }
 }
@@ -538,7 +489,7 @@ test "a line of 27 columns shows whole" {
   line = "x = y + 1000 + 1000 + 1 + 1"
   var app = app_with_set(with_line(week_3, 12, line))
   open(edit app, "Countdown")
-  expect draw(edit app, (30, 18)).contains("1  {line}\n")
+  expect screen_of(app).contains("1  {line}\n")
 }
 
 // These are at the limits of what a set may have.
@@ -576,7 +527,7 @@ const hardest_set = """
 // Types the keys, and returns the smallest screen, which has to have all the code and any message.
 fn whole_screen_after(edit app: App, title: Str, keys: Str) -> Text {
   play(edit app, title, keys)
-  screen = unwrapped(draw(edit app, (min_columns, min_rows)))
+  screen = unwrapped(screen_of(app))
   sheet = app.current().sheet
   expect not screen.contains("…") and sheet.program.lines.all(line => screen.contains(line.text))
   if app.current().notice is some(:hint(words, _)) {
@@ -603,7 +554,7 @@ test "a set at its limits can be read and finished from each start on the smalle
     expect whole_screen_after(edit app, title, "")
       .contains("line {turn.program.names.join(" ")} start {values.join(" ")}")
     for row in real_trace(turn.program) { type_with_every_hint(edit app, title, row) }
-    expect draw(edit app, (min_columns, min_rows)).contains("Done, with no mistakes!")
+    expect screen_of(app).contains("Done, with no mistakes!")
   }
 }
 
@@ -716,7 +667,7 @@ test "a copy, a variable that's left alone and a wrong line have no sum" {
 test "a tutor's exercise has its sums too" {
   var app = app_with_set(week_3)
   play(edit app, "Doubling", "1 3 0 2 7 1 ")
-  expect message_on(draw(edit app, (30, 18)))
+  expect message_on(screen_of(app))
     == "{wrong_answer}\n3 * 2 is 6.\nThe row above gives n=6, go=0.\n{carry_on}"
 }
 
@@ -735,8 +686,8 @@ fn app_with_longest_message(code_size: Size) -> App {
 
 test "a long message takes the table's spare rows, and then the title's" {
   var app = app_with_longest_message(4)
-  expect draw(edit app, (30, 19)).starts_with("Title\n")
-  expect draw(edit app, (30, 18)) == """
+  expect screen_of(app, (30, 19)).starts_with("Title\n")
+  expect screen_of(app) == """
     1  b = 1
     2> aaaa = b + b + b mod b - b
     3  b = 2
@@ -760,7 +711,7 @@ test "a long message takes the table's spare rows, and then the title's" {
 
 test "a message that's still too long is run together, but its sum starts a line" {
   var app = app_at_line("aaaa = b div 10", 7, "1 -9999 -9999")
-  expect draw(edit app, (30, 18)).ends_with("""
+  expect screen_of(app).ends_with("""
     Which line runs next?
     ✗ Div and mod mixed up? div is
     how many fit, mod is what's
@@ -784,7 +735,7 @@ test "then the keys give way, then the question, and to a warning the heading" {
   var app = app_with_longest_message(code_size)
   if has_save_failed { app.save_problem = "the disk is full" }
   _ = whole_screen_after(edit app, "Title", "")
-  screen = draw(edit app, (30, 18))
+  screen = screen_of(app)
   shown = ["line   aaaa", "Which line", "q menu", "NOT SAVED"].filter(text => screen.contains(text))
   expect shown.join(", ") == labels
   expect screen.contains("  2    2✓ -9998✗ -9999~ -9999~\n  3     _     .      .      .\n")
@@ -815,7 +766,7 @@ test "any long line's sum fits, with any slip, as the next row is typed and look
     }
 
     tried.handle(:up)
-    screen = unwrapped(draw(edit tried, (min_columns, min_rows)))
+    screen = unwrapped(screen_of(tried))
     expect screen.contains(" -1234✗ >2 2✓ ") and not screen.contains("…")
     expect screen.contains(feedback.on_row(tried.current().sheet, 1).join(" "))
   }
