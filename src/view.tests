@@ -7,7 +7,9 @@ import ./helpers {
 import ./line_slips { LineSlip }
 import ./program { Row }
 import ./screens/phone {
-  Phone, backspace, down, left, phone_after, screen_after, screen_of, summary_after, up,
+  backspace, carry_on, down, key_groups, left, marked_lines, message_after, message_on, phone_after,
+  screen_after, screen_of, shows, summary_after, table_after, type_with_every_hint, unwrapped, up,
+  whole_screen_after, withheld, wrong_answer,
 }
 import ./sheet { Sheet }
 import ./summary
@@ -113,12 +115,6 @@ test "a hint starts from its nudge again in a later row" {
     .contains("Hint: Work out n - 1")
 }
 
-// Chooses keys that mostly make whole rows, with the odd key of any kind among them.
-const key_groups = [
-  "1 ", "2 ", "3 ", "4 ", "5 ", "6 ", " ", " ", "  ", "   ", "0 ", "-9999 ", "9999 ", "7", "-", "h",
-  "hh", "hh", "k", "j", "\x7f", "\x1b[D", "é", "e", ".", "九",
-]
-
 test "whatever is typed, all of the code and all of the message are on the smallest screen" (
   choice: u8,
   groups: List<u8>,
@@ -191,15 +187,6 @@ test "either code that a keyboard may send for Enter or Backspace works" {
   (enter, erase) = (each("\r", "\n"), each("\x7f", "\x08"))
   expect screen_after(choose("Copy a value") + "1{enter}87{erase}{enter}{enter}")
     .contains("1✓     8✓     8✓")
-}
-
-// Returns the marked rows that a tall screen shows after these keys, without their steps' numbers.
-fn table_after(keys: Str) -> Text {
-  rows = screen_after(keys, (30, 40)).lines().map(line => line.words().map(word => Text(word)))
-  rows
-    .filter(cells => cells.size > 1 and ["✓", "~", "✗"].any(sign => cells[1].ends_with(sign)))
-    .map(cells => cells[1..].join(" "))
-    .join(", ")
 }
 
 test "a step that's taken again is right, and leaving out a later one is a fresh mistake" {
@@ -298,11 +285,6 @@ test "with 21 steps left, the student is invited to end, and that's carried forw
   expect screen_after("{keys}e ").contains("Done: 1 mistake, 12 carried")
 }
 
-// The screen is wide enough that nothing is wrapped.
-fn shows(keys: Str, text: Str) -> Bool { screen_after(keys, (200, 24)).contains(text) }
-
-const withheld = "Hint: After your mistake, more than one line may come"
-
 fn is_hint_withheld(keys: Str) -> Bool { shows(keys, withheld) }
 
 test "after a wrong line, no hint gives a row that would come after taking the step again" {
@@ -373,8 +355,6 @@ test "the empty rows don't tell how many steps are left" {
   screen = screen_after(choose(each(titles)), (30, 60))
   expect screen.lines().count(line => line.contains("  .  ")) == 7
 }
-
-fn unwrapped(text: Str) -> Text { text.words().list().join(" ") }
 
 // Lists the next row at each line: with its right values, with each slip's, and with the widest.
 fn rows_to_try(sheet: Sheet) -> List<Row> {
@@ -451,12 +431,6 @@ test "the summary counts the marks and the hints that were on the screen" (
     """)
 }
 
-fn marked_lines(screen: Str) -> List<Text> {
-  screen.lines()
-    .filter(line => line.starts_with(" ") and ["✓", "~", "✗"].any(sign => line.contains(sign)))
-    .map(line => Text(line))
-}
-
 test "a decimal is refused, and isn't read as a whole number that fits some slip" {
   keys = choose("Sum of digits") + "1    " + "2  4  " + "3   4 " + "4 25.4   "
   expect not screen_after(keys).contains("Result not stored")
@@ -524,27 +498,6 @@ const hardest_set = """
               a = a mod a - a
   """
 
-// Types the keys, and returns the smallest screen, which has to have all the code and any message.
-fn whole_screen_after(edit app: App, title: Str, keys: Str) -> Text {
-  play(edit app, title, keys)
-  screen = unwrapped(screen_of(app))
-  sheet = app.current().sheet
-  expect not screen.contains("…") and sheet.program.lines.all(line => screen.contains(line.text))
-  if app.current().notice is some(:hint(words, _)) {
-    expect screen.contains(words)
-  } else if not sheet.rows.is_empty() {
-    expect screen.contains(feedback.on_row(sheet, sheet.rows.size - 1).join(" "))
-  }
-
-  screen
-}
-
-fn type_with_every_hint(edit app: App, title: Str, row: Row) {
-  for cell in keys_for(row).words() {
-    for keys in ["h", "h", "{cell} "] { _ = whole_screen_after(edit app, title, keys) }
-  }
-}
-
 test "a set at its limits can be read and finished from each start on the smallest screen" {
   var app = app_with_set(hardest_set)
   entry = copy app.entries()[each(0..app.entries().size)]
@@ -593,19 +546,6 @@ test "the hints on any long line fit, with the widest values" (choices: List<u8>
     for _ in 0..2 { _ = whole_screen_after(edit app, "E", "h") }
   }
 }
-
-// Returns the rows between the question and the keys.
-fn message_on(screen: Str) -> Text {
-  lines = screen.lines()
-  question = lines.find_where(line => line.starts_with("Which") or line.starts_with("Looking"))
-    else lines.find_where(line => line.starts_with("Done"))
-  lines[(question else panic("there's no question")) + 1..lines.size - 1].join("\n").trim()
-}
-
-fn message_after(keys: Str) -> Text { message_on(screen_after(keys, (100, 24))) }
-
-const wrong_answer = "✗ That isn't what it gives."
-const carry_on = "Carry on from your own row."
 
 test "a wrong value's sum has a line of its own" {
   expect message_on(screen_after(choose("Buying mangoes") + "1 3 75 200 ")) == """
@@ -824,6 +764,7 @@ test "a carried value beside a mistyped line isn't taken for a slip" {
 }
 
 const at_first_cost = choose("Buying mangoes") + "1 3 "
+
 const at_else_branch = choose("Odd and even") + "1 3 0 " + "2 3 0 "
 
 test "a value that can't be an answer is refused, however often Enter is pressed" {
