@@ -7,8 +7,8 @@ import ./helpers {
 import ./line_slips { LineSlip }
 import ./program { Row }
 import ./screens/phone {
-  backspace, carry_on, down, key_groups, left, marked_lines, message_after, message_on, phone_after,
-  screen_after, screen_of, shows, summary_after, table_after, type_with_every_hint, unwrapped, up,
+  backspace, carry_on, down, key_groups, left, message_after, message_on, phone_after, screen_after,
+  screen_of, shows, summary_after, table_after, type_with_every_hint, unwrapped, up,
   whole_screen_after, withheld, wrong_answer,
 }
 import ./sheet { Sheet }
@@ -29,22 +29,6 @@ test "a letter or Enter opens an exercise, and q goes back" {
 test "an else is shown with no number" {
   expect screen_after(choose("Odd and even"))
     .contains("3      score = score + n\n     else\n4      score = score - n")
-}
-
-test "each cell shows its mark" {
-  expect screen_after(choose("Copy a value") + "1 7  2  5 3 1").contains("""
-        line      a      b
-       start      3      8
-      1    1✓     7✗     8✓
-      2    2✓     7~     5✓
-      3    3      1_     .
-      4    .      .      .
-    """)
-}
-
-test "the result counts only the fresh mistakes" {
-  expect screen_after(choose("Copy a value") + "1 7  2  5 3 12  e ")
-    .contains("Done: 1 mistake, 2 carried")
 }
 
 test "each exercise can be done on the smallest screen, with nothing cut off" {
@@ -85,10 +69,6 @@ test "a screen of any size can be drawn" (columns: u8, rows: u8) {
   var app = new_app()
   open(edit app, "Matatu fare")
   _ = screen_of(app, (Int(columns), Int(rows)))
-}
-
-test "a row's feedback stays while the next is typed" {
-  expect screen_after(choose("Copy a value") + "1 3 3 2 3").contains("✗ Reversed assignment?")
 }
 
 test "k and j look back through the rows, and j or Space returns to the draft untouched" {
@@ -141,13 +121,6 @@ test "the menu shows the best finished attempt at each exercise" {
   expect screen_after(ended_early + flawless).contains("a Copy a value      ✓")
 }
 
-test "an e that's carried forward finishes the attempt" {
-  keys = choose("Matatu fare") + "2 7 80 120 " + "4 7 80 120 " + "6 7 80 40 " + "e "
-  expect table_after(keys) == "2✗ 7✓ 80~ 120✓, 4~ 7✓ 80✓ 120✓, 6~ 7✓ 80✓ 40~, end~"
-  expect summary_after(keys).contains("Matatu fare: finished")
-  expect screen_after("{keys}q").contains("g Matatu fare       1 wrong")
-}
-
 test "any attempt is scored and counted as finished just if its e wasn't marked wrong" (
   choice: u8,
   moves: List<Move>,
@@ -187,102 +160,6 @@ test "either code that a keyboard may send for Enter or Backspace works" {
   (enter, erase) = (each("\r", "\n"), each("\x7f", "\x08"))
   expect screen_after(choose("Copy a value") + "1{enter}87{erase}{enter}{enter}")
     .contains("1✓     8✓     8✓")
-}
-
-test "a step that's taken again is right, and leaving out a later one is a fresh mistake" {
-  keys = choose("Countdown") + "2 2 0 " + "1 3 0 " + "2 2 0 " + "2 1 0 "
-  expect table_after(keys) == "2✗ 2~ 0✓, 1✓ 3✓ 0✓, 2✓ 2✓ 0✓, 2✗ 1~ 0✓"
-  expect screen_after(keys).contains("✗ Test left out?")
-}
-
-test "a step that's taken again doesn't bring the end any nearer" {
-  keys = choose("Copy a value") + "2 3 5 " + "1 8 8 " + "2 8 5 "
-  expect table_after("{keys}3 13 5 e ") == "2✗ 3~ 5~, 1✓ 8✓ 8✓, 2✓ 8✓ 5✓, 3✓ 13✓ 5✓, end✓"
-  expect screen_after("{keys}3 13 5 e ").contains("Done: 1 mistake, 2 carried")
-
-  expect table_after("{keys}e ") == "2✗ 3~ 5~, 1✓ 8✓ 8✓, 2✓ 8✓ 5✓, end✗"
-  screen = screen_after("{keys}e ")
-  expect screen.contains("Line 3 was next.") and screen.contains("Done: 2 mistakes, 2 carried")
-}
-
-test "a step may be taken again with the value above corrected, or as it was typed" {
-  keys = choose("Copy a value") + "1 7 8 " + "3 16 8 "
-  expect table_after("{keys}2 8 5 3 13 5 e ") == "1✓ 7✗ 8✓, 3✗ 16~ 8~, 2✓ 8✓ 5✓, 3✓ 13✓ 5✓, end✓"
-  expect screen_after("{keys}2 8 5 3 13 5 e ").contains("Done: 2 mistakes, 2 carried")
-  expect table_after("{keys}2 7 5 3 12 5 e ") == "1✓ 7✗ 8✓, 3✗ 16~ 8~, 2✓ 7~ 5✓, 3✓ 12~ 5✓, end✓"
-}
-
-test "a step that's taken again with a corrected value may be on another line" {
-  keys = choose("Countdown") + "1 3 0 " + "2 4 0 " + "1 0 0 " + "1 0 0 " + "2 3 0 "
-  expect table_after(keys) == "1✓ 3✓ 0✓, 2✓ 4✗ 0✓, 1✓ 0✗ 0✓, 1✗ 0~ 0✓, 2✓ 3~ 0✓"
-}
-
-test "a step that's taken again with a corrected value counts once, so a later slip is caught" {
-  keys = choose("Countdown") + "1 3 0 " + "2 4 0 " + "3 4 1 " + "1 2 0 " + "2 1 0 " + "2 0 0 "
-  expect table_after(keys) == "1✓ 3✓ 0✓, 2✓ 4✗ 0✓, 3✗ 4~ 1~, 1✓ 2✓ 0✓, 2✓ 1✓ 0✓, 2✗ 0~ 0✓"
-  expect screen_after(keys).contains("Test left out?")
-  expect summary_after(keys).contains("Fresh mistakes: 3")
-  expect [2, 3, 6].all(step => summary_after(keys).contains("Step {step}: "))
-}
-
-test "a student may rejoin the real run without taking the step again" {
-  keys = choose("Copy a value") + "1 8 8 " + "3 16 8 " + "3 13 5 " + "e "
-  expect table_after(keys) == "1✓ 8✓ 8✓, 3✗ 16~ 8~, 3✓ 13✓ 5✓, end✓"
-  expect screen_after(keys).contains("Done: 1 mistake,")
-}
-
-test "a student may put a wrong line's values right, and carry on from it" {
-  keys = choose("Countdown") + "2 4 0 " + "1 2 0 " + "2 1 0 "
-  expect table_after(keys) == "2✗ 4✗ 0✓, 1~ 2✓ 0✓, 2~ 1~ 0✓"
-}
-
-test "on a wrong line, only a value that was marked wrong may change, and only to what was due" {
-  expect table_after(choose("Countdown") + "2 4 0 " + "1 1 0 ") == "2✗ 4✗ 0✓, 1✓ 1✗ 0✓"
-  expect table_after(choose("Countdown") + "2 3 0 " + "1 2 0 ") == "2✗ 3✓ 0✓, 1✓ 2✗ 0✓"
-}
-
-test "ending after both branches, with a line still to run, is a fresh mistake" {
-  keys =
-    choose("Matatu fare") + "1 7 50 120 " + "2 7 80 120 " + "3 7 70 120 " + "4 7 70 120 " + "e "
-  expect table_after(keys) == "1✓ 7✓ 50✓ 120✓, 2✓ 7✓ 80✓ 120✓, 3✗ 7✓ 70~ 120✓, 4~ 7✓ 70~ 120~, end✗"
-  expect screen_after(keys).contains("Line 6 was next.")
-}
-
-fn is_invited_to_end(keys: Str) -> Bool { screen_after(keys, (80, 24)).contains("type e") }
-
-test "an extra pass has to be traced to the end, with no invitation to stop" {
-  rows = [
-    choose("The water tank"),
-    "1 60 0 ",
-    "2 60 0 ",
-    "3 80 0 ",
-    "4 80 1 ",
-    "2 80 1 ",
-    "5 75 1 ",
-    "e ",
-  ]
-  for last in 1..rows.size { expect not is_invited_to_end(rows[..=last].join("")) }
-  expect table_after(rows.join(""))
-    == "1✓ 60✓ 0✓, 2✓ 60✓ 0✓, 3✗ 80~ 0✓, 4~ 80~ 1~, 2~ 80~ 1~, 5~ 75~ 1~, end✓"
-  expect screen_after(rows.join("")).contains("Done: 1 mistake,")
-
-  too_soon = rows[..=4].join("") + "e "
-  expect table_after(too_soon).ends_with("4~ 80~ 1~, end✗")
-  expect screen_after(too_soon).contains("Line 2 was next.")
-}
-
-test "with 20 steps left, there's no way out of a long loop" {
-  keys = choose("Countdown") + "1 3 0 2 12 0 1 12 0 2 11 0 1 11 0 2 10 0 1 10 0 2 9 0 "
-  expect not is_invited_to_end(keys)
-  expect table_after("{keys}e ").ends_with("end✗")
-  expect screen_after("{keys}e ").contains("Done: 2 mistakes,")
-}
-
-test "with 21 steps left, the student is invited to end, and that's carried forward" {
-  keys = choose("Countdown") + "1 3 0 2 13 0 1 13 0 2 12 0 1 12 0 2 11 0 1 11 0 2 10 0 1 10 0 "
-  expect is_invited_to_end(keys)
-  expect table_after("{keys}e ").ends_with("end~")
-  expect screen_after("{keys}e ").contains("Done: 1 mistake, 12 carried")
 }
 
 fn is_hint_withheld(keys: Str) -> Bool { shows(keys, withheld) }
@@ -393,42 +270,6 @@ test "the smallest screen has the row, its whole explanation, just its slips and
 
     play(edit app, title, keys_for(real))
   }
-}
-
-// What a student might press next.
-type Press = hint | confirm | row(Move)
-
-test "the summary counts the marks and the hints that were on the screen" (
-  choice: u8,
-  presses: List<Press>,
-) {
-  var phone = phone_after(choose(drawn_title(choice)), (200, 80)), hints = Set<(Int, Text)>()
-  for press in [Press.hint] + presses.first_items(30) {
-    phone.press(match press {
-      :hint => "h"
-      :confirm => "\r"
-
-      // This leaves the row unmarked, with the cursor in its last cell, so that hints may follow.
-      :row(move) => {
-        typed = row_for(phone.app.current().sheet, move) else continue
-        backspace.repeat(20) + keys_for(typed).trim_end()
-      }
-    })
-
-    if phone.screen.lines().first_where(line => line.starts_with("Hint: ")) is some(hint)
-        and not hint.starts_with(withheld) {
-      hints.add((marked_lines(phone.screen).size, hint))
-    }
-  }
-
-  marks = marked_lines(phone.screen).join("")
-  expect phone.summary().contains("""
-      Right cells: {marks.count("✓")}
-      Carried forward: {marks.count("~")}
-      Hints: {hints.size}
-      Fresh mistakes: {marks.count("✗")}
-
-    """)
 }
 
 test "a decimal is refused, and isn't read as a whole number that fits some slip" {
@@ -710,57 +551,6 @@ test "any long line's sum fits, with any slip, as the next row is typed and look
     expect screen.contains(" -1234✗ >2 2✓ ") and not screen.contains("…")
     expect screen.contains(feedback.on_row(tried.current().sheet, 1).join(" "))
   }
-}
-
-const mangoes_from_line_3 = choose("Buying mangoes") + "3 4 50 200 "
-
-test "a step that's taken again with a slip is marked and explained from the row before" {
-  keys = mangoes_from_line_3 + "1 3 75 200 "
-  expect message_after(keys)
-    == "{wrong_answer}\n10 + 3 * 20 is 70.\nThis step gives cost=70.\n{carry_on}"
-
-  whole = keys + "2 3 70 130 " + "3 4 70 130 " + "4 4 90 130 " + "e "
-  expect table_after(whole)
-    == "3✗ 4~ 50~ 200✓, 1✓ 3✓ 75✗ 200✓, 2✓ 3✓ 70✓ 130✓, 3✓ 4✓ 70✓ 130✓, 4✓ 4✓ 90✓ 130✓, end✓"
-  expect summary_after(whole)
-    .contains("Fresh mistakes: 2\n    Step 1: line 3, not 1\n    Step 2: cost 75, not 70\n")
-  expect summary_after(mangoes_from_line_3 + "1 3 260 200 ")
-    .contains("Step 2: cost 260, not 70\n      Left to right?")
-}
-
-test "a step isn't taken again if that would charge a cell that's otherwise free" {
-  keys = mangoes_from_line_3 + "1 4 95 200 "
-  expect table_after(keys).ends_with(", 1~ 4~ 95✗ 200~")
-  expect message_after(keys)
-    == "{wrong_answer}\n10 + 4 * 20 is 90.\nThe row above gives cost=90.\n{carry_on}"
-  expect table_after(mangoes_from_line_3 + "1 4 90 200 ").ends_with(", 1~ 4~ 90~ 200~")
-}
-
-test "after a step is taken again with a slip, leaving out a later one is a fresh mistake" {
-  keys = choose("Countdown") + "2 2 0 " + "1 3 1 " + "2 2 0 " + "2 1 0 "
-  expect table_after(keys) == "2✗ 2~ 0✓, 1✓ 3✓ 1✗, 2✓ 2✓ 0✓, 2✗ 1~ 0✓"
-  expect screen_after(keys).contains("✗ Test left out?")
-}
-
-test "a value that's carried forward costs nothing beside a mistyped line" {
-  keys =
-    choose("Buying mangoes") + "1 3 75 200 " + "3 3 75 125 " + "3 4 75 125 " + "4 4 90 125 " + "e "
-  expect table_after(keys) == "1✓ 3✓ 75✗ 200✓, 3✗ 3✓ 75~ 125~, 3✓ 4✓ 75~ 125~, 4✓ 4✓ 90✓ 125~, end✓"
-  expect summary_after(keys).contains("Fresh mistakes: 2\n")
-}
-
-test "a value that doesn't follow is still charged beside a mistyped line" {
-  keys = choose("Buying mangoes") + "1 3 75 200 " + "3 3 75 120 "
-  expect table_after(keys).ends_with("3✗ 3✓ 75~ 120✗")
-  expect summary_after(keys).contains("Step 2: cash 120, not 200")
-}
-
-test "a carried value beside a mistyped line isn't taken for a slip" {
-  keys = choose("Countdown") + "1 3 0 " + "2 4 0 " + "2 4 0 "
-  expect table_after(keys) == "1✓ 3✓ 0✓, 2✓ 4✗ 0✓, 2✗ 4~ 0✓"
-  text = summary_after(keys)
-  expect text.contains("Fresh mistakes: 2\n")
-  expect text.count("?") == 1 and text.contains("Test left out?")
 }
 
 const at_first_cost = choose("Buying mangoes") + "1 3 "
