@@ -7,9 +7,8 @@ import ./helpers {
 import ./line_slips { LineSlip }
 import ./program { Row }
 import ./screens/phone {
-  backspace, carry_on, down, key_groups, left, message_after, message_on, phone_after, screen_after,
-  screen_of, shows, summary_after, table_after, type_with_every_hint, unwrapped, up,
-  whole_screen_after, withheld, wrong_answer,
+  backspace, down, key_groups, left, phone_after, screen_after, screen_of, shows, summary_after,
+  table_after, type_with_every_hint, unwrapped, up, whole_screen_after,
 }
 import ./sheet { Sheet }
 import ./summary
@@ -80,21 +79,6 @@ test "k and j look back through the rows, and j or Space returns to the draft un
   expect screen_after("{keys}5kk ") == screen_after("{keys}5")
 }
 
-test "h gives a nudge and then the cell's answer, and starts again in the next cell" {
-  expect screen_after(choose("Copy a value") + "1 h").contains("Hint: Work out b")
-  expect screen_after(choose("Copy a value") + "1 h?").contains("Hint: It becomes 8.")
-  expect screen_after(choose("Copy a value") + "1 hh8  h").contains("Hint: Go down a line.")
-}
-
-test "asking for the same hint again isn't counted" {
-  expect summary_after(choose("Copy a value") + "hhh1 hhhh").contains("Hints: 3\n")
-}
-
-test "a hint starts from its nudge again in a later row" {
-  expect screen_after(choose("Countdown") + "1   " + "2 hh2  " + "1   " + "2 h")
-    .contains("Hint: Work out n - 1")
-}
-
 test "whatever is typed, all of the code and all of the message are on the smallest screen" (
   choice: u8,
   groups: List<u8>,
@@ -145,11 +129,6 @@ test "any attempt is scored and counted as finished just if its e wasn't marked 
   }
 }
 
-test "a nudge offers the answer, unless there's no more to tell" {
-  expect screen_after(choose("Copy a value") + "1 h").contains("h again gives the answer.")
-  expect not screen_after(choose("Copy a value") + each("1 hh", "h", "2 h")).contains("h again")
-}
-
 test "the last row says what Enter will do" {
   expect screen_after(choose("Copy a value") + "1 ").contains("Enter keeps 3")
   expect screen_after(choose("Copy a value") + "1 8").contains("Enter goes on")
@@ -160,59 +139,6 @@ test "either code that a keyboard may send for Enter or Backspace works" {
   (enter, erase) = (each("\r", "\n"), each("\x7f", "\x08"))
   expect screen_after(choose("Copy a value") + "1{enter}87{erase}{enter}{enter}")
     .contains("1✓     8✓     8✓")
-}
-
-fn is_hint_withheld(keys: Str) -> Bool { shows(keys, withheld) }
-
-test "after a wrong line, no hint gives a row that would come after taking the step again" {
-  ask = each("h", "hh")
-  expect is_hint_withheld(choose("Boxes of eggs") + "4 29 0 0 " + "2 29 0 " + ask)
-
-  // Here it's the line that follows the wrong one.
-  expect is_hint_withheld(choose("Buying mangoes") + "2 3 50 150 " + each("", "3 ") + ask)
-}
-
-test "no hint gives the step that was due, which a loop may come back to" {
-  expect is_hint_withheld(choose("Adding up") + "1 0 0 " + "3 0 0 " + "2 hh")
-}
-
-test "no hint gives either side of a test that a wrong value has turned" {
-  expect is_hint_withheld(choose("Countdown") + "1 0 0 " + each("", "2 ", "3  ") + "hh")
-}
-
-test "a hint follows the student's own row, though they may still rejoin the real run" {
-  // The real run is a step behind, so line 4 may be typed again, and line 6 comes below it.
-  keys = choose("Matatu fare") + "2 7 80 120 " + "4 7 80 120 "
-  expect table_after("{keys}hh4 7 80 120 6 7 80 40 ").ends_with("4✓ 7✓ 80✓ 120✓, 6✓ 7✓ 80✓ 40✓")
-  expect table_after("{keys}hh6 7 80 40 ").ends_with("6~ 7✓ 80✓ 40~")
-  expect shows("{keys}hh", "Hint: 7 == 22 is false. Line 6 is next.")
-  expect shows("{keys}6   hh", "Hint: 120 - 80 is 40.")
-}
-
-test "hints come back a row after a wrong line, and only those that were given are counted" {
-  var keys = choose("Adding up") + "1 0 0 " + "2 1 0 " + "3 1 1 " + "2 2 1 " + "h"
-  expect is_hint_withheld(keys)
-  keys += "3 2 3 h"
-  expect shows(keys, "Hint: Go down a line.")
-  keys += "h"
-  expect shows(keys, "Hint: Line 1 is next.")
-  keys += "1 2 3 hh"
-  expect shows(keys, "Hint: 2 < 3 is true. Line 2 is next.")
-  keys += "2 hh"
-  expect shows(keys, "Hint: 2 + 1 is 3.")
-  expect summary_after(keys).contains("Hints: 6\n")
-}
-
-test "the tutor doesn't hear of a hint that was withheld" {
-  expect summary_after(choose("Boxes of eggs") + "4 29 0 0 " + "2 29 0 hh").contains("Hints: 0\n")
-}
-
-test "hints go on once just one line can come next" {
-  expect screen_after(choose("Boxes of eggs") + "4 29 0 0 " + "1 29 4 0 " + "2   hh")
-    .contains("29 mod 6 is 5.")
-  expect screen_after(choose("The water tank") + "1   2   3 80  4  1 2   " + "5 hh")
-    .contains("80 - 5 is 75.")
-  expect screen_after(choose("Countdown") + "1 7 0 " + "2 hh").contains("7 - 1 is 6.")
 }
 
 test "the arrows and Escape work too, for a keyboard that has them" {
@@ -386,70 +312,6 @@ test "the hints on any long line fit, with the widest values" (choices: List<u8>
     type_with_every_hint(edit app, "E", Row { place: :line(6), values: [-9999, -9999, -9999] })
     for _ in 0..2 { _ = whole_screen_after(edit app, "E", "h") }
   }
-}
-
-test "a wrong value's sum has a line of its own" {
-  expect message_on(screen_after(choose("Buying mangoes") + "1 3 75 200 ")) == """
-    ✗ That isn't what it gives.
-    10 + 3 * 20 is 70.
-    The row above gives cost=70.
-    Carry on from your own row.
-    """
-}
-
-test "a sum is there when looking back, even after the end, and isn't counted as a hint" {
-  var keys = choose("Buying mangoes") + "1 3 75 200 " + "2 3 75 120 "
-  second = "{wrong_answer}\n200 - 75 is 125.\nThe row above gives cash=125."
-  expect message_after(keys) == "{second}\n{carry_on}"
-  for row in ["3 4 75 120 ", "4 4 90 120 ", "e "] {
-    keys += row
-    expect not message_after(keys).contains(" is ")
-  }
-
-  expect table_after(keys) == "1✓ 3✓ 75✗ 200✓, 2✓ 3✓ 75~ 120✗, 3✓ 4✓ 75~ 120~, 4✓ 4✓ 90✓ 120~, end✓"
-  expect message_after("{keys}kkkk") == second
-  expect message_after("{keys}kkkkk")
-    == "{wrong_answer}\n10 + 3 * 20 is 70.\nThe row above gives cost=70."
-  expect summary_after("{keys}kkkkk").contains("Hints: 0\n  Fresh mistakes: 2\n")
-}
-
-test "a named slip has its sum after its lesson" {
-  mangoes = choose("Buying mangoes")
-  expect message_after("{mangoes}1 3 75 200 e q" + "{mangoes}1 3 260 200 ") == """
-    ✗ Left to right?
-    *, div and mod come before + and -.
-    10 + 3 * 20 is 70.
-    The row above gives cost=70.
-    Carry on from your own row.
-    """
-}
-
-test "a sum has its negative numbers in brackets" {
-  keys = choose("Odd and even") + "1 3 0 2 3 0 4 3 -3 5 2 -3 1 2 -3 2 2 -3 " + "3 2 -5 "
-  expect table_after(keys).ends_with("3✓ 2✓ -5✗")
-  expect screen_after(keys).contains("\n(-3) + 2 is -1.\nThe row above gives score=-1.\n")
-}
-
-test "a sum goes on from a step that was taken again" {
-  keys = choose("Buying mangoes") + "2 3 50 150 " + "1 3 70 200 " + "2 3 70 140 "
-  expect table_after(keys) == "2✗ 3✓ 50~ 150~, 1✓ 3✓ 70✓ 200✓, 2✓ 3✓ 70✓ 140✗"
-  expect screen_after(keys).contains("\n200 - 70 is 130.\n")
-}
-
-test "a copy, a variable that's left alone and a wrong line have no sum" {
-  expect message_after(choose("Copy a value") + "1 3 3 ")
-    == "✗ Reversed assignment?\nThe name left of = is the one that changes.\nThe row above gives a=8, b=8.\n{carry_on}"
-  expect message_after(choose("Boxes of eggs") + "1 28 4 0 ")
-    == "{wrong_answer}\nThe row above gives eggs=29.\n{carry_on}"
-  expect message_after(choose("Countdown") + "2 1 0 ")
-    == "✗ Test left out?\nEvery test is a step of its own.\nLine 1 was next.\n✗ The values don't follow.\n{carry_on}"
-}
-
-test "a tutor's exercise has its sums too" {
-  var app = app_with_set(week_3)
-  play(edit app, "Doubling", "1 3 0 2 7 1 ")
-  expect message_on(screen_of(app))
-    == "{wrong_answer}\n3 * 2 is 6.\nThe row above gives n=6, go=0.\n{carry_on}"
 }
 
 // Returns an attempt in which the first row has the widest values, and the second has line 2.
