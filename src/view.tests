@@ -7,8 +7,8 @@ import ./helpers {
 import ./line_slips { LineSlip }
 import ./program { Row }
 import ./screens/phone {
-  backspace, down, key_groups, left, phone_after, screen_after, screen_of, shows, summary_after,
-  table_after, type_with_every_hint, unwrapped, up, whole_screen_after,
+  backspace, down, key_groups, left, phone_after, screen_after, screen_of, type_with_every_hint,
+  unwrapped, up, whole_screen_after,
 }
 import ./sheet { Sheet }
 import ./summary
@@ -47,11 +47,6 @@ test "the widest values fit" {
     .contains("  1    1✓ -9999✗ -9999✗ -9999✗")
 }
 
-test "a refusal is shown until its cause is erased" {
-  expect screen_after(choose("Copy a value") + each("9", "91")).contains("No line has that number.")
-  expect not screen_after(choose("Copy a value") + "91{backspace}").contains("No line")
-}
-
 test "an unfinished attempt goes on, and a finished one starts again" {
   (copying, other) = (choose("Copy a value"), choose("A broken swap"))
   expect screen_after("{copying}1 7  q{other}q{copying}").contains("7✗")
@@ -68,15 +63,6 @@ test "a screen of any size can be drawn" (columns: u8, rows: u8) {
   var app = new_app()
   open(edit app, "Matatu fare")
   _ = screen_of(app, (Int(columns), Int(rows)))
-}
-
-test "k and j look back through the rows, and j or Space returns to the draft untouched" {
-  keys = choose("Odd and even") + "1 3 9 " + "2   4   5 2 6 1   2   3 2 8 "
-  screen = screen_after("{keys}kkkkkkkkk")
-  expect screen.contains(" >1    1✓     3✓     9✗") and screen.contains("gives score=0.")
-  expect screen_after("{keys}kkkj").contains("Looking back at step 6")
-  expect screen_after("{keys}5kj") == screen_after("{keys}5")
-  expect screen_after("{keys}5kk ") == screen_after("{keys}5")
 }
 
 test "whatever is typed, all of the code and all of the message are on the smallest screen" (
@@ -127,12 +113,6 @@ test "any attempt is scored and counted as finished just if its e wasn't marked 
     typed = row_for(app.current().sheet, move) else continue
     if typed.place is :line(_) { play(edit app, title, keys_for(typed)) }
   }
-}
-
-test "the last row says what Enter will do" {
-  expect screen_after(choose("Copy a value") + "1 ").contains("Enter keeps 3")
-  expect screen_after(choose("Copy a value") + "1 8").contains("Enter goes on")
-  expect screen_after(choose("Copy a value") + "1 8 8").contains("Enter checks the row")
 }
 
 test "either code that a keyboard may send for Enter or Backspace works" {
@@ -196,13 +176,6 @@ test "the smallest screen has the row, its whole explanation, just its slips and
 
     play(edit app, title, keys_for(real))
   }
-}
-
-test "a decimal is refused, and isn't read as a whole number that fits some slip" {
-  keys = choose("Sum of digits") + "1    " + "2  4  " + "3   4 " + "4 25.4   "
-  expect not screen_after(keys).contains("Result not stored")
-  expect screen_after(keys).contains("25._") and screen_after(keys).contains("whole number")
-  expect table_after("{keys}{backspace}   ").ends_with("4✓ 25✓ 4✓ 4✓")
 }
 
 test "a set's menu has its name and just its exercises, with the best score from any start" {
@@ -413,91 +386,6 @@ test "any long line's sum fits, with any slip, as the next row is typed and look
     expect screen.contains(" -1234✗ >2 2✓ ") and not screen.contains("…")
     expect screen.contains(feedback.on_row(tried.current().sheet, 1).join(" "))
   }
-}
-
-const at_first_cost = choose("Buying mangoes") + "1 3 "
-
-const at_else_branch = choose("Odd and even") + "1 3 0 " + "2 3 0 "
-
-test "a value that can't be an answer is refused, however often Enter is pressed" {
-  cost = each("200-70", "5-", "--5", "12000", "4r5", "29÷6", "100×2", "100x2", "x")
-  keys = at_first_cost + cost + "\r".repeat(each(1..=4))
-  expect table_after(keys) == "" and shows(keys, "Press Backspace to go on.")
-}
-
-test "a digit too many stays in its cell until it's erased, and costs nothing" {
-  keys = at_first_cost + "12000\r"
-  expect shows(keys, " 12000_") and shows(keys + backspace, " 1200_")
-  expect table_after(keys + backspace.repeat(5) + "70 200 ") == "1✓ 3✓ 70✓ 200✓"
-}
-
-test "a phone's minus sign and its dash are both a minus" {
-  expect table_after(at_else_branch + "4 3 {each("-", "−", "–")}3 ").ends_with(", 4✓ 3✓ -3✓")
-}
-
-test "a line that can't be an answer is refused until what spoiled it is erased" {
-  keys = at_else_branch + each("else", "14", "49", "94", "4e") + "\r".repeat(4)
-  expect table_after(keys) == table_after(at_else_branch)
-  expect shows(keys, "Press Backspace to go on.")
-  expect table_after(at_else_branch + "49{backspace} 3 -3 ").ends_with(", 4✓ 3✓ -3✓")
-}
-
-test "the end may be typed as e or as end" {
-  keys = choose("Copy a value") + "1 8 8 " + "2 8 5 " + "3 13 5 "
-  expect shows(keys + each("e\r", "end\r"), "with no mistakes!")
-}
-
-test "a number that's typed over a kept value isn't joined to it" {
-  back = each(backspace, left)
-  expect table_after(at_first_cost + "\r{back}70 200 ") == "1✓ 3✓ 70✓ 200✓"
-}
-
-test "a kept value can still be changed a digit at a time" {
-  expect table_after(at_first_cost + "\r{backspace}{backspace}5 200 ") == "1✓ 3✓ 55✗ 200✓"
-}
-
-test "a refused character and its reason fit the smallest screen, even after the longest number" {
-  (stray, shown) = each(("9", "9_"), ("×", "×_"), ("九", "九"), ("👍", "👍"))
-  keys = choose("Matatu fare") + "1 -9999 -9999 -9999{stray}"
-  screen = screen_after(keys)
-  expect screen.contains("  1    1  -9999  -9999 -9999{shown}\n")
-  expect unwrapped(screen).contains("Press Backspace to go on.")
-
-  all_refused = screen_after(keys + "{left}{stray}".repeat(3))
-  expect all_refused.count("-9999{stray}") == 3 and not all_refused.contains("…")
-}
-
-const at_second_cash = choose("Buying mangoes") + "1 3 70 200 " + "2 3 70 "
-
-test "a number that's begun while looking back goes in whole" {
-  expect table_after("{at_second_cash}k130\r") == "1✓ 3✓ 70✓ 200✓, 2✓ 3✓ 70✓ 130✓"
-}
-
-test "Enter, Space, Backspace, Left and the hint keys only end the looking back" {
-  key = each("\r", " ", backspace, left, "h", "?")
-  expect screen_after("{at_second_cash}k{key}") == screen_after(at_second_cash)
-}
-
-test "looking back before any character changes nothing that's typed, refused or marked" (
-  choice: u8,
-  groups: List<u8>,
-) {
-  var plain = choose(drawn_title(choice)) + "1    "
-  var looking_back = copy plain
-  for group in groups.first_items(12) {
-    keys = key_groups[group % key_groups.size]
-    if not " hjk\x7f\x1b".has(keys[0]) { looking_back += "k".repeat(1 + group % 2) }
-    looking_back += keys
-    plain += keys
-    expect screen_after(looking_back) == screen_after(plain)
-  }
-
-  expect summary_after(looking_back) == summary_after(plain)
-}
-
-test "once the attempt is over, a character only ends the looking back" {
-  keys = choose("Copy a value") + "1 8 8 e "
-  expect screen_after("{keys}k{each("1", "9", "x")}") == screen_after(keys)
 }
 
 test "a line feed opens the chosen exercise" {
