@@ -4,6 +4,7 @@ import server/scenarios {
   CommandResult, HostProcess, becomes_true, read_file, run_command, start_command, write_file,
 }
 import ./helpers { choose, week_3, with_line }
+import ./screens/phone { unwrapped }
 
 const summary_file = "trace-results/amina.txt"
 const week_3_menu: List<Text> = ["Doubling", "Countdown"]
@@ -19,16 +20,31 @@ fn screen(process: HostProcess) -> Text {
   pane.frame(0).text()
 }
 
-// Types the keys, and waits for the screen to show the text.
-fn press(process: HostProcess, keys: Str, expected: Str) {
+// Types the keys, and waits for the screen to show all of the texts at once. Its spaces and line
+// breaks are read as single spaces.
+fn press(process: HostProcess, keys: Str, texts: [Str]) {
   process.type_text(keys)
-  expect becomes_true(15s, () => screen(process).contains(expected))
+  expect becomes_true(1s, () => {
+    shown = unwrapped(screen(process))
+    texts.all(text => shown.contains(text))
+  })
 }
 
 fn start(arguments: Str = "Amina") -> HostProcess {
   process = start_command(arguments, has_terminal: true)
   expect becomes_true(5s, () => screen(process).contains("Countdown"))
   process
+}
+
+fn open_set(name: Str, contents: Str) -> HostProcess {
+  write_file(name, contents)
+  start("Amina --set {name}")
+}
+
+// Quits from the menu.
+fn quit(process: HostProcess) {
+  process.type_text("q")
+  expect process.wait_for_exit(5s) == 0
 }
 
 fn summary_has(text: Str) -> Bool {
@@ -38,9 +54,9 @@ fn summary_has(text: Str) -> Bool {
 test "an attempt is saved for the tutor, and is there the next time" with scenarios {
   on_phone(() => {
     first = start()
-    press(first, choose("Copy a value") + "1 3 3 2  5 3 8  e ", "Done: 2 mistakes, 2 carried")
-    first.type_text("qq")
-    expect first.wait_for_exit(5s) == 0
+    press(first, choose("Copy a value") + "1 3 3 2  5 3 8  e ", ["Done: 2 mistakes, 2 carried"])
+    first.type_text("q")
+    quit(first)
     expect first.stdout().contains("summary is in {summary_file}")
     expect summary_has("Student: Amina\n") and summary_has("1 x Reversed assignment")
     expect screen(start("amina")).contains("2 wrong")
@@ -50,15 +66,14 @@ test "an attempt is saved for the tutor, and is there the next time" with scenar
 test "an attempt that ended early is no score, even after a restart" with scenarios {
   on_phone(() => {
     first = start()
-    press(first, choose("Copy a value") + "e ", "end✗")
-    press(first, "q", "Copy a value      started")
+    press(first, choose("Copy a value") + "e ", ["end✗"])
+    press(first, "q", ["Copy a value started"])
     expect becomes_true(1s, () => summary_has("Copy a value: ended early"))
     expect summary_has("Exercises finished: 0 of 14") and summary_has("Attempts: 1")
     expect summary_has("Step 1: line end, not 1")
 
-    press(first, choose("Copy a value") + "1 7 8 2 7 4 3 11 4 e q", "Copy a value      2 wrong")
-    first.type_text("q")
-    expect first.wait_for_exit(5s) == 0
+    press(first, choose("Copy a value") + "1 7 8 2 7 4 3 11 4 e q", ["Copy a value 2 wrong"])
+    quit(first)
     expect screen(start()).contains("Copy a value      2 wrong")
     expect summary_has("Exercises finished: 1 of 14") and summary_has("Attempts: 2")
   })
@@ -76,7 +91,7 @@ test "an early end that an earlier build saved as finished has ended early" with
 test "a marked row survives a kill" with scenarios {
   on_phone(() => {
     process = start()
-    press(process, choose("Copy a value") + "1 7  ", "7✗")
+    press(process, choose("Copy a value") + "1 7  ", ["7✗"])
     scenarios.wait(100ms)
     process.signal(:kill)
     expect summary_has("Copy a value: not finished") and summary_has("Step 1: a 7, not 8")
@@ -108,8 +123,8 @@ test "practice goes on while the disk is full, and is saved once there's room" w
   on_phone(() => {
     process = start()
     scenarios.set_disk_fault(:full)
-    press(process, choose("Copy a value") + "1 7  ", "NOT SAVED")
-    press(process, "e q", "Not saved: ")
+    press(process, choose("Copy a value") + "1 7  ", ["NOT SAVED"])
+    press(process, "e q", ["Not saved: "])
     scenarios.set_disk_fault(:ok)
     expect becomes_true(15s, () => not screen(process).contains("Not saved"))
     expect summary_has("Copy a value: ended early")
@@ -120,11 +135,9 @@ test "attempts that couldn't be saved are all kept, however many tries fail" wit
   on_phone(() => {
     process = start()
     scenarios.set_disk_fault(:full)
-    press(
-      process,
-      choose("Copy a value") + "1 7  q" + choose("A broken swap") + "1 1  ",
+    press(process, choose("Copy a value") + "1 7  q" + choose("A broken swap") + "1 1  ", [
       "NOT SAVED",
-    )
+    ])
     scenarios.wait(35s)
     scenarios.set_disk_fault(:ok)
     expect becomes_true(15s, () => summary_has("Step 1: a 7, not 8"))
@@ -146,8 +159,8 @@ test "a summary that can't be saved in the end is printed" with scenarios {
 test "a summary that's missing is made again, in the chosen folder" with scenarios {
   on_phone(() => {
     first = start("Amina Otieno --folder class")
-    first.type_text(choose("Copy a value") + "e qq")
-    expect first.wait_for_exit(5s) == 0
+    first.type_text(choose("Copy a value") + "e q")
+    quit(first)
     before = read_file("class/amina_otieno.txt") else panic("it wasn't saved")
     scenarios.remove_file("class/amina_otieno.txt")
     _ = start("Amina Otieno --folder class")
@@ -159,8 +172,7 @@ test "progress that an earlier build saved is read, and summarized" with scenari
   on_phone(() => {
     write_file("trace-results/amina.json", saved_sample)
     process = start()
-    process.type_text("q")
-    expect process.wait_for_exit(5s) == 0
+    quit(process)
     expect summary_has("""
         Steps: 1 (real run: 3)
         Right cells: 1
@@ -187,8 +199,8 @@ test "damaged progress stops the program, and isn't overwritten" with scenarios 
 test "a summary whose progress is missing stops the program, and isn't overwritten" with scenarios {
   on_phone(() => {
     first = start()
-    first.type_text(choose("Copy a value") + "e qq")
-    expect first.wait_for_exit(5s) == 0
+    first.type_text(choose("Copy a value") + "e q")
+    quit(first)
     scenarios.remove_file("trace-results/amina.json")
 
     second = start_command("Amina", has_terminal: true)
@@ -208,7 +220,7 @@ test "if the progress goes missing during practice, saving waits until it's back
     expect becomes_true(1s, () => summary_has("Copy a value: ended early"))
     saved = read_file("trace-results/amina.json") else panic("it wasn't saved")
     scenarios.remove_file("trace-results/amina.json")
-    press(process, choose("A broken swap") + "e q", "Not saved: the .txt has no .json beside it.")
+    press(process, choose("A broken swap") + "e q", ["Not saved: the .txt has no .json beside it."])
     expect summary_has("Copy a value: ended early")
 
     write_file("trace-results/amina.json", saved)
@@ -227,7 +239,7 @@ test "it needs a name and a terminal" with scenarios {
 test "SIGTERM puts the terminal back, and loses nothing" with scenarios {
   on_phone(() => {
     process = start()
-    press(process, choose("Copy a value") + "1 7  ", "7✗")
+    press(process, choose("Copy a value") + "1 7  ", ["7✗"])
     process.signal(:term)
     expect process.wait_for_exit(10s) == 143
     expect not screen(process).contains("7✗") and summary_has("Step 1: a 7, not 8")
@@ -270,31 +282,13 @@ test "--set opens a set, and can't be given with --check" with scenarios {
   })
 }
 
-fn open_set(name: Str, contents: Str) -> HostProcess {
-  write_file(name, contents)
-  start("Amina --set {name}")
-}
-
-// Each text is looked for with the screen's spaces and line breaks made single spaces.
-fn expect_shown(process: HostProcess, keys: Str, texts: [Str]) {
-  process.type_text(keys)
-  scenarios.wait(1s)
-  shown = screen(process).words().list().join(" ")
-  for text in texts { expect shown.contains(text) }
-}
-
-fn quit(process: HostProcess) {
-  process.type_text("q")
-  expect process.wait_for_exit(5s) == 0
-}
-
 fn finish_doubling() {
   process = open_set("week3.txt", week_3)
-  expect_shown(process, "", ["Week 3 a Doubling b Countdown Press"])
-  expect_shown(process, choose("Doubling", week_3_menu) + "1 3 0 2 6 0 3 6 1 1 6 1 e ", [
+  press(process, "", ["Week 3 a Doubling b Countdown Press"])
+  press(process, choose("Doubling", week_3_menu) + "1 3 0 2 6 0 3 6 1 1 6 1 e ", [
     "1 1✓ 3✓ 0✓ 2 2✓ 6✓ 0✓ 3 3✓ 6✓ 1✓ 4 1✓ 6✓ 1✓ 5 end✓",
   ])
-  expect_shown(process, "q", ["a Doubling ✓"])
+  press(process, "q", ["a Doubling ✓"])
   quit(process)
   expect summary_has("Doubling: finished")
   expect summary_has("EAT\n  Set: Week 3\n  Start: n = 3, go = 0\n  Steps: 4 (real run: 4)")
@@ -302,36 +296,33 @@ fn finish_doubling() {
 
 fn take_the_second_start() {
   looking = open_set("week3.txt", week_3)
-  expect_shown(looking, choose("Doubling", week_3_menu), ["start 5 0"])
-  expect_shown(looking, "q", ["a Doubling ✓"])
+  press(looking, choose("Doubling", week_3_menu), ["start 5 0"])
+  press(looking, "q", ["a Doubling ✓"])
   quit(looking)
 
   process = open_set("week3.txt", week_3)
-  expect_shown(process, choose("Doubling", week_3_menu) + "1 5 0 hh", [
+  press(process, choose("Doubling", week_3_menu) + "1 5 0 hh", [
     "start 5 0 1 1✓ 5✓ 0✓",
     "5 < 5 is false. No line is left to run, so type e.",
   ])
-  expect_shown(process, "2 10 0 ", ["2 2✗ 10~ 0~", "Extra loop pass?"])
-  expect_shown(process, "3 10 1 1 10 1 e ", ["3 3~ 10~ 1~ 4 1~ 10~ 1~ 5 end✓"])
-  expect_shown(process, "q" + choose("Doubling", week_3_menu), ["start 3 0"])
-  expect_shown(process, "q", ["a Doubling ✓"])
+  press(process, "2 10 0 ", ["2 2✗ 10~ 0~", "Extra loop pass?"])
+  press(process, "3 10 1 1 10 1 e ", ["3 3~ 10~ 1~ 4 1~ 10~ 1~ 5 end✓"])
+  press(process, "q" + choose("Doubling", week_3_menu), ["start 3 0"])
+  press(process, "q", ["a Doubling ✓"])
   quit(process)
   expect summary_has("Start: n = 5, go = 0\n  Steps: 4 (real run: 1)")
 }
 
 fn slip_in_countdown_and_go_without_the_file() {
   process = open_set("week3.txt", week_3)
-  expect_shown(process, choose("Countdown", week_3_menu) + "1 2 2 ", [
-    "1✓ 2✗ 2✗",
-    "Reversed assignment?",
-  ])
-  expect_shown(process, "e ", ["end✓"])
-  expect_shown(process, "q", ["b Countdown 2 wrong"])
+  press(process, choose("Countdown", week_3_menu) + "1 2 2 ", ["1✓ 2✗ 2✗", "Reversed assignment?"])
+  press(process, "e ", ["end✓"])
+  press(process, "q", ["b Countdown 2 wrong"])
   quit(process)
 
   scenarios.remove_file("week3.txt")
   built_in = start()
-  expect_shown(built_in, "", ["a Copy a value b", "h Countdown i", "n A loop in a loop"])
+  press(built_in, "", ["a Copy a value b", "h Countdown i", "n A loop in a loop"])
   quit(built_in)
   expect summary_has("Exercises finished: 0 of 14") and summary_has("1 x Reversed assignment")
   expect summary_has("Attempts: 3\nWeek 3: 2 of 2 finished")
@@ -339,8 +330,8 @@ fn slip_in_countdown_and_go_without_the_file() {
 
 fn change_doubling_and_change_it_back() {
   changed = open_set("copy.txt", with_line(week_3, 6, "while n < 9"))
-  expect_shown(changed, choose("Doubling", week_3_menu), ["start 3 0"])
-  expect_shown(changed, "q", ["a Doubling b Countdown 2 wrong"])
+  press(changed, choose("Doubling", week_3_menu), ["start 3 0"])
+  press(changed, "q", ["a Doubling b Countdown 2 wrong"])
   quit(changed)
   expect summary_has("Attempts: 3\nWeek 3: 1 of 2 finished") and summary_has("y = 7\n  Steps")
   for n in [3, 5] {
@@ -350,7 +341,7 @@ fn change_doubling_and_change_it_back() {
   lines = week_3.lines()
   reordered = (lines[..2] + lines[9..] + lines[2..9]).join("\r\n").replace("n = n", "n  =  n")
   restored = open_set("other.txt", reordered)
-  expect_shown(restored, "", ["a Countdown 2 wrong b Doubling ✓"])
+  press(restored, "", ["a Countdown 2 wrong b Doubling ✓"])
   quit(restored)
   expect summary_has("Week 3: 2 of 2 finished") and not summary_has("Since changed or removed")
 }
@@ -364,7 +355,8 @@ test "a student's work at a set lasts through restarts, changes and another set"
     change_doubling_and_change_it_back()
 
     revision = open_set("revision.txt", with_line(week_3, 1, "set Revision"))
-    expect_shown(revision, "", ["a Doubling b Countdown Press"])
+    press(revision, "", ["a Doubling b Countdown Press"])
+    scenarios.wait(1s)
     expect summary_has("Attempts: 3\nWeek 3: 2 of 2 finished\nRevision: 0 of 2 finished")
   })
 }
@@ -378,7 +370,8 @@ test "work that was saved before there were sets reads exactly as it did" with s
     write_file("trace-results/amina.json", progress_before_sets)
     write_file(summary_file, summary_before_sets)
     finish_doubling()
-    expect_shown(start(), "", ["a Copy a value 2 wrong"])
+    press(start(), "", ["a Copy a value 2 wrong"])
+    scenarios.wait(1s)
     expect summary_has("Exercises finished: 1 of 14") and summary_has("Week 3: 1 of 2 finished")
 
     heading = summary_before_sets.find_bytes("Copy a value") else panic("it has that attempt")
@@ -390,7 +383,7 @@ test "a set that's opened while the disk is full is saved once there's room" wit
   on_phone(() => {
     write_file("week3.txt", week_3)
     scenarios.set_disk_fault(:full)
-    press(start("Amina --set week3.txt"), choose("Countdown", week_3_menu) + "e ", "NOT SAVED")
+    press(start("Amina --set week3.txt"), choose("Countdown", week_3_menu) + "e ", ["NOT SAVED"])
     scenarios.set_disk_fault(:ok)
     expect becomes_true(15s, () => summary_has("Attempts: 1\nWeek 3: 0 of 2 finished"))
   })
