@@ -9,8 +9,12 @@ import ./screens/phone { unwrapped }
 const summary_file = "trace-results/amina.txt"
 const week_3_menu: List<Text> = ["Doubling", "Countdown"]
 
-// The built program wrote this.
-const saved_sample: [u8] = embed "saved_sample.json"
+// Older builds wrote these, and the tests rest on that, so never make them again with a newer one.
+// The first is from before an attempt could end early. Its `e` was a mistake, and that build
+// counted it as finished.
+const progress_before_early_ends: [u8] = embed "before_early_ends.json"
+const progress_before_sets: [u8] = embed "before_sets.json"
+const summary_before_sets: [u8] = embed "before_sets.txt"
 
 fn on_phone(scene: fn()) { scenarios.run(main, autostart: false, scene) }
 
@@ -81,7 +85,7 @@ test "an attempt that ended early is no score, even after a restart" with scenar
 
 test "an early end that an earlier build saved as finished has ended early" with scenarios {
   on_phone(() => {
-    write_file("trace-results/amina.json", saved_sample)
+    write_file("trace-results/amina.json", progress_before_early_ends)
     expect screen(start()).contains("Copy a value      started")
     expect becomes_true(1s, () => summary_has("Copy a value: ended early"))
     expect summary_has("Exercises finished: 0 of 14")
@@ -170,7 +174,7 @@ test "a summary that's missing is made again, in the chosen folder" with scenari
 
 test "progress that an earlier build saved is read, and summarized" with scenarios {
   on_phone(() => {
-    write_file("trace-results/amina.json", saved_sample)
+    write_file("trace-results/amina.json", progress_before_early_ends)
     process = start()
     quit(process)
     expect summary_has("""
@@ -360,10 +364,6 @@ test "a student's work at a set lasts through restarts, changes and another set"
     expect summary_has("Attempts: 3\nWeek 3: 2 of 2 finished\nRevision: 0 of 2 finished")
   })
 }
-
-// The build before sets wrote these two.
-const progress_before_sets: [u8] = embed "before_sets.json"
-const summary_before_sets: [u8] = embed "before_sets.txt"
 
 test "work that was saved before there were sets reads exactly as it did" with scenarios {
   on_phone(() => {
