@@ -1,6 +1,9 @@
 // Asking for a hint, when one is withheld, and which are counted.
 import ../helpers { choose }
-import ./phone { down, screen_after, shows, summary_after, table_after, up, withheld }
+import ./phone {
+  backspace, down, left, phone_after, screen_after, shows, summary_after, table_after, unwrapped,
+  up, withheld,
+}
 
 fn is_hint_withheld(keys: Str) -> Bool { shows(keys, withheld) }
 
@@ -18,6 +21,22 @@ test "a nudge offers the answer, unless there's no more to tell" {
 test "a hint starts from its nudge again in a later row" {
   expect screen_after(choose("Countdown") + "1   " + "2 hh2  " + "1   " + "2 h")
     .contains("Hint: Work out n - 1")
+}
+
+test "each cell keeps its nudge as the cursor moves, and a cell on another line has its own" {
+  var phone = phone_after(choose("Copy a value"))
+  for (keys, hint) in [
+    ("1 h", "Work out b from the row above."),
+    ("8 h", "Only the name left of = changes, and it isn't this one."),
+    ("{left}h", "It becomes 8."),
+    ("{left}{backspace}2\rh", "Check the line first. Backspace goes back to it."),
+  ] {
+    phone.press(keys)
+    expect unwrapped(phone.screen).contains("Hint: {hint}")
+  }
+
+  expect phone.summary().contains("Steps: 0 (real run: 3)")
+    and phone.summary().contains("Hints: 4\n")
 }
 
 test "asking for the same hint again isn't counted" {

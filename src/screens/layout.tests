@@ -65,6 +65,24 @@ test "the widest values fit" {
     .contains("  1    1✓ -9999✗ -9999✗ -9999✗")
 }
 
+test "the table gives up a row for a blank one above and below it, once there's room" {
+  (rows, gap, last_row) = each((20, "", "\n  6    .      .      ."), (21, "\n", ""))
+  expect screen_after(choose("Copy a value"), (30, rows)).starts_with("""
+    Copy a value
+    1  a = b
+    2  b = 5
+    3  a = a + b{gap}
+        line      a      b
+       start      3      8
+      1     _     .      .
+      2    .      .      .
+      3    .      .      .
+      4    .      .      .
+      5    .      .      .{last_row}{gap}
+    Which line runs next?
+    """)
+}
+
 test "the empty rows don't tell how many steps are left" {
   screen = screen_after(choose(each(titles)), (30, 60))
   expect screen.lines().count(line => line.contains("  .  ")) == 7

@@ -1,7 +1,8 @@
 // The marks that a student sees, and that the tutor is told of.
 import ../helpers { Move, choose, drawn_title, keys_for, row_for }
 import ./phone {
-  backspace, left, marked_lines, phone_after, screen_after, summary_after, table_after, withheld,
+  backspace, left, marked_lines, message_after, phone_after, screen_after, summary_after,
+  table_after, withheld,
 }
 
 // What a student might press next.
@@ -25,6 +26,25 @@ test "the result counts only the fresh mistakes" {
 
 test "a row's feedback stays while the next is typed" {
   expect screen_after(choose("Copy a value") + "1 3 3 2 3").contains("✗ Reversed assignment?")
+}
+
+test "a row may have a slip in its line and another in its values" {
+  keys = choose("Countdown") + "2 5 0 "
+  expect table_after(keys) == "2✗ 5✗ 0✓"
+  expect message_after(keys) == """
+    ✗ Test left out?
+    Every test is a step of its own.
+    Line 1 was next.
+    ✗ Added to the old value?
+    Carry on from your own row.
+    """
+  expect summary_after(keys).ends_with("""
+        Step 1: line 2, not 1
+        Step 1: n 5, not 2
+          Test left out?
+          Added to the old value?
+
+    """)
 }
 
 test "a student may rejoin the real run without taking the step again" {
@@ -54,6 +74,13 @@ test "a value that doesn't follow is still charged beside a mistyped line" {
   keys = choose("Buying mangoes") + "1 3 75 200 " + "3 3 75 120 "
   expect table_after(keys).ends_with("3✗ 3✓ 75~ 120✗")
   expect summary_after(keys).contains("Step 2: cash 120, not 200")
+}
+
+test "beside a mistyped line, a cell that the due line leaves with no answer frees no value" {
+  keys =
+    choose("Buying mangoes") + "1 3 70 200 " + "2 3 70 130 " + "3 500 70 130 " + "3 500 9999 130 "
+  expect table_after(keys).ends_with("3✓ 500✗ 70✓ 130✓, 3✗ 500~ 9999✗ 130✓")
+  expect summary_after(keys).contains("Step 4: line 3, not 4\n    Step 4: cost 9999, not 70\n")
 }
 
 test "a carried value beside a mistyped line isn't taken for a slip" {

@@ -1,7 +1,7 @@
 // Taking a step again, just after a wrong line.
 import ../helpers { choose }
 import ./phone {
-  carry_on, left, message_after, screen_after, summary_after, table_after, wrong_answer,
+  carry_on, left, message_after, screen_after, shows, summary_after, table_after, wrong_answer,
 }
 
 const mangoes_from_line_3 = choose("Buying mangoes") + "3 4 50 200 "
@@ -54,6 +54,21 @@ test "a step that's taken again with a slip is marked and explained from the row
     .contains("Fresh mistakes: 2\n    Step 1: line 3, not 1\n    Step 2: cost 75, not 70\n")
   expect summary_after(mangoes_from_line_3 + "1 3 260 200 ")
     .contains("Step 2: cost 260, not 70\n      Left to right?")
+}
+
+test "hints and looking back go on from a step that was taken again with a slip" {
+  var keys = mangoes_from_line_3 + "1 3 75 200 " + "hh"
+  expect table_after(keys) == "3✗ 4~ 50~ 200✓, 1✓ 3✓ 75✗ 200✓"
+  expect message_after(keys) == "Hint: Line 2 is next."
+  keys += "2 3 75 hh"
+  expect shows(keys, "Hint: 200 - 75 is 125.")
+  keys += "125 " + "3 4 75 125 " + "4 4 90 125 " + "e " + "kkkkk"
+  expect shows(keys, "Looking back at step 2")
+  expect message_after(keys) == "{wrong_answer}\n10 + 3 * 20 is 70.\nThis step gives cost=70."
+
+  text = summary_after(keys)
+  expect text.contains("Steps: 5 (real run: 4)")
+    and text.contains("Hints: 4\n  Fresh mistakes: 2\n")
 }
 
 test "a step isn't taken again if that would charge a cell that's otherwise free" {

@@ -41,6 +41,15 @@ test "a value that can't be an answer is refused, however often Enter is pressed
   expect table_after(keys) == "" and shows(keys, "Press Backspace to go on.")
 }
 
+test "a refused value can be left, but Enter stops at it again" {
+  var keys = at_first_cost + "4r{left}"
+  expect shows(keys, "What is n after it?") and shows(keys, " 3_    4r ")
+  keys += "\r".repeat(4)
+  expect shows(keys, "What is cost after it?") and table_after(keys) == ""
+  expect shows(keys, "A cell holds one whole number. Press Backspace to go on.")
+  expect table_after(keys + backspace.repeat(2) + "70 200 ") == "1✓ 3✓ 70✓ 200✓"
+}
+
 test "a digit too many stays in its cell until it's erased, and costs nothing" {
   keys = at_first_cost + "12000\r"
   expect shows(keys, " 12000_") and shows(keys + backspace, " 1200_")
