@@ -88,7 +88,7 @@ fn Attempt.apply(edit self, input: Input) {
     :hint => @show_hint()
     :erase => @draft.erase()
     :back => @draft.go_back()
-    :confirm => if @draft.confirm(@sheet.basis.own) is some(row) {
+    :confirm => if @draft.confirm(@sheet.basis.above) is some(row) {
       @sheet.add(row)
       @draft = Draft.new(@sheet.program)
       @nudged.clear()
@@ -106,7 +106,7 @@ fn Attempt.show_hint(edit self) {
 fn Attempt.hint(self) -> Hint { hints.for_cell(@sheet, @draft.value_cell()) }
 
 fn Attempt.hint_words(self, level: Level) -> Text {
-  @hint().words(level, @sheet.program.names, @sheet.basis.own.values)
+  @hint().words(level, @sheet.program.names, @sheet.basis.above.values)
 }
 
 // This changes whenever the report does.
@@ -115,7 +115,7 @@ pub fn Attempt.report_version(self) -> Int { @sheet.rows.size + @seen_hints.size
 pub fn Attempt.report(self) -> Report {
   claim result.id == @id and result.exercise == @exercise.title and result.started == @started
   claim result.origin == @exercise.origin
-  claim result.is_finished == (@sheet.basis.own.place is :end)
+  claim result.is_finished == (@sheet.basis.above.place is :end)
   claim result.steps == @sheet.rows.count(row => row.typed.place is :line(_))
   claim result.real_steps == @exercise.steps
   claim result.right == cells_marked(@sheet.rows, :right)

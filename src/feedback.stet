@@ -166,7 +166,7 @@ pub fn sum_is_from_own_row(sheet: Sheet, typed: Row) -> Bool {
   row = later.rows[sheet.rows.size]
   if sum_behind(sheet.program, row) is none { return true }
 
-  (row.is_retake or row.above == sheet.basis.own)
+  (row.is_retake or row.above == sheet.basis.above)
     and typed.place is :line(number)
     and sheet.program.line(number).action is :assign(assignment)
     and assignment.value.evaluate(row.above.values) != typed.values[assignment.variable]

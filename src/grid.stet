@@ -86,7 +86,7 @@ pub fn show(attempt: Attempt, screen_width: Size, screen_height: Size, has_save_
 // Returns the line that the student chose. The one that's due is never pointed out.
 fn marked_line(attempt: Attempt) -> Place {
   if attempt.reviewed is some(at) { return attempt.sheet.rows[at].typed.place }
-  attempt.draft.place() else attempt.sheet.basis.own.place
+  attempt.draft.place() else attempt.sheet.basis.above.place
 }
 
 fn listing(program: Program, marked: Place) -> List<Run> {
@@ -234,7 +234,7 @@ fn keys(attempt: Attempt) -> Text {
   if attempt.sheet.is_finished() { return "k look back  q menu" }
   variable = attempt.draft.cursor else return "e end  h hint  k up  q menu"
   if attempt.draft.values[variable].is_empty() {
-    return "Enter keeps {attempt.sheet.basis.own.values[variable]}  h hint"
+    return "Enter keeps {attempt.sheet.basis.above.values[variable]}  h hint"
   }
 
   is_last = variable + 1 == attempt.draft.values.size

@@ -80,7 +80,7 @@ pub fn sheet_after(exercise: Size, moves: [Move]) -> Sheet {
 
 pub fn row_for(sheet: Sheet, move: Move) -> Row? {
   traced = sheet.program
-  above = sheet.basis.own
+  above = sheet.basis.above
   match move {
     :go_on => traced.step(above)
     :go_on_as_corrected => traced.step(put_right(traced, try sheet.rows.last()))

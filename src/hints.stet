@@ -24,71 +24,71 @@ pub fn for_cell(sheet: Sheet, cursor: (Size, Size)?) -> Hint {
   // A hint is withheld just when the last row's test has no answer, or putting that row right leads
   // to another numbered line.
   claim (result is :choice_of_lines)
-    == (sheet.program.next_place(sheet.basis.own) is none
+    == (sheet.program.next_place(sheet.basis.above) is none
       or any line in 1..=sheet.program.lines.size {
-        sheet.mends_to(:line(line)) and sheet.program.next_place(sheet.basis.own) != :line(line)
+        sheet.mends_to(:line(line)) and sheet.program.next_place(sheet.basis.above) != :line(line)
       })
 
   // A mistake only takes away the hints for the row just below it, or below a test that it leaves
   // with no answer.
   claim if result is :choice_of_lines {
-    sheet.program.next_place(sheet.basis.own) is none
-      or (sheet.rows.last() is some(above) and above.marks.count(:fresh) > 0)
+    sheet.program.next_place(sheet.basis.above) is none
+      or (sheet.rows.last() is some(last) and last.marks.count(:fresh) > 0)
   }
 
   // Nothing else goes into a hint that's given.
-  claim result is :choice_of_lines or result == from_row(sheet.program, sheet.basis.own, cursor)
+  claim result is :choice_of_lines or result == from_row(sheet.program, sheet.basis.above, cursor)
 
   // An `e` that's free doesn't matter, since no row comes after it.
-  next = sheet.program.next_place(sheet.basis.own)
+  next = sheet.program.next_place(sheet.basis.above)
   for line in 1..=sheet.program.lines.size {
     if next != :line(line) and sheet.mends_to(:line(line)) { return :choice_of_lines }
   }
 
-  from_row(sheet.program, sheet.basis.own, cursor)
+  from_row(sheet.program, sheet.basis.above, cursor)
 }
 
 // Works a hint out from the student's last row, which is all that this sees of their table.
-fn from_row(program: Program, own: Row, cursor: (Size, Size)?) -> Hint {
+fn from_row(program: Program, above: Row, cursor: (Size, Size)?) -> Hint {
   // After a test that has no answer, any line is free.
-  claim (result is :choice_of_lines) == (program.next_place(own) is none)
+  claim (result is :choice_of_lines) == (program.next_place(above) is none)
 
   // A hint on the line only tells what follows the student's last row.
   claim if result is not :choice_of_lines {
     (cursor is none) == (result is :first_line | :after_assignment(_) | :after_test(_, _))
   }
 
-  claim if result is :first_line { own.place is not :line(_) }
-  claim if result is :after_assignment(next) { program.next_place(own) == next }
+  claim if result is :first_line { above.place is not :line(_) }
+  claim if result is :after_assignment(next) { program.next_place(above) == next }
   claim if result is :after_test(condition, next) {
-    program.next_place(own) == next
-      and own.place is :line(above)
-      and program.line(above).action is :test(test)
+    program.next_place(above) == next
+      and above.place is :line(number)
+      and program.line(number).action is :test(test)
       and test.condition == condition
   }
 
   // Typing a line that can't run now gets nothing about it, and a test gets nothing about its
   // outcome.
   claim if cursor is some((line, _)) and result is not :choice_of_lines {
-    (result is :wrong_line) == (program.next_place(own) != :line(line))
+    (result is :wrong_line) == (program.next_place(above) != :line(line))
       and if program.line(line).action is :test(_) { result is :wrong_line | :only_a_test }
   }
 
   // A hint on a value only tells that one cell.
   claim if result is :assigned(expression, value) {
     cursor is some((line, variable))
-      and program.value_after(own, :line(line), variable) == value
+      and program.value_after(above, :line(line), variable) == value
       and program.line(line).action is :assign(assignment)
       and assignment.variable == variable
       and assignment.value == expression
   }
 
-  next = program.next_place(own) else return :choice_of_lines
-  (line, variable) = cursor else return for_line(program, own.place, next)
+  next = program.next_place(above) else return :choice_of_lines
+  (line, variable) = cursor else return for_line(program, above.place, next)
   if next != :line(line) { return :wrong_line }
   :assign(assignment) = program.line(line).action else return :only_a_test
   if assignment.variable != variable { return :left_alone }
-  :assigned(assignment.value, program.value_after(own, :line(line), variable))
+  :assigned(assignment.value, program.value_after(above, :line(line), variable))
 }
 
 fn for_line(program: Program, above: Place, next: Place) -> Hint {
@@ -102,7 +102,7 @@ fn for_line(program: Program, above: Place, next: Place) -> Hint {
 // Whether a line only comes next by going back to the real run.
 fn is_only_real(sheet: Sheet, place: Place) -> Bool {
   not sheet.mends_to(place)
-    and sheet.program.next_place(sheet.basis.own) != place
+    and sheet.program.next_place(sheet.basis.above) != place
     and sheet.program.next_place(sheet.basis.real) == place
 }
 
@@ -123,8 +123,8 @@ pub fn hint_is_about_the_next_row(
   var later = copy sheet
   later.add(typed)
   if later.rows.last()?.marks.line == :fresh or is_only_real(sheet, typed.place) { return true }
-  prove sheet.program.next_place(sheet.basis.own) is none
-    or sheet.program.next_place(sheet.basis.own) == :line(number)
+  prove sheet.program.next_place(sheet.basis.above) is none
+    or sheet.program.next_place(sheet.basis.above) == :line(number)
     or sheet.mends_to(:line(number))
 
   hint = for_cell(sheet, cursor)

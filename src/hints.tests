@@ -5,7 +5,7 @@ import ./program { Assignment, Line }
 const halving = "start n = 5, b = 0\nwhile n > 2\n  n = n div 2 - b"
 
 fn words_for(sheet: Sheet, cursor: (Size, Size)?, level: Level = :answer) -> Text {
-  for_cell(sheet, cursor).words(level, sheet.program.names, sheet.basis.own.values)
+  for_cell(sheet, cursor).words(level, sheet.program.names, sheet.basis.above.values)
 }
 
 test "hints on the line" {
@@ -49,7 +49,7 @@ fn every_hint_by(sheet: Sheet, hint_for: fn((Size, Size)?) -> Hint) -> List<Text
   }
 
   Level.all.flat_map(
-    level => hints.map(hint => hint.words(level, traced.names, sheet.basis.own.values))
+    level => hints.map(hint => hint.words(level, traced.names, sheet.basis.above.values))
   )
 }
 
@@ -102,7 +102,7 @@ test "unless a student goes back to the real run, no hint came from another line
       later.add(next)
       if later.count(:fresh) > sheet.count(:fresh) { continue }
       changed = with_other_sums(sheet.program, next.place)
-      expect every_hint_by(sheet, cursor => from_row(changed, sheet.basis.own, cursor)) == hints
+      expect every_hint_by(sheet, cursor => from_row(changed, sheet.basis.above, cursor)) == hints
     }
   }
 }
@@ -117,7 +117,7 @@ test "an answer's words give the line or the value that follows from the student
 ) {
   for exercise in 0..exercises.all.size {
     sheet = sheet_after(exercise, moves)
-    (traced, above) = (sheet.program, sheet.basis.own)
+    (traced, above) = (sheet.program, sheet.basis.above)
     if for_cell(sheet, none) is :choice_of_lines { continue }
     due = traced.step(above) else continue
     on_line = words_for(sheet, none)

@@ -10,7 +10,7 @@ const max_steps_left = 20
 // The rows that a student may fairly go on from.
 pub data Basis {
   // The student's last row.
-  own: Row,
+  above: Row,
   // The row that it was marked against, where a slip may find an old value.
   earlier: Row,
   // That row with each value that was marked wrong put right.
@@ -26,17 +26,24 @@ pub data Basis {
 
 pub fn Basis.at_start(program: Program) -> Basis {
   start = program.start_row()
-  Basis { own: start, earlier: start, corrected: start, mended: [], real: start, is_in_step: true }
+  Basis {
+    above: start,
+    earlier: start,
+    corrected: start,
+    mended: [],
+    real: start,
+    is_in_step: true,
+  }
 }
 
 // Lists the rows that follow exactly from the student's last row, as typed or as corrected.
 pub fn Basis.due_rows(self, program: Program) -> List<Row> {
   claim every row: Row {
-    result.has(row) == (program.step(@own) == row or program.step(@corrected) == row)
+    result.has(row) == (program.step(@above) == row or program.step(@corrected) == row)
   }
 
   var rows = List<Row>()
-  if program.step(@own) is some(due) { rows.push(due) }
+  if program.step(@above) is some(due) { rows.push(due) }
   if program.step(@corrected) is some(due) { rows.push_unique(due) }
   rows
 }
@@ -55,8 +62,8 @@ pub fn Marks.charges_cell_free_in(self, other: Marks) -> Bool {
 
 // Whether a place comes after the last row, as typed or as mended, or nothing can come after it.
 spec fn Basis.leads_to(self, program: Program, place: Place) -> Bool {
-  program.next_place(@own) is none
-    or program.next_place(@own) == place
+  program.next_place(@above) is none
+    or program.next_place(@above) == place
     or @mended.any(row => program.next_place(row) == place)
 }
 
@@ -71,10 +78,10 @@ spec fn Basis.gives(
   variable: Size,
   value: Value,
 ) -> Bool {
-  program.value_after(@own, place, variable) is none
-    or program.value_after(@own, place, variable) == value
+  program.value_after(@above, place, variable) is none
+    or program.value_after(@above, place, variable) == value
     or @mended.any(row => program.value_after(row, place, variable) == value)
-    or (line == :fresh and any row in [@own, @corrected] {
+    or (line == :fresh and any row in [@above, @corrected] {
       program.next_place(row) is some(due) and program.value_after(row, due, variable) == value
     })
 }
@@ -153,9 +160,9 @@ pub fn Basis.has_way_out(self, program: Program) -> Bool {
   claim result
     == (not @is_in_step
       and program.next_place(@real) is some(:end)
-      and not ends_within(program, @own, 20))
+      and not ends_within(program, @above, 20))
 
-  not @is_in_step and @next_real(program).place is :end and not is_near_end(program, @own)
+  not @is_in_step and @next_real(program).place is :end and not is_near_end(program, @above)
 }
 
 // Whether going on correctly from a row takes no more than this many steps, not counting the end.
@@ -202,12 +209,12 @@ fn Basis.lines_up(self, typed: Row, real: Row) -> Bool {
 
 // If an earlier mistake leaves no answer, as by dividing by zero, any answer follows from it.
 fn Basis.line_follows(self, program: Program, place: Place) -> Bool {
-  due = program.next_place(@own) else return true
+  due = program.next_place(@above) else return true
   place == due or @mended.any(row => program.next_place(row) == place)
 }
 
 fn Basis.value_follows(self, program: Program, typed: Row, variable: Size) -> Bool {
-  due = program.value_after(@own, typed.place, variable) else return true
+  due = program.value_after(@above, typed.place, variable) else return true
   value = typed.values[variable]
   value == due or @mended.any(row => program.value_after(row, typed.place, variable) == value)
 }
@@ -215,7 +222,7 @@ fn Basis.value_follows(self, program: Program, typed: Row, variable: Size) -> Bo
 // A wrong line may only be a mistyped number. This goes cell by cell, and not by `due_rows`, since
 // a mistake may have left another cell of the row with no answer.
 fn Basis.was_due(self, program: Program, variable: Size, value: Value) -> Bool {
-  [@own, @corrected].any(row => {
+  [@above, @corrected].any(row => {
     program.next_place(row) is some(due) and program.value_after(row, due, variable) == value
   })
 }
@@ -226,7 +233,7 @@ spec fn Basis.is_correction(self, program: Program, typed: Row, marks: Marks, ro
     and row.values.size == typed.values.size
     and every variable, value in row.values {
       if marks.values.get(variable) == :fresh {
-        program.value_after(@own, typed.place, variable) == value
+        program.value_after(@above, typed.place, variable) == value
       } else {
         typed.values[variable] == value
       }
@@ -236,7 +243,7 @@ spec fn Basis.is_correction(self, program: Program, typed: Row, marks: Marks, ro
 // Returns the basis for the row below `typed`.
 pub fn Basis.after(self, program: Program, typed: Row, marks: Marks) -> Basis {
   // Both tables move on by one row.
-  claim result.own == typed and result.earlier == @own and program.step(@real) == result.real
+  claim result.above == typed and result.earlier == @above and program.step(@real) == result.real
 
   // Keeping in step takes the real row's line. Getting back in step takes the whole row, and not
   // the end's.
@@ -247,7 +254,7 @@ pub fn Basis.after(self, program: Program, typed: Row, marks: Marks) -> Basis {
 
   // After a wrong line, a student may go on from the row before it, or from the row that was due.
   claim if marks.line == :fresh {
-    result.mended.has(@own) and if program.step(@own) is some(due) { result.mended.has(due) }
+    result.mended.has(@above) and if program.step(@above) is some(due) { result.mended.has(due) }
   }
 
   // After wrong values, on any line, they may go on from the same row with just those corrected.
@@ -260,14 +267,14 @@ pub fn Basis.after(self, program: Program, typed: Row, marks: Marks) -> Basis {
 
   // There's nothing else to go on from.
   claim every row in result.mended {
-    (marks.line == :fresh and (row == @own or program.step(@own) == row))
+    (marks.line == :fresh and (row == @above or program.step(@above) == row))
       or (marks.values.has(:fresh) and row == result.corrected)
   }
 
   var mended = List<Row>()
   if marks.line == :fresh {
-    mended.push(@own)
-    if program.step(@own) is some(due) { mended.push(due) }
+    mended.push(@above)
+    if program.step(@above) is some(due) { mended.push(due) }
   }
 
   corrected = @correct(program, typed, marks)
@@ -275,8 +282,8 @@ pub fn Basis.after(self, program: Program, typed: Row, marks: Marks) -> Basis {
 
   real = @next_real(program)
   Basis {
-    own: typed,
-    earlier: @own,
+    above: typed,
+    earlier: @above,
     corrected,
     mended,
     real,
@@ -287,7 +294,7 @@ pub fn Basis.after(self, program: Program, typed: Row, marks: Marks) -> Basis {
 fn Basis.correct(self, program: Program, typed: Row, marks: Marks) -> Row {
   values = List.filled_by(typed.values.size, variable => {
     if marks.values[variable] != :fresh { return typed.values[variable] }
-    program.value_after(@own, typed.place, variable)
+    program.value_after(@above, typed.place, variable)
       else panic("a fresh mistake has a right answer")
   })
 

@@ -47,22 +47,22 @@ pub type Sheet {
 }
   // Until the first mistake, there's nothing to go on from but the real run.
   claim if cost(@rows) == 0 {
-    @basis.own == @basis.real and @basis.mended.is_empty() and @before_wrong_lines.is_empty()
+    @basis.above == @basis.real and @basis.mended.is_empty() and @before_wrong_lines.is_empty()
   }
   // Only a row with a fresh mistake has anything to put right.
   claim @basis.mended.is_empty() or (@rows.last() is some(last) and last.marks.count(:fresh) > 0)
   claim @before_wrong_lines.is_empty() == (@rows.last()?.marks.line != :fresh)
-  claim if @before_wrong_lines.last() is some(before) { @basis.mended.has(before.own) }
+  claim if @before_wrong_lines.last() is some(before) { @basis.mended.has(before.above) }
   claim allows_correction(@basis)
     and every basis in @before_wrong_lines { allows_correction(basis) }
 
 spec fn allows_correction(basis: Basis) -> Bool {
-  basis.corrected == basis.own or basis.mended.has(basis.corrected)
+  basis.corrected == basis.above or basis.mended.has(basis.corrected)
 }
 
 pub fn Sheet.new(program: Program) -> Sheet {
   claim result.program == program and result.rows.is_empty()
-  claim result.basis.own == program.start_row() and result.basis.is_in_step
+  claim result.basis.above == program.start_row() and result.basis.is_in_step
 
   Sheet { program, rows: [], basis: Basis.at_start(program) }
 }
@@ -74,17 +74,17 @@ pub fn Sheet.count(self, kind: Mark) -> Int {
   @rows.sum(row => row.marks.count(kind))
 }
 
-pub fn Sheet.is_finished(self) -> Bool { @basis.own.place is :end }
+pub fn Sheet.is_finished(self) -> Bool { @basis.above.place is :end }
 
 pub fn Sheet.add(edit self, typed: Row) {
   require not @is_finished() and typed.place is not :start
   require typed.values.size == if typed.place is :end { 0 } else { @program.names.size }
 
   // The next row is marked against this one, and no earlier mark changes.
-  claim @basis.own == typed and @program == old @program
+  claim @basis.above == typed and @program == old @program
   claim @rows.size == (old @rows).size + 1 and @rows[..@rows.size - 1] == old @rows
   claim @rows.last() is some(added)
-    and added.above == (old self).reading_of(typed).basis.own
+    and added.above == (old self).reading_of(typed).basis.above
     and added.earlier == (old self).reading_of(typed).basis.earlier
     and added.typed == typed
     and added.marks == (old self).reading_of(typed).basis.mark(@program, typed)
@@ -92,7 +92,7 @@ pub fn Sheet.add(edit self, typed: Row) {
     and @basis == (old self).reading_of(typed).basis.after(@program, typed, added.marks)
 
   // A student who works correctly from their own last row never pays again.
-  claim if @program.step(old @basis.own) == typed { cost(@rows) == cost(old @rows) }
+  claim if @program.step(old @basis.above) == typed { cost(@rows) == cost(old @rows) }
 
   // Nor does one who puts right the values that were just marked wrong, or mends it another way.
   claim if @program.step(old @basis.corrected) == typed { cost(@rows) == cost(old @rows) }
@@ -115,7 +115,7 @@ pub fn Sheet.add(edit self, typed: Row) {
   }
 
   // A table has no mistakes for exactly as long as it's the real trace.
-  claim (cost(@rows) == 0) == (cost(old @rows) == 0 and @program.step(old @basis.own) == typed)
+  claim (cost(@rows) == 0) == (cost(old @rows) == 0 and @program.step(old @basis.above) == typed)
 
   // Only the steps of the wrong lines since the last free one can be taken again.
   claim if @rows.last()?.marks.line == :fresh {
@@ -126,7 +126,7 @@ pub fn Sheet.add(edit self, typed: Row) {
   marks = basis.mark(@program, typed)
   if marks.line == :fresh { @before_wrong_lines.push(@basis) } else { @before_wrong_lines.clear() }
 
-  @rows.push(MarkedRow { above: basis.own, earlier: basis.earlier, typed, marks, is_retake })
+  @rows.push(MarkedRow { above: basis.above, earlier: basis.earlier, typed, marks, is_retake })
   @basis = basis.after(@program, typed, marks)
 }
 
@@ -143,7 +143,8 @@ fn read_row(program: Program, before_wrong_lines: [Basis], basis: Basis, typed: 
   // A step is only taken again by a row that goes back to it, and never at the cost of a free cell.
   claim if result.is_retake {
     before_wrong_lines.last() is some(before)
-      and (program.next_place(before.own) == typed.place or program.step(before.corrected) == typed)
+      and (program.next_place(before.above) == typed.place
+        or program.step(before.corrected) == typed)
       and not result.basis.mark(program, typed).charges_cell_free_in(basis.mark(program, typed))
   }
 
@@ -170,7 +171,7 @@ fn read_row(program: Program, before_wrong_lines: [Basis], basis: Basis, typed: 
 
 // Whether a row is on the line that the student was told was next, or is exactly one that was due.
 fn goes_back_to(program: Program, before: Basis, typed: Row) -> Bool {
-  program.next_place(before.own) == typed.place or before.due_rows(program).has(typed)
+  program.next_place(before.above) == typed.place or before.due_rows(program).has(typed)
 }
 
 // Whether the row after a wrong line is just what one slip makes of it, and no fair way of going
@@ -178,15 +179,15 @@ fn goes_back_to(program: Program, before: Basis, typed: Row) -> Bool {
 fn is_new_slip(program: Program, basis: Basis, typed: Row) -> Bool {
   if basis.mended.any(row => program.step(row) == typed) { return false }
 
-  own = basis.own
-  if program.next_place(own) == typed.place {
-    return program.step(own) != typed
-      and value_slips.explain(program, basis.earlier, own, typed) is not none
+  above = basis.above
+  if program.next_place(above) == typed.place {
+    return program.step(above) != typed
+      and value_slips.explain(program, basis.earlier, above, typed) is not none
   }
 
-  line_slips.explain(program, own, typed.place) is not none
+  line_slips.explain(program, above, typed.place) is not none
     and every variable, value in typed.values {
-      program.value_after(own, typed.place, variable) == value
+      program.value_after(above, typed.place, variable) == value
     }
 }
 
@@ -203,7 +204,7 @@ pub fn Sheet.mends_to(self, place: Place) -> Bool {
 // cell.
 pub fn retaking_is_like_first_time(sheet: Sheet, wrong: Row, typed: Row) -> Bool {
   require sheet.basis.due_rows(sheet.program).has(typed)
-    or sheet.program.next_place(sheet.basis.own) == typed.place
+    or sheet.program.next_place(sheet.basis.above) == typed.place
 
   claim result
 

@@ -173,7 +173,7 @@ test "any one wrong value in any exercise costs exactly one" (
   // A wrong value can make a loop go on for ever.
   for _ in 0..60 {
     if sheet.is_finished() { break }
-    sheet.add(traced.step(sheet.basis.own) else break)
+    sheet.add(traced.step(sheet.basis.above) else break)
   }
 
   expect sheet.count(:fresh) == if spoiled == real[at] { 0 } else { 1 }
@@ -321,10 +321,10 @@ fn expect_fair_end(sheet: Sheet) {
   (traced, basis) = (sheet.program, sheet.basis)
   is_real_run_over = traced.step(basis.real) == end_row()
   is_at_end = (basis.is_in_step and is_real_run_over)
-    or ([basis.own] + basis.mended).any(row => traced.step(row) == end_row())
+    or ([basis.above] + basis.mended).any(row => traced.step(row) == end_row())
     or (sheet.rows.last()?.marks.line == :fresh
       and row_for(sheet, :take_step_again_as_corrected) == end_row())
-  is_near_end = steps_left(traced, basis.own) is some(steps) and steps <= 20
+  is_near_end = steps_left(traced, basis.above) is some(steps) and steps <= 20
   is_way_out = not is_at_end and is_real_run_over and not is_near_end
 
   var ended = copy sheet

@@ -16,7 +16,7 @@ import ./phone {
 
 // Lists the next row at each line: with its right values, with each slip's, and with the widest.
 fn rows_to_try(sheet: Sheet) -> List<Row> {
-  (traced, above) = (sheet.program, sheet.basis.own)
+  (traced, above) = (sheet.program, sheet.basis.above)
   earlier = sheet.rows.last()?.above else above
   var all = List<Row>()
   for line in 1..=traced.lines.size {
@@ -222,7 +222,7 @@ test "any long line's sum fits, with any slip, as the next row is typed and look
   if has_save_failed { app.save_problem = "the disk is full" }
   sheet = copy app.current().sheet
   slipped = ValueSlip.all.filter_map(
-    slip => slip.apply(sheet.program, sheet.program.start_row(), sheet.basis.own, 2)
+    slip => slip.apply(sheet.program, sheet.program.start_row(), sheet.basis.above, 2)
   )
   for values in slipped + [[-9999, -9999, -9999]] {
     typed = Row { place: :line(2), values }
