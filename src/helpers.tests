@@ -60,8 +60,8 @@ pub type Move =
   | slip_in_line(LineSlip)
   | slip_in_values(ValueSlip)
 
-// Each of these is free just after a wrong line.
-pub const ways_to_mend: List<Move> = [
+// Like going on, each of these is free just after a wrong line.
+pub const other_ways_on: List<Move> = [
   :go_on_as_corrected,
   :go_on_from_due_row,
   :take_step_again,

@@ -26,7 +26,7 @@ pub fn for_cell(sheet: Sheet, cursor: (Size, Size)?) -> Hint {
   claim (result is :choice_of_lines)
     == (sheet.program.next_place(sheet.basis.above) is none
       or any line in 1..=sheet.program.lines.size {
-        sheet.mends_to(:line(line)) and sheet.program.next_place(sheet.basis.above) != :line(line)
+        sheet.has_way_to(:line(line)) and sheet.program.next_place(sheet.basis.above) != :line(line)
       })
 
   // A mistake only takes away the hints for the row just below it, or below a test that it leaves
@@ -42,7 +42,7 @@ pub fn for_cell(sheet: Sheet, cursor: (Size, Size)?) -> Hint {
   // An `e` that's free doesn't matter, since no row comes after it.
   next = sheet.program.next_place(sheet.basis.above)
   for line in 1..=sheet.program.lines.size {
-    if next != :line(line) and sheet.mends_to(:line(line)) { return :choice_of_lines }
+    if next != :line(line) and sheet.has_way_to(:line(line)) { return :choice_of_lines }
   }
 
   from_row(sheet.program, sheet.basis.above, cursor)
@@ -101,9 +101,7 @@ fn for_line(program: Program, above: Place, next: Place) -> Hint {
 
 // Whether a line only comes next by going back to the real run.
 fn is_only_real(sheet: Sheet, place: Place) -> Bool {
-  not sheet.mends_to(place)
-    and sheet.program.next_place(sheet.basis.above) != place
-    and sheet.program.next_place(sheet.basis.real) == place
+  not sheet.has_way_to(place) and sheet.program.next_place(sheet.basis.real) == place
 }
 
 // Nothing calls this. It claims that whichever line a student goes on to at no cost, even by taking
@@ -123,9 +121,7 @@ pub fn hint_is_about_the_next_row(
   var later = copy sheet
   later.add(typed)
   if later.rows.last()?.marks.line == :fresh or is_only_real(sheet, typed.place) { return true }
-  prove sheet.program.next_place(sheet.basis.above) is none
-    or sheet.program.next_place(sheet.basis.above) == :line(number)
-    or sheet.mends_to(:line(number))
+  prove sheet.program.next_place(sheet.basis.above) is none or sheet.has_way_to(:line(number))
 
   hint = for_cell(sheet, cursor)
   match hint {

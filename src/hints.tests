@@ -1,5 +1,5 @@
 import ./exercises
-import ./helpers { Move, real_trace, row_for, sheet_after, sheet_of, ways_to_mend }
+import ./helpers { Move, real_trace, row_for, sheet_after, sheet_of, other_ways_on }
 import ./program { Assignment, Line }
 
 const halving = "start n = 5, b = 0\nwhile n > 2\n  n = n div 2 - b"
@@ -94,7 +94,7 @@ test "unless a student goes back to the real run, no hint came from another line
     sheet = sheet_after(exercise, moves)
     hints = every_hint(sheet)
     if hints == every_hint_by(sheet, _ => :choice_of_lines) { continue }
-    for move in [Move.go_on, :rejoin] + ways_to_mend {
+    for move in [Move.go_on, :rejoin] + other_ways_on {
       next = row_for(sheet, move) else continue
       if next.place is :end or is_only_real(sheet, next.place) { continue }
 

@@ -7,16 +7,17 @@ pub type Mark = right | carried | fresh
 // Once the real run is over, a student with more steps left than this needn't trace them.
 const max_steps_left = 20
 
-// The rows that a student may fairly go on from.
+// What the next row is marked against. A student may go on from `above`, from `corrected` or from
+// any of `fallbacks`.
 pub data Basis {
-  // The student's last row.
+  // The student's last row, as typed.
   above: Row,
-  // The row that it was marked against, where a slip may find an old value.
-  earlier: Row,
-  // That row with each value that was marked wrong put right.
+  // `above` with each value that was marked wrong put right, and so the same if none was.
   corrected: Row,
-  // Where a student who read that row's marks might go on from instead.
-  mended: List<Row>,
+  // If the line of `above` was wrong, the row before it and any row that follows that one.
+  fallbacks: List<Row>,
+  // The row that `above` was marked against, where a slip may find an old value.
+  earlier: Row,
   // The real run after as many steps. One that was taken again counts once.
   real: Row,
   // Whether the student's lines have kept to the real run's. After a wrong turn the two tables no
@@ -28,12 +29,20 @@ pub fn Basis.at_start(program: Program) -> Basis {
   start = program.start_row()
   Basis {
     above: start,
-    earlier: start,
     corrected: start,
-    mended: [],
+    fallbacks: [],
+    earlier: start,
     real: start,
     is_in_step: true,
   }
+}
+
+// Returns a basis on which only the last row as typed can be gone on from.
+pub fn Basis.as_typed(self) -> Basis { Basis { ..self, corrected: @above, fallbacks: [] } }
+
+// Whether any row that the student may go on from passes this test.
+pub fn Basis.any_starting_row(self, passes: fn(Row) -> Bool) -> Bool {
+  passes(@above) or passes(@corrected) or @fallbacks.any(row => passes(row))
 }
 
 // Lists the rows that follow exactly from the student's last row, as typed or as corrected.
@@ -60,14 +69,16 @@ pub fn Marks.charges_cell_free_in(self, other: Marks) -> Bool {
     or any variable, mark in @values { mark == :fresh and other.values[variable] != :fresh }
 }
 
-// Whether a place comes after the last row, as typed or as mended, or nothing can come after it.
+// Whether a place comes after a row that may be gone on from, or nothing can come after the last
+// row.
 spec fn Basis.leads_to(self, program: Program, place: Place) -> Bool {
   program.next_place(@above) is none
     or program.next_place(@above) == place
-    or @mended.any(row => program.next_place(row) == place)
+    or program.next_place(@corrected) == place
+    or @fallbacks.any(row => program.next_place(row) == place)
 }
 
-// Whether a cell is what its line gives from the last row, as typed or as mended, or the row as
+// Whether a cell is what its line gives from a row that may be gone on from, or the last row as
 // typed leaves it with no answer. If the line's mark is a fresh mistake, the cell may also be what
 // the line that was due gives, from the last row as typed or as corrected.
 spec fn Basis.gives(
@@ -80,7 +91,8 @@ spec fn Basis.gives(
 ) -> Bool {
   program.value_after(@above, place, variable) is none
     or program.value_after(@above, place, variable) == value
-    or @mended.any(row => program.value_after(row, place, variable) == value)
+    or program.value_after(@corrected, place, variable) == value
+    or @fallbacks.any(row => program.value_after(row, place, variable) == value)
     or (line == :fresh and any row in [@above, @corrected] {
       program.next_place(row) is some(due) and program.value_after(row, due, variable) == value
     })
@@ -101,8 +113,7 @@ pub fn Basis.mark(self, program: Program, typed: Row) -> Marks {
     result.line == :right and every mark in result.values { mark == :right }
   }
 
-  // A cell that follows from the student's last row, as typed or as mended, is never a fresh
-  // mistake.
+  // A cell that follows from a row that may be gone on from is never a fresh mistake.
   claim if @leads_to(program, typed.place) { result.line != :fresh }
   claim every variable, value in typed.values {
     if @gives(program, typed.place, result.line, variable, value) {
@@ -128,8 +139,8 @@ pub fn Basis.mark(self, program: Program, typed: Row) -> Marks {
     @leads_to(program, :end)
   }
 
-  // A cell is only carried forward if it follows from the last row, as typed or as mended, or if
-  // nothing can follow from the row as typed, or if it takes the way out.
+  // A cell is only carried forward if it follows from a row that may be gone on from, or if
+  // nothing can follow from the last row as typed, or if it takes the way out.
   claim if result.line == :carried {
     @leads_to(program, typed.place) or (typed.place is :end and @has_way_out(program))
   }
@@ -209,14 +220,13 @@ fn Basis.lines_up(self, typed: Row, real: Row) -> Bool {
 
 // If an earlier mistake leaves no answer, as by dividing by zero, any answer follows from it.
 fn Basis.line_follows(self, program: Program, place: Place) -> Bool {
-  due = program.next_place(@above) else return true
-  place == due or @mended.any(row => program.next_place(row) == place)
+  @any_starting_row(row => program.next_place(row) == place) or program.next_place(@above) is none
 }
 
 fn Basis.value_follows(self, program: Program, typed: Row, variable: Size) -> Bool {
-  due = program.value_after(@above, typed.place, variable) else return true
   value = typed.values[variable]
-  value == due or @mended.any(row => program.value_after(row, typed.place, variable) == value)
+  @any_starting_row(row => program.value_after(row, typed.place, variable) == value)
+    or program.value_after(@above, typed.place, variable) is none
 }
 
 // A wrong line may only be a mistyped number. This goes cell by cell, and not by `due_rows`, since
@@ -254,38 +264,31 @@ pub fn Basis.after(self, program: Program, typed: Row, marks: Marks) -> Basis {
 
   // After a wrong line, a student may go on from the row before it, or from the row that was due.
   claim if marks.line == :fresh {
-    result.mended.has(@above) and if program.step(@above) is some(due) { result.mended.has(due) }
+    result.fallbacks.has(@above)
+      and if program.step(@above) is some(due) { result.fallbacks.has(due) }
   }
 
   // After wrong values, on any line, they may go on from the same row with just those corrected.
   claim @is_correction(program, typed, marks, result.corrected)
-  claim if marks.values.has(:fresh) {
-    result.mended.has(result.corrected)
-  } else {
-    result.corrected == typed
-  }
+  claim marks.values.has(:fresh) or result.corrected == typed
 
   // There's nothing else to go on from.
-  claim every row in result.mended {
-    (marks.line == :fresh and (row == @above or program.step(@above) == row))
-      or (marks.values.has(:fresh) and row == result.corrected)
+  claim every row in result.fallbacks {
+    marks.line == :fresh and (row == @above or program.step(@above) == row)
   }
 
-  var mended = List<Row>()
+  var fallbacks = List<Row>()
   if marks.line == :fresh {
-    mended.push(@above)
-    if program.step(@above) is some(due) { mended.push(due) }
+    fallbacks.push(@above)
+    if program.step(@above) is some(due) { fallbacks.push(due) }
   }
-
-  corrected = @correct(program, typed, marks)
-  if marks.values.has(:fresh) { mended.push(corrected) }
 
   real = @next_real(program)
   Basis {
     above: typed,
+    corrected: @correct(program, typed, marks),
+    fallbacks,
     earlier: @above,
-    corrected,
-    mended,
     real,
     is_in_step: @lines_up(typed, real) and typed.place == real.place,
   }

@@ -47,17 +47,16 @@ pub type Sheet {
 }
   // Until the first mistake, there's nothing to go on from but the real run.
   claim if cost(@rows) == 0 {
-    @basis.above == @basis.real and @basis.mended.is_empty() and @before_wrong_lines.is_empty()
+    @basis.above == @basis.real and has_one_starting_row(@basis) and @before_wrong_lines.is_empty()
   }
   // Only a row with a fresh mistake has anything to put right.
-  claim @basis.mended.is_empty() or (@rows.last() is some(last) and last.marks.count(:fresh) > 0)
+  claim has_one_starting_row(@basis)
+    or (@rows.last() is some(last) and last.marks.count(:fresh) > 0)
   claim @before_wrong_lines.is_empty() == (@rows.last()?.marks.line != :fresh)
-  claim if @before_wrong_lines.last() is some(before) { @basis.mended.has(before.above) }
-  claim allows_correction(@basis)
-    and every basis in @before_wrong_lines { allows_correction(basis) }
+  claim if @before_wrong_lines.last() is some(before) { @basis.fallbacks.has(before.above) }
 
-spec fn allows_correction(basis: Basis) -> Bool {
-  basis.corrected == basis.above or basis.mended.has(basis.corrected)
+spec fn has_one_starting_row(basis: Basis) -> Bool {
+  basis.corrected == basis.above and basis.fallbacks.is_empty()
 }
 
 pub fn Sheet.new(program: Program) -> Sheet {
@@ -94,9 +93,10 @@ pub fn Sheet.add(edit self, typed: Row) {
   // A student who works correctly from their own last row never pays again.
   claim if @program.step(old @basis.above) == typed { cost(@rows) == cost(old @rows) }
 
-  // Nor does one who puts right the values that were just marked wrong, or mends it another way.
+  // Nor does one who puts right the values that were just marked wrong, or falls back after a wrong
+  // line.
   claim if @program.step(old @basis.corrected) == typed { cost(@rows) == cost(old @rows) }
-  claim if (old @basis).mended.any(row => @program.step(row) == typed) {
+  claim if (old @basis).fallbacks.any(row => @program.step(row) == typed) {
     cost(@rows) == cost(old @rows)
   }
 
@@ -148,11 +148,11 @@ fn read_row(program: Program, before_wrong_lines: [Basis], basis: Basis, typed: 
       and not result.basis.mark(program, typed).charges_cell_free_in(basis.mark(program, typed))
   }
 
-  // Of the other rows, only a new slip goes without the mended rows.
+  // Of the other rows, only a new slip is marked from the last row alone.
   claim if not result.is_retake and result.basis != basis {
     not before_wrong_lines.is_empty()
       and is_new_slip(program, basis, typed)
-      and result.basis == Basis { ..basis, mended: [] }
+      and result.basis == Basis { ..basis, corrected: basis.above, fallbacks: [] }
   }
 
   before = before_wrong_lines.last() else return Reading { basis }
@@ -163,7 +163,10 @@ fn read_row(program: Program, before_wrong_lines: [Basis], basis: Basis, typed: 
       return Reading { basis: again, is_retake: true }
     }
   } else if is_new_slip(program, basis, typed) {
-    return Reading { basis: Basis { ..basis, mended: [] } }
+    // This loses no value that's free beside a wrong line, though such a value may come from the
+    // corrected row. A slip in the values is on the right line, and a slip in the line has values
+    // that all follow from the row as typed.
+    return Reading { basis: basis.as_typed() }
   }
 
   Reading { basis }
@@ -175,14 +178,13 @@ fn goes_back_to(program: Program, before: Basis, typed: Row) -> Bool {
 }
 
 // Whether the row after a wrong line is just what one slip makes of it, and no fair way of going
-// on. Such a row has gone on from the student's own, so a cell only fits a mended row by chance.
+// on. Such a row has gone on from the student's own, so a cell only fits another row by chance.
 fn is_new_slip(program: Program, basis: Basis, typed: Row) -> Bool {
-  if basis.mended.any(row => program.step(row) == typed) { return false }
+  if basis.any_starting_row(row => program.step(row) == typed) { return false }
 
   above = basis.above
   if program.next_place(above) == typed.place {
-    return program.step(above) != typed
-      and value_slips.explain(program, basis.earlier, above, typed) is not none
+    return value_slips.explain(program, basis.earlier, above, typed) is not none
   }
 
   line_slips.explain(program, above, typed.place) is not none
@@ -191,9 +193,10 @@ fn is_new_slip(program: Program, basis: Basis, typed: Row) -> Bool {
     }
 }
 
-// Whether a free way of putting the last row's fresh mistakes right leads to this place.
-pub fn Sheet.mends_to(self, place: Place) -> Bool {
-  @basis.mended.any(row => @program.next_place(row) == place)
+// Whether this place comes next by going on from a row that may be gone on from, or by taking a
+// step again.
+pub fn Sheet.has_way_to(self, place: Place) -> Bool {
+  @basis.any_starting_row(row => @program.next_place(row) == place)
     or (@before_wrong_lines.last() is some(before)
       and before.due_rows(@program).any(due => due.place == place))
 }

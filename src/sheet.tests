@@ -1,6 +1,6 @@
 import ./exercises
 import ./feedback
-import ./helpers { Move, real_trace, row_at, row_for, sheet_after, sheet_of, ways_to_mend }
+import ./helpers { Move, real_trace, row_at, row_for, sheet_after, sheet_of, other_ways_on }
 import ./program { Value, end_row }
 
 const sum = "start i = 0, sum = 0\nwhile i < 2\n  i = i + 1\n  sum = sum + i\nsum = sum * 10"
@@ -321,7 +321,7 @@ fn expect_fair_end(sheet: Sheet) {
   (traced, basis) = (sheet.program, sheet.basis)
   is_real_run_over = traced.step(basis.real) == end_row()
   is_at_end = (basis.is_in_step and is_real_run_over)
-    or ([basis.above] + basis.mended).any(row => traced.step(row) == end_row())
+    or ([basis.above, basis.corrected] + basis.fallbacks).any(row => traced.step(row) == end_row())
     or (sheet.rows.last()?.marks.line == :fresh
       and row_for(sheet, :take_step_again_as_corrected) == end_row())
   is_near_end = steps_left(traced, basis.above) is some(steps) and steps <= 20
@@ -364,7 +364,7 @@ test "after any wrong line, each way of going on is free, and a new slip isn't" 
       wrong = sheet.rows[before.rows.size]
       if wrong.marks.line != :fresh { continue }
 
-      var ways_on = ([Move.go_on] + ways_to_mend).filter_map(move => row_for(sheet, move))
+      var ways_on = ([Move.go_on] + other_ways_on).filter_map(move => row_for(sheet, move))
 
       // The end of the real run can't be rejoined.
       if row_for(sheet, :rejoin) is some(real) and real.place is not :end { ways_on.push(real) }
