@@ -122,7 +122,8 @@ pub fn Basis.mark(self, program: Program, typed: Row) -> Marks {
   }
 
   // Only a cell of the real row is right. After a wrong turn it may match by chance, so it has to
-  // follow from the student's row too.
+  // follow from the student's row too. The end is then only right if their own table has reached
+  // it.
   claim (result.line == :right)
     == (program.next_place(@real) == typed.place
       and (@is_beside_real_run(program, typed) or @leads_to(program, typed.place)))
@@ -132,11 +133,6 @@ pub fn Basis.mark(self, program: Program, typed: Row) -> Marks {
         and real.values.get(variable) == value
         and (@is_beside_real_run(program, typed)
           or @gives(program, typed.place, result.line, variable, value)))
-  }
-
-  // After a wrong turn, the end is only right if the student's own table has reached it.
-  claim if not @is_in_step and typed.place is :end and result.line == :right {
-    @leads_to(program, :end)
   }
 
   // A cell is only carried forward if it follows from a row that may be gone on from, or if
