@@ -1,5 +1,5 @@
 // One go at an exercise: the rows that have been marked, and the one that's being typed.
-import ./draft { Draft, Refusal }
+import ./draft { Cursor, Draft, Refusal }
 import ./exercises { Exercise }
 import ./hints { Hint, Level }
 import ./program { Program }
@@ -25,7 +25,7 @@ pub type Attempt {
   // nothing.
   seen_hints: Set<(Size, Text)> = Set(),
   // The cells in this row that have had their first hint.
-  nudged: Set<(Size, Size)?> = Set(),
+  nudged: Set<Cursor> = Set(),
 }
 
 pub fn Attempt.new(id: Str, exercise: Exercise, started: Moment) -> Attempt {
@@ -50,7 +50,7 @@ pub fn Attempt.handle(edit self, input: Input) {
           or (row == @sheet.rows.size
             and @notice is some(:hint(shown, _))
             and shown == words
-            and @hint() is not :choice_of_lines))
+            and @hint() is not :withheld))
     }
   }
 
@@ -97,13 +97,13 @@ fn Attempt.apply(edit self, input: Input) {
 }
 
 fn Attempt.show_hint(edit self) {
-  level: Level = if @nudged.add(@draft.value_cell()) { :nudge } else { :answer }
+  level: Level = if @nudged.add(@draft.cursor) { :nudge } else { :answer }
   words = @hint_words(level)
-  if @hint() is not :choice_of_lines { @seen_hints.add((@sheet.rows.size, words)) }
+  if @hint() is not :withheld { @seen_hints.add((@sheet.rows.size, words)) }
   @notice = :hint(words, words != @hint_words(:answer))
 }
 
-fn Attempt.hint(self) -> Hint { hints.for_cell(@sheet, @draft.value_cell()) }
+fn Attempt.hint(self) -> Hint { hints.for_cell(@sheet, @draft.cursor) }
 
 fn Attempt.hint_words(self, level: Level) -> Text {
   @hint().words(level, @sheet.program.names, @sheet.basis.above.values)

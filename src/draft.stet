@@ -14,14 +14,17 @@ pub table Refusal | message: Str {
 // A phone may type either of these for a hyphen: the minus sign and the en dash.
 const other_minus_signs = ['\u{2212}', '\u{2013}']
 
+// The cell that's being typed in. A value's is known by the line that was typed before it, and by
+// its variable's position.
+pub type Cursor = line_cell | value_cell(line: Size, variable: Size)
+
 pub type Draft {
   line_count: Size,
   line: Text = "",
   pub readonly values: List<Text>,
   // The variables whose text was filled in from the row above, and hasn't been touched since.
   kept: Set<Size> = Set(),
-  // The variable that has the cursor, or none if the line has it.
-  pub readonly cursor: Size? = none,
+  pub readonly cursor: Cursor = :line_cell,
 }
 
 pub fn Draft.new(program: Program) -> Draft {
@@ -38,13 +41,6 @@ pub fn Draft.place(self) -> Place? {
 // An `e` is spelled out.
 pub fn Draft.line_label(self) -> Text { @place()?.label() else @line }
 
-// Returns the line and the variable that the cursor is at, or none if it's in the line's cell.
-pub fn Draft.value_cell(self) -> (Size, Size)? {
-  variable = try @cursor
-  some(:line(line)) = @place() else panic("the cursor only leaves a cell that has a line")
-  (line, variable)
-}
-
 // The first character that can't be part of an answer stays in its cell, which takes no more until
 // that's erased. Dropping it would turn 25.4 into 254.
 pub fn Draft.type_char(edit self, char: Char) {
@@ -56,7 +52,7 @@ pub fn Draft.type_char(edit self, char: Char) {
 }
 
 fn Draft.append(edit self, char: Char) {
-  variable = @cursor else return @line.push_char(char)
+  :value_cell(_, variable) = @cursor else return @line.push_char(char)
   edit text = @values[variable]
   if @kept.swap_remove(variable) { text.clear() }
 
@@ -67,7 +63,7 @@ fn Draft.append(edit self, char: Char) {
 
 // Returns why the cursor's cell can't become an answer, whatever is added to it.
 fn Draft.fault(self) -> Refusal? {
-  variable = @cursor else {
+  :value_cell(_, variable) = @cursor else {
     if @place() is not none or "end".starts_with(@line) { return none }
     return if is_all_digits(@line) { :no_such_line } else { :not_a_line }
   }
@@ -83,7 +79,7 @@ fn read_value(text: Str) -> Value? { Value.of(try text.to_int()) }
 
 // Deletes one character, or goes back from a cell that has none.
 pub fn Draft.erase(edit self) {
-  variable = @cursor else {
+  :value_cell(_, variable) = @cursor else {
     _ = @line.pop()
     return
   }
@@ -93,7 +89,8 @@ pub fn Draft.erase(edit self) {
 }
 
 pub fn Draft.go_back(edit self) {
-  if @cursor is some(variable) { @cursor = Size.of(variable - 1) }
+  :value_cell(line, variable) = @cursor else return
+  @cursor = if variable == 0 { :line_cell } else { :value_cell(line, variable - 1) }
 }
 
 // Accepts the cursor's cell and moves on. Returns the row if that was its last cell. A variable
@@ -101,10 +98,10 @@ pub fn Draft.go_back(edit self) {
 pub fn Draft.confirm(edit self, above: Row) -> Row? {
   if @fault() is some(refusal) { fail refusal }
   place = @place() else fail Refusal.no_line
-  if place is :end { return end_row() }
+  :line(line) = place else return end_row()
 
-  variable = @cursor else {
-    @cursor = 0
+  :value_cell(_, variable) = @cursor else {
+    @cursor = :value_cell(line, 0)
     return none
   }
 
@@ -115,7 +112,7 @@ pub fn Draft.confirm(edit self, above: Row) -> Row? {
 
   if read_value(@values[variable]) is none { fail Refusal.no_digits }
   if variable + 1 < @values.size {
-    @cursor = variable + 1
+    @cursor = :value_cell(line, variable + 1)
     return none
   }
 

@@ -172,12 +172,12 @@ fn marked_cell(text: Str, mark: Mark) -> Cell {
 }
 
 fn draft_row(step: Int, draft: Draft) -> List<Run> {
-  line = draft_cell(draft.line_label(), draft.cursor is none)
-  lay_out(
-    "{step}",
-    line,
-    List.filled_by(draft.values.size, at => draft_cell(draft.values[at], draft.cursor == at)),
-  )
+  line = draft_cell(draft.line_label(), draft.cursor is :line_cell)
+  values = List.filled_by(draft.values.size, at => {
+    draft_cell(draft.values[at], draft.cursor is :value_cell(_, variable) and variable == at)
+  })
+
+  lay_out("{step}", line, values)
 }
 
 fn draft_cell(text: Str, has_cursor: Bool) -> Cell {
@@ -199,7 +199,7 @@ fn empty_cell() -> Cell { Cell { text: ".", style: dim } }
 fn question(attempt: Attempt) -> Text {
   if attempt.reviewed is some(at) { return "Looking back at step {at + 1}" }
   if attempt.sheet.is_finished() { return result(attempt.sheet) }
-  variable = attempt.draft.cursor else return "Which line runs next?"
+  :value_cell(_, variable) = attempt.draft.cursor else return "Which line runs next?"
   "What is {attempt.sheet.program.names[variable]} after it?"
 }
 
@@ -232,7 +232,7 @@ fn notice_text(notice: Notice) -> Text {
 fn keys(attempt: Attempt) -> Text {
   if attempt.reviewed is not none { return "k up  j down  Enter back" }
   if attempt.sheet.is_finished() { return "k look back  q menu" }
-  variable = attempt.draft.cursor else return "e end  h hint  k up  q menu"
+  :value_cell(_, variable) = attempt.draft.cursor else return "e end  h hint  k up  q menu"
   if attempt.draft.values[variable].is_empty() {
     return "Enter keeps {attempt.sheet.basis.above.values[variable]}  h hint"
   }

@@ -1,5 +1,6 @@
 // Hints for the cell that has the cursor. `for_cell` picks out the few facts that a hint may use,
 // and the words are made from those alone, so they can't reach a later row.
+import ./draft { Cursor }
 import ./program { Condition, Expression, Operand, Place, Program, Row, Value, end_row }
 import ./sheet { Sheet }
 
@@ -7,8 +8,9 @@ import ./sheet { Sheet }
 pub type Level = nudge | answer
 
 pub type Hint =
-  // This holds nothing, since any of those lines may turn out to be a later row's.
-  | choice_of_lines
+  // More than one line may come next. This holds nothing, since any may turn out to be a later
+  // row's.
+  | withheld
   | first_line
   | after_assignment(next: Place)
   | after_test(Condition, next: Place)
@@ -18,12 +20,10 @@ pub type Hint =
   | left_alone
   | assigned(Expression, value: Value?)
 
-// `cursor` is the line that was typed and the variable that has the cursor, or none in the line's
-// cell.
-pub fn for_cell(sheet: Sheet, cursor: (Size, Size)?) -> Hint {
+pub fn for_cell(sheet: Sheet, cursor: Cursor) -> Hint {
   // A hint is withheld just when the last row's test has no answer, or putting that row right leads
   // to another numbered line.
-  claim (result is :choice_of_lines)
+  claim (result is :withheld)
     == (sheet.program.next_place(sheet.basis.above) is none
       or any line in 1..=sheet.program.lines.size {
         sheet.has_way_to(:line(line)) and sheet.program.next_place(sheet.basis.above) != :line(line)
@@ -31,31 +31,31 @@ pub fn for_cell(sheet: Sheet, cursor: (Size, Size)?) -> Hint {
 
   // A mistake only takes away the hints for the row just below it, or below a test that it leaves
   // with no answer.
-  claim if result is :choice_of_lines {
+  claim if result is :withheld {
     sheet.program.next_place(sheet.basis.above) is none
       or (sheet.rows.last() is some(last) and last.marks.count(:fresh) > 0)
   }
 
   // Nothing else goes into a hint that's given.
-  claim result is :choice_of_lines or result == from_row(sheet.program, sheet.basis.above, cursor)
+  claim result is :withheld or result == from_row(sheet.program, sheet.basis.above, cursor)
 
   // An `e` that's free doesn't matter, since no row comes after it.
   next = sheet.program.next_place(sheet.basis.above)
   for line in 1..=sheet.program.lines.size {
-    if next != :line(line) and sheet.has_way_to(:line(line)) { return :choice_of_lines }
+    if next != :line(line) and sheet.has_way_to(:line(line)) { return :withheld }
   }
 
   from_row(sheet.program, sheet.basis.above, cursor)
 }
 
 // Works a hint out from the student's last row, which is all that this sees of their table.
-fn from_row(program: Program, above: Row, cursor: (Size, Size)?) -> Hint {
+fn from_row(program: Program, above: Row, cursor: Cursor) -> Hint {
   // After a test that has no answer, any line is free.
-  claim (result is :choice_of_lines) == (program.next_place(above) is none)
+  claim (result is :withheld) == (program.next_place(above) is none)
 
   // A hint on the line only tells what follows the student's last row.
-  claim if result is not :choice_of_lines {
-    (cursor is none) == (result is :first_line | :after_assignment(_) | :after_test(_, _))
+  claim if result is not :withheld {
+    (cursor is :line_cell) == (result is :first_line | :after_assignment(_) | :after_test(_, _))
   }
 
   claim if result is :first_line { above.place is not :line(_) }
@@ -69,22 +69,22 @@ fn from_row(program: Program, above: Row, cursor: (Size, Size)?) -> Hint {
 
   // Typing a line that can't run now gets nothing about it, and a test gets nothing about its
   // outcome.
-  claim if cursor is some((line, _)) and result is not :choice_of_lines {
+  claim if cursor is :value_cell(line, _) and result is not :withheld {
     (result is :wrong_line) == (program.next_place(above) != :line(line))
       and if program.line(line).action is :test(_) { result is :wrong_line | :only_a_test }
   }
 
   // A hint on a value only tells that one cell.
   claim if result is :assigned(expression, value) {
-    cursor is some((line, variable))
+    cursor is :value_cell(line, variable)
       and program.value_after(above, :line(line), variable) == value
       and program.line(line).action is :assign(assignment)
       and assignment.variable == variable
       and assignment.value == expression
   }
 
-  next = program.next_place(above) else return :choice_of_lines
-  (line, variable) = cursor else return for_line(program, above.place, next)
+  next = program.next_place(above) else return :withheld
+  :value_cell(line, variable) = cursor else return for_line(program, above.place, next)
   if next != :line(line) { return :wrong_line }
   :assign(assignment) = program.line(line).action else return :only_a_test
   if assignment.variable != variable { return :left_alone }
@@ -109,7 +109,7 @@ fn is_only_real(sheet: Sheet, place: Place) -> Bool {
 // for the real run.
 pub fn hint_is_about_the_next_row(
   sheet: Sheet,
-  cursor: (Size, Size)?,
+  cursor: Cursor,
   number: Size,
   values: List<Value>,
 ) -> Bool {
@@ -125,11 +125,11 @@ pub fn hint_is_about_the_next_row(
 
   hint = for_cell(sheet, cursor)
   match hint {
-    :choice_of_lines | :wrong_line => true
+    :withheld | :wrong_line => true
     :first_line => typed.place == :line(1)
     :after_assignment(next) | :after_test(_, next) => typed.place == next
     :only_a_test | :left_alone | :assigned(_, _) =>
-      cursor is some((line, _)) and typed.place == :line(line)
+      cursor is :value_cell(line, _) and typed.place == :line(line)
   }
 }
 
@@ -138,7 +138,7 @@ pub fn hint_is_about_the_next_row(
 pub fn hinted_end_is_free(sheet: Sheet) -> Bool {
   claim result
 
-  hint = for_cell(sheet, none)
+  hint = for_cell(sheet, :line_cell)
   if hint is not :after_assignment(:end) | :after_test(_, :end) { return true }
 
   var ended = copy sheet
@@ -149,7 +149,7 @@ pub fn hinted_end_is_free(sheet: Sheet) -> Bool {
 // `above` has the values in the student's last row.
 pub fn Hint.words(self, level: Level, names: [Text], above: [Value]) -> Text {
   match (self, level) {
-    (:choice_of_lines, _) => "After your mistake, more than one line may come next, so an answer could give away a later row. Carry on from your own row."
+    (:withheld, _) => "After your mistake, more than one line may come next, so an answer could give away a later row. Carry on from your own row."
     (:first_line, _) => "A program starts at line 1."
     (:after_assignment(_), :nudge) => "Go down a line. But a while's block ends by going back to its test, and an if's block by skipping its else."
     (:after_assignment(next), :answer) => going_to(next)

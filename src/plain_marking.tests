@@ -174,7 +174,7 @@ fn expect_plain_marks(moves: [Move]) {
       typed = row_for(sheet, move) else continue
       if typed.place is not :line(_) { continue }
       expect_same_marks(edit sheet, edit plain, typed)
-      expect (hints.for_cell(sheet, none) is :choice_of_lines) == plain.withholds_hints()
+      expect (hints.for_cell(sheet, :line_cell) is :withheld) == plain.withholds_hints()
 
       var ended = copy sheet, plain_ended = copy plain
       expect_same_marks(edit ended, edit plain_ended, end_row())
