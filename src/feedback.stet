@@ -1,8 +1,8 @@
 // What a student is told about a row that has been marked. It never says how a test on that row
 // came out, since that's the next row's answer.
-import ./hints
 import ./program { Program, Row, end_row }
 import ./sheet { MarkedRow, Sheet }
+import ./sums
 
 const invitation = "The real run is over by now, so you may also type e."
 
@@ -123,7 +123,7 @@ fn sum_behind(program: Program, row: MarkedRow) -> Text? {
     row.typed.place is :line(number)
       and program.line(number).action is :assign(assignment)
       and assignment.value.evaluate(row.above.values) == row.due_value(program, assignment.variable)
-      and sum == hints.worked_out(
+      and sum == sums.worked_out(
         assignment.value,
         row.above.values,
         row.due_value(program, assignment.variable),
@@ -137,7 +137,7 @@ fn sum_behind(program: Program, row: MarkedRow) -> Text? {
     return none
   }
 
-  hints.worked_out(assignment.value, row.above.values, row.due_value(program, assignment.variable))
+  sums.worked_out(assignment.value, row.above.values, row.due_value(program, assignment.variable))
 }
 
 // It's put as a question, since a student can reach the same answer some other way.

@@ -1,8 +1,9 @@
 // Hints for the cell that has the cursor. `for_cell` picks out the few facts that a hint may use,
 // and the words are made from those alone, so they can't reach a later row.
 import ./draft { Cursor }
-import ./program { Condition, Expression, Operand, Place, Program, Row, Value, end_row }
+import ./program { Condition, Expression, Place, Program, Row, Value, end_row }
 import ./sheet { Sheet }
+import ./sums
 
 // The first hint for a cell says where to look, and the second works the cell out.
 pub type Level = nudge | answer
@@ -156,27 +157,22 @@ pub fn Hint.words(self, level: Level, names: [Text], above: [Value]) -> Text {
     (:after_test(_, _), :nudge) =>
       "Try the test on the row above. If it's true, go into its block. If not, skip that block."
     (:after_test(condition, next), :answer) => {
-      question = "{filled_in(condition.left, above)} {condition.comparison.symbol} {filled_in(condition.right, above)}"
+      left = sums.with_numbers(condition.left, above)
+      right = sums.with_numbers(condition.right, above)
       is_true = condition.holds(above) else panic("a test that leads somewhere has an answer")
-      "{question} is {is_true}. {going_to(next)}"
+      "{left} {condition.comparison.symbol} {right} is {is_true}. {going_to(next)}"
     }
     (:wrong_line, _) => "Check the line first. Backspace goes back to it."
     (:only_a_test, _) => "A test only looks at values. It changes none of them."
     (:left_alone, _) => "Only the name left of = changes, and it isn't this one."
-    (:assigned(expression, _), :nudge) => "Work out {written(expression, operand => named(operand, names))} from the row above.{reminder(expression)}"
+    (:assigned(expression, _), :nudge) =>
+      "Work out {sums.with_names(expression, names)} from the row above.{reminder(expression)}"
     (:assigned(expression, value), :answer) => {
-      number = value else return no_answer(filled_in(expression, above))
+      number = value else return no_answer(sums.with_numbers(expression, above))
       if expression.rest.is_empty() { return "It becomes {number}." }
-      worked_out(expression, above, number)
+      sums.worked_out(expression, above, number)
     }
   }
-}
-
-// Writes a sum with numbers in place of its names, and then its answer.
-pub fn worked_out(expression: Expression, values: [Value], answer: Value) -> Text {
-  claim result.ends_with(" is {answer}.")
-
-  "{filled_in(expression, values)} is {answer}."
 }
 
 fn going_to(place: Place) -> Text {
@@ -194,24 +190,4 @@ fn reminder(expression: Expression) -> Str {
   if operators.has(:div) { return " div divides, and rounds down, even below 0." }
   if operators.has(:mod) { return " mod is what's left after div, which rounds down." }
   if operators.has(:times) and operators.size > 1 { " Multiply first." } else { "" }
-}
-
-fn filled_in(expression: Expression, values: [Value]) -> Text {
-  written(expression, operand => {
-    value = operand.value(values)
-    if value < 0 { "({value})" } else { "{value}" }
-  })
-}
-
-fn named(operand: Operand, names: [Text]) -> Text {
-  match operand {
-    :number(value) => "{value}"
-    :variable(variable) => names[variable]
-  }
-}
-
-fn written(expression: Expression, word: fn(Operand) -> Text) -> Text {
-  var text = word(expression.first)
-  for (operator, operand) in expression.rest { text.add(" {operator.symbol} {word(operand)}") }
-  text
 }
