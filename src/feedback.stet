@@ -6,43 +6,47 @@ import ./sums
 
 const invitation = "The real run is over by now, so you may also type e."
 
-// Returns a few short paragraphs. Without a sum, they take at most six rows of the narrowest
-// screen.
-pub fn on_row(sheet: Sheet, at: Size) -> List<Text> {
+// A few short paragraphs. Without a sum, they take at most six rows of the narrowest screen.
+pub data Feedback {
+  paragraphs: List<Text>,
+  // The position of the paragraph that's a sum, if one is.
+  sum_at: Size? = none,
+}
+
+// Returns the same words in at most eight rows of the narrowest screen. Only a sum starts a line.
+pub fn Feedback.run_together(self) -> Text {
+  at = @sum_at else return @paragraphs.join(" ")
+  @paragraphs[..at].join(" ") + "\n" + @paragraphs[at..].join(" ")
+}
+
+pub fn on_row(sheet: Sheet, at: Size) -> Feedback {
   require at < sheet.rows.size
 
   // The invitation is under the last row just where the way out is open, unless that row has a
   // fresh mistake to explain.
-  claim result.has(invitation)
+  claim result.paragraphs.has(invitation)
     == (at + 1 == sheet.rows.size
       and not sheet.is_finished()
       and sheet.rows[at].marks.count(:fresh) == 0
       and sheet.basis.has_way_out(sheet.program))
 
   // A row's sum is there whether or not it's the last row, and whether or not the table is over.
-  claim if sum_behind(sheet.program, sheet.rows[at]) is some(sum) { result.has(sum) }
+  claim if sum_behind(sheet.program, sheet.rows[at]) is some(sum) {
+    result.sum_at is some(position) and result.paragraphs.get(position) == sum
+  }
 
   row = sheet.rows[at]
   is_latest = at + 1 == sheet.rows.size and not sheet.is_finished()
   if row.marks.count(:fresh) > 0 {
     var told = if row.marks.line == :fresh { on_line(sheet, at) } else { on_values(sheet, at) }
-    if is_latest { told.push("Carry on from your own row.") }
+    if is_latest { told.paragraphs.push("Carry on from your own row.") }
     return told
   }
 
   var told: List<Text> = [on_sound_row(sheet.program, row)]
   if is_latest and sheet.basis.has_way_out(sheet.program) { told.push(invitation) }
 
-  told
-}
-
-// Returns the same words in at most eight rows of the narrowest screen. Only a sum starts a line.
-pub fn run_together(sheet: Sheet, at: Size) -> Text {
-  require at < sheet.rows.size
-
-  told = on_row(sheet, at).join(" ")
-  sum = sum_behind(sheet.program, sheet.rows[at]) else return told
-  told.replace(" {sum}", "\n{sum}")
+  Feedback { paragraphs: told }
 }
 
 fn on_sound_row(program: Program, row: MarkedRow) -> Text {
@@ -61,7 +65,7 @@ fn on_sound_row(program: Program, row: MarkedRow) -> Text {
 }
 
 // The right values aren't given for a wrong line, since that line may come up in a later row.
-fn on_line(sheet: Sheet, at: Size) -> List<Text> {
+fn on_line(sheet: Sheet, at: Size) -> Feedback {
   require at < sheet.rows.size
 
   row = sheet.rows[at]
@@ -80,14 +84,17 @@ fn on_line(sheet: Sheet, at: Size) -> List<Text> {
     told.push("✗ The values don't follow.")
   }
 
-  told
+  Feedback { paragraphs: told }
 }
 
-fn on_values(sheet: Sheet, at: Size) -> List<Text> {
+fn on_values(sheet: Sheet, at: Size) -> Feedback {
   require at < sheet.rows.size
 
-  claim not result.has(invitation)
-  claim if sum_behind(sheet.program, sheet.rows[at]) is some(sum) { result[result.size - 2] == sum }
+  claim not result.paragraphs.has(invitation)
+  claim if sum_behind(sheet.program, sheet.rows[at]) is some(sum) {
+    result.sum_at == result.paragraphs.size - 2
+      and result.paragraphs[result.paragraphs.size - 2] == sum
+  }
 
   row = sheet.rows[at]
   var corrections = List<Text>()
@@ -103,10 +110,15 @@ fn on_values(sheet: Sheet, at: Size) -> List<Text> {
     ["✗ That isn't what it gives."]
   }
 
-  if sum_behind(sheet.program, row) is some(sum) { told.push(sum) }
+  var sum_at: Size? = none
+  if sum_behind(sheet.program, row) is some(sum) {
+    sum_at = told.size
+    told.push(sum)
+  }
+
   due = corrections.join(", ")
   told.push(if row.is_retake { "This step gives {due}." } else { "The row above gives {due}." })
-  told
+  Feedback { paragraphs: told, sum_at }
 }
 
 // Works out the value that a row's line assigns, if that's a fresh mistake and takes any working.
@@ -148,7 +160,7 @@ fn named(title: Str, lesson: Str) -> List<Text> { ["✗ {title}?", lesson] }
 pub fn invitation_is_free(sheet: Sheet, at: Size) -> Bool {
   claim result
 
-  if not on_row(sheet, at).has(invitation) { return true }
+  if not on_row(sheet, at).paragraphs.has(invitation) { return true }
 
   var ended = copy sheet
   ended.add(end_row())

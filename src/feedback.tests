@@ -7,7 +7,7 @@ const counting = "start i = 0\nwhile i != 1\n  i = i + 1"
 
 fn told(text: Str, typed: Str) -> Text {
   sheet = sheet_of(text, typed)
-  on_row(sheet, sheet.rows.size - 1).join(" ")
+  on_row(sheet, sheet.rows.size - 1).paragraphs.join(" ")
 }
 
 test "a right row, and a carried one" {
@@ -87,7 +87,7 @@ test "each row has just the sum that the screen's code and the row above it call
     names = sheet.program.names
     for at, row in sheet.rows {
       :line(number) = row.typed.place else panic("the table is unfinished")
-      paragraphs = on_row(sheet, at)
+      paragraphs = on_row(sheet, at).paragraphs
       sums = paragraphs
         .filter(text => text.starts_with("(") or text[0].is_digit())
         .filter(text => text != LineSlip.equal_misread.lesson)

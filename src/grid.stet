@@ -215,8 +215,9 @@ fn message(attempt: Attempt, width: Size, room: Int) -> Text {
   if attempt.sheet.rows.is_empty() { return introduction }
 
   at = attempt.reviewed else (attempt.sheet.rows.size - 1)
-  told = feedback.on_row(attempt.sheet, at).join("\n")
-  if height_of(told, width) <= room { told } else { feedback.run_together(attempt.sheet, at) }
+  told = feedback.on_row(attempt.sheet, at)
+  apart = told.paragraphs.join("\n")
+  if height_of(apart, width) <= room { apart } else { told.run_together() }
 }
 
 fn height_of(text: Str, width: Size) -> Size { tui.wrap([Run { text }], width).size }

@@ -203,7 +203,9 @@ test "an extra pass is named where it starts, and not on the lines that follow f
   expect [6, 7, 8].map(at => sheet.line_slip(at)) == [none, :extra_pass, none]
 }
 
-fn last_feedback(sheet: Sheet) -> List<Text> { feedback.on_row(sheet, sheet.rows.size - 1) }
+fn last_feedback(sheet: Sheet) -> List<Text> {
+  feedback.on_row(sheet, sheet.rows.size - 1).paragraphs
+}
 
 test "after any step is taken again, rows are marked and explained as if it had been right" (
   before: List<Move>,

@@ -130,7 +130,7 @@ test "the smallest screen has the row, its whole explanation, just its slips and
       screen = unwrapped(screen_of(tried))
       sheet = tried.current().sheet
       expect screen.contains(" {at + 1} {typed.place.label()}") and screen.contains(" {at + 2} _ .")
-      expect screen.contains(feedback.on_row(sheet, at).join(" "))
+      expect screen.contains(feedback.on_row(sheet, at).paragraphs.join(" "))
 
       named = [sheet.line_slip(at)?.title, sheet.value_slip(at)?.title]
       expect slips.all(slip => screen.contains(slip) == named.has(slip))
@@ -236,6 +236,6 @@ test "any long line's sum fits, with any slip, as the next row is typed and look
     tried.handle(:up)
     screen = unwrapped(screen_of(tried))
     expect screen.contains(" -1234✗ >2 2✓ ") and not screen.contains("…")
-    expect screen.contains(feedback.on_row(tried.current().sheet, 1).join(" "))
+    expect screen.contains(feedback.on_row(tried.current().sheet, 1).paragraphs.join(" "))
   }
 }

@@ -113,7 +113,7 @@ pub fn whole_screen_after(edit app: App, title: Str, keys: Str) -> Text {
   if app.current().notice is some(:hint(words, _)) {
     expect screen.contains(words)
   } else if not sheet.rows.is_empty() {
-    expect screen.contains(feedback.on_row(sheet, sheet.rows.size - 1).join(" "))
+    expect screen.contains(feedback.on_row(sheet, sheet.rows.size - 1).paragraphs.join(" "))
   }
 
   screen
