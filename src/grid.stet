@@ -5,6 +5,7 @@ import extra/tui { Run, Style }
 import ./attempt { Attempt, Notice }
 import ./draft { Draft }
 import ./feedback
+import ./layout { Layout, room_for_message }
 import ./marking { Mark }
 import ./program { Place, Program }
 import ./sheet { MarkedRow, Sheet }
@@ -14,14 +15,9 @@ const step_width = 3
 const step_and_line_width = 8
 const value_width = 6
 
-// The rows that are kept for a message. Only one with a sum may need more.
-const message_height = 6
-
-// The table needs the row that's being typed and the row above that.
-const min_table_rows = 2
-
-// The table's heading, the question and the keys have a row each.
-const label_rows = 3
+// A short table is filled out with empty rows to this height, counting the start. It's the same for
+// every exercise, so that it doesn't tell how many steps are left.
+const filled_out_rows = 8
 
 const bold = Style { bold: true }
 const dim = Style { dim: true }
@@ -44,42 +40,27 @@ table look(mark: Mark) -> (Str, Style) {
 pub fn show(attempt: Attempt, screen_width: Size, screen_height: Size, has_save_failed: Bool) {
   program = attempt.sheet.program
   code = listing(program, marked_line(attempt))
+  rows_below_code = screen_height - code.size
+  told = message(attempt, screen_width, room_for_message(rows_below_code))
+  layout = Layout(rows_below_code, height_of(told, screen_width), has_save_failed)
 
-  // The code, two rows of the table and the whole message always show. If that leaves too little
-  // for the labels, the keys give way, and then the question. A warning outranks even the heading.
-  below_code = screen_height - code.size
-  told = message(attempt, screen_width, below_code - min_table_rows - label_rows)
-  told_height = height_of(told, screen_width)
-  spare = below_code - min_table_rows - told_height
-  labels = if has_save_failed { spare - 1 } else { spare }
-
-  var room = max(below_code - label_rows - max(told_height, message_height), min_table_rows)
-  if room > min_table_rows {
-    ui.label(attempt.exercise.title, style: bold)
-    room -= 1
-  }
-
+  if layout.has_title { ui.label(attempt.exercise.title, style: bold) }
   for line in code { ui.styled_text([line], wraps: false) }
-  has_gaps = room >= 8
-  if has_gaps { ui.label("") }
-  if labels >= 1 {
+  if layout.has_gaps { ui.label("") }
+  if layout.labels.has(:heading) {
     ui.label(heading(program), style: Style { bold: true, underline: true })
   }
 
-  for row in table_rows(attempt, if has_gaps { room - 2 } else { room }) {
-    ui.styled_text(row, wraps: false)
-  }
-
-  if has_gaps { ui.label("") }
-  if labels >= 2 {
+  for row in table_rows(attempt, layout.table_rows) { ui.styled_text(row, wraps: false) }
+  if layout.has_gaps { ui.label("") }
+  if layout.labels.has(:question) {
     ui.label(question(attempt), style: Style { color: :cyan, bold: true })
   }
 
   ui.column(height: :fill, () => ui.text(told))
+  if layout.labels.has(:keys) { ui.label(keys(attempt), style: dim) }
   if has_save_failed {
     ui.label("NOT SAVED. q shows why", style: Style { color: :red, bold: true })
-  } else if labels >= 3 {
-    ui.label(keys(attempt), style: dim)
   }
 }
 
@@ -112,11 +93,10 @@ fn heading(program: Program) -> Text {
     + program.names.map(name => name.pad_start(value_width) + " ").join("")
 }
 
-// The empty rows only fill out the table. They don't tell how many steps are left.
 fn table_rows(attempt: Attempt, room: Int) -> List<List<Run>> {
   sheet = attempt.sheet
   last = sheet.rows.size + if sheet.is_finished() { 0 } else { 1 }
-  height = min(room, max(last + 1, 8))
+  height = min(room, max(last + 1, filled_out_rows))
 
   // Step 0 is the start, so a reviewed row's position is the step above it.
   first = min(max(last + 1 - height, 0), attempt.reviewed else last)
