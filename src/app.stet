@@ -2,6 +2,7 @@
 import ./attempt { Attempt, Input }
 import ./exercises { Entry }
 import ./progress { Opening, Progress }
+import ./reporting { report_on }
 import ./sets { TutorSet }
 
 pub data App {
@@ -69,24 +70,23 @@ pub fn App.current(self) -> edit Attempt {
 // An attempt isn't reported until a row has been marked or a hint has been shown.
 pub fn App.handle(edit self, input: Input) {
   // A report that has changed is on record, and is due to be saved.
-  claim if @current().report() != (old self).current().report() {
-    @progress.reports.has(@current().report())
+  claim if report_on(@current()) != report_on((old self).current()) {
+    @progress.reports.has(report_on(@current()))
       and @unsaved is some(due)
-      and due.reports.has(@current().report())
+      and due.reports.has(report_on(@current()))
   }
 
   // No other attempt's report is dropped before it's saved.
   claim if old @unsaved is some(earlier) {
-    @unsaved is some(due) and every report in earlier.reports {
-      report.id == @current().report().id or due.reports.has(report)
-    }
+    @unsaved is some(due)
+      and every report in earlier.reports { report.id == @current().id or due.reports.has(report) }
   }
 
-  before = @current().report_version()
+  before = @current().version()
   @current().handle(input)
-  if @current().report_version() == before { return }
+  if @current().version() == before { return }
 
-  report = @current().report()
+  report = report_on(@current())
   var unsaved = @unsaved.take() else Progress {}
   unsaved.put(report)
   @unsaved = unsaved
