@@ -39,18 +39,18 @@ pub fn App.entries(self) -> [Entry] {
   if @set is some(set) { set.entries } else { exercises.entries }
 }
 
-// Goes on with an unfinished attempt, so that leaving by accident loses nothing.
+// Goes on with an attempt that hasn't ended, so that leaving by accident loses nothing.
 pub fn App.open(edit self, exercise: Size, now: Moment) {
   require exercise < @entries().size
 
   // An attempt that's picked up keeps its start. A new one takes the next after those on record.
-  claim if (old @attempts).get(exercise) is some(latest) and not latest.sheet.is_finished() {
+  claim if (old @attempts).get(exercise) is some(latest) and not latest.sheet.has_ended() {
     @current().exercise == latest.exercise
   } else {
     @current().exercise == @entries()[exercise].next_turn(@progress)
   }
 
-  is_resumed = @attempts.get(exercise) is some(latest) and not latest.sheet.is_finished()
+  is_resumed = @attempts.get(exercise) is some(latest) and not latest.sheet.has_ended()
   if not is_resumed {
     @attempt_count += 1
     turn = @entries()[exercise].next_turn(@progress)

@@ -5,7 +5,7 @@ test "a report has each fresh mistake and slip, and counts the other cells" {
   var app = new_app()
   play(edit app, "Copy a value", "1 3 3 hh2  5 e ")
   [report] = app.progress.reports else panic("there's one attempt")
-  expect report.exercise == "Copy a value" and report.is_finished
+  expect report.exercise == "Copy a value" and report.has_ended
   expect (report.steps, report.real_steps, report.right, report.carried, report.hints)
     == (2, 3, 3, 1, 2)
   expect report.mistakes == [
@@ -22,7 +22,7 @@ test "each attempt has one report, and only looking at an exercise has none" {
   play(edit app, "A broken swap", "1 9")
   play(edit app, "Copy a value", "e ")
   play(edit app, "Copy a value", "h")
-  expect app.progress.reports.map(report => report.is_finished) == [true, false]
+  expect app.progress.reports.map(report => report.has_ended) == [true, false]
 }
 
 test "a report accounts for every cell, whatever is typed" (choice: u8, keys: List<u8>) {

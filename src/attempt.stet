@@ -76,10 +76,10 @@ fn Attempt.apply(edit self, input: Input) {
     }
     :char(char) => {
       @reviewed = none
-      if not @sheet.is_finished() { @draft.type_char(char) }
+      if not @sheet.has_ended() { @draft.type_char(char) }
     }
     // The draft may be out of sight during a review, so the other keys don't act on it.
-    _ if @reviewed is not none or @sheet.is_finished() => @reviewed = none
+    _ if @reviewed is not none or @sheet.has_ended() => @reviewed = none
     :hint => @show_hint()
     :erase => @draft.erase()
     :back => @draft.go_back()

@@ -26,7 +26,7 @@ pub fn on_row(sheet: Sheet, at: Size) -> Feedback {
   // fresh mistake to explain.
   claim result.paragraphs.has(invitation)
     == (at + 1 == sheet.rows.size
-      and not sheet.is_finished()
+      and not sheet.has_ended()
       and sheet.rows[at].marks.count(:fresh) == 0
       and sheet.basis.has_way_out(sheet.program))
 
@@ -36,7 +36,7 @@ pub fn on_row(sheet: Sheet, at: Size) -> Feedback {
   }
 
   row = sheet.rows[at]
-  is_latest = at + 1 == sheet.rows.size and not sheet.is_finished()
+  is_latest = at + 1 == sheet.rows.size and not sheet.has_ended()
   if row.marks.count(:fresh) > 0 {
     var told = if row.marks.line == :fresh { on_line(sheet, at) } else { on_values(sheet, at) }
     if is_latest { told.paragraphs.push("Carry on from your own row.") }

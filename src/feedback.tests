@@ -86,7 +86,7 @@ test "each row has just the sum that the screen's code and the row above it call
     sheet = sheet_after(exercise, moves)
     names = sheet.program.names
     for at, row in sheet.rows {
-      :line(number) = row.typed.place else panic("the table is unfinished")
+      :line(number) = row.typed.place else panic("the table hasn't ended")
       paragraphs = on_row(sheet, at).paragraphs
       sums = paragraphs
         .filter(text => text.starts_with("(") or text[0].is_digit())

@@ -95,7 +95,7 @@ fn heading(program: Program) -> Text {
 
 fn table_rows(attempt: Attempt, room: Int) -> List<List<Run>> {
   sheet = attempt.sheet
-  last = sheet.rows.size + if sheet.is_finished() { 0 } else { 1 }
+  last = sheet.rows.size + if sheet.has_ended() { 0 } else { 1 }
   height = min(room, max(last + 1, filled_out_rows))
 
   // Step 0 is the start, so a reviewed row's position is the step above it.
@@ -107,7 +107,7 @@ fn table_rows(attempt: Attempt, room: Int) -> List<List<Run>> {
       return marked_row(step, sheet.rows[step - 1], attempt.reviewed == step - 1)
     }
 
-    if sheet.is_finished() { return [] }
+    if sheet.has_ended() { return [] }
     if step == last { draft_row(step, attempt.draft) } else { empty_row(step, sheet.program) }
   })
 }
@@ -178,7 +178,7 @@ fn empty_cell() -> Cell { Cell { text: ".", style: dim } }
 
 fn question(attempt: Attempt) -> Text {
   if attempt.reviewed is some(at) { return "Looking back at step {at + 1}" }
-  if attempt.sheet.is_finished() { return result(attempt.sheet) }
+  if attempt.sheet.has_ended() { return result(attempt.sheet) }
   :value_cell(_, variable) = attempt.draft.cursor else return "Which line runs next?"
   "What is {attempt.sheet.program.names[variable]} after it?"
 }
@@ -212,7 +212,7 @@ fn notice_text(notice: Notice) -> Text {
 
 fn keys(attempt: Attempt) -> Text {
   if attempt.reviewed is not none { return "k up  j down  Enter back" }
-  if attempt.sheet.is_finished() { return "k look back  q menu" }
+  if attempt.sheet.has_ended() { return "k look back  q menu" }
   :value_cell(_, variable) = attempt.draft.cursor else return "e end  h hint  k up  q menu"
   if attempt.draft.values[variable].is_empty() {
     return "Enter keeps {attempt.sheet.basis.above.values[variable]}  h hint"

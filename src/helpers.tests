@@ -68,7 +68,7 @@ pub const other_ways_on: List<Move> = [
   :take_step_again_as_corrected,
 ]
 
-// Returns an unfinished table, in which the moves that give no row have been passed over.
+// Returns a table that hasn't ended, in which the moves that give no row have been passed over.
 pub fn sheet_after(exercise: Size, moves: [Move]) -> Sheet {
   var sheet = Sheet.new(exercises.all[exercise].program)
   for move in moves {

@@ -23,8 +23,8 @@ pub data Report {
   // This is none for a built-in exercise.
   origin: Origin? = none,
   started: Moment,
-  // Whether `e` was typed, even too soon. For what that counts as, see `outcome`.
-  is_finished: Bool,
+  // Whether `e` was typed, even too soon. `outcome` says whether that finished the exercise.
+  has_ended: Bool,
   // The number of lines that the student ran, and that the real run takes.
   steps: Size,
   real_steps: Size,
@@ -34,6 +34,9 @@ pub data Report {
   mistakes: List<Mistake>,
   slips: List<NamedSlip>,
 }
+
+// The saved files have this field under its first name.
+pub Report is Json { has_ended as "is_finished" }
 
 pub fn Report.is_at(self, exercise: Identity) -> Bool {
   claim result == (Identity { title: @exercise, definition: @origin?.definition } == exercise)
@@ -49,7 +52,7 @@ pub table Outcome | label: Str {
 
 // An early end is read from the mistakes, which every saved report has.
 pub fn Report.outcome(self) -> Outcome {
-  if not @is_finished { return :not_finished }
+  if not @has_ended { return :not_finished }
   is_early = @mistakes.any(mistake => mistake.cell == "line" and mistake.typed == "end")
   if is_early { :ended_early } else { :finished }
 }

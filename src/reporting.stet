@@ -9,7 +9,7 @@ pub fn report_on(attempt: Attempt) -> Report {
     and result.exercise == attempt.exercise.title
     and result.started == attempt.started
   claim result.origin == attempt.exercise.origin
-  claim result.is_finished == (attempt.sheet.basis.above.place is :end)
+  claim result.has_ended == (attempt.sheet.basis.above.place is :end)
   claim result.steps == attempt.sheet.rows.count(row => row.typed.place is :line(_))
   claim result.real_steps == attempt.exercise.steps
   claim result.right == cells_marked(attempt.sheet.rows, :right)
@@ -23,7 +23,7 @@ pub fn report_on(attempt: Attempt) -> Report {
     exercise: attempt.exercise.title,
     origin: attempt.exercise.origin,
     started: attempt.started,
-    is_finished: attempt.sheet.is_finished(),
+    has_ended: attempt.sheet.has_ended(),
     steps: attempt.sheet.rows.count(row => row.typed.place is :line(_)),
     real_steps: attempt.exercise.steps,
     right: attempt.sheet.count(:right),

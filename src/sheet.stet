@@ -73,10 +73,11 @@ pub fn Sheet.count(self, kind: Mark) -> Int {
   @rows.sum(row => row.marks.count(kind))
 }
 
-pub fn Sheet.is_finished(self) -> Bool { @basis.above.place is :end }
+// Whether `e` has been typed, even too soon.
+pub fn Sheet.has_ended(self) -> Bool { @basis.above.place is :end }
 
 pub fn Sheet.add(edit self, typed: Row) {
-  require not @is_finished() and typed.place is not :start
+  require not @has_ended() and typed.place is not :start
   require typed.values.size == if typed.place is :end { 0 } else { @program.names.size }
 
   // The next row is marked against this one, and no earlier mark changes.

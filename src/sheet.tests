@@ -25,7 +25,7 @@ test "the real trace of each exercise is right in every cell" {
   exercise = exercises.all[each(0..exercises.all.size)]
   var sheet = Sheet.new(exercise.program)
   for row in real_trace(exercise.program) { sheet.add(row) }
-  expect sheet.is_finished() and sheet.count(:fresh) == 0 and sheet.count(:carried) == 0
+  expect sheet.has_ended() and sheet.count(:fresh) == 0 and sheet.count(:carried) == 0
 }
 
 test "a wrong value costs once, and is then carried" {
@@ -172,7 +172,7 @@ test "any one wrong value in any exercise costs exactly one" (
 
   // A wrong value can make a loop go on for ever.
   for _ in 0..60 {
-    if sheet.is_finished() { break }
+    if sheet.has_ended() { break }
     sheet.add(traced.step(sheet.basis.above) else break)
   }
 
@@ -268,11 +268,11 @@ fn expect_like_first_time(sheet: Sheet, typed: Row, after: [Move]) {
 
     expect_retake(edit first_time, edit again, typed)
     for move in after {
-      if first_time.is_finished() { break }
+      if first_time.has_ended() { break }
       expect_same_marking(edit first_time, edit again, row_for(first_time, move) else continue)
     }
 
-    if not first_time.is_finished() { expect_same_marking(edit first_time, edit again, end_row()) }
+    if not first_time.has_ended() { expect_same_marking(edit first_time, edit again, end_row()) }
   }
 }
 
@@ -401,7 +401,7 @@ test "on any line, putting right what was marked wrong and going on from there c
       sheet.add(row_for(before, :miscalculate_line(u8(line), variable, value)) else continue)
       paid = sheet.count(:fresh)
       for move in [Move.go_on_as_corrected, :go_on, :go_on] {
-        if not sheet.is_finished() { sheet.add(row_for(sheet, move) else break) }
+        if not sheet.has_ended() { sheet.add(row_for(sheet, move) else break) }
       }
 
       expect sheet.count(:fresh) == paid

@@ -14,7 +14,7 @@ test "a letter or Enter opens an exercise, and q goes back" {
   expect screen_after("hq").starts_with("Fill In the Trace")
 }
 
-test "an unfinished attempt goes on, and a finished one starts again" {
+test "an attempt goes on until it has ended, and then starts again" {
   (copying, other) = (choose("Copy a value"), choose("A broken swap"))
   expect screen_after("{copying}1 7  q{other}q{copying}").contains("7✗")
   expect not screen_after("{copying}1 7  e q{copying}").contains("7✗")
