@@ -1,9 +1,22 @@
 // What's kept about a student's attempts. It holds words and not positions, so that it still reads
 // correctly once the exercises have changed.
 import json { Json }
+import ./program { Place }
 
-// `cell` is "line", or a variable's name. `due` is what follows from the student's row above.
+// What a mistake calls the line's cell. No variable may have this name.
+const line_cell = "line"
+
+// `cell` is `line_cell`, or a variable's name. `due` is what follows from the student's row above.
 pub data Mistake { step: Size, cell: Text, typed: Text, due: Text }
+
+pub fn Mistake.in_line(step: Size, typed: Place, due: Place) -> Mistake {
+  claim if typed is :end { result.is_early_end() }
+
+  Mistake { step, cell: line_cell, typed: typed.label(), due: due.label() }
+}
+
+// Whether `e` was typed where it was a fresh mistake.
+fn Mistake.is_early_end(self) -> Bool { @cell == line_cell and @typed == Place.end.label() }
 
 pub data NamedSlip { step: Size, title: Text }
 
@@ -53,8 +66,7 @@ pub table Outcome | label: Str {
 // An early end is read from the mistakes, which every saved report has.
 pub fn Report.outcome(self) -> Outcome {
   if not @has_ended { return :not_finished }
-  is_early = @mistakes.any(mistake => mistake.cell == "line" and mistake.typed == "end")
-  if is_early { :ended_early } else { :finished }
+  if @mistakes.any(mistake => mistake.is_early_end()) { :ended_early } else { :finished }
 }
 
 pub data Progress {

@@ -80,8 +80,7 @@ fn mistakes(sheet: Sheet) -> List<Mistake> {
   for at, row in sheet.rows {
     step = at + 1
     if row.marks.line == :fresh {
-      due = row.due_place(sheet.program).label()
-      found.push(Mistake { step, cell: "line", typed: row.typed.place.label(), due })
+      found.push(Mistake.in_line(step, row.typed.place, row.due_place(sheet.program)))
     }
 
     for variable, mark in row.marks.values {
