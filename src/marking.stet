@@ -167,24 +167,18 @@ pub fn Basis.has_way_out(self, program: Program) -> Bool {
   claim result
     == (not @is_in_step
       and program.next_place(@real) is some(:end)
-      and not ends_within(program, @above, 20))
+      and not program.ends_within(@above, 20))
 
   not @is_in_step and @next_real(program).place is :end and not is_near_end(program, @above)
 }
 
-// Whether going on correctly from a row takes no more than this many steps, not counting the end.
-pub spec fn ends_within(program: Program, row: Row, steps: Int) -> Bool {
-  if program.next_place(row) is some(:end) { return true }
-  steps > 0 and program.step(row) is some(next) and ends_within(program, next, steps - 1)
-}
-
 // A run that comes to a cell with no answer never reaches the end.
 fn is_near_end(program: Program, take row: Row) -> Bool {
-  claim result == ends_within(program, old row, max_steps_left)
+  claim result == program.ends_within(old row, max_steps_left)
 
   for taken in 0..max_steps_left {
-    invariant ends_within(program, old row, max_steps_left)
-      == ends_within(program, row, max_steps_left - taken)
+    invariant program.ends_within(old row, max_steps_left)
+      == program.ends_within(row, max_steps_left - taken)
 
     row = program.step(row) else return false
   }

@@ -109,6 +109,12 @@ pub fn Program.step(self, above: Row) -> Row? {
   Row { place, values }
 }
 
+// Whether going on correctly from a row takes no more than this many steps, not counting the end.
+pub spec fn Program.ends_within(self, row: Row, steps: Int) -> Bool {
+  if @next_place(row) is some(:end) { return true }
+  steps > 0 and @step(row) is some(next) and @ends_within(next, steps - 1)
+}
+
 pub fn Condition.holds(self, values: [Value]) -> Bool? {
   left = try @left.evaluate(values)
   right = try @right.evaluate(values)

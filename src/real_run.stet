@@ -1,5 +1,4 @@
 // Tries an exercise's real run, which a student has to be able to trace to its end.
-import ./marking { ends_within }
 import ./program { Expression, Program, Row, Value }
 
 const max_steps = 50
@@ -18,13 +17,13 @@ pub fn Stall.reason(self) -> Text {
 
 // The end isn't counted.
 pub fn count_steps(program: Program) -> Size {
-  // The 50 is NOTES.md's, so that a slip in the constant is caught too.
-  claim succeeds == ends_within(program, program.start_row(), 50)
+  // The 50 is README.md's, so that a slip in the constant is caught too.
+  claim succeeds == program.ends_within(program.start_row(), 50)
 
   var row = program.start_row()
   for taken in 0..max_steps {
-    invariant ends_within(program, program.start_row(), max_steps)
-      == ends_within(program, row, max_steps - taken)
+    invariant program.ends_within(program.start_row(), max_steps)
+      == program.ends_within(row, max_steps - taken)
 
     if program.next_place(row) is some(:end) { return taken }
     row = program.step(row) else fail stall_after(program, row)

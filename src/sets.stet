@@ -8,7 +8,6 @@
 //     n = n * 2
 import unicode
 import ./exercises { Entry, Exercise }
-import ./marking { ends_within }
 import ./parse
 import ./program { Line, Program, Value }
 import ./progress { Definition, Identity, Opening, Origin }
@@ -44,7 +43,7 @@ spec fn is_sound(entry: Entry) -> Bool {
   entry.identity.definition is not none
     and 1 <= entry.turns.size <= 5
     and every turn in entry.turns {
-      ends_within(turn.program, turn.program.start_row(), 50)
+      turn.program.ends_within(turn.program.start_row(), 50)
         and turn.title == entry.identity.title
         and turn.origin?.definition == entry.identity.definition
     }
