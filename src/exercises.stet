@@ -18,15 +18,12 @@ pub fn Entry.next_turn(self, progress: Progress) -> Exercise {
 
 const files = embed "../exercises/"
 
-pub const all: List<Exercise> = files.map(((_, contents)) => read(contents))
+pub const entries: List<Entry> = files.map(((_, contents)) => read(contents))
 
-pub const entries: List<Entry> =
-  all.map(exercise => Entry { identity: Identity { title: exercise.title }, turns: [exercise] })
-
-fn read(contents: [u8]) -> Exercise {
+fn read(contents: [u8]) -> Entry {
   text = contents.utf8() else panic("an exercise isn't UTF-8")
   (title, some(code)) = text.cut('\n') else panic("an exercise has no code")
   program = parse.program(code) catch e { panic("{title}: {e.reason}") }
   steps = real_run.count_steps(program) catch stall { panic("{title}: {stall.reason()}") }
-  Exercise { title, program, steps }
+  Entry { identity: Identity { title }, turns: [Exercise { title, program, steps }] }
 }

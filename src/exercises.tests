@@ -1,4 +1,4 @@
-import ./helpers { real_trace }
+import ./helpers { programs, real_trace, titles }
 import ./line_slips { LineSlip }
 import ./program { Row, Value }
 import ./value_slips { ValueSlip }
@@ -22,25 +22,25 @@ const outcomes: List<(Text, Size, List<Value>)> = [
 ]
 
 test "each exercise takes the right number of steps to the right values" {
-  expect all.map(
-    exercise => (
-      exercise.title,
-      exercise.steps,
-      real_trace(exercise.program)[exercise.steps - 1].values,
-    )
-  ) == outcomes
+  expect entries
+      .flat_map(entry => entry.turns)
+      .map(
+        exercise => (
+          exercise.title,
+          exercise.steps,
+          real_trace(exercise.program)[exercise.steps - 1].values,
+        )
+      )
+    == outcomes
 }
 
-test "no two exercises have the same title" {
-  expect Set.of(all.map(exercise => exercise.title)).size == all.size
-}
+test "no two exercises have the same title" { expect Set.of(titles).size == entries.size }
 
-test "one digit names any line" { expect all.all(exercise => exercise.program.lines.size <= 9) }
+test "one digit names any line" { expect programs.all(traced => traced.lines.size <= 9) }
 
 test "every slip can be made somewhere, and is named there" {
   var line_slips_met = Set<LineSlip>(), value_slips_met = Set<ValueSlip>()
-  for exercise in all {
-    traced = exercise.program
+  for traced in programs {
     real = [traced.start_row()] + real_trace(traced)
     for at in 1..real.size {
       (earlier, above, due) = (real[max(at - 2, 0)], real[at - 1], real[at])

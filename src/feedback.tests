@@ -1,5 +1,4 @@
-import ./exercises
-import ./helpers { Move, code, real_trace, sheet_after, sheet_of }
+import ./helpers { Move, code, programs, real_trace, sheet_after, sheet_of }
 import ./line_slips { LineSlip }
 
 const copying = "start a = 3, b = 8\na = b\nb = 16 div a"
@@ -82,8 +81,8 @@ fn by_hand(names: [Text], above: [Int], right_side: Str) -> Text {
 test "each row has just the sum that the screen's code and the row above it call for" (
   moves: List<Move>,
 ) {
-  for exercise in 0..exercises.all.size {
-    sheet = sheet_after(exercise, moves)
+  for traced in programs {
+    sheet = sheet_after(traced, moves)
     names = sheet.program.names
     for at, row in sheet.rows {
       :line(number) = row.typed.place else panic("the table hasn't ended")

@@ -9,6 +9,10 @@ import ./sets
 import ./sheet { MarkedRow, Sheet }
 import ./value_slips { ValueSlip }
 
+// These are the built-in exercises', in the menu's order.
+pub const titles: List<Text> = exercises.entries.map(entry => entry.identity.title)
+pub const programs: List<Program> = exercises.entries.map(entry => entry.turns[0].program)
+
 pub fn code(text: Str) -> Program {
   parse.program(text) catch e { panic("{e.reason}") }
 }
@@ -69,8 +73,8 @@ pub const other_ways_on: List<Move> = [
 ]
 
 // Returns a table that hasn't ended, in which the moves that give no row have been passed over.
-pub fn sheet_after(exercise: Size, moves: [Move]) -> Sheet {
-  var sheet = Sheet.new(exercises.all[exercise].program)
+pub fn sheet_after(traced: Program, moves: [Move]) -> Sheet {
+  var sheet = Sheet.new(traced)
   for move in moves {
     if row_for(sheet, move) is some(typed) and typed.place is :line(_) { sheet.add(typed) }
   }
@@ -146,9 +150,6 @@ fn with_value(take typed: Row, variable: u8, value: Value) -> Row? {
   typed.values[variable % typed.values.size] = value
   typed
 }
-
-// The built-in exercises, in the menu's order.
-pub const titles: List<Text> = exercises.all.map(exercise => exercise.title)
 
 // Turns a drawn number into the title of a built-in exercise.
 pub fn drawn_title(choice: u8) -> Text { titles[choice % titles.size] }

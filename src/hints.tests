@@ -1,5 +1,4 @@
-import ./exercises
-import ./helpers { Move, real_trace, row_for, sheet_after, sheet_of, other_ways_on }
+import ./helpers { Move, other_ways_on, programs, real_trace, row_for, sheet_after, sheet_of }
 import ./program { Assignment, Line }
 
 const halving = "start n = 5, b = 0\nwhile n > 2\n  n = n div 2 - b"
@@ -54,7 +53,7 @@ fn every_hint_by(sheet: Sheet, hint_for: fn(Cursor) -> Hint) -> List<Text> {
 }
 
 test "no hint changes when the rest of the run is changed" {
-  traced = exercises.all[each(0..exercises.all.size)].program
+  traced = each(programs)
   real = real_trace(traced)
   at = each(0..real.size)
 
@@ -90,8 +89,8 @@ fn with_other_sums(traced: Program, kept: Place) -> Program {
 test "unless a student goes back to the real run, no hint came from another line's sum" (
   moves: List<Move>,
 ) {
-  for exercise in 0..exercises.all.size {
-    sheet = sheet_after(exercise, moves)
+  for traced in programs {
+    sheet = sheet_after(traced, moves)
     hints = every_hint(sheet)
     if hints == every_hint_by(sheet, _ => :withheld) { continue }
     for move in [Move.go_on, :rejoin] + other_ways_on {
@@ -115,9 +114,9 @@ test "nothing is told after a test that has no answer, since any line is free" {
 test "an answer's words give the line or the value that follows from the student's row" (
   moves: List<Move>,
 ) {
-  for exercise in 0..exercises.all.size {
-    sheet = sheet_after(exercise, moves)
-    (traced, above) = (sheet.program, sheet.basis.above)
+  for traced in programs {
+    sheet = sheet_after(traced, moves)
+    above = sheet.basis.above
     if for_cell(sheet, :line_cell) is :withheld { continue }
     due = traced.step(above) else continue
     on_line = words_for(sheet, :line_cell)

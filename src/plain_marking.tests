@@ -1,7 +1,6 @@
 // A slow, plain marker that's written from NOTES.md. It works everything out afresh from the rows
 // that were typed, and never looks at a Basis.
-import ./exercises
-import ./helpers { Move, real_trace, row_at, row_for }
+import ./helpers { Move, programs, real_trace, row_at, row_for }
 import ./hints
 import ./line_slips { LineSlip }
 import ./marking { Mark, Marks }
@@ -168,8 +167,8 @@ test "corrections around a wrong line get the plain marker's marks" {
 }
 
 fn expect_plain_marks(moves: [Move]) {
-  for exercise in exercises.all {
-    var sheet = Sheet.new(exercise.program), plain = Table.new(exercise.program)
+  for traced in programs {
+    var sheet = Sheet.new(traced), plain = Table.new(traced)
     for move in moves {
       typed = row_for(sheet, move) else continue
       if typed.place is not :line(_) { continue }

@@ -1,6 +1,7 @@
-import ./exercises
 import ./feedback
-import ./helpers { Move, real_trace, row_at, row_for, sheet_after, sheet_of, other_ways_on }
+import ./helpers {
+  Move, other_ways_on, programs, real_trace, row_at, row_for, sheet_after, sheet_of,
+}
 import ./program { Value, end_row }
 
 const sum = "start i = 0, sum = 0\nwhile i < 2\n  i = i + 1\n  sum = sum + i\nsum = sum * 10"
@@ -22,9 +23,9 @@ table symbol(mark: Mark) -> Str {
 }
 
 test "the real trace of each exercise is right in every cell" {
-  exercise = exercises.all[each(0..exercises.all.size)]
-  var sheet = Sheet.new(exercise.program)
-  for row in real_trace(exercise.program) { sheet.add(row) }
+  traced = each(programs)
+  var sheet = Sheet.new(traced)
+  for row in real_trace(traced) { sheet.add(row) }
   expect sheet.has_ended() and sheet.count(:fresh) == 0 and sheet.count(:carried) == 0
 }
 
@@ -162,7 +163,7 @@ test "any one wrong value in any exercise costs exactly one" (
   cell: u8,
   wrong: Value,
 ) {
-  traced = exercises.all[choice % exercises.all.size].program
+  traced = programs[choice % programs.size]
   real = real_trace(traced)
   at = row % (real.size - 1)
   var sheet = Sheet.new(traced), spoiled = copy real[at]
@@ -211,8 +212,8 @@ test "after any step is taken again, rows are marked and explained as if it had 
   before: List<Move>,
   after: List<Move>,
 ) {
-  for exercise in 0..exercises.all.size {
-    sheet = sheet_after(exercise, before)
+  for traced in programs {
+    sheet = sheet_after(traced, before)
     expect_like_first_time(sheet, row_for(sheet, :go_on) else continue, after)
   }
 }
@@ -224,9 +225,9 @@ test "a step that's taken again from any corrected row is like one that was righ
   value: i8,
   after: List<Move>,
 ) {
-  for exercise in 0..exercises.all.size {
+  for traced in programs {
     for mistake in [Move.miscalculate(variable, value), :miscalculate_line(line, variable, value)] {
-      sheet = sheet_after(exercise, before + [mistake])
+      sheet = sheet_after(traced, before + [mistake])
       expect_like_first_time(sheet, row_for(sheet, :go_on_as_corrected) else continue, after)
     }
   }
@@ -238,8 +239,8 @@ test "a step that's taken again with any slip is like one that had that slip at 
   value: i8,
   after: List<Move>,
 ) {
-  for exercise in 0..exercises.all.size {
-    sheet = sheet_after(exercise, before)
+  for traced in programs {
+    sheet = sheet_after(traced, before)
     slips = ValueSlip.all.map(slip => Move.slip_in_values(slip))
     for move in slips + [Move.miscalculate(variable, value), :use_real_value(variable)] {
       expect_like_first_time(sheet, row_for(sheet, move) else continue, after.first_items(3))
@@ -308,8 +309,8 @@ fn steps_left(traced: Program, from: Row) -> Int? {
 test "however far a student goes on after any mistakes, e is only free at the end or as a way out" (
   moves: List<Move>,
 ) {
-  for exercise in 0..exercises.all.size {
-    var sheet = sheet_after(exercise, moves)
+  for traced in programs {
+    var sheet = sheet_after(traced, moves)
     for _ in 0..25 {
       expect_fair_end(sheet)
       next = row_for(sheet, :go_on) else break
@@ -357,9 +358,8 @@ fn is_free(sheet: Sheet, typed: Row) -> Bool {
 test "after any wrong line, each way of going on is free, and a new slip isn't" (
   moves: List<Move>,
 ) {
-  for exercise in 0..exercises.all.size {
-    before = sheet_after(exercise, moves)
-    traced = before.program
+  for traced in programs {
+    before = sheet_after(traced, moves)
     for line in 0..traced.lines.size {
       var sheet = copy before
       sheet.add(row_for(before, :run_line(u8(line))) else continue)
@@ -394,9 +394,9 @@ test "on any line, putting right what was marked wrong and going on from there c
   variable: u8,
   value: i8,
 ) {
-  for exercise in 0..exercises.all.size {
-    before = sheet_after(exercise, moves)
-    for line in 0..before.program.lines.size {
+  for traced in programs {
+    before = sheet_after(traced, moves)
+    for line in 0..traced.lines.size {
       var sheet = copy before
       sheet.add(row_for(before, :miscalculate_line(u8(line), variable, value)) else continue)
       paid = sheet.count(:fresh)

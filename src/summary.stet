@@ -47,7 +47,7 @@ fn totals(progress: Progress) -> List<Text> {
   })
 
   [
-    "Exercises finished: {finished} of {exercises.all.size}",
+    "Exercises finished: {finished} of {exercises.entries.size}",
     "With no mistake or hint: {mastered}",
     "Attempts: {progress.reports.size}",
   ]

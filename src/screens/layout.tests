@@ -1,6 +1,5 @@
 // What fits on the screen, and what gives way to a long message.
 import ../app { App }
-import ../exercises
 import ../feedback
 import ../helpers {
   app_with_set, choose, drawn_title, keys_for, new_app, open, play, real_trace, row_for, titles,
@@ -95,11 +94,11 @@ test "a screen of any size can be drawn" (columns: u8, rows: u8) {
 }
 
 test "each exercise can be done on the smallest screen, with nothing cut off" {
-  exercise = exercises.all[each(0..exercises.all.size)]
-  var phone = phone_after(choose(exercise.title))
-  for row in real_trace(exercise.program) {
+  var phone = phone_after(choose(each(titles)))
+  traced = copy phone.app.current().sheet.program
+  for row in real_trace(traced) {
     expect not phone.screen.contains("…") and phone.screen.contains("q menu")
-    for line in exercise.program.lines { expect phone.screen.contains(line.text) }
+    for line in traced.lines { expect phone.screen.contains(line.text) }
     phone.press(keys_for(row))
   }
 
