@@ -22,16 +22,10 @@ const outcomes: List<(Text, Size, List<Value>)> = [
 ]
 
 test "each exercise takes the right number of steps to the right values" {
-  expect entries
-      .flat_map(entry => entry.turns)
-      .map(
-        exercise => (
-          exercise.title,
-          exercise.steps,
-          real_trace(exercise.program)[exercise.steps - 1].values,
-        )
-      )
-    == outcomes
+  turns = entries.flat_map(entry => entry.turns)
+  found =
+    turns.map(turn => (turn.title, turn.steps, real_trace(turn.program)[turn.steps - 1].values))
+  expect found == outcomes
 }
 
 test "no two exercises have the same title" { expect Set.of(titles).size == entries.size }

@@ -7,8 +7,8 @@ pub type Mark = right | carried | fresh
 // Once the real run is over, a student with more steps left than this needn't trace them.
 const max_steps_left = 20
 
-// What the next row is marked against. A student may go on from `above`, from `corrected` or from
-// any of `fallbacks`.
+// What the next row is marked against. The allowed rows, which a student may go on from, are
+// `above`, `corrected` and the `fallbacks`.
 pub data Basis {
   // The student's last row, as typed.
   above: Row,
@@ -37,11 +37,11 @@ pub fn Basis.at_start(program: Program) -> Basis {
   }
 }
 
-// Returns a basis on which only the last row as typed can be gone on from.
+// Returns a basis that only allows the last row as typed.
 pub fn Basis.as_typed(self) -> Basis { Basis { ..self, corrected: @above, fallbacks: [] } }
 
-// Whether any row that the student may go on from passes this test.
-pub fn Basis.any_starting_row(self, passes: fn(Row) -> Bool) -> Bool {
+// Whether any of the allowed rows passes this test.
+pub fn Basis.any_allowed_row(self, passes: fn(Row) -> Bool) -> Bool {
   passes(@above) or passes(@corrected) or @fallbacks.any(row => passes(row))
 }
 
@@ -69,8 +69,7 @@ pub fn Marks.charges_cell_free_in(self, other: Marks) -> Bool {
     or any variable, mark in @values { mark == :fresh and other.values[variable] != :fresh }
 }
 
-// Whether a place comes after a row that may be gone on from, or nothing can come after the last
-// row.
+// Whether a place comes after an allowed row, or nothing can come after the last row as typed.
 spec fn Basis.leads_to(self, program: Program, place: Place) -> Bool {
   program.next_place(@above) is none
     or program.next_place(@above) == place
@@ -78,9 +77,9 @@ spec fn Basis.leads_to(self, program: Program, place: Place) -> Bool {
     or @fallbacks.any(row => program.next_place(row) == place)
 }
 
-// Whether a cell is what its line gives from a row that may be gone on from, or the last row as
-// typed leaves it with no answer. If the line's mark is a fresh mistake, the cell may also be what
-// the line that was due gives, from the last row as typed or as corrected.
+// Whether a cell is what its line gives from an allowed row, or the last row as typed leaves it
+// with no answer. If the line's mark is a fresh mistake, the cell may also be what the line that
+// was due gives, from the last row as typed or as corrected.
 spec fn Basis.gives(
   self,
   program: Program,
@@ -113,7 +112,7 @@ pub fn Basis.mark(self, program: Program, typed: Row) -> Marks {
     result.line == :right and every mark in result.values { mark == :right }
   }
 
-  // A cell that follows from a row that may be gone on from is never a fresh mistake.
+  // A cell that follows from an allowed row is never a fresh mistake.
   claim if @leads_to(program, typed.place) { result.line != :fresh }
   claim every variable, value in typed.values {
     if @gives(program, typed.place, result.line, variable, value) {
@@ -135,8 +134,8 @@ pub fn Basis.mark(self, program: Program, typed: Row) -> Marks {
           or @gives(program, typed.place, result.line, variable, value)))
   }
 
-  // A cell is only carried forward if it follows from a row that may be gone on from, or if
-  // nothing can follow from the last row as typed, or if it takes the way out.
+  // A cell is only carried forward if it follows from an allowed row, or if nothing can follow from
+  // the last row as typed, or if it takes the way out.
   claim if result.line == :carried {
     @leads_to(program, typed.place) or (typed.place is :end and @has_way_out(program))
   }
@@ -210,12 +209,12 @@ fn Basis.lines_up(self, typed: Row, real: Row) -> Bool {
 
 // If an earlier mistake leaves no answer, as by dividing by zero, any answer follows from it.
 fn Basis.line_follows(self, program: Program, place: Place) -> Bool {
-  @any_starting_row(row => program.next_place(row) == place) or program.next_place(@above) is none
+  @any_allowed_row(row => program.next_place(row) == place) or program.next_place(@above) is none
 }
 
 fn Basis.value_follows(self, program: Program, typed: Row, variable: Size) -> Bool {
   value = typed.values[variable]
-  @any_starting_row(row => program.value_after(row, typed.place, variable) == value)
+  @any_allowed_row(row => program.value_after(row, typed.place, variable) == value)
     or program.value_after(@above, typed.place, variable) is none
 }
 

@@ -6,8 +6,7 @@ pub type Value = Int where -9999 <= it <= 9999
 // Where a step is. Lines count from 1, as they do on the screen.
 pub type Place = start | line(Size) | end
 
-// Saved mistakes have these words, so an old file's early end is only known while they stay the
-// same.
+// Saved reports have these words, and an early end is read from them, so they mustn't change.
 pub fn Place.label(self) -> Text {
   match self {
     :start => "start"

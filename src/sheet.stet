@@ -47,15 +47,15 @@ pub type Sheet {
 }
   // Until the first mistake, there's nothing to go on from but the real run.
   claim if cost(@rows) == 0 {
-    @basis.above == @basis.real and has_one_starting_row(@basis) and @before_wrong_lines.is_empty()
+    @basis.above == @basis.real and allows_only_last_row(@basis) and @before_wrong_lines.is_empty()
   }
   // Only a row with a fresh mistake has anything to put right.
-  claim has_one_starting_row(@basis)
+  claim allows_only_last_row(@basis)
     or (@rows.last() is some(last) and last.marks.count(:fresh) > 0)
   claim @before_wrong_lines.is_empty() == (@rows.last()?.marks.line != :fresh)
   claim if @before_wrong_lines.last() is some(before) { @basis.fallbacks.has(before.above) }
 
-spec fn has_one_starting_row(basis: Basis) -> Bool {
+spec fn allows_only_last_row(basis: Basis) -> Bool {
   basis.corrected == basis.above and basis.fallbacks.is_empty()
 }
 
@@ -181,7 +181,7 @@ fn goes_back_to(program: Program, before: Basis, typed: Row) -> Bool {
 // Whether the row after a wrong line is just what one slip makes of it, and no fair way of going
 // on. Such a row has gone on from the student's own, so a cell only fits another row by chance.
 fn is_new_slip(program: Program, basis: Basis, typed: Row) -> Bool {
-  if basis.any_starting_row(row => program.step(row) == typed) { return false }
+  if basis.any_allowed_row(row => program.step(row) == typed) { return false }
 
   above = basis.above
   if program.next_place(above) == typed.place {
@@ -194,10 +194,9 @@ fn is_new_slip(program: Program, basis: Basis, typed: Row) -> Bool {
     }
 }
 
-// Whether this place comes next by going on from a row that may be gone on from, or by taking a
-// step again.
+// Whether this place comes next by going on from an allowed row, or by taking a step again.
 pub fn Sheet.has_way_to(self, place: Place) -> Bool {
-  @basis.any_starting_row(row => @program.next_place(row) == place)
+  @basis.any_allowed_row(row => @program.next_place(row) == place)
     or (@before_wrong_lines.last() is some(before)
       and before.due_rows(@program).any(due => due.place == place))
 }
