@@ -55,6 +55,39 @@ fn summary_has(text: Str) -> Bool {
   read_file(summary_file) is some(saved) and saved.contains(text)
 }
 
+test "README.md's example gives the summary that it shows" with scenarios {
+  on_phone(() => {
+    process = start("Amina Otieno")
+    press(process, "a1\r3\r3\r", ["1 1✓ 3✗ 3✗", "✗ Reversed assignment?"])
+    press(process, "2\r3\r5\r" + "3\r8\r5\r" + "e\r", ["Done: 2 mistakes, 2 carried"])
+    press(process, "q", ["Copy a value 2 wrong"])
+    quit(process)
+
+    saved = read_file("trace-results/amina_otieno.txt") else panic("it wasn't saved")
+    expect saved.lines().filter(line => not line.ends_with(" EAT")).join("\n").trim_end() == """
+      Fill In the Trace
+      Student: Amina Otieno
+
+      Exercises finished: 1 of 14
+      With no mistake or hint: 0
+      Attempts: 1
+
+      Slips that fit the answers
+        1 x Reversed assignment
+
+      Copy a value: finished
+        Steps: 3 (real run: 3)
+        Right cells: 6
+        Carried forward: 2
+        Hints: 0
+        Fresh mistakes: 2
+          Step 1: a 3, not 8
+          Step 1: b 3, not 8
+            Reversed assignment?
+      """
+  })
+}
+
 test "an attempt is saved for the tutor, and is there the next time" with scenarios {
   on_phone(() => {
     first = start()
