@@ -90,9 +90,9 @@ That's there when you look back too, and isn't counted as a hint.
 You may carry on from your row as you typed it, or with its ✗ values put right. After a wrong line,
 you may instead take the step again, by going to the line that you were told was next.
 
-If a mistake makes a loop endless or very long, the program invites you to leave it with `e`. But an
-`e` that's a fresh mistake ends the attempt early. The tutor sees that attempt, but it has no score
-and doesn't count as finished. NOTES.md has the exact rules.
+If a mistake makes a loop endless or very long, you're invited to leave it with `e`, once the real
+run would be over. But an `e` that's a fresh mistake ends the attempt early. The tutor sees that
+attempt, but it has no score and doesn't count as finished. NOTES.md has the exact rules.
 
 What's typed can't always show what was meant, so the marking has two limits just after a wrong line.
 - A row on the line that was next takes the step again, whatever you meant, unless that would put a ✗
